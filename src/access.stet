@@ -1,0 +1,27 @@
+// Which rows each caller may reach. A statement takes each table from one of these functions, so a
+// handler can't forget the condition.
+
+import sql
+import server/http { SignedIn }
+import server/row_ids
+import server/tables
+
+// ## Listings
+
+pub type Listings {}
+
+// What the item is never changes, so a refusal or a listing's age can't pass to another item.
+Listings is tables.OfMember {
+  name = "listing"
+  member_column = "member_id"
+  fixed = ["title", "description", "category", "created_at"]
+}
+
+pub Listings is row_ids.Table {
+  Key = Int
+  fn column() -> row_ids.Column { Listings.whole().ids_in("id") }
+}
+
+pub fn own_listings(member: SignedIn<Text>) -> sql.Writable<Listings> {
+  Listings.writable(member.owner())
+}
