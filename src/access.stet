@@ -1,10 +1,12 @@
 // Which rows each caller may reach. A statement takes each table from one of these functions, so a
 // handler can't forget the condition.
 
-import sql
+import json { Json }
+import sql { Row }
 import server/http { SignedIn }
 import server/row_ids
 import server/tables
+import ./catalog { Category, City }
 
 // ## Listings
 
@@ -24,4 +26,19 @@ pub Listings is row_ids.Table {
 
 pub fn own_listings(member: SignedIn<Text>) -> sql.Writable<Listings> {
   Listings.writable(member.owner())
+}
+
+// The columns that anyone may read. They leave out the member and their contact details.
+pub data PublicListing is Json, Row {
+  id: Int,
+  title: Text,
+  description: Text,
+  category: Category,
+  wants: List<Category>,
+  cities: List<City>,
+  created_at: Moment,
+}
+
+pub fn open_listings() -> sql.Rows<PublicListing> {
+  Listings.whole().any_owner_read<PublicListing>("status = 'open'")
 }

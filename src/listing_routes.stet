@@ -1,17 +1,54 @@
-// The routes for listing an item.
+// The routes for browsing listings, and for managing your own.
 import error
 import json { Json }
 import sql { Row }
-import server/db { Tx }
-import server/http { Created, SignedIn }
+import server/db { Page, Tx }
+import server/http { Anyone, Created, SignedIn }
+import server/owned
 import server/row
 import server/row_ids { Id }
 import server/verbs { Verbs }
-import ./access { Listings }
+import ./access { Listings, PublicListing }
 import ./catalog { Category, City }
 import ./listing { ListingStatus }
 
-pub fn add_routes(edit router: http.Router<Text>) { router.change("POST /listings", add) }
+pub fn add_routes(edit router: http.Router<Text>) {
+  router.read("GET /catalog", show_catalog)
+  router.read("GET /listings", browse)
+  router.read("GET /listings/:id", show)
+  router.change("POST /listings", add)
+  router.read("GET /my/listings", list_own)
+  router.change("PUT /listings/:id/terms", set_terms)
+  router.change("POST /listings/:id/pause", pause)
+  router.change("POST /listings/:id/resume", resume)
+  router.change("DELETE /listings/:id", withdraw)
+}
+
+// ## Browsing
+
+data Catalog is Json { categories: List<Category>, cities: List<City> }
+
+fn show_catalog(_: Anyone) -> Catalog { Catalog { categories: Category.all, cities: City.all } }
+
+data Filter is http.Query {
+  category: Category? = none,
+  wants: Category? = none,
+  city: City? = none,
+}
+
+fn browse(_: Anyone, filter: Filter, paging: owned.Wanted<100>) -> Page<PublicListing> {
+  var rows = access.open_listings()
+  if filter.category is some(category) { rows = rows.where("category = {category}") }
+  if filter.wants is some(wanted) { rows = rows.where("{wanted} = any(wants)") }
+  if filter.city is some(city) { rows = rows.where("{city} = any(cities)") }
+  db.page<PublicListing>(rows, "id desc", paging.page())
+}
+
+fn show(_: Anyone, id: Int) -> PublicListing {
+  error.found(db.find<PublicListing>(access.open_listings(), id))
+}
+
+// ## A member's own listings
 
 // Swapped and withdrawn listings don't count.
 const max_listings_per_member = 100
@@ -60,8 +97,55 @@ fn add(member: SignedIn<Text>, edit tx: Tx, new: NewListing) -> Created<OwnListi
 
   Created(row.required(tx.execute_one<OwnListing>("""
     insert into {listings} (title, description, category, wants, cities, contact)
-    values ({new.title}, {new.description}, {new.category}, {Set.of(new.wants).keys()}::text[],
-      {Set.of(new.cities).keys()}::text[], {new.contact})
+    values ({new.title}, {new.description}, {new.category}, {without_repeats(new.wants)}::text[],
+      {without_repeats(new.cities)}::text[], {new.contact})
     returning *
     """)))
+}
+
+fn without_repeats<T: Key + Copy + Owned>(items: [T]) -> List<T> { Set.of(items).keys() }
+
+fn list_own(member: SignedIn<Text>, paging: owned.Wanted<100>) -> Page<OwnListing> {
+  db.page<OwnListing>(access.own_listings(member), "id desc", paging.page())
+}
+
+data Terms is Json { wants: Wants, cities: Cities }
+
+fn set_terms(member: SignedIn<Text>, edit tx: Tx, id: Int, terms: Terms) -> OwnListing {
+  check_is_changeable(member, edit tx, id)
+  row.required(tx.execute_one<OwnListing>("""
+    update {access.own_listings(member)}
+    set wants = {without_repeats(terms.wants)}::text[], cities = {without_repeats(terms.cities)}::text[]
+    where id = {id} returning *
+    """))
+}
+
+fn pause(member: SignedIn<Text>, edit tx: Tx, id: Int) -> OwnListing {
+  set_status(member, edit tx, id, :paused)
+}
+
+fn resume(member: SignedIn<Text>, edit tx: Tx, id: Int) -> OwnListing {
+  set_status(member, edit tx, id, :open)
+}
+
+fn withdraw(member: SignedIn<Text>, edit tx: Tx, id: Int) -> OwnListing {
+  set_status(member, edit tx, id, :withdrawn)
+}
+
+fn set_status(member: SignedIn<Text>, edit tx: Tx, id: Int, status: ListingStatus) -> OwnListing {
+  check_is_changeable(member, edit tx, id)
+  row.required(
+    tx.execute_one<OwnListing>(
+      "update {access.own_listings(member)} set status = {status} where id = {id} returning *"
+    )
+  )
+}
+
+// Someone else's listing gets 404.
+fn check_is_changeable(member: SignedIn<Text>, edit tx: Tx, id: Int) {
+  match error.found(tx.find<OwnListing>(access.own_listings(member), id)).status {
+    :open | :paused => {}
+    :reserved => fail error.conflict("This item is in a live proposal.", code: "reserved")
+    :swapped | :withdrawn => fail error.conflict("This listing is closed.", code: "closed")
+  }
 }

@@ -36,6 +36,14 @@ fn listing_json(category: Str, wants: Str, cities: Str = "lagos") -> Text {
     .finish()
 }
 
+fn list(member: TestClient, category: Str, wants: Str, cities: Str = "lagos") -> Int {
+  member.post("/listings", listing_json(category, wants, cities)).int_at("id")
+}
+
+fn ids_in(page: Reply) -> List<Int> {
+  List.filled_by(page.int_at("items.size"), i => page.int_at("items.{i}.id"))
+}
+
 // ## Accounts and listings
 
 test "a member lists an item, until they log out" {
@@ -84,5 +92,44 @@ test "a retry doesn't list an item twice, even if a reply is lost" {
     _ = simulate(only: [:lost_reply], () => ada.post("/listings", body))
     expect ada.post("/listings", body).status() == 201
     expect test_db.rows("select id from listing").size == 1
+  })
+}
+
+test "anyone browses the open listings, newest first and without contact details" {
+  with_server(() => {
+    (ada, visitor) = (join("ada"), anonymous())
+    phone = list(ada, "phone", "bicycle fan", "lagos kano")
+    fan = list(ada, "fan", "phone", "kano")
+    expect ids_in(visitor.get("/listings")) == [fan, phone]
+    expect ids_in(visitor.get("/listings?category=fan")) == [fan]
+    expect ids_in(visitor.get("/listings?wants=fan")) == [phone]
+    expect ids_in(visitor.get("/listings?city=lagos")) == [phone]
+    expect visitor.get("/listings/{fan}").text_at("title") == "A used fan"
+    expect not visitor.get("/listings").contains("Call about")
+    expect not visitor.get("/listings/{fan}").contains("Call about")
+
+    after = visitor.get("/listings?limit=1").text_at("next")
+    expect ids_in(visitor.get("/listings?after={after}")) == [phone]
+    expect visitor.get("/catalog").contains("port_harcourt")
+  })
+}
+
+test "only its owner changes, pauses, resumes or withdraws a listing" {
+  with_server(() => {
+    (ada, bayo) = (join("ada"), join("bayo"))
+    id = list(ada, "phone", "bicycle")
+    (path, terms) = ("/listings/{id}", `{"wants":["fan"],"cities":["jos"]}`)
+    expect bayo.put("{path}/terms", terms).status() == 404
+    expect bayo.post("{path}/pause", "").status() == 404 and bayo.delete(path).status() == 404
+    expect ids_in(bayo.get("/my/listings")).is_empty()
+
+    expect ada.put("{path}/terms", terms).json_at("cities") == `["jos"]`
+    expect ada.post("{path}/pause", "").text_at("status") == "paused"
+    expect bayo.get(path).status() == 404 and ids_in(ada.get("/my/listings")) == [id]
+    expect ada.post("{path}/resume", "").text_at("status") == "open"
+    expect bayo.get(path).json_at("wants") == `["fan"]`
+
+    expect ada.delete(path).text_at("status") == "withdrawn"
+    expect ada.post("{path}/resume", "").status() == 409 and bayo.get(path).status() == 404
   })
 }
