@@ -1,0 +1,86 @@
+// What makes some listings a ring. A search only suggests rings, and this module decides.
+//
+// A ring is written in the order of its wants: each listing's owner receives the next listing's
+// item, and the last owner receives the first.
+import ./catalog { City }
+import ./listing { Listing }
+
+// One item passing from its owner to the member who asked for it.
+pub data Handover { listing_id: Int, giver_id: Text, receiver_id: Text, city: City }
+
+spec fn receiver_of(ring: [Listing], at: Int) -> Listing {
+  require 0 <= at < ring.size
+
+  if at == 0 { ring[ring.size - 1] } else { ring[at - 1] }
+}
+
+spec fn can_hand_over(giver: Listing, receiver: Listing) -> Bool {
+  receiver.wants.has(giver.category) and any city in giver.cities { receiver.cities.has(city) }
+}
+
+spec fn is_ring(ring: [Listing]) -> Bool {
+  ring.size >= 2
+    and every at in 0..ring.size { can_hand_over(ring[at], receiver_of(ring, at)) }
+    and every at in 0..ring.size {
+      every earlier in 0..at { ring[earlier].member_id != ring[at].member_id }
+    }
+}
+
+spec fn suits_both(handover: Handover, giver: Listing, receiver: Listing) -> Bool {
+  handover.listing_id == giver.id
+    and handover.giver_id == giver.member_id
+    and handover.receiver_id == receiver.member_id
+    and receiver.wants.has(giver.category)
+    and giver.cities.has(handover.city)
+    and receiver.cities.has(handover.city)
+}
+
+// The two meet in the first of the giver's cities that the receiver accepts.
+fn plan_handover(giver: Listing, receiver: Listing) -> Handover? {
+  claim (result is not none) == can_hand_over(giver, receiver)
+  claim if result is some(handover) { suits_both(handover, giver, receiver) }
+
+  if not receiver.wants.has(giver.category) { return none }
+  city = try giver.cities.first_where(city => receiver.cities.has(city))
+  Handover {
+    listing_id: giver.id,
+    giver_id: giver.member_id,
+    receiver_id: receiver.member_id,
+    city,
+  }
+}
+
+// Returns the handover of each listing's item, or none if the listings aren't a ring.
+pub fn plan_handovers(ring: [Listing]) -> List<Handover>? {
+  claim (result is not none) == is_ring(ring)
+  claim if result is some(handovers) {
+    handovers.size == ring.size
+      and every at in 0..ring.size { suits_both(handovers[at], ring[at], receiver_of(ring, at)) }
+  }
+
+  if ring.size < 2 { return none }
+  var handovers = List<Handover>()
+  for at, giver in ring {
+    invariant handovers.size == at
+    invariant every done in 0..at {
+      suits_both(handovers[done], ring[done], receiver_of(ring, done))
+        and every earlier in 0..done { ring[earlier].member_id != ring[done].member_id }
+    }
+
+    if ring[..at].any(earlier => earlier.member_id == giver.member_id) { return none }
+    receiver = ring[if at == 0 { ring.size - 1 } else { at - 1 }]
+    handovers.push(try plan_handover(giver, receiver))
+  }
+
+  handovers
+}
+
+// Nobody gives without receiving, gives or receives twice, or is handed their own item.
+pub proof fn nobody_is_left_short(ring: [Listing], at: Int, other: Int) {
+  claim if plan_handovers(ring) is some(all) and 0 <= at < all.size and 0 <= other < all.size {
+    all[if at == all.size - 1 { 0 } else { at + 1 }].receiver_id == all[at].giver_id
+      and all[at].receiver_id != all[at].giver_id
+      and (at == other or all[at].giver_id != all[other].giver_id)
+      and (at == other or all[at].receiver_id != all[other].receiver_id)
+  }
+}

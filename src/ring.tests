@@ -1,0 +1,26 @@
+import ./catalog { Category }
+
+fn offer(id: Int, member: Str, category: Category, want: Category, cities: [City]) -> Listing {
+  Listing { id, member_id: member, category, wants: [want], cities }
+}
+
+fn phone() -> Listing { offer(1, "ada", :phone, :bicycle, [:lagos, :kano]) }
+fn bicycle() -> Listing { offer(2, "bayo", :bicycle, :generator, [:jos, :lagos]) }
+fn generator() -> Listing { offer(3, "chidi", :generator, :phone, [:kano, :jos]) }
+
+test "each pair in a ring meets in a city of their own" {
+  expect plan_handovers([phone(), bicycle(), generator()]) == some([
+    Handover { listing_id: 1, giver_id: "ada", receiver_id: "chidi", city: :kano },
+    Handover { listing_id: 2, giver_id: "bayo", receiver_id: "ada", city: :lagos },
+    Handover { listing_id: 3, giver_id: "chidi", receiver_id: "bayo", city: :jos },
+  ])
+}
+
+test "a ring needs its wants met, shared cities and two or more different members" {
+  expect plan_handovers([phone(), generator(), bicycle()]) is none
+  expect plan_handovers([phone(), bicycle()]) is none
+  expect plan_handovers([phone(), bicycle(), Listing { ..generator(), cities: [:jos] }]) is none
+  expect plan_handovers([phone(), bicycle(), Listing { ..generator(), member_id: "ada" }]) is none
+  expect plan_handovers([offer(1, "ada", :phone, :phone, [:lagos])]) is none
+  expect plan_handovers([]) is none
+}
