@@ -1,0 +1,100 @@
+// An index of the listings that a search can still use.
+//
+// A shelf is one category in one city. A listing sits on its category's shelf in each of its
+// cities, and its owner can receive whatever sits on a shelf that they want. However many listings
+// there are, the shelves are few, so it's cheap to work out which ones lead to which.
+import bitset { BitSet }
+import ./catalog { Category, City }
+import ./listing { Listing }
+
+pub type Shelf = Size
+
+// A listing's index in the market's list, so a lower position is an older listing.
+pub type Position = Size
+
+const shelf_count = Category.all.size * City.all.size
+
+pub fn shelf_of(category: Category, city: City) -> Shelf {
+  Int(category) * City.all.size + Int(city)
+}
+
+pub type Market {
+  pub readonly listings: [Listing],
+  pub readonly ring_size: Size,
+  // Each listing's owner, as a number.
+  pub readonly owners: List<Size>,
+  // The listings on each shelf. The oldest is last, since those are removed first.
+  pub readonly shelves: List<List<Position>>,
+  pub readonly is_removed: List<Bool>,
+  // `leads_to[n][shelf]` has the shelves from which following n listings' wants can reach `shelf`.
+  // It ignores owners and later removals, so it may promise too much, but never too little.
+  leads_to: List<List<BitSet>> = [],
+}
+
+// `listings` has to be in order of age.
+pub fn Market.new(listings: [Listing], ring_size: Size) -> Market {
+  var numbers = Map<Text, Size>(), owners = List<Size>()
+  var shelves = List.filled(shelf_count, List<Position>())
+  for at, listing in listings { owners.push(numbers.get_or_insert(listing.member_id, at)) }
+  for at, listing in reverse listings {
+    for city in listing.cities { shelves[shelf_of(listing.category, city)].push(at) }
+  }
+
+  var market = Market {
+    listings,
+    ring_size,
+    owners,
+    shelves,
+    is_removed: List.filled(listings.size, false),
+  }
+
+  market.refresh()
+  market
+}
+
+// Takes a listing off its shelves. Returns false if it had been removed already.
+pub fn Market.remove(edit self, at: Position) -> ignorable Bool {
+  if replace(edit @is_removed[at], true) { return false }
+  for city in @listings[at].cities {
+    edit shelf = @shelves[shelf_of(@listings[at].category, city)]
+    shelf.remove(shelf.partition_point(other => other > at))
+  }
+
+  true
+}
+
+// Works out again which shelves lead to which, from the listings that are left.
+pub fn Market.refresh(edit self) {
+  var wanted_from = List.filled(shelf_count, BitSet.new()), wanted = BitSet.new()
+  for at, listing in @listings {
+    if @is_removed[at] { continue }
+    wanted.clear()
+    for want in listing.wants {
+      for city in listing.cities { wanted.add(shelf_of(want, city)) }
+    }
+
+    for city in listing.cities {
+      wanted_from[shelf_of(listing.category, city)].add_all(wanted)
+    }
+  }
+
+  @leads_to = [List.filled_by(shelf_count, shelf => BitSet.of([shelf]))]
+  for steps in 1..@ring_size {
+    var further = List.filled(shelf_count, BitSet.new())
+    for from, targets in wanted_from {
+      for target in targets.iter() { further[target].add_all(@leads_to[steps - 1][from]) }
+    }
+
+    @leads_to.push(further)
+  }
+}
+
+// Returns the shelves from which following `steps` listings' wants might reach `listing`.
+pub fn Market.shelves_leading_to(self, listing: Listing, steps: Size) -> BitSet {
+  var found = BitSet.new()
+  for city in listing.cities {
+    found.add_all(@leads_to[steps][shelf_of(listing.category, city)])
+  }
+
+  found
+}

@@ -1,0 +1,134 @@
+import random
+
+fn offer(
+  id: Int,
+  member: Str,
+  category: Category,
+  wants: [Category],
+  cities: [City] = [:lagos],
+) -> Listing {
+  Listing { id, member_id: member, category, wants, cities }
+}
+
+fn triangle() -> List<Listing> {
+  [
+    offer(1, "ada", :phone, [:bicycle]),
+    offer(2, "bayo", :bicycle, [:generator]),
+    offer(3, "chidi", :generator, [:phone]),
+  ]
+}
+
+fn rings_in(listings: [Listing]) -> List<RingKey> { find_rings(listings, Set(), 8) }
+
+test "wants are followed until they close, whatever order the listings come in" {
+  expect rings_in(triangle()) == [[1, 2, 3]] and rings_in(triangle().reversed()) == [[1, 2, 3]]
+  expect rings_in(triangle()[..2]).is_empty() and rings_in([]).is_empty()
+  expect find_rings(triangle(), Set(), 2).is_empty()
+}
+
+test "a direct swap comes before an older, longer ring" {
+  expect rings_in(triangle() + [offer(4, "dayo", :phone, [:generator])]) == [[3, 4]]
+}
+
+test "the older of two listings gets the place, unless that ring was offered before" {
+  listings = triangle() + [offer(4, "dayo", :bicycle, [:generator])]
+  expect rings_in(listings) == [[1, 2, 3]]
+  expect find_rings(listings, Set.of<RingKey>([[1, 2, 3]]), 8) == [[1, 4, 3]]
+  expect find_rings(listings, Set.of<RingKey>([[1, 2, 3], [1, 4, 3]]), 8).is_empty()
+}
+
+test "nobody is in a ring twice" {
+  expect rings_in(triangle()[..2] + [offer(3, "bayo", :generator, [:phone])]).is_empty()
+}
+
+// Each of 30 members has an item in each of six layers, which makes millions of paths. All of them
+// end at one member's two items, so none is a ring.
+test "a maze of paths that never close doesn't hold up the search" {
+  var listings = List<Listing>()
+  for layer in 0..6 {
+    for member in 0..30 {
+      listings.push(offer(listings.size, "m{member}", Category.all[layer], [
+        Category.all[layer + 1],
+      ]))
+    }
+  }
+
+  listings.push(offer(1_000, "last", Category.all[6], [Category.all[7]]))
+  listings.push(offer(1_001, "last", Category.all[7], [Category.all[0]]))
+  expect rings_in(listings).is_empty()
+}
+
+// One member's two items are all that joins the generators back to the phones.
+test "a crowd that shares one dead end doesn't hold up the search" {
+  var listings = List<Listing>()
+  for id in 0..10_000 {
+    listings.push(offer(2 * id, "a{id}", :phone, [:bicycle]))
+    listings.push(offer(2 * id + 1, "b{id}", :bicycle, [:generator]))
+  }
+
+  listings.push(offer(20_000, "last", :generator, [:fan]))
+  listings.push(offer(20_001, "last", :fan, [:phone]))
+  expect rings_in(listings).is_empty()
+}
+
+// ## A slow model, written from the spec
+
+fn model_can_receive(receiver: Listing, item: Listing) -> Bool {
+  receiver.wants.has(item.category) and receiver.cities.any(city => item.cities.has(city))
+}
+
+// Adds every ring that begins with `path`, and has no listing older than the path's first.
+fn model_add_rings(edit rings: List<List<Int>>, listings: [Listing], path: [Listing]) {
+  (first, last) = (path[0], path[path.size - 1])
+  if path.size >= 2 and model_can_receive(last, first) { rings.push(path.map(each => each.id)) }
+  for next in listings {
+    is_new_member = path.all(each => each.member_id != next.member_id)
+    if next.id > first.id and is_new_member and model_can_receive(last, next) {
+      model_add_rings(edit rings, listings, path + [next])
+    }
+  }
+}
+
+fn model_choose(rings: [List<Int>], offered: Set<List<Int>>, max_size: Int) -> List<List<Int>> {
+  var chosen = List<List<Int>>()
+  for ring in rings.sorted_by(ring => (ring.size, copy ring)) {
+    is_free = chosen.all(other => ring.all(id => not other.has(id)))
+    if is_free and ring.size <= max_size and not offered.has(ring) { chosen.push(ring) }
+  }
+
+  chosen
+}
+
+// Most listings want the next category around a circle, so that long rings are common.
+fn random_market(edit rng: random.Rng) -> List<Listing> {
+  (kinds, members) = (1 + rng.below(8), 3 + rng.below(14))
+  var listings = List<Listing>()
+  for id in 0..rng.below(5 + 4 * kinds) {
+    kind = rng.below(kinds)
+    var wants = [Category.all[(kind + 1) % kinds]].map(want => want)
+    if rng.below(2 * kinds) == 0 { wants.push(Category.all[rng.below(kinds)]) }
+    cities = List.filled_by(1 + rng.below(3), _ => City.all[rng.below(3)])
+    listings.push(offer(id * 3, "m{rng.below(members)}", Category.all[kind], wants, cities))
+  }
+
+  rng.shuffle(edit listings)
+  listings
+}
+
+test "the search picks just the rings that the model does" {
+  set_time_limit(120s)
+  var rng = random.new(1), sizes_seen = Set<Int>()
+  for _ in 0..1_500 {
+    listings = random_market(edit rng)
+    var every_ring = List<List<Int>>()
+    for first in listings { model_add_rings(edit every_ring, listings, [first]) }
+
+    (percent_offered, max_size) = ([0, 50, 90][rng.below(3)], 2 + rng.below(7))
+    offered = Set.of(every_ring.filter(_ => rng.below(100) < percent_offered))
+    found = find_rings(listings, offered, max_size, refresh_after: [5, 1_000_000][rng.below(2)])
+    expect found == model_choose(every_ring, offered, max_size)
+    for ring in found { sizes_seen.add(ring.size) }
+  }
+
+  expect sizes_seen.has_all(Set.of([2, 3, 4, 5, 6, 7, 8]))
+}
