@@ -7,4 +7,5 @@ limits src/main.stet
 
   // One file says which rows a statement can reach. Plain SQL can reach any.
   only src/access may use server/tables
+  only src/matching, src/proposal_store may use src/access.all_listings, src/access.all_proposals, src/access.all_legs
   nobody may use db.unchecked

@@ -42,3 +42,33 @@ pub data PublicListing is Json, Row {
 pub fn open_listings() -> sql.Rows<PublicListing> {
   Listings.whole().any_owner_read<PublicListing>("status = 'open'")
 }
+
+// ## Proposals
+
+pub type Proposals {}
+
+Proposals is tables.Shared {
+  name = "proposal"
+  fixed = ["ring", "created_at"]
+}
+
+pub type Legs {}
+
+Legs is tables.Shared {
+  name = "leg"
+  fixed = ["proposal_id", "position", "listing_id", "giver_id", "receiver_id", "city"]
+}
+
+// ## With no caller
+// package.stet says which modules may call these.
+
+pub type MatchingSchedule {}
+MatchingSchedule is tables.Shared { name = "matching_schedule" }
+
+pub fn all_listings() -> sql.Writable<Listings, sql.Everyone> { Listings.whole().shared() }
+pub fn all_proposals() -> sql.Writable<Proposals, sql.Everyone> { Proposals.rows() }
+pub fn all_legs() -> sql.Writable<Legs, sql.Everyone> { Legs.rows() }
+
+pub fn matching_schedule() -> sql.Writable<MatchingSchedule, sql.Everyone> {
+  MatchingSchedule.rows()
+}

@@ -1,5 +1,6 @@
 // The tables, and the rules that the database itself keeps.
 import server/db
+import server/db_rules
 import server/idempotency_sql
 import server/jobs_sql
 import server/members_sql
@@ -35,6 +36,61 @@ pub Migrations is db.Schema {
           created_at timestamptz not null default now());
         create index listing_by_member on listing (member_id, id);
         create index open_listing on listing (id) where status = 'open'
+        """,
+    ),
+    // `ring` has the listings in the order of their wants, from the oldest. So a ring has one
+    // spelling, and the unique key keeps it from being offered twice.
+    db.step(
+      "create_proposal",
+      """
+        create table proposal (
+          id bigserial primary key,
+          ring bigint[] not null constraint ring_is_offered_once unique,
+          status text not null,
+          is_live boolean not null
+            generated always as (status in ('pending', 'agreed', 'disputed')) stored,
+          deadline timestamptz,
+          created_at timestamptz not null default now(),
+          constraint ring_begins_with_oldest check (cardinality(ring) >= 2 and ring[1] < all (ring[2:])),
+          unique (id, is_live));
+        create index proposal_by_first_listing on proposal ((ring[1]));
+        create index proposal_by_deadline on proposal (deadline, id) where deadline is not null
+        """,
+    ),
+    // A leg is one item's handover. Its foreign key keeps `is_live` equal to its proposal's.
+    db.step(
+      "create_leg",
+      """
+        create table leg (
+          proposal_id bigint not null,
+          is_live boolean not null default true,
+          position integer not null,
+          listing_id bigint not null references listing,
+          giver_id text not null,
+          receiver_id text not null check (receiver_id <> giver_id),
+          city text not null,
+          answer text not null default 'waiting',
+          primary key (proposal_id, listing_id),
+          foreign key (proposal_id, is_live) references proposal (id, is_live) on update cascade,
+          constraint member_gives_once unique (proposal_id, giver_id),
+          constraint member_receives_once unique (proposal_id, receiver_id),
+          constraint receiver_also_gives foreign key (proposal_id, receiver_id)
+            references leg (proposal_id, giver_id) deferrable initially deferred);
+        create unique index item_in_one_live_proposal on leg (listing_id) where is_live;
+        create index leg_by_giver on leg (giver_id, proposal_id)
+        """,
+    ),
+    db_rules.always(
+      "reserved_while_in_live_proposal",
+      "listing",
+      "(status = 'reserved') = exists (select 1 from leg where listing_id = listing.id and is_live)",
+    ),
+    db.step(
+      "create_matching_schedule",
+      """
+        create table matching_schedule (id integer primary key, due_at timestamptz not null);
+        create index matching_by_time on matching_schedule (due_at, id);
+        insert into matching_schedule values (1, now())
         """,
     ),
   ]

@@ -13,10 +13,12 @@ import server/session_sql
 import ./accounts
 import ./database
 import ./listing_routes
+import ./matching
 
-fn add_routes(edit router: http.Router<Text>) {
+fn add_routes(edit router: http.Router<Text>, matching_settings: matching.Settings) {
   accounts.add_routes(edit router)
   listing_routes.add_routes(edit router)
+  router.background(() => matching.run(matching_settings))
   router.health("/healthz", () => true)
 }
 
@@ -24,6 +26,7 @@ fn main() {
   system.private_file_modes()
   host = settings.host("HOST") else "127.0.0.1"
   port = settings.port("PORT") else 8080
+  matching_settings = matching.read_settings()
   http_config = http.Config { max_body: 65_536 }
 
   // Check the settings first, since a migration can't be undone.
@@ -42,7 +45,7 @@ fn main() {
         http_config,
         request => members_sql.identify_caller(request, database.accounts),
         http.json_errors,
-        add_routes,
+        (edit router: http.Router<Text>) => add_routes(edit router, matching_settings),
       )
     }
   })

@@ -1,17 +1,21 @@
 // These tests run the real server beside an empty database, on a simulated network and clock.
 import json
 import keys { FakeKeys }
+import sql
 import tasks
 import server/db { Schema }
-import server/scenarios { Reply, TestClient, anonymous, as_user }
+import server/scenarios { Reply, TestClient, anonymous, as_user, becomes_true, wait }
 import server/test_db
+import ./proposal_store
 
 with scenarios
 
 // The test database accepts any client, so its password is empty.
 with Keys, KeyChecks = FakeKeys.with_keys([("DATABASE_URL", "".bytes)])
 
-fn with_server(scene: fn()) { test_db.run(main, database.Migrations.steps, scene) }
+fn with_server(scene: fn()) {
+  test_db.run(main, database.Migrations.steps, settings: ["MATCH_EVERY_SECONDS=5"], scene)
+}
 
 fn login_of(name: Str) -> Text {
   json.object().put("name", name).put("password", "{name} has a password").finish()
@@ -131,5 +135,99 @@ test "only its owner changes, pauses, resumes or withdraws a listing" {
 
     expect ada.delete(path).text_at("status") == "withdrawn"
     expect ada.post("{path}/resume", "").status() == 409 and bayo.get(path).status() == 404
+  })
+}
+
+// ## Matching
+
+fn wait_for_round() { wait(6s) }
+
+// Returns the first column of each row.
+fn column(query: Sql) -> List<Text> {
+  test_db.rows(query).map(row => row[0] else panic("the query returned a null"))
+}
+
+// Each proposal's listings and status, as in "1 2 3 pending".
+fn proposals() -> List<Text> {
+  column("select array_to_string(ring, ' ') || ' ' || status from proposal order by id")
+}
+
+fn listing_statuses() -> Text { column("select status from listing order by id").join(" ") }
+
+// The ring from the spec. On a new database its listings are 1, 2 and 3, and its proposal is 1.
+fn list_triangle() -> (TestClient, TestClient, TestClient) {
+  (ada, bayo, chidi) = (join("ada"), join("bayo"), join("chidi"))
+  _ = list(ada, "phone", "bicycle", "lagos kano")
+  _ = list(bayo, "bicycle", "generator", "jos lagos")
+  _ = list(chidi, "generator", "phone", "kano jos")
+  (ada, bayo, chidi)
+}
+
+fn propose_triangle() -> (TestClient, TestClient, TestClient) {
+  members = list_triangle()
+  wait_for_round()
+  expect proposals() == ["1 2 3 pending"]
+  members
+}
+
+test "a ring is proposed, and its items join no other" {
+  with_server(() => {
+    (ada, _, _) = propose_triangle()
+    expect column("select city from leg order by position") == ["kano", "lagos", "jos"]
+
+    _ = list(join("dayo"), "bicycle", "phone")
+    wait_for_round()
+    expect proposals() == ["1 2 3 pending"]
+    expect listing_statuses() == "reserved reserved reserved open"
+    expect ada.put("/listings/1/terms", `{"wants":["fan"],"cities":["jos"]}`).status() == 409
+    expect ada.post("/listings/1/resume", "").status() == 409
+  })
+}
+
+test "a paused listing waits, and then a direct swap comes before the ring" {
+  with_server(() => {
+    (ada, bayo) = (join("ada"), join("bayo"))
+    expect ada.post("/listings/{list(ada, "phone", "bicycle")}/pause", "").status() == 200
+    _ = list(bayo, "bicycle", "generator")
+    _ = list(join("chidi"), "generator", "phone")
+    _ = list(join("dayo"), "bicycle", "phone")
+    wait_for_round()
+    expect proposals().is_empty()
+
+    expect ada.post("/listings/1/resume", "").status() == 200
+    wait_for_round()
+    expect proposals() == ["1 4 pending"]
+  })
+}
+
+test "a ring that has gone stale since the search isn't proposed" {
+  test_db.run(main, database.Migrations.steps, settings: ["MATCH_EVERY_SECONDS=3600"], () => {
+    wait(2s)  // The first round is over, and the next is an hour away.
+    (ada, _, _) = list_triangle()
+    with db.Pool = db.new_pool(), Db = test_db.of_scene() {
+      expect ada.post("/listings/1/pause", "").status() == 200
+      expect not propose([1, 2, 3])
+      expect ada.post("/listings/1/resume", "").status() == 200
+      expect ada.put("/listings/1/terms", `{"wants":["bicycle"],"cities":["lagos"]}`).status()
+        == 200
+      expect not propose([1, 2, 3])
+      expect ada.put("/listings/1/terms", `{"wants":["bicycle"],"cities":["jos"]}`).status() == 200
+
+      // Two rings that share items are tried at once, as by a server that has outlived its lease.
+      _ = list(join("dayo"), "bicycle", "generator", "jos")
+      expect tasks.map_index(2, i => propose([1, 2 + 2 * i, 3])).count(is_made => is_made) == 1
+    }
+  })
+}
+
+fn propose(key: List<Int>) -> Bool { db.transaction(tx => proposal_store.propose(edit tx, key)) }
+
+test "a crash during a round leaves one whole proposal" {
+  set_time_limit(120s)
+  with_server(() => {
+    _ = list_triangle()
+    simulate(only: [:crash, :lost_reply], () => wait_for_round())
+    expect becomes_true(2m, () => not proposals().is_empty())
+    expect proposals() == ["1 2 3 pending"] and listing_statuses() == "reserved reserved reserved"
   })
 }

@@ -2,11 +2,13 @@
 //
 // A ring is written in the order of its wants: each listing's owner receives the next listing's
 // item, and the last owner receives the first.
+import sql { Row }
 import ./catalog { City }
 import ./listing { Listing }
 
 // One item passing from its owner to the member who asked for it.
 pub data Handover { listing_id: Int, giver_id: Text, receiver_id: Text, city: City }
+pub Handover is Row
 
 spec fn receiver_of(ring: [Listing], at: Int) -> Listing {
   require 0 <= at < ring.size

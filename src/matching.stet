@@ -1,0 +1,92 @@
+// The background work that turns open listings into proposals. It goes in rounds, so that a ring is
+// chosen from among all that are possible, and isn't just the first to appear.
+import cores
+import error
+import settings
+import sql { Row }
+import tasks
+import server/db { Tx }
+import server/jobs
+import server/jobs_sql
+import ./access
+import ./listing { Listing }
+import ./proposal_store
+import ./search { RingKey }
+
+pub data Settings { max_ring_size: Size, pause: Duration }
+
+pub fn read_settings() -> Settings {
+  Settings {
+    max_ring_size: settings.int("MAX_RING_SIZE", 2, 12) else 8,
+    pause: Duration.from_seconds(settings.int("MATCH_EVERY_SECONDS", 1, 86_400) else 60),
+  }
+}
+
+// The one row that says when the next round is due. Its lease lets one server at a time run it.
+data Schedule is Row { id: Int }
+
+pub fn run(given: Settings) {
+  jobs_sql.run_due(
+    "matching",
+    () => access.matching_schedule(),
+    "due_at",
+    once_per: "due_at",
+    begin_round,
+    _ => run_round(given.max_ring_size),
+    (tx, _, proposed) => finish_round(edit tx, proposed, given.pause),
+    jobs.Options {
+      waits: [1s, 10s, 1m],
+      try_timeout: 30m,
+      limits: tasks.Limits { cpu: :total(10m) },
+    },
+  )
+}
+
+// A round is safe to repeat, so it doesn't matter if the last one was cut short.
+fn begin_round(edit _tx: Tx, schedule: Schedule, _was_cut_short: Bool) -> Int? { schedule.id }
+
+// Returns how many proposals it made. Each is saved by itself, so a round that's cut short keeps
+// its best rings, and the next one finds the rest.
+fn run_round(max_ring_size: Size) -> Int {
+  (listings, offered) = (open_listings(), offered_rings())
+  rings = cores.compute(() => search.find_rings(listings, offered, max_ring_size))
+    else fail error.unavailable("the search for rings was canceled")
+
+  var proposed = 0
+  for key in rings {
+    if db.transaction(tx => proposal_store.propose(edit tx, key)) { proposed += 1 }
+  }
+
+  proposed
+}
+
+fn open_listings() -> List<Listing> {
+  var listings = List<Listing>()
+  db.each_batch<Listing>(
+    "select id, member_id, category, wants, cities from {access.all_listings()} where status = 'open'",
+    batch => listings.append(batch),
+  )
+
+  listings
+}
+
+data Offered is Row { ring: RingKey }
+
+// A ring can only turn up again if its first listing is open.
+fn offered_rings() -> Set<RingKey> {
+  var rings = Set<RingKey>()
+  db.each_batch<Offered>(
+    """
+      select ring from {access.all_proposals()}
+      where ring[1] in (select id from {access.all_listings()} where status = 'open')
+      """,
+    batch => rings.extend(batch.map(offered => copy offered.ring)),
+  )
+
+  rings
+}
+
+fn finish_round(edit tx: Tx, proposed: Int, pause: Duration) {
+  tx.execute("update {access.matching_schedule()} set due_at = now() + {pause}")
+  if proposed > 0 { tx.log_after_commit("proposed {proposed} rings") }
+}
