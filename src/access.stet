@@ -59,6 +59,12 @@ Legs is tables.Shared {
   fixed = ["proposal_id", "position", "listing_id", "giver_id", "receiver_id", "city"]
 }
 
+pub fn proposals_of(member: SignedIn<Text>) -> sql.Rows<Proposals> {
+  Proposals.rows()
+    .where("id in (select leg.proposal_id from {Legs.rows()} where leg.giver_id = {member.id})")
+    .read_only()
+}
+
 // ## With no caller
 // package.stet says which modules may call these.
 

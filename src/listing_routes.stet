@@ -11,6 +11,7 @@ import server/verbs { Verbs }
 import ./access { Listings, PublicListing }
 import ./catalog { Category, City }
 import ./listing { ListingStatus }
+import ./proposal_store
 
 pub fn add_routes(edit router: http.Router<Text>) {
   router.read("GET /catalog", show_catalog)
@@ -129,6 +130,7 @@ fn resume(member: SignedIn<Text>, edit tx: Tx, id: Int) -> OwnListing {
 }
 
 fn withdraw(member: SignedIn<Text>, edit tx: Tx, id: Int) -> OwnListing {
+  proposal_store.refuse_for_listing(member, edit tx, id)
   set_status(member, edit tx, id, :withdrawn)
 }
 

@@ -14,10 +14,12 @@ import ./accounts
 import ./database
 import ./listing_routes
 import ./matching
+import ./proposal_routes
 
 fn add_routes(edit router: http.Router<Text>, matching_settings: matching.Settings) {
   accounts.add_routes(edit router)
   listing_routes.add_routes(edit router)
+  proposal_routes.add_routes(edit router)
   router.background(() => matching.run(matching_settings))
   router.health("/healthz", () => true)
 }

@@ -4,7 +4,7 @@ import keys { FakeKeys }
 import sql
 import tasks
 import server/db { Schema }
-import server/scenarios { Reply, TestClient, anonymous, as_user, becomes_true, wait }
+import server/scenarios { Reply, TestClient, anonymous, as_user, becomes_true, kill, start, wait }
 import server/test_db
 import ./proposal_store
 
@@ -229,5 +229,102 @@ test "a crash during a round leaves one whole proposal" {
     simulate(only: [:crash, :lost_reply], () => wait_for_round())
     expect becomes_true(2m, () => not proposals().is_empty())
     expect proposals() == ["1 2 3 pending"] and listing_statuses() == "reserved reserved reserved"
+  })
+}
+
+// ## Answers
+
+fn act(member: TestClient, action: Str, proposal_id: Int = 1) -> Reply {
+  member.post("/proposals/{proposal_id}/{action}", "")
+}
+
+test "each member sees what they'd give and receive, and nobody else sees or answers it" {
+  with_server(() => {
+    (ada, _, _) = propose_triangle()
+    expect ids_in(ada.get("/proposals?status=pending")) == [1]
+    expect ids_in(ada.get("/proposals?status=agreed")).is_empty()
+    seen = ada.get("/proposals/1")
+    expect seen.text_at("you_give.category") == "phone" and seen.text_at("you_give.city") == "kano"
+    expect seen.text_at("you_receive.category") == "bicycle"
+    expect seen.text_at("you_receive.city") == "lagos" and seen.int_at("ring.size") == 3
+    expect seen.text_at("deadline").starts_with("2027-03-03T09:00")
+
+    dayo = join("dayo")
+    expect ids_in(dayo.get("/proposals")).is_empty() and dayo.get("/proposals/1").status() == 404
+    expect act(dayo, "accept").status() == 404 and act(dayo, "refuse").status() == 404
+    expect dayo.delete("/listings/1").status() == 404
+    expect proposals() == ["1 2 3 pending"]
+  })
+}
+
+test "a swap is agreed once everyone accepts, and then nobody can back out alone" {
+  with_server(() => {
+    (ada, bayo, chidi) = propose_triangle()
+    for member in [ada, ada, bayo] { expect act(member, "accept").text_at("status") == "pending" }
+    expect chidi.get("/proposals/1").text_at("you_receive.answer") == "accepted"
+    expect act(chidi, "accept").text_at("status") == "agreed"
+    expect act(ada, "refuse").text_at("code") == "not_pending"
+    expect ada.delete("/listings/1").status() == 409
+    expect listing_statuses() == "reserved reserved reserved"
+  })
+}
+
+test "one refusal frees every item for other rings, but not for that one" {
+  with_server(() => {
+    (ada, bayo, _) = propose_triangle()
+    expect act(bayo, "refuse").text_at("status") == "refused"
+    expect listing_statuses() == "open open open" and act(ada, "accept").status() == 409
+
+    // Other cities and a restart don't make it a new ring.
+    terms = `{"wants":["bicycle"],"cities":["jos"]}`
+    expect ada.put("/listings/1/terms", terms).status() == 200
+    kill()
+    start([])
+    wait(1m)
+    expect proposals() == ["1 2 3 refused"]
+
+    _ = list(join("dayo"), "bicycle", "generator", "jos")
+    wait_for_round()
+    expect proposals() == ["1 2 3 refused", "1 4 3 pending"]
+
+    // A late answer to the old proposal doesn't free the new one's items.
+    expect act(ada, "refuse").status() == 409
+    expect listing_statuses() == "reserved open reserved reserved"
+  })
+}
+
+test "withdrawing an item refuses its proposal" {
+  with_server(() => {
+    (_, bayo, _) = propose_triangle()
+    expect bayo.delete("/listings/2").text_at("status") == "withdrawn"
+    expect proposals() == ["1 2 3 refused"] and listing_statuses() == "open withdrawn open"
+  })
+}
+
+test "members who all accept at once are all counted" {
+  with_server(() => {
+    (ada, bayo, chidi) = propose_triangle()
+    members = [ada, bayo, chidi]
+    replies = simulate(only: [], () => tasks.map_index(3, i => act(members[i], "accept")))
+    expect replies.map(reply => reply.text_at("status")).sorted()
+      == ["agreed", "pending", "pending"]
+    expect proposals() == ["1 2 3 agreed"]
+  })
+}
+
+test "when the last acceptance races a refusal, just one of them wins" {
+  with_server(() => {
+    (ada, bayo, chidi) = propose_triangle()
+    for member in [ada, bayo] { expect act(member, "accept").status() == 200 }
+    statuses = simulate(only: [], () => tasks.map_index(2, i => {
+      if i == 0 { act(chidi, "accept").status() } else { act(ada, "refuse").status() }
+    }))
+
+    if statuses == [200, 409] {
+      expect proposals() == ["1 2 3 agreed"] and listing_statuses() == "reserved reserved reserved"
+    } else {
+      expect statuses == [409, 200]
+      expect proposals() == ["1 2 3 refused"] and listing_statuses() == "open open open"
+    }
   })
 }

@@ -24,6 +24,7 @@ pub Answer is Row
 
 // One member's item on its way around the ring, and that member's answer.
 pub data Leg { handover: Handover, answer: Answer = :waiting }
+pub Leg is Row
 
 pub type Rejection = not_in_ring | not_pending | too_late
 

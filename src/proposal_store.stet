@@ -1,9 +1,13 @@
 // Loads and saves proposals, and keeps their listings' statuses in step with them.
+import error
+import json { Json }
 import sql { Row }
 import server/db { Tx }
+import server/http { SignedIn }
 import ./access
+import ./catalog { Category }
 import ./listing { Listing }
-import ./proposal { Proposal }
+import ./proposal { Answer, Leg, Proposal, Rejection, Status }
 import ./ring
 import ./search { RingKey }
 
@@ -38,4 +42,93 @@ pub fn propose(edit tx: Tx, key: RingKey) -> Bool {
   _ = tx.insert_all(access.all_legs(), legs)
   tx.execute("update {access.all_listings()} set status = 'reserved' where id = any({key})")
   true
+}
+
+// Where a proposal stands.
+pub data Standing is Json, Row { id: Int, status: Status, deadline: Moment? }
+
+// Applies one of a proposal's rules for a member. Anyone outside its ring gets 404.
+pub fn change_as(
+  member: SignedIn<Text>,
+  edit tx: Tx,
+  id: Int,
+  rule: pure fn(edit Proposal) fails Rejection,
+) -> Standing {
+  _ = error.found(tx.find<Standing>(access.proposals_of(member), id))
+  change(edit tx, id, rule)
+}
+
+// Every change to a proposal goes through here. It locks the proposal first, so that members who
+// answer at once take turns.
+fn change(edit tx: Tx, id: Int, rule: pure fn(edit Proposal) fails Rejection) -> Standing {
+  stored = error.found(tx.find_for_update<Standing>(access.all_proposals(), id))
+  legs = tx.all<Leg>("select * from {access.all_legs()} where proposal_id = {id} order by position")
+  before = Proposal.restore(stored.status, stored.deadline, legs)
+    else panic("a stored proposal was made by its rules")
+
+  var after = copy before
+  rule(edit after) catch rejection { fail to_error(rejection) }
+  save(edit tx, id, before, after)
+  Standing { id, status: after.status, deadline: after.deadline }
+}
+
+fn save(edit tx: Tx, id: Int, before: Proposal, after: Proposal) {
+  tx.must_change("""
+    update {access.all_proposals()} set status = {after.status}, deadline = {after.deadline}
+    where id = {id}
+    """)
+
+  // The items are let go once, as it ends. After that they may belong to another proposal.
+  has_just_ended = before.status.is_live and not after.status.is_live
+  for at, leg in after.legs {
+    listing_id = leg.handover.listing_id
+    if leg != before.legs[at] {
+      tx.must_change("""
+        update {access.all_legs()} set answer = {leg.answer}
+        where proposal_id = {id} and listing_id = {listing_id}
+        """)
+    }
+
+    if has_just_ended {
+      tx.must_change(
+        "update {access.all_listings()} set status = {after.listing_status(leg)} where id = {listing_id}"
+      )
+    }
+  }
+}
+
+fn to_error(rejection: Rejection) -> error.Error {
+  match rejection {
+    :not_in_ring => error.not_found()
+    :not_pending => error.conflict("This proposal isn't waiting for answers.", code: "not_pending")
+    :too_late => error.conflict("This proposal's deadline has passed.", code: "too_late")
+  }
+}
+
+// Withdrawing an item refuses its live proposal, if it has one.
+pub fn refuse_for_listing(member: SignedIn<Text>, edit tx: Tx, listing_id: Int) {
+  id = tx.one<Int>("""
+    select proposal_id from {access.all_legs()}
+    where listing_id = {listing_id} and is_live and giver_id = {member.id}
+    """)
+    else return
+
+  _ = change(edit tx, id, proposal => proposal.refuse(member.id))
+}
+
+pub data DescribedLeg is Row {
+  handover: ring.Handover,
+  answer: Answer,
+  title: Text,
+  description: Text,
+  category: Category,
+}
+
+// Returns a proposal's legs in the ring's order. The caller has to check who may see them.
+pub fn describe_legs(edit tx: Tx, id: Int) -> List<DescribedLeg> {
+  tx.all<DescribedLeg>("""
+    select leg.*, listing.title, listing.description, listing.category
+    from {access.all_legs()} join {access.all_listings()} on listing.id = leg.listing_id
+    where leg.proposal_id = {id} order by leg.position
+    """)
 }
