@@ -93,5 +93,9 @@ pub Migrations is db.Schema {
         insert into matching_schedule values (1, now())
         """,
     ),
+    db.step(
+      "add_leg_is_handed_over",
+      "alter table leg add is_handed_over boolean not null default false",
+    ),
   ]
 }

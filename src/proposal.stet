@@ -11,8 +11,11 @@ pub const time_to_hand_over = 24h * 14
 pub table Status | is_live: Bool {
   pending        | true
   agreed         | true
+  disputed       | true
+  completed      | false
   refused        | false
   expired        | false
+  canceled       | false
 }
 
 pub Status is Json
@@ -23,10 +26,18 @@ pub Answer is Json
 pub Answer is Row
 
 // One member's item on its way around the ring, and that member's answer.
-pub data Leg { handover: Handover, answer: Answer = :waiting }
+pub data Leg { handover: Handover, answer: Answer = :waiting, is_handed_over: Bool = false }
 pub Leg is Row
 
-pub type Rejection = not_in_ring | not_pending | too_late
+pub type Rejection =
+  | not_in_ring
+  | not_pending
+  | too_late
+  | not_under_way
+  | not_disputed
+  | own_ring
+  | unknown_item
+  | nothing_to_cancel
 
 // `deadline` is for the answers while it's pending, and then for the handovers.
 pub type Proposal {
@@ -36,11 +47,14 @@ pub type Proposal {
 }
   claim is_consistent(@status, @deadline, @legs)
 
+// No item moves until everyone has accepted, and a swap is complete only when every item has.
 fn is_consistent(status: Status, deadline: Moment?, legs: [Leg]) -> Bool {
-  match status {
-    :pending => deadline is not none and legs.all(leg => leg.answer != :refused)
-    :agreed => deadline is not none and legs.all(leg => leg.answer == :accepted)
-    :refused | :expired => deadline is none
+  has_deadline = status is :pending | :agreed
+  (deadline is not none) == has_deadline and match status {
+    :pending => legs.all(leg => leg.answer != :refused and not leg.is_handed_over)
+    :refused | :expired => legs.all(leg => not leg.is_handed_over)
+    :agreed | :disputed | :canceled => legs.all(leg => leg.answer == :accepted)
+    :completed => legs.all(leg => leg.answer == :accepted and leg.is_handed_over)
   }
 }
 
@@ -67,7 +81,9 @@ pub fn Proposal.includes(self, member: Str) -> Bool {
 
 fn Proposal.is_due(self, now: Moment) -> Bool { @deadline is some(deadline) and now >= deadline }
 
-// The member's answer is recorded, and nothing else about any leg has changed.
+// ## Answers
+
+// The member's answer is recorded, and no other answer or handover has changed.
 spec fn only_answered(before: [Leg], after: [Leg], member: Str, answer: Answer) -> Bool {
   after.size == before.size and every at in 0..before.size {
     after[at].handover == before[at].handover
@@ -124,17 +140,120 @@ pub fn Proposal.refuse(edit self, member: Str) {
   @deadline = none
 }
 
-// Does nothing before the deadline.
+// ## Handovers
+
+fn Proposal.is_under_way(self) -> Bool { @status is :agreed | :disputed }
+
+// Only an item's receiver can say that it has arrived. A dispute stays open even if every item has,
+// since one may have arrived broken.
+pub fn Proposal.confirm_receipt(edit self, member: Str) {
+  claim succeeds == ((old self).includes(member) and old @status is :agreed | :disputed)
+  claim if fails { self == old self }
+  claim @legs.size == (old @legs).size
+  claim if succeeds {
+    every at, before in old @legs {
+      @legs[at].handover == before.handover
+        and @legs[at].is_handed_over
+          == (before.is_handed_over or before.handover.receiver_id == member)
+    }
+  }
+
+  claim if succeeds {
+    if old @status == :agreed and every leg in @legs { leg.is_handed_over } {
+      @status == :completed
+    } else {
+      @status == old @status and @deadline == old @deadline
+    }
+  }
+
+  if not @includes(member) { fail Rejection.not_in_ring }
+  if not @is_under_way() { fail Rejection.not_under_way }
+
+  @legs = @legs.map(leg => {
+    Leg { ..leg, is_handed_over: leg.is_handed_over or leg.handover.receiver_id == member }
+  })
+
+  if @status == :agreed and @legs.all(leg => leg.is_handed_over) {
+    @status = :completed
+    @deadline = none
+  }
+}
+
+pub fn Proposal.report_failure(edit self, member: Str) {
+  claim succeeds == ((old self).includes(member) and old @status is :agreed | :disputed)
+  claim if succeeds { @status == :disputed and @legs == old @legs } else { self == old self }
+
+  if not @includes(member) { fail Rejection.not_in_ring }
+  if not @is_under_way() { fail Rejection.not_under_way }
+
+  @status = :disputed
+  @deadline = none
+}
+
+pub type Outcome = proceed | cancel
+pub Outcome is Json
+
+// A moderator settles a dispute. `handed_over` lists the items that they found to be with their
+// receivers, and replaces what the members had confirmed.
+pub fn Proposal.decide(
+  edit self,
+  moderator: Str,
+  outcome: Outcome,
+  handed_over: [Int],
+  now: Moment,
+) {
+  claim if succeeds {
+    old @status == :disputed and not (old self).includes(moderator)
+  }
+
+  claim if fails { self == old self }
+  claim @legs.size == (old @legs).size
+  claim if succeeds {
+    every at, before in old @legs {
+      @legs[at].handover == before.handover
+        and @legs[at].is_handed_over == handed_over.has(before.handover.listing_id)
+    }
+  }
+
+  claim if succeeds {
+    (@status == :canceled) == (outcome == :cancel) and @status != :disputed
+  }
+
+  if @includes(moderator) { fail Rejection.own_ring }
+  if @status != :disputed { fail Rejection.not_disputed }
+  if not handed_over.all(id => @legs.any(leg => leg.handover.listing_id == id)) {
+    fail Rejection.unknown_item
+  }
+
+  legs = @legs.map(leg => Leg { ..leg, is_handed_over: handed_over.has(leg.handover.listing_id) })
+  is_complete = legs.all(leg => leg.is_handed_over)
+  if is_complete and outcome == :cancel { fail Rejection.nothing_to_cancel }
+
+  @legs = legs
+  if outcome == :cancel {
+    @status = :canceled
+  } else if is_complete {
+    @status = :completed
+  } else {
+    @status = :agreed
+    @deadline = now + time_to_hand_over
+  }
+}
+
+// ## Deadlines and what follows
+
+// Does nothing before the deadline. Overdue handovers go to the moderators, so that no item is held
+// for ever by someone's silence.
 pub fn Proposal.pass_time(edit self, now: Moment) {
   claim @legs == old @legs
-  claim if (old @deadline) is some(deadline) and now >= deadline and old @status == :pending {
-    @status == :expired
+  claim if (old @deadline) is some(deadline) and now >= deadline {
+    @status == if old @status == :pending { :expired } else { :disputed }
   } else {
     self == old self
   }
 
-  if not @is_due(now) or @status != :pending { return }
-  @status = :expired
+  if not @is_due(now) { return }
+  @status = if @status == :pending { :expired } else { :disputed }
   @deadline = none
 }
 
@@ -142,10 +261,18 @@ pub fn Proposal.pass_time(edit self, now: Moment) {
 pub fn Proposal.listing_status(self, leg: Leg) -> ListingStatus {
   claim (result == :reserved) == @status.is_live
 
+  // An item that has changed hands is never offered again, and one that hasn't is never lost.
+  claim if @legs.has(leg) and not @status.is_live {
+    if leg.is_handed_over { result == :swapped } else { result is :open | :paused }
+  }
+
   match @status {
-    :pending | :agreed => :reserved
+    :pending | :agreed | :disputed => :reserved
+    :completed => :swapped
     :refused => :open
     // Old listings are favored, so one whose owner has gone away would hold up ring after ring.
     :expired => if leg.answer == :accepted { :open } else { :paused }
+    // After a failed swap, it's for the owner to say that they still have the item to offer.
+    :canceled => if leg.is_handed_over { :swapped } else { :paused }
   }
 }

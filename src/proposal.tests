@@ -52,3 +52,52 @@ test "a stored proposal can't be agreed without everyone's answer" {
   expect Proposal.restore(:agreed, start, proposed().legs) is none
   expect Proposal.restore(:agreed, start, agreed().legs) is not none
 }
+
+test "a swap is complete when every receiver has confirmed, and not before it's agreed" {
+  var early = proposed(), proposal = agreed()
+  expect early.confirm_receipt("ada") fails :not_under_way
+  expect early.report_failure("ada") fails :not_under_way
+
+  for member in ["ada", "ada", "bayo"] { proposal.confirm_receipt(member) }
+  expect proposal.legs.map(leg => leg.is_handed_over) == [false, true, true]
+  proposal.confirm_receipt("chidi")
+  expect proposal.status == :completed
+  expect proposal.listing_statuses() == [:swapped, :swapped, :swapped]
+}
+
+fn disputed() -> Proposal {
+  var proposal = agreed()
+  proposal.confirm_receipt("ada")
+  proposal.report_failure("chidi")
+  proposal
+}
+
+test "overdue handovers go to the moderators, who can allow more time" {
+  var proposal = agreed()
+  proposal.pass_time(start + 24h * 14 - 1ms)
+  expect proposal.status == :agreed
+  proposal.pass_time(start + 24h * 14)
+  expect proposal.status == :disputed
+
+  proposal.decide("mo", :proceed, [2], start + 24h * 15)
+  expect proposal.status == :agreed and proposal.deadline == some(start + 24h * 29)
+}
+
+test "a canceled swap closes just the items that the moderator found to have moved" {
+  var proposal = disputed()
+  proposal.decide("mo", :cancel, [3], start)
+  expect proposal.listing_statuses() == [:paused, :paused, :swapped]
+  expect proposal.decide("mo", :proceed, [], start) fails :not_disputed
+}
+
+test "a dispute ends only by an outside moderator's decision that makes sense" {
+  var proposal = disputed()
+  for member in ["bayo", "chidi"] { proposal.confirm_receipt(member) }
+  expect proposal.status == :disputed
+  expect proposal.decide("ada", :cancel, [], start) fails :own_ring
+  expect proposal.decide("mo", :cancel, [4], start) fails :unknown_item
+  expect proposal.decide("mo", :cancel, [1, 2, 3], start) fails :nothing_to_cancel
+
+  proposal.decide("mo", :proceed, [3, 2, 1], start)
+  expect proposal.status == :completed
+}

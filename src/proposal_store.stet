@@ -84,7 +84,7 @@ fn save(edit tx: Tx, id: Int, before: Proposal, after: Proposal) {
     listing_id = leg.handover.listing_id
     if leg != before.legs[at] {
       tx.must_change("""
-        update {access.all_legs()} set answer = {leg.answer}
+        update {access.all_legs()} set answer = {leg.answer}, is_handed_over = {leg.is_handed_over}
         where proposal_id = {id} and listing_id = {listing_id}
         """)
     }
@@ -102,6 +102,12 @@ fn to_error(rejection: Rejection) -> error.Error {
     :not_in_ring => error.not_found()
     :not_pending => error.conflict("This proposal isn't waiting for answers.", code: "not_pending")
     :too_late => error.conflict("This proposal's deadline has passed.", code: "too_late")
+    :not_under_way => error.conflict("This swap isn't under way.", code: "not_under_way")
+    :not_disputed => error.conflict("This swap isn't in dispute.", code: "not_disputed")
+    :own_ring => error.forbidden("Another moderator has to decide about your own ring.")
+    :unknown_item => error.bad_request("That item isn't in this ring.", code: "unknown_item")
+    :nothing_to_cancel =>
+      error.conflict("Every item has been handed over.", code: "nothing_to_cancel")
   }
 }
 
