@@ -4,6 +4,7 @@
 import json { Json }
 import sql { Row }
 import server/http { SignedIn }
+import server/jobs_sql
 import server/row_ids
 import server/tables
 import ./catalog { Category, City }
@@ -77,4 +78,8 @@ pub fn all_legs() -> sql.Writable<Legs, sql.Everyone> { Legs.rows() }
 
 pub fn matching_schedule() -> sql.Writable<MatchingSchedule, sql.Everyone> {
   MatchingSchedule.rows()
+}
+
+pub fn proposal_deadlines() -> jobs_sql.Times<Proposals, tables.Nobody> {
+  jobs_sql.times(Proposals.whole(), "deadline", key: "id")
 }

@@ -15,12 +15,14 @@ import ./database
 import ./listing_routes
 import ./matching
 import ./proposal_routes
+import ./proposal_store
 
 fn add_routes(edit router: http.Router<Text>, matching_settings: matching.Settings) {
   accounts.add_routes(edit router)
   listing_routes.add_routes(edit router)
   proposal_routes.add_routes(edit router)
   router.background(() => matching.run(matching_settings))
+  router.background(proposal_store.watch_deadlines)
   router.health("/healthz", () => true)
 }
 

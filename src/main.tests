@@ -6,7 +6,6 @@ import tasks
 import server/db { Schema }
 import server/scenarios { Reply, TestClient, anonymous, as_user, becomes_true, kill, start, wait }
 import server/test_db
-import ./proposal_store
 
 with scenarios
 
@@ -326,5 +325,72 @@ test "when the last acceptance races a refusal, just one of them wins" {
       expect statuses == [409, 200]
       expect proposals() == ["1 2 3 refused"] and listing_statuses() == "open open open"
     }
+  })
+}
+
+// ## Deadlines and handovers
+
+// Time passes quickest while the server is off.
+fn stop_for(duration: Duration) {
+  kill()
+  wait(duration)
+  start([])
+  wait(2s)
+}
+
+fn agree_on_triangle() -> (TestClient, TestClient, TestClient) {
+  (ada, bayo, chidi) = propose_triangle()
+  for member in [ada, bayo, chidi] { expect act(member, "accept").status() == 200 }
+  (ada, bayo, chidi)
+}
+
+test "a proposal expires at its deadline, and isn't offered again" {
+  with_server(() => {
+    (ada, bayo, chidi) = propose_triangle()
+    expect act(ada, "accept").status() == 200
+    stop_for(48h - 20s)
+    expect act(bayo, "accept").text_at("status") == "pending"
+    wait(20s)
+    expect act(chidi, "accept").status() == 409
+    expect proposals() == ["1 2 3 expired"] and listing_statuses() == "open open paused"
+
+    expect chidi.post("/listings/3/resume", "").status() == 200
+    wait_for_round()
+    expect proposals() == ["1 2 3 expired"] and listing_statuses() == "open open open"
+  })
+}
+
+test "a swap is completed when each member has confirmed what they received" {
+  with_server(() => {
+    (ada, bayo, chidi) = agree_on_triangle()
+    stop_for(72h)  // The deadline for answers no longer matters.
+    expect act(join("dayo"), "received").status() == 404
+    expect act(ada, "received").text_at("status") == "agreed"
+    expect bayo.get("/proposals/1").json_at("you_give.is_handed_over") == "true"
+    expect bayo.get("/proposals/1").json_at("you_receive.is_handed_over") == "false"
+
+    members = [bayo, chidi]
+    expect tasks.map_index(2, i => act(members[i], "received").status()) == [200, 200]
+    expect proposals() == ["1 2 3 completed"] and listing_statuses() == "swapped swapped swapped"
+    expect ada.post("/listings/1/resume", "").status() == 409
+    expect not ada.get("/proposals/1").contains("Call about")
+  })
+}
+
+test "contact details are shown once everyone has accepted, and only to those who meet" {
+  with_server(() => {
+    members = [join("ada"), join("bayo"), join("chidi"), join("dayo")]
+    items = ["phone", "bicycle", "generator", "fan"]
+    for i, member in members { _ = list(member, items[i], items[(i + 1) % 4]) }
+    wait_for_round()
+    for member in members {
+      expect not members[0].get("/proposals/1").contains("Call about")
+      expect act(member, "accept").status() == 200
+    }
+
+    seen = members[0].get("/proposals/1")
+    expect seen.text_at("you_receive.contact") == "Call about the bicycle"
+    expect seen.text_at("ring.3.contact") == "Call about the fan"
+    expect not seen.contains("Call about the generator")
   })
 }

@@ -142,7 +142,7 @@ pub fn Proposal.refuse(edit self, member: Str) {
 
 // ## Handovers
 
-fn Proposal.is_under_way(self) -> Bool { @status is :agreed | :disputed }
+pub fn Status.is_under_way(self) -> Bool { self is :agreed | :disputed }
 
 // Only an item's receiver can say that it has arrived. A dispute stays open even if every item has,
 // since one may have arrived broken.
@@ -167,7 +167,7 @@ pub fn Proposal.confirm_receipt(edit self, member: Str) {
   }
 
   if not @includes(member) { fail Rejection.not_in_ring }
-  if not @is_under_way() { fail Rejection.not_under_way }
+  if not @status.is_under_way() { fail Rejection.not_under_way }
 
   @legs = @legs.map(leg => {
     Leg { ..leg, is_handed_over: leg.is_handed_over or leg.handover.receiver_id == member }
@@ -184,7 +184,7 @@ pub fn Proposal.report_failure(edit self, member: Str) {
   claim if succeeds { @status == :disputed and @legs == old @legs } else { self == old self }
 
   if not @includes(member) { fail Rejection.not_in_ring }
-  if not @is_under_way() { fail Rejection.not_under_way }
+  if not @status.is_under_way() { fail Rejection.not_under_way }
 
   @status = :disputed
   @deadline = none

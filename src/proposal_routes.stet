@@ -6,8 +6,8 @@ import server/http { SignedIn }
 import server/owned
 import server/verbs { Verbs }
 import ./access
-import ./catalog { Category, City }
-import ./proposal { Answer, Status }
+import ./item_view { ItemView }
+import ./proposal { Status }
 import ./proposal_store { Standing }
 
 pub fn add_routes(edit router: http.Router<Text>) {
@@ -15,6 +15,7 @@ pub fn add_routes(edit router: http.Router<Text>) {
   router.query("GET /proposals/:id", show)
   router.change("POST /proposals/:id/accept", accept)
   router.change("POST /proposals/:id/refuse", refuse)
+  router.change("POST /proposals/:id/received", confirm_receipt)
 }
 
 data Filter is http.Query { status: Status? = none }
@@ -23,16 +24,6 @@ fn list(member: SignedIn<Text>, filter: Filter, paging: owned.Wanted<100>) -> Pa
   var rows = access.proposals_of(member)
   if filter.status is some(status) { rows = rows.where("status = {status}") }
   db.page<Standing>(rows, "id desc", paging.page())
-}
-
-// An item, where it's handed over, and its owner's answer.
-data ItemView is Json {
-  listing_id: Int,
-  title: Text,
-  description: Text,
-  category: Category,
-  city: City,
-  answer: Answer,
 }
 
 data ProposalView is Json {
@@ -47,20 +38,13 @@ data ProposalView is Json {
 fn show(member: SignedIn<Text>, edit tx: Tx, id: Int) -> ProposalView {
   standing = error.found(tx.find<Standing>(access.proposals_of(member), id))
   legs = proposal_store.describe_legs(edit tx, id)
-  ring = legs.map(leg => ItemView {
-    listing_id: leg.handover.listing_id,
-    title: leg.title,
-    description: leg.description,
-    category: leg.category,
-    city: leg.handover.city,
-    answer: leg.answer,
-  })
-
-  given = legs.find_where(leg => leg.handover.giver_id == member.id)
+  given = legs.find_where(each => each.leg.handover.giver_id == member.id)
     else panic("a ring's member gives an item")
-  received = legs.find_where(leg => leg.handover.receiver_id == member.id)
+  received = legs.find_where(each => each.leg.handover.receiver_id == member.id)
     else panic("a ring's member receives an item")
 
+  mine = legs[given].leg.handover
+  ring = legs.map(each => item_view.for_member(each, standing.status, mine))
   ProposalView {
     id,
     status: standing.status,
@@ -72,10 +56,18 @@ fn show(member: SignedIn<Text>, edit tx: Tx, id: Int) -> ProposalView {
 }
 
 fn accept(member: SignedIn<Text>, edit tx: Tx, id: Int) -> Standing {
-  now = Clock.now()
-  proposal_store.change_as(member, edit tx, id, proposal => proposal.accept(member.id, now))
+  proposal_store.change_as(member, edit tx, id, (proposal, now) => proposal.accept(member.id, now))
 }
 
 fn refuse(member: SignedIn<Text>, edit tx: Tx, id: Int) -> Standing {
-  proposal_store.change_as(member, edit tx, id, proposal => proposal.refuse(member.id))
+  proposal_store.change_as(member, edit tx, id, (proposal, _) => proposal.refuse(member.id))
+}
+
+fn confirm_receipt(member: SignedIn<Text>, edit tx: Tx, id: Int) -> Standing {
+  proposal_store.change_as(
+    member,
+    edit tx,
+    id,
+    (proposal, _) => proposal.confirm_receipt(member.id),
+  )
 }

@@ -4,12 +4,16 @@ import json { Json }
 import sql { Row }
 import server/db { Tx }
 import server/http { SignedIn }
+import server/row
 import ./access
 import ./catalog { Category }
 import ./listing { Listing }
-import ./proposal { Answer, Leg, Proposal, Rejection, Status }
+import ./proposal { Leg, Proposal, Rejection, Status }
 import ./ring
 import ./search { RingKey }
+
+// Deadlines go by the database's clock, which all servers and their jobs share.
+fn now_in(edit tx: Tx) -> Moment { row.required(tx.one<Moment>("select now()")) }
 
 data NewLeg is Row { proposal_id: Int, position: Int, handover: ring.Handover }
 
@@ -24,7 +28,7 @@ pub fn propose(edit tx: Tx, key: RingKey) -> Bool {
 
   if listings.size != key.size { return false }
   handovers = ring.plan_handovers(listings) else return false
-  new = Proposal(handovers, Clock.now())
+  new = Proposal(handovers, now_in(edit tx))
 
   id = tx.execute_one<Int>("""
     insert into {access.all_proposals()} (ring, status, deadline)
@@ -52,7 +56,7 @@ pub fn change_as(
   member: SignedIn<Text>,
   edit tx: Tx,
   id: Int,
-  rule: pure fn(edit Proposal) fails Rejection,
+  rule: pure fn(edit Proposal, Moment) fails Rejection,
 ) -> Standing {
   _ = error.found(tx.find<Standing>(access.proposals_of(member), id))
   change(edit tx, id, rule)
@@ -60,14 +64,15 @@ pub fn change_as(
 
 // Every change to a proposal goes through here. It locks the proposal first, so that members who
 // answer at once take turns.
-fn change(edit tx: Tx, id: Int, rule: pure fn(edit Proposal) fails Rejection) -> Standing {
+fn change(edit tx: Tx, id: Int, rule: pure fn(edit Proposal, Moment) fails Rejection) -> Standing {
   stored = error.found(tx.find_for_update<Standing>(access.all_proposals(), id))
   legs = tx.all<Leg>("select * from {access.all_legs()} where proposal_id = {id} order by position")
   before = Proposal.restore(stored.status, stored.deadline, legs)
     else panic("a stored proposal was made by its rules")
 
   var after = copy before
-  rule(edit after) catch rejection { fail to_error(rejection) }
+  now = now_in(edit tx)
+  rule(edit after, now) catch rejection { fail to_error(rejection) }
   save(edit tx, id, before, after)
   Standing { id, status: after.status, deadline: after.deadline }
 }
@@ -111,6 +116,14 @@ fn to_error(rejection: Rejection) -> error.Error {
   }
 }
 
+// Acts on each proposal's deadline as it comes, until the server stops.
+pub fn watch_deadlines() {
+  access.proposal_deadlines().when_due((_: Text, edit tx: Tx, key: Str) => {
+    id = key.to_int() else panic("a proposal's id is an integer")
+    _ = change(edit tx, id, (proposal, now) => proposal.pass_time(now))
+  })
+}
+
 // Withdrawing an item refuses its live proposal, if it has one.
 pub fn refuse_for_listing(member: SignedIn<Text>, edit tx: Tx, listing_id: Int) {
   id = tx.one<Int>("""
@@ -119,21 +132,21 @@ pub fn refuse_for_listing(member: SignedIn<Text>, edit tx: Tx, listing_id: Int) 
     """)
     else return
 
-  _ = change(edit tx, id, proposal => proposal.refuse(member.id))
+  _ = change(edit tx, id, (proposal, _) => proposal.refuse(member.id))
 }
 
 pub data DescribedLeg is Row {
-  handover: ring.Handover,
-  answer: Answer,
+  leg: Leg,
   title: Text,
   description: Text,
   category: Category,
+  contact: Text,
 }
 
 // Returns a proposal's legs in the ring's order. The caller has to check who may see them.
 pub fn describe_legs(edit tx: Tx, id: Int) -> List<DescribedLeg> {
   tx.all<DescribedLeg>("""
-    select leg.*, listing.title, listing.description, listing.category
+    select leg.*, listing.title, listing.description, listing.category, listing.contact
     from {access.all_legs()} join {access.all_listings()} on listing.id = leg.listing_id
     where leg.proposal_id = {id} order by leg.position
     """)
