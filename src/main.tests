@@ -12,8 +12,14 @@ with scenarios
 // The test database accepts any client, so its password is empty.
 with Keys, KeyChecks = FakeKeys.with_keys([("DATABASE_URL", "".bytes)])
 
+const test_settings: [Str] = [
+  "MATCH_EVERY_SECONDS=5",
+  "ADMIN_NAME=owner",
+  "ADMIN_PASSWORD=owner has a password",
+]
+
 fn with_server(scene: fn()) {
-  test_db.run(main, database.Migrations.steps, settings: ["MATCH_EVERY_SECONDS=5"], scene)
+  test_db.run(main, database.Migrations.steps, settings: test_settings, scene)
 }
 
 fn login_of(name: Str) -> Text {
@@ -392,5 +398,32 @@ test "contact details are shown once everyone has accepted, and only to those wh
     expect seen.text_at("you_receive.contact") == "Call about the bicycle"
     expect seen.text_at("ring.3.contact") == "Call about the fan"
     expect not seen.contains("Call about the generator")
+  })
+}
+
+// ## Moderators
+
+fn member_id(name: Str) -> Text { anonymous().post("/login", login_of(name)).text_at("id") }
+
+fn add_moderator(name: Str) -> TestClient {
+  moderator = join(name)
+  expect log_in("owner").put("/moderators/{member_id(name)}", "").status() == 204
+  moderator
+}
+
+fn role_of(name: Str) -> Int { anonymous().post("/login", login_of(name)).int_at("role") }
+
+test "only an admin appoints and dismisses moderators" {
+  with_server(() => {
+    (owner, moderator, ada) = (log_in("owner"), add_moderator("musa"), join("ada"))
+    for client in [ada, moderator] {
+      expect client.put("/moderators/{member_id("ada")}", "").status() == 403
+      expect client.delete("/moderators/{member_id("musa")}").status() == 403
+    }
+
+    expect role_of("ada") == 0 and role_of("musa") == 1
+    expect owner.delete("/moderators/{member_id("musa")}").status() == 204 and role_of("musa") == 0
+    expect owner.delete("/moderators/{member_id("owner")}").status() == 403
+    expect owner.put("/moderators/nobody", "").status() == 404
   })
 }
