@@ -8,4 +8,5 @@ limits src/main.stet
   // One file says which rows a statement can reach. Plain SQL can reach any.
   only src/access may use server/tables
   only src/matching, src/proposal_store may use src/access.all_listings, src/access.all_proposals, src/access.all_legs
+  only src/dispute_routes may use src/access.all_notes
   nobody may use db.unchecked

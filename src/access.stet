@@ -3,7 +3,7 @@
 
 import json { Json }
 import sql { Row }
-import server/http { SignedIn }
+import server/http { SignedIn, Staff }
 import server/jobs_sql
 import server/row_ids
 import server/tables
@@ -66,6 +66,29 @@ pub fn proposals_of(member: SignedIn<Text>) -> sql.Rows<Proposals> {
     .read_only()
 }
 
+// ## Disputes
+
+// The proposals that are or have been in dispute, apart from the moderator's own.
+pub fn disputes_for(moderator: Staff<Text>) -> sql.Rows<Proposals> {
+  Proposals.rows()
+    .where("status = 'disputed' or id in (select note.proposal_id from {Notes.rows()})")
+    .where(
+      "id not in (select leg.proposal_id from {Legs.rows()} where leg.giver_id = {moderator.id})"
+    )
+    .read_only()
+}
+
+pub type Notes {}
+Notes is tables.Shared { name = "note" }
+
+// A member sees their own reports, and the decisions about their rings.
+pub fn notes_for(member: SignedIn<Text>) -> sql.Rows<Notes> {
+  Notes.rows()
+    .where("proposal_id in (select proposal.id from {proposals_of(member)})")
+    .where("kind = 'decision' or author_id = {member.id}")
+    .read_only()
+}
+
 // ## With no caller
 // package.stet says which modules may call these.
 
@@ -75,6 +98,7 @@ MatchingSchedule is tables.Shared { name = "matching_schedule" }
 pub fn all_listings() -> sql.Writable<Listings, sql.Everyone> { Listings.whole().shared() }
 pub fn all_proposals() -> sql.Writable<Proposals, sql.Everyone> { Proposals.rows() }
 pub fn all_legs() -> sql.Writable<Legs, sql.Everyone> { Legs.rows() }
+pub fn all_notes() -> sql.Writable<Notes, sql.Everyone> { Notes.rows() }
 
 pub fn matching_schedule() -> sql.Writable<MatchingSchedule, sql.Everyone> {
   MatchingSchedule.rows()

@@ -97,5 +97,19 @@ pub Migrations is db.Schema {
       "add_leg_is_handed_over",
       "alter table leg add is_handed_over boolean not null default false",
     ),
+    db.step(
+      "create_note",
+      """
+        create table note (
+          id bigserial primary key,
+          proposal_id bigint not null references proposal,
+          author_id text not null references st_member,
+          kind text not null check (kind in ('report', 'decision')),
+          message text not null,
+          created_at timestamptz not null default now());
+        create index note_by_proposal on note (proposal_id, id);
+        create index disputed_proposal on proposal (id) where status = 'disputed'
+        """,
+    ),
   ]
 }

@@ -1,5 +1,6 @@
 // What's shown of each item in a proposal.
 import json { Json }
+import server/http { Staff }
 import ./catalog { Category, City }
 import ./proposal { Answer, Status }
 import ./proposal_store { DescribedLeg }
@@ -28,6 +29,10 @@ pub fn for_member(item: DescribedLeg, status: Status, mine: Handover) -> ItemVie
   theirs = item.leg.handover
   do_meet = theirs.receiver_id == mine.giver_id or theirs.giver_id == mine.receiver_id
   view(item, shows_contact: do_meet and status.is_under_way())
+}
+
+pub fn for_moderator(item: DescribedLeg, _moderator: Staff<Text>) -> ItemView {
+  view(item, shows_contact: true)
 }
 
 fn view(item: DescribedLeg, shows_contact: Bool) -> ItemView {

@@ -12,6 +12,7 @@ import server/session
 import server/session_sql
 import ./accounts
 import ./database
+import ./dispute_routes
 import ./listing_routes
 import ./matching
 import ./proposal_routes
@@ -21,6 +22,7 @@ fn add_routes(edit router: http.Router<Text>, matching_settings: matching.Settin
   accounts.add_routes(edit router)
   listing_routes.add_routes(edit router)
   proposal_routes.add_routes(edit router)
+  dispute_routes.add_routes(edit router)
   router.background(() => matching.run(matching_settings))
   router.background(proposal_store.watch_deadlines)
   router.health("/healthz", () => true)

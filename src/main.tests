@@ -4,7 +4,9 @@ import keys { FakeKeys }
 import sql
 import tasks
 import server/db { Schema }
-import server/scenarios { Reply, TestClient, anonymous, as_user, becomes_true, kill, start, wait }
+import server/scenarios {
+  Reply, TestClient, anonymous, as_user, becomes_true, day, kill, start, wait,
+}
 import server/test_db
 
 with scenarios
@@ -425,5 +427,90 @@ test "only an admin appoints and dismisses moderators" {
     expect owner.delete("/moderators/{member_id("musa")}").status() == 204 and role_of("musa") == 0
     expect owner.delete("/moderators/{member_id("owner")}").status() == 403
     expect owner.put("/moderators/nobody", "").status() == 404
+  })
+}
+
+// ## Disputes
+
+fn report(member: TestClient, message: Str, proposal_id: Int = 1) -> Reply {
+  member.post("/proposals/{proposal_id}/report", json.object().put("message", message).finish())
+}
+
+fn decide(
+  moderator: TestClient,
+  outcome: Str,
+  handed_over: List<Int>,
+  proposal_id: Int = 1,
+) -> Reply {
+  body = json.object()
+    .put("outcome", outcome)
+    .put("handed_over", handed_over)
+    .put("message", "I spoke to everyone")
+    .finish()
+
+  moderator.post("/disputes/{proposal_id}/decision", body)
+}
+
+test "a moderator cancels a failed swap, and only the items that stayed can be offered again" {
+  with_server(() => {
+    (ada, bayo, chidi) = agree_on_triangle()
+    musa = add_moderator("musa")
+    expect musa.get("/disputes/1").status() == 404 and decide(musa, "cancel", []).status() == 409
+
+    expect act(ada, "received").status() == 200
+    expect report(bayo, "Chidi never came").text_at("status") == "disputed"
+    expect listing_statuses() == "reserved reserved reserved"
+    expect ids_in(musa.get("/disputes")) == [1]
+    seen = musa.get("/disputes/1")
+    expect seen.text_at("notes.0.message") == "Chidi never came"
+    expect seen.text_at("ring.2.item.contact") == "Call about the generator"
+    expect seen.json_at("ring.1.item.is_handed_over") == "true"
+
+    expect decide(musa, "cancel", [9]).status() == 400
+    expect decide(musa, "cancel", [2]).text_at("status") == "canceled"
+    expect listing_statuses() == "paused swapped paused"
+    expect ids_in(musa.get("/disputes")).is_empty() and musa.get("/disputes/1").status() == 200
+    expect report(bayo, "Again").status() == 409
+
+    // Everyone in the ring reads the decision, but a report is between its author and the
+    // moderators.
+    expect bayo.get("/proposals/1/notes").int_at("items.size") == 2
+    expect chidi.get("/proposals/1/notes").int_at("items.size") == 1
+    expect chidi.get("/proposals/1/notes").text_at("items.0.message") == "I spoke to everyone"
+    expect join("dayo").get("/proposals/1/notes").status() == 404
+  })
+}
+
+test "overdue handovers reach the moderators, who can let the swap go on" {
+  with_server(() => {
+    (ada, _, chidi) = agree_on_triangle()
+    musa = add_moderator("musa")
+    stop_for(day * 14 - 20s)
+    expect ids_in(musa.get("/disputes")).is_empty()
+    wait(20s)
+    expect ids_in(musa.get("/disputes")) == [1]
+
+    expect decide(musa, "proceed", [3]).text_at("status") == "agreed"
+    expect act(ada, "received").text_at("status") == "agreed"
+    expect act(chidi, "received").text_at("status") == "completed"
+  })
+}
+
+test "a dispute is decided once, and never by a member or by a moderator in its ring" {
+  with_server(() => {
+    (ada, bayo, _) = agree_on_triangle()
+    moderators = [add_moderator("musa"), add_moderator("ngozi")]
+    expect log_in("owner").put("/moderators/{member_id("ada")}", "").status() == 204
+    expect report(moderators[0], "I'm not in it").status() == 404
+    for _ in 0..20 { expect report(bayo, "It's broken").status() == 200 }
+    expect report(bayo, "It's still broken").text_at("code") == "too_many_reports"
+
+    expect bayo.get("/disputes").status() == 403 and bayo.get("/disputes/1").status() == 403
+    expect ids_in(ada.get("/disputes")).is_empty() and ada.get("/disputes/1").status() == 404
+    expect decide(bayo, "cancel", []).status() == 403 and decide(ada, "cancel", []).status() == 403
+
+    statuses = tasks.map_index(2, i => decide(moderators[i], "cancel", []).status())
+    expect statuses.sorted() == [200, 409]
+    expect column("select count(*) from note where kind = 'decision'") == ["1"]
   })
 }

@@ -3,12 +3,12 @@ import error
 import json { Json }
 import sql { Row }
 import server/db { Tx }
-import server/http { SignedIn }
+import server/http { SignedIn, Staff }
 import server/row
 import ./access
 import ./catalog { Category }
 import ./listing { Listing }
-import ./proposal { Leg, Proposal, Rejection, Status }
+import ./proposal { Leg, Outcome, Proposal, Rejection, Status }
 import ./ring
 import ./search { RingKey }
 
@@ -60,6 +60,16 @@ pub fn change_as(
 ) -> Standing {
   _ = error.found(tx.find<Standing>(access.proposals_of(member), id))
   change(edit tx, id, rule)
+}
+
+pub fn decide(
+  moderator: Staff<Text>,
+  edit tx: Tx,
+  id: Int,
+  outcome: Outcome,
+  handed_over: [Int],
+) -> Standing {
+  change(edit tx, id, (proposal, now) => proposal.decide(moderator.id, outcome, handed_over, now))
 }
 
 // Every change to a proposal goes through here. It locks the proposal first, so that members who

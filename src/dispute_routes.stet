@@ -1,0 +1,107 @@
+// Failed handovers: a member reports one, and a moderator decides what happens.
+import error
+import json { Json }
+import sql { Row }
+import server/db { Page, Tx }
+import server/http { SignedIn, Staff }
+import server/owned
+import server/row
+import server/verbs { Verbs }
+import ./access
+import ./item_view { ItemView }
+import ./proposal { Outcome, Status }
+import ./proposal_store { Standing }
+
+pub fn add_routes(edit router: http.Router<Text>) {
+  router.change("POST /proposals/:id/report", report)
+  router.query("GET /proposals/:id/notes", list_notes)
+  router.read("GET /disputes", list)
+  router.query("GET /disputes/:id", show)
+  router.change("POST /disputes/:id/decision", decide)
+}
+
+// For each member, in one proposal.
+const max_reports = 20
+
+type Message = Text
+  where not it.is_blank() and it.char_count() <= 4_000, "must have 1 to 4000 characters"
+
+type NoteKind = report | decision
+NoteKind is Row
+
+fn add_note(edit tx: Tx, proposal_id: Int, author_id: Str, kind: NoteKind, message: Str) {
+  tx.execute("""
+    insert into {access.all_notes()} (proposal_id, author_id, kind, message)
+    values ({proposal_id}, {author_id}, {kind}, {message})
+    """)
+}
+
+// ## Members
+
+data Report is Json { message: Message }
+
+fn report(member: SignedIn<Text>, edit tx: Tx, id: Int, sent: Report) -> Standing {
+  standing = proposal_store.change_as(
+    member,
+    edit tx,
+    id,
+    (proposal, _) => proposal.report_failure(member.id),
+  )
+  earlier = row.required(
+    tx.one<Int>(
+      "select count(*) from {access.notes_for(member)} where proposal_id = {id} and kind = 'report'"
+    )
+  )
+
+  if earlier >= max_reports {
+    fail error.conflict("You've sent all the reports that you can.", code: "too_many_reports")
+  }
+
+  add_note(edit tx, id, member.id, :report, sent.message)
+  standing
+}
+
+data Note is Json, Row { id: Int, kind: NoteKind, message: Text, created_at: Moment }
+
+fn list_notes(
+  member: SignedIn<Text>,
+  edit tx: Tx,
+  id: Int,
+  paging: owned.Wanted<100>,
+) -> Page<Note> {
+  _ = error.found(tx.find<Standing>(access.proposals_of(member), id))
+  tx.page<Note>(access.notes_for(member).where("proposal_id = {id}"), "id", paging.page())
+}
+
+// ## Moderators
+
+fn list(moderator: Staff<Text>, paging: owned.Wanted<100>) -> Page<Standing> {
+  waiting = access.disputes_for(moderator).where("status = 'disputed'")
+  db.page<Standing>(waiting, "id", paging.page())
+}
+
+data DisputedItem is Json { giver_id: Text, receiver_id: Text, item: ItemView }
+data SignedNote is Json, Row { author_id: Text, kind: NoteKind, message: Text, created_at: Moment }
+data Dispute is Json { id: Int, status: Status, ring: List<DisputedItem>, notes: List<SignedNote> }
+
+fn show(moderator: Staff<Text>, edit tx: Tx, id: Int) -> Dispute {
+  standing = error.found(tx.find<Standing>(access.disputes_for(moderator), id))
+  ring = proposal_store.describe_legs(edit tx, id).map(each => DisputedItem {
+    giver_id: each.leg.handover.giver_id,
+    receiver_id: each.leg.handover.receiver_id,
+    item: item_view.for_moderator(each, moderator),
+  })
+
+  notes =
+    tx.all<SignedNote>("select * from {access.all_notes()} where proposal_id = {id} order by id")
+  Dispute { id, status: standing.status, ring, notes }
+}
+
+// `handed_over` has no default, since leaving an item out of it says that its owner still has it.
+data Decision is Json { outcome: Outcome, handed_over: List<Int>, message: Message }
+
+fn decide(moderator: Staff<Text>, edit tx: Tx, id: Int, sent: Decision) -> Standing {
+  standing = proposal_store.decide(moderator, edit tx, id, sent.outcome, sent.handed_over)
+  add_note(edit tx, id, moderator.id, :decision, sent.message)
+  standing
+}
