@@ -1,27 +1,36 @@
 // These tests run the real server beside an empty database, on a simulated network and clock.
 import json
 import keys { FakeKeys }
+import random
 import sql
 import tasks
+import server/access_test { Customer }
 import server/db { Schema }
+import server/request_search
 import server/scenarios {
   Reply, TestClient, anonymous, as_user, becomes_true, day, kill, start, wait,
 }
 import server/test_db
+import ./access
 
 with scenarios
 
 // The test database accepts any client, so its password is empty.
 with Keys, KeyChecks = FakeKeys.with_keys([("DATABASE_URL", "".bytes)])
 
-const test_settings: [Str] = [
-  "MATCH_EVERY_SECONDS=5",
-  "ADMIN_NAME=owner",
-  "ADMIN_PASSWORD=owner has a password",
-]
+fn with_rounds_every(seconds: Int, scene: fn()) {
+  every_round = "MATCH_EVERY_SECONDS={seconds}"
+  given: [Str] = [every_round, "ADMIN_NAME=owner", "ADMIN_PASSWORD=owner has a password"]
+  test_db.run(main, database.Migrations.steps, settings: given, scene)
+}
 
-fn with_server(scene: fn()) {
-  test_db.run(main, database.Migrations.steps, settings: test_settings, scene)
+fn with_server(scene: fn()) { with_rounds_every(5, scene) }
+
+fn without_rounds(scene: fn()) {
+  with_rounds_every(86_400, () => {
+    wait(2s)  // The first round is over, and the next is a day away.
+    scene()
+  })
 }
 
 fn login_of(name: Str) -> Text {
@@ -208,8 +217,7 @@ test "a paused listing waits, and then a direct swap comes before the ring" {
 }
 
 test "a ring that has gone stale since the search isn't proposed" {
-  test_db.run(main, database.Migrations.steps, settings: ["MATCH_EVERY_SECONDS=3600"], () => {
-    wait(2s)  // The first round is over, and the next is an hour away.
+  without_rounds(() => {
     (ada, _, _) = list_triangle()
     with db.Pool = db.new_pool(), Db = test_db.of_scene() {
       expect ada.post("/listings/1/pause", "").status() == 200
@@ -513,4 +521,177 @@ test "a dispute is decided once, and never by a member or by a moderator in its 
     expect statuses.sorted() == [200, 409]
     expect column("select count(*) from note where kind = 'decision'") == ["1"]
   })
+}
+
+// ## The rules, whatever happens
+
+test "the database itself refuses rows that break a rule" {
+  with_server(() => {
+    (_, bayo, _) = propose_triangle()
+    expect act(bayo, "refuse").status() == 200
+    _ = list(join("dayo"), "bicycle", "generator", "lagos jos")
+    wait_for_round()
+    expect proposals() == ["1 2 3 refused", "1 4 3 pending"]
+
+    (proposal, leg, listing) = (access.all_proposals(), access.all_legs(), access.all_listings())
+    with db.Pool = db.new_pool(), Db = test_db.of_scene() {
+      expect is_refused("insert into {proposal} (ring, status) values (array[1, 2, 3], 'refused')")
+      expect is_refused("insert into {proposal} (ring, status) values (array[2, 3, 1], 'refused')")
+      expect is_refused("update {proposal} set status = 'pending' where id = 1")
+      expect is_refused("update {proposal} set status = 'refused' where id = 2")
+      expect is_refused("update {listing} set status = 'open' where id = 1")
+      expect is_refused("delete from {leg} where proposal_id = 1 and listing_id = 2")
+      expect not is_refused(
+        "insert into {proposal} (ring, status) values (array[1, 3, 2], 'refused')"
+      )
+    }
+  })
+}
+
+fn is_refused(statement: sql.Statement) -> Bool {
+  _ = db.execute(statement) catch _ { return true }
+  false
+}
+
+// Each of these finds the rows that break a rule. They don't rely on a constraint or on `is_live`.
+fn expect_no_rule_broken() {
+  expect column("""
+    select listing.id from listing
+    where (status = 'reserved')::int <> (
+      select count(*) from leg join proposal on proposal.id = leg.proposal_id
+      where leg.listing_id = listing.id and proposal.status in ('pending', 'agreed', 'disputed'))
+    """)
+    .is_empty()
+
+  // A member receives one item that they asked for, in a city that both sides accept.
+  expect column("""
+    select own.listing_id from leg own join listing mine on mine.id = own.listing_id
+    where 1 <> (
+      select count(*) from leg given join listing theirs on theirs.id = given.listing_id
+      where given.proposal_id = own.proposal_id and given.receiver_id = own.giver_id
+        and own.giver_id = mine.member_id and theirs.category = any(mine.wants)
+        and given.city = any(mine.cities) and given.city = any(theirs.cities))
+    """)
+    .is_empty()
+
+  expect column("""
+    select leg.listing_id from leg join proposal on proposal.id = leg.proposal_id
+    where proposal.status not in ('pending', 'refused', 'expired') and leg.answer <> 'accepted'
+    """)
+    .is_empty()
+
+  // An item is swapped just when one proposal that has ended saw it handed over.
+  expect column("""
+    select listing.id from listing
+    where (status = 'swapped')::int <> (
+      select count(*) from leg join proposal on proposal.id = leg.proposal_id
+      where leg.listing_id = listing.id and is_handed_over and proposal.status in ('completed', 'canceled'))
+    """)
+    .is_empty()
+
+  expect column("""
+    select count(*) from (
+      select array_agg((listing_id, receiver_id) order by listing_id) as handovers, ring
+      from leg join proposal on proposal.id = leg.proposal_id group by proposal.id) rings
+    group by handovers having count(*) > 1
+    """)
+    .is_empty()
+}
+
+fn act_at_random(member: TestClient, moderator: TestClient, seed: Int) {
+  var rng = random.new(u64(seed))
+  if rng.below(3) == 0 {
+    (kinds, kind) = (["phone", "bicycle", "generator", "fan"], rng.below(4))
+    cities = ["lagos", "jos lagos", "kano jos"][rng.below(3)]
+    _ = list(member, kinds[kind], kinds[(kind + 1 + rng.below(3) / 2) % 4], cities)
+  }
+
+  own = ids_in(member.get("/my/listings"))
+  if rng.below(12) == 0 and rng.choice(own) is some(id) {
+    expect member.delete("/listings/{id}").status() is 200 | 409
+  }
+
+  for id in ids_in(member.get("/proposals?status=pending")) {
+    expect act(member, if rng.below(6) == 0 { "refuse" } else { "accept" }, id).status() is 200
+      | 409
+  }
+
+  for id in ids_in(member.get("/proposals?status=agreed")) {
+    reply = if rng.below(5) == 0 {
+      report(member, "No show", id)
+    } else {
+      act(member, "received", id)
+    }
+
+    expect reply.status() is 200 | 409
+  }
+
+  for id in ids_in(moderator.get("/disputes")) {
+    expect decide(moderator, ["cancel", "proceed"][rng.below(2)], [], id).status() is 200 | 409
+  }
+}
+
+test "the rules hold while members, a moderator and the rounds all act at once" {
+  set_time_limit(5m)
+  with_server(() => {
+    (members, musa) = (List.filled_by(6, i => join("member{i}")), add_moderator("musa"))
+    for turn in 0..50 {
+      tasks.each_index(6, i => act_at_random(members[i], musa, turn * 6 + i))
+      expect_no_rule_broken()
+      wait(2s)
+    }
+
+    for status in ["completed", "refused", "canceled"] {
+      expect column("select status from proposal").has(status)
+    }
+  })
+}
+
+fn list_as(name: Str, client: TestClient, category: Str, want: Str) -> Int {
+  body = listing_json(category, want).replace("Call about", "Call {name} about")
+  client.post("/listings", body).int_at("id")
+}
+
+// A customer is two members who swap with each other.
+fn set_up_customer(name: Str) -> Customer {
+  (member, partner, owner) = (join(name), join("{name}-partner"), log_in("owner"))
+  with db.Pool = db.new_pool(), Db = test_db.of_scene() {
+    for _ in 0..4 {
+      expect propose([
+        list_as(name, member, "phone", "fan"),
+        list_as(name, partner, "fan", "phone"),
+      ])
+    }
+  }
+
+  spare = list_as(name, member, "car", "watch")
+  expect member.put("/listings/{spare}/terms", `{"wants":["books"],"cities":["jos"]}`).status()
+    == 200
+  [_, refused, agreed, disputed] =
+    ids_in(member.get("/proposals")) else panic("there are four swaps")
+  expect act(member, "refuse", refused).status() == 200
+  for id in [agreed, disputed] {
+    for client in [member, partner] { expect act(client, "accept", id).status() == 200 }
+  }
+
+  expect report(member, "{name} waited all day", disputed).status() == 200
+  expect member.get("/proposals/{disputed}/notes").status() == 200
+  Customer { people: [member], staff: [owner], staff_only: ["/disputes/*", "/moderators/*"] }
+}
+
+// This finds each route by itself, including any that's added later. It has no rounds, since those
+// would rightly put the two customers in rings together.
+test "each route keeps members apart" {
+  set_time_limit(10m)
+  access_test.run(without_rounds, set_up_customer, [
+    :shared("/catalog"),
+    :shared_reply("GET /listings"),
+    :shared_input("GET /listings/:id", "id"),
+  ])
+}
+
+// Each search takes about a minute, so this tries two seeds and not all 128.
+test "no sequence of requests gets a 500" {
+  set_time_limit(10m)
+  request_search.run(with_server, each(0, 1), set_up_customer)
 }
