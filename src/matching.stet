@@ -88,5 +88,5 @@ fn offered_rings() -> Set<RingKey> {
 
 fn finish_round(edit tx: Tx, proposed: Int, pause: Duration) {
   tx.execute("update {access.matching_schedule()} set due_at = now() + {pause}")
-  if proposed > 0 { tx.log_after_commit("proposed {proposed} rings") }
+  if proposed > 0 { tx.log_after_commit("rings proposed: {proposed}") }
 }

@@ -89,6 +89,7 @@ fn Search.refresh(edit self) {
 
 // Returns the best ring that begins with `path` and hasn't been offered. It only branches along
 // rings that have been, so each of those adds a bounded amount of work.
+// allow(may-not-terminate): each call lengthens the path, which stops at the ring's size.
 fn Search.best_new_ring(edit self, path: [Position], offered: Set<RingKey>) -> Chain? {
   (last, missing) = (path[path.size - 1], @market.ring_size - path.size)
   owners = path.map(at => @market.owners[at])
@@ -122,6 +123,7 @@ fn Search.promising_shelves(self, at: Position, size: Size) -> List<Shelf> {
 
 // Returns the best chain of `size` listings that follows `at` and closes the ring, without any of
 // `owners`.
+// allow(may-not-terminate): each time around, the chain that's asked for is one shorter.
 fn Search.best_chain_after(edit self, at: Position, size: Size, owners: [Size]) -> Chain? {
   @tried += 1
   var best: Chain? = none
