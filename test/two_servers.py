@@ -1,0 +1,149 @@
+#!/usr/bin/env python3
+"""Runs two copies of the built server on one database: first the spec's ring from end to end, then
+a market of 100,000 listings whose members answer while the rounds go on."""
+import json
+import os
+import subprocess
+import time
+import urllib.error
+import urllib.request
+from concurrent.futures import ThreadPoolExecutor
+
+PORTS = [int(os.environ["PORT"]), int(os.environ["PORT"]) + 1]
+
+
+def call(server, method, path, token=None, body=None):
+    headers = {"content-type": "application/json"}
+    if token:
+        headers["authorization"] = f"Bearer {token}"
+    data = None if body is None else json.dumps(body).encode()
+    url = f"http://127.0.0.1:{PORTS[server % 2]}{path}"
+    try:
+        reply = urllib.request.urlopen(urllib.request.Request(url, data, headers, method=method), timeout=60)
+    except urllib.error.HTTPError as refusal:
+        reply = refusal
+    return reply.status, reply.read()
+
+
+def ok(*request):
+    status, body = call(*request)
+    assert status in (200, 201), (request[:3], status, body)
+    return json.loads(body)
+
+
+def sql(statement):
+    command = ["psql", os.environ["DATABASE_URL"], "-XAt", "-v", "ON_ERROR_STOP=1", "-c", statement]
+    return subprocess.check_output(command, text=True).strip()
+
+
+def wait_until(what, condition, seconds=180):
+    began = time.monotonic()
+    while not condition():
+        assert time.monotonic() - began < seconds, f"timed out waiting until {what}"
+        time.sleep(0.2)
+    print(f"{what} after {time.monotonic() - began:.1f} s", flush=True)
+
+
+def is_up(server):
+    try:
+        return call(server, "GET", "/healthz")[0] == 200
+    except OSError:
+        return False
+
+
+def join(name):
+    return ok(0, "POST", "/join", None, {"name": name, "password": f"{name} has a password"})["token"]
+
+
+def swap_three_ways():
+    items = ["phone", "bicycle", "generator"]
+    tokens = [join(name) for name in ["ada", "bayo", "chidi"]]
+    for i, token in enumerate(tokens):
+        listing = {"title": items[i], "category": items[i], "wants": [items[(i + 1) % 3]],
+                   "cities": ["lagos"], "contact": f"080{i}"}
+        ok(i, "POST", "/listings", token, listing)
+
+    wait_until("the ring was proposed", lambda: ok(0, "GET", "/proposals", tokens[0])["items"])
+    for action, last in [("accept", "agreed"), ("received", "completed")]:
+        with ThreadPoolExecutor(3) as pool:
+            replies = pool.map(lambda i: ok(i, "POST", f"/proposals/1/{action}", tokens[i]), range(3))
+            assert [reply["status"] for reply in replies].count(last) == 1
+    assert sql("select string_agg(status, ' ') from listing") == "swapped swapped swapped"
+
+
+def list_the_largest_item(catalog):
+    listing = {"title": "ọ" * 120, "description": "😀" * 4000, "contact": "ẹ" * 200, "category": "watch",
+               "wants": (catalog["categories"] * 2)[:50], "cities": (catalog["cities"] * 2)[:50]}
+    token = join("largest")
+    for _ in range(100):
+        ok(0, "POST", "/listings", token, listing)
+    assert len(ok(1, "GET", "/my/listings", token)["items"]) == 100
+    assert len(ok(1, "GET", "/listings?city=zaria")["items"]) == 100
+
+
+def trade_in_a_large_market(catalog):
+    tokens = [join(f"trader{i}") for i in range(20)]
+
+    # Nineteen in twenty want a kind of item that nobody lists, and so stay in every round's search.
+    sql(f"""
+        select setseed(0.5);
+        with lists as (
+          select array{catalog["categories"]} as kinds, array{catalog["cities"]} as cities,
+            array(select id from st_member where name like 'trader%') as traders)
+        insert into listing (member_id, title, description, contact, category, wants, cities)
+        select traders[1 + floor(random() * 20)], 'Item', '', '080', kinds[1 + floor(random() * 30)],
+          array[kinds[case when n % 20 = 0 then 1 + floor(random() * 30) else 36 end]],
+          array[cities[1 + floor(random() * 8)], cities[9 + floor(random() * 37)]]
+        from lists, generate_series(1, 100000) n;
+        analyze listing""")
+
+    def answer(i):
+        slowest = 0
+        for _ in range(5):
+            for proposal in ok(i, "GET", "/proposals?status=pending&limit=10", tokens[i])["items"]:
+                action = "refuse" if (proposal["id"] + i) % 3 == 0 else "accept"
+                began = time.monotonic()
+                status, body = call(i, "POST", f"/proposals/{proposal['id']}/{action}", tokens[i])
+                assert status == 200 or json.loads(body).get("code") == "not_pending", (status, body)
+                slowest = max(slowest, time.monotonic() - began)
+        return slowest
+
+    wait_until("500 rings were proposed", lambda: int(sql("select count(*) from proposal")) > 500)
+    with ThreadPoolExecutor(20) as pool:
+        print(f"the slowest answer took {max(pool.map(answer, range(20))):.2f} s")
+
+    for _ in range(2):
+        due = sql("select due_at from matching_schedule")
+        wait_until("a round ended", lambda: sql("select due_at from matching_schedule") != due)
+
+    print(sql("select cardinality(ring), status, count(*) from proposal group by 1, 2 order by 1, 2"))
+    assert int(sql("select max(cardinality(ring)) from proposal")) > 3
+    assert sql("""
+        select count(*) from listing
+        left join (
+          select listing_id, count(*) as live from leg join proposal on proposal.id = proposal_id
+          where proposal.status in ('pending', 'agreed') group by 1) held on listing_id = listing.id
+        where coalesce(live, 0) <> (status = 'reserved')::int""") == "0"
+
+
+def main():
+    log = open("servers.log", "w")
+    servers = [
+        subprocess.Popen([os.environ["PROGRAM"]], stderr=log,
+                         env={**os.environ, "PORT": str(port), "MATCH_EVERY_SECONDS": "1"})
+        for port in PORTS
+    ]
+    try:
+        wait_until("both servers were up", lambda: is_up(0) and is_up(1))
+        catalog = ok(0, "GET", "/catalog")
+        swap_three_ways()
+        list_the_largest_item(catalog)
+        trade_in_a_large_market(catalog)
+    finally:
+        for server in servers:
+            server.kill()
+            server.wait()
+        print("".join([line for line in open("servers.log") if "audit" not in line][-30:]))
+
+
+main()
