@@ -14,3 +14,20 @@
 5. A swap only goes ahead if every one of us accepted it before the deadline.
 6. A shorter ring comes before a longer one, and among rings of one size, the one with the oldest listing comes first.
 7. Nobody else can answer for me or change my listings. Only moderators, and the people I've agreed to meet, see my contact details.
+
+## Other rules
+- A want is a category, and not one particular listing. The categories and cities are fixed lists, in src/catalog.stet.
+- A member is in a ring only once, but their other items may be in other proposals at the same time.
+- Rings are taken one at a time, best first, so a round doesn't always make the most swaps possible. Of two rings with the same size and oldest listing, the one that gives that listing the older item wins, and so on around the ring.
+- A listing's age runs from when it was added, through pauses and changes of terms. Its title, description, category and contact details can't be changed.
+- Each pair meets in the first of the giver's cities that the receiver accepts.
+- A member who has accepted may still refuse until the last one accepts. After that they can only report a failure.
+- An acceptance at the very moment of the deadline is too late.
+- Withdrawing an item refuses its pending proposal. A reserved item can't be paused or have its terms changed, and can't be withdrawn once the swap is agreed.
+- Contact details are hidden from members again when a proposal ends. Moderators see those of rings that are or were in dispute.
+- A dispute stays open until a moderator decides, even if every item is confirmed meanwhile. A completed swap can't be disputed.
+- A moderator's `handed_over` replaces what the members confirmed. `proceed` gives 14 more days, or completes the swap if every item has moved, and such a swap can't be canceled.
+- A moderator who is in a ring has only a member's rights there.
+- A member's report is seen only by them and the moderators.
+- The service sends no messages, so a client asks `GET /proposals` for news.
+- A member may have 100 listings that aren't swapped or withdrawn, and send 20 reports about one proposal. A title has up to 120 characters, contact details 200, and a description or a message 4,000.
