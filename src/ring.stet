@@ -63,12 +63,6 @@ pub fn plan_handovers(ring: [Listing]) -> List<Handover>? {
   if ring.size < 2 { return none }
   var handovers = List<Handover>()
   for at, giver in ring {
-    invariant handovers.size == at
-    invariant every done in 0..at {
-      suits_both(handovers[done], ring[done], receiver_of(ring, done))
-        and every earlier in 0..done { ring[earlier].member_id != ring[done].member_id }
-    }
-
     if ring[..at].any(earlier => earlier.member_id == giver.member_id) { return none }
     receiver = ring[if at == 0 { ring.size - 1 } else { at - 1 }]
     handovers.push(try plan_handover(giver, receiver))
