@@ -45,20 +45,28 @@ pub type Proposal {
   pub readonly deadline: Moment?,
   pub readonly legs: List<Leg>,
 }
-  claim is_consistent(@status, @deadline, @legs)
+  claim forms_ring(@legs) and status_fits(@status, @deadline, @legs)
 
-// No item moves until everyone has accepted, and a swap is complete only when every item has.
-fn is_consistent(status: Status, deadline: Moment?, legs: [Leg]) -> Bool {
-  has_deadline = status is :pending | :agreed
-  (deadline is not none) == has_deadline and match status {
-    :pending => legs.all(leg => leg.answer != :refused and not leg.is_handed_over)
-    :refused | :expired => legs.all(leg => not leg.is_handed_over)
-    :agreed | :disputed | :canceled => legs.all(leg => leg.answer == :accepted)
-    :completed => legs.all(leg => leg.answer == :accepted and leg.is_handed_over)
+spec fn forms_ring(legs: [Leg]) -> Bool { ring.goes_around(legs.map(leg => leg.handover)) }
+
+// No item moves until everyone has accepted, and a swap is complete only when every item has. Nor
+// is a proposal ever left waiting for something that has already happened.
+spec fn status_fits(status: Status, deadline: Moment?, legs: [Leg]) -> Bool {
+  all_accepted = every leg in legs { leg.answer == :accepted }
+  one_refused = any leg in legs { leg.answer == :refused }
+  all_moved = every leg in legs { leg.is_handed_over }
+  none_moved = every leg in legs { not leg.is_handed_over }
+  (deadline is not none) == (status is :pending | :agreed) and match status {
+    :pending | :expired => not all_accepted and not one_refused and none_moved
+    :refused => one_refused and none_moved
+    :agreed | :canceled => all_accepted and not all_moved
+    :disputed => all_accepted
+    :completed => all_accepted and all_moved
   }
 }
 
 pub fn Proposal.new(handovers: [Handover], now: Moment) -> Proposal {
+  proved require ring.goes_around(handovers)
   claim result.status == :pending and result.deadline == some(now + time_to_answer)
   claim result.legs.size == handovers.size
   claim every at in 0..handovers.size {
@@ -69,10 +77,32 @@ pub fn Proposal.new(handovers: [Handover], now: Moment) -> Proposal {
   Proposal { status: :pending, deadline: now + time_to_answer, legs }
 }
 
-// Rebuilds a stored proposal. Returns none if these rules could never have made it.
+// Rebuilds a stored proposal. Returns none if it breaks the type's claim.
 pub fn Proposal.restore(status: Status, deadline: Moment?, take legs: List<Leg>) -> Proposal? {
+  claim (result is not none) == (forms_ring(old legs) and status_fits(status, deadline, old legs))
+  claim if result is some(proposal) {
+    proposal.status == status and proposal.deadline == deadline and proposal.legs == old legs
+  }
+
   if not is_consistent(status, deadline, legs) { return none }
   Proposal { status, deadline, legs }
+}
+
+fn is_consistent(status: Status, deadline: Moment?, legs: [Leg]) -> Bool {
+  if not ring.is_closed(legs.map(leg => leg.handover)) { return false }
+  if (deadline is not none) != (status is :pending | :agreed) { return false }
+
+  is_refused = legs.any(leg => leg.answer == :refused)
+  is_waiting = legs.any(leg => leg.answer == :waiting)
+  has_begun = legs.any(leg => leg.is_handed_over)
+  is_done = legs.all(leg => leg.is_handed_over)
+  match status {
+    :pending | :expired => is_waiting and not is_refused and not has_begun
+    :refused => is_refused and not has_begun
+    :agreed | :canceled => not is_waiting and not is_refused and not is_done
+    :disputed => not is_waiting and not is_refused
+    :completed => not is_waiting and not is_refused and is_done
+  }
 }
 
 pub fn Proposal.includes(self, member: Str) -> Bool {

@@ -53,6 +53,21 @@ test "a stored proposal can't be agreed without everyone's answer" {
   expect Proposal.restore(:agreed, start, agreed().legs) is not none
 }
 
+test "a stored proposal can't be left waiting when everyone has answered" {
+  expect Proposal.restore(:pending, start, agreed().legs) is none
+  expect Proposal.restore(:expired, none, agreed().legs) is none
+  expect Proposal.restore(:refused, none, proposed().legs) is none
+}
+
+test "a stored proposal's legs have to be one ring" {
+  legs = proposed().legs
+  expect Proposal.restore(:pending, start, legs) is not none
+  expect Proposal.restore(:completed, none, []) is none
+  expect Proposal.restore(:pending, start, legs[..2]) is none
+  expect Proposal.restore(:pending, start, legs.reversed()) is none
+  expect Proposal.restore(:pending, start, legs + legs) is none
+}
+
 test "a swap is complete when every receiver has confirmed, and not before it's agreed" {
   var early = proposed(), proposal = agreed()
   expect early.confirm_receipt("ada") fails :not_under_way

@@ -10,6 +10,37 @@ import ./listing { Listing }
 pub data Handover { listing_id: Int, giver_id: Text, receiver_id: Text, city: City }
 pub Handover is Row
 
+// Two or more different members each hand a different item to the one before them, and the first
+// hands theirs to the last.
+pub spec fn goes_around(handovers: [Handover]) -> Bool {
+  handovers.size >= 2
+    and handovers[0].receiver_id == handovers[handovers.size - 1].giver_id
+    and every at in 1..handovers.size { handovers[at].receiver_id == handovers[at - 1].giver_id }
+    and every at in 0..handovers.size {
+      every earlier in 0..at {
+        handovers[earlier].giver_id != handovers[at].giver_id
+          and handovers[earlier].listing_id != handovers[at].listing_id
+      }
+    }
+}
+
+// Checks handovers that were stored. Those from `plan_handovers` are proved to pass.
+pub fn is_closed(handovers: [Handover]) -> Bool {
+  claim result == goes_around(handovers)
+
+  if handovers.size < 2 { return false }
+  for at, this in handovers {
+    previous = handovers[if at == 0 { handovers.size - 1 } else { at - 1 }]
+    is_repeat = handovers[..at].any(earlier => {
+      earlier.giver_id == this.giver_id or earlier.listing_id == this.listing_id
+    })
+
+    if is_repeat or this.receiver_id != previous.giver_id { return false }
+  }
+
+  true
+}
+
 spec fn receiver_of(ring: [Listing], at: Int) -> Listing {
   require 0 <= at < ring.size
 
@@ -24,7 +55,9 @@ spec fn is_ring(ring: [Listing]) -> Bool {
   ring.size >= 2
     and every at in 0..ring.size { can_hand_over(ring[at], receiver_of(ring, at)) }
     and every at in 0..ring.size {
-      every earlier in 0..at { ring[earlier].member_id != ring[at].member_id }
+      every earlier in 0..at {
+        ring[earlier].member_id != ring[at].member_id and ring[earlier].id != ring[at].id
+      }
     }
 }
 
@@ -60,10 +93,15 @@ pub fn plan_handovers(ring: [Listing]) -> List<Handover>? {
       and every at in 0..ring.size { suits_both(handovers[at], ring[at], receiver_of(ring, at)) }
   }
 
+  claim if result is some(handovers) { goes_around(handovers) }
+
   if ring.size < 2 { return none }
   var handovers = List<Handover>()
   for at, giver in ring {
-    if ring[..at].any(earlier => earlier.member_id == giver.member_id) { return none }
+    if ring[..at].any(earlier => earlier.member_id == giver.member_id or earlier.id == giver.id) {
+      return none
+    }
+
     receiver = ring[if at == 0 { ring.size - 1 } else { at - 1 }]
     handovers.push(try plan_handover(giver, receiver))
   }

@@ -21,6 +21,7 @@ test "a ring needs its wants met, shared cities and two or more different member
   expect plan_handovers([phone(), bicycle()]) is none
   expect plan_handovers([phone(), bicycle(), Listing { ..generator(), cities: [:jos] }]) is none
   expect plan_handovers([phone(), bicycle(), Listing { ..generator(), member_id: "ada" }]) is none
+  expect plan_handovers([phone(), bicycle(), Listing { ..generator(), id: 1 }]) is none
   expect plan_handovers([offer(1, "ada", :phone, :phone, [:lagos])]) is none
   expect plan_handovers([]) is none
 }
