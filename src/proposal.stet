@@ -18,6 +18,8 @@ pub table Status | is_live: Bool {
   canceled       | false
 }
 
+claim every status: Status { status.is_live == (status is :pending | :agreed | :disputed) }
+
 pub Status is Json
 pub Status is Row
 
@@ -46,6 +48,20 @@ pub type Proposal {
   pub readonly legs: List<Leg>,
 }
   claim forms_ring(@legs) and status_fits(@status, @deadline, @legs)
+  // Nobody's part in the swap changes after they were offered it.
+  claim every method {
+    @legs.size == (old @legs).size
+      and every at, before in old @legs { @legs[at].handover == before.handover }
+  }
+  // An ended proposal stays as it is, and there's no answering again once the swap is agreed.
+  claim every method {
+    if old @status is :completed | :refused | :expired | :canceled { self == old self }
+  }
+  claim every method {
+    if old @status is :agreed | :disputed {
+      @status is :agreed | :disputed | :completed | :canceled
+    }
+  }
 
 spec fn forms_ring(legs: [Leg]) -> Bool { ring.goes_around(legs.map(leg => leg.handover)) }
 
@@ -106,6 +122,10 @@ fn is_consistent(status: Status, deadline: Moment?, legs: [Leg]) -> Bool {
 }
 
 pub fn Proposal.includes(self, member: Str) -> Bool {
+  // Whoever gives also receives, and nobody else does.
+  claim result == any leg in @legs { leg.handover.giver_id == member }
+  claim result == any leg in @legs { leg.handover.receiver_id == member }
+
   @legs.any(leg => leg.handover.giver_id == member)
 }
 
@@ -232,10 +252,14 @@ pub fn Proposal.decide(
   handed_over: [Int],
   now: Moment,
 ) {
-  claim if succeeds {
-    old @status == :disputed and not (old self).includes(moderator)
-  }
-
+  claim succeeds
+    == (old @status == :disputed
+      and not (old self).includes(moderator)
+      and (every id in handed_over {
+        any leg in old @legs { leg.handover.listing_id == id }
+      })
+      and (outcome == :proceed
+        or any leg in old @legs { not handed_over.has(leg.handover.listing_id) }))
   claim if fails { self == old self }
   claim @legs.size == (old @legs).size
   claim if succeeds {
@@ -246,7 +270,13 @@ pub fn Proposal.decide(
   }
 
   claim if succeeds {
-    (@status == :canceled) == (outcome == :cancel) and @status != :disputed
+    if outcome == :cancel {
+      @status == :canceled
+    } else if every leg in @legs { leg.is_handed_over } {
+      @status == :completed
+    } else {
+      @status == :agreed and @deadline == some(now + time_to_hand_over)
+    }
   }
 
   if @includes(moderator) { fail Rejection.own_ring }
@@ -289,7 +319,14 @@ pub fn Proposal.pass_time(edit self, now: Moment) {
 
 // Says what the listing of a leg's item becomes when the proposal reaches its present status.
 pub fn Proposal.listing_status(self, leg: Leg) -> ListingStatus {
-  claim (result == :reserved) == @status.is_live
+  claim (result == :reserved) == (@status is :pending | :agreed | :disputed)
+
+  // An item is only kept out of matching if its owner never answered, or the swap was called off.
+  claim if @legs.has(leg) {
+    (result == :paused)
+      == ((@status == :expired and leg.answer == :waiting)
+        or (@status == :canceled and not leg.is_handed_over))
+  }
 
   // An item that has changed hands is never offered again, and one that hasn't is never lost.
   claim if @legs.has(leg) and not @status.is_live {

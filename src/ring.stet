@@ -74,6 +74,12 @@ spec fn suits_both(handover: Handover, giver: Listing, receiver: Listing) -> Boo
 fn plan_handover(giver: Listing, receiver: Listing) -> Handover? {
   claim (result is not none) == can_hand_over(giver, receiver)
   claim if result is some(handover) { suits_both(handover, giver, receiver) }
+  claim if result is some(handover) {
+    any at, city in giver.cities {
+      city == handover.city
+        and every earlier in giver.cities[..at] { not receiver.cities.has(earlier) }
+    }
+  }
 
   if not receiver.wants.has(giver.category) { return none }
   city = try giver.cities.first_where(city => receiver.cities.has(city))

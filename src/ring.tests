@@ -16,6 +16,12 @@ test "each pair in a ring meets in a city of their own" {
   ])
 }
 
+test "a pair with several cities in common meets in the giver's first" {
+  other = offer(4, "dayo", :bicycle, :phone, [:jos, :kano, :lagos])
+  handovers = plan_handovers([phone(), other]) else panic("they're a ring")
+  expect handovers.map(handover => handover.city) == [:lagos, :kano]
+}
+
 test "a ring needs its wants met, shared cities and two or more different members" {
   expect plan_handovers([phone(), generator(), bicycle()]) is none
   expect plan_handovers([phone(), bicycle()]) is none
