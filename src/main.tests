@@ -11,7 +11,6 @@ import server/scenarios {
   Reply, TestClient, anonymous, as_user, becomes_true, day, kill, start, wait,
 }
 import server/test_db
-import ./access
 
 with scenarios
 
@@ -524,34 +523,6 @@ test "a dispute is decided once, and never by a member or by a moderator in its 
 }
 
 // ## The rules, whatever happens
-
-test "the database itself refuses rows that break a rule" {
-  with_server(() => {
-    (_, bayo, _) = propose_triangle()
-    expect act(bayo, "refuse").status() == 200
-    _ = list(join("dayo"), "bicycle", "generator", "lagos jos")
-    wait_for_round()
-    expect proposals() == ["1 2 3 refused", "1 4 3 pending"]
-
-    (proposal, leg, listing) = (access.all_proposals(), access.all_legs(), access.all_listings())
-    with db.Pool = db.new_pool(), Db = test_db.of_scene() {
-      expect is_refused("insert into {proposal} (ring, status) values (array[1, 2, 3], 'refused')")
-      expect is_refused("insert into {proposal} (ring, status) values (array[2, 3, 1], 'refused')")
-      expect is_refused("update {proposal} set status = 'pending' where id = 1")
-      expect is_refused("update {proposal} set status = 'refused' where id = 2")
-      expect is_refused("update {listing} set status = 'open' where id = 1")
-      expect is_refused("delete from {leg} where proposal_id = 1 and listing_id = 2")
-      expect not is_refused(
-        "insert into {proposal} (ring, status) values (array[1, 3, 2], 'refused')"
-      )
-    }
-  })
-}
-
-fn is_refused(statement: sql.Statement) -> Bool {
-  _ = db.execute(statement) catch _ { return true }
-  false
-}
 
 // Each of these finds the rows that break a rule. They don't rely on a constraint or on `is_live`.
 fn expect_no_rule_broken() {

@@ -1,0 +1,146 @@
+// These tests send plain SQL, as a faulty route or another program might, and check which rule
+// refuses it.
+import fake_net
+import sql
+import server/test_db
+
+with fake_net.Network = test_db.network(),
+  Net = fake_net.FakeNet {},
+  test_db.TestDb = test_db.new(Migrations.steps)
+
+// Runs the statements in one transaction. Returns the name of the rule or the constraint that
+// refused it, or "saved".
+fn outcome(statements: [Sql]) -> Text {
+  test_db.connect(connection => with db.Pool = db.new_pool(), db.Db = connection {
+    db.transaction(tx => {
+      for statement in statements { _ = tx.execute_and_count(db.unchecked(copy statement)) }
+    }) catch failure {
+      detail = "{failure.detail()}"
+      if detail.strip_prefix("it broke the rule ") is some(rule) { return rule }
+      return (detail.cut_text("(violates ").1 else detail).trim_suffix(")")
+    }
+
+    "saved"
+  })
+}
+
+// Listings 1, 2 and 3 are the ring from the spec. Dayo's bicycle can take the place of Bayo's.
+fn add_listings() {
+  expect outcome([
+    """
+      insert into st_member (id, name, login_name, stamp)
+      select name, name, name, '' from unnest(array['ada', 'bayo', 'chidi', 'dayo']) name
+      """,
+    """
+      insert into listing (member_id, category, wants, cities, title, description, contact) values
+        ('ada', 'phone', array['bicycle'], array['lagos', 'kano'], '', '', ''),
+        ('bayo', 'bicycle', array['generator'], array['jos', 'lagos'], '', '', ''),
+        ('chidi', 'generator', array['phone'], array['kano', 'jos'], '', '', ''),
+        ('dayo', 'bicycle', array['generator', 'phone'], array['jos', 'lagos', 'kano'], '', '', '')
+      """,
+  ]) == "saved"
+}
+
+// Each leg is its position, listing, giver, receiver and city.
+const triangle = ["0 1 ada chidi kano", "1 2 bayo ada lagos", "2 3 chidi bayo jos"]
+const with_dayo = ["0 1 ada chidi kano", "1 4 dayo ada lagos", "2 3 chidi dayo jos"]
+
+// Returns the statements that save a pending proposal.
+fn offer(id: Int, ring: [Int], legs: [Str]) -> List<Sql> {
+  var statements: List<Sql> = [
+    """
+      insert into proposal (id, ring, status, deadline)
+      values ({id}, {ring}::bigint[], 'pending', now() + interval '48 hours')
+      """,
+  ]
+
+  for leg in legs {
+    statements.push("""
+      insert into leg (proposal_id, position, listing_id, giver_id, receiver_id, city)
+      select {id}, words[1]::int, words[2]::int, words[3], words[4], words[5]
+      from string_to_array({leg}, ' ') words
+      """)
+  }
+
+  statements.push(
+    "update listing set status = 'reserved' where id in (select listing_id from leg where is_live)"
+  )
+  statements
+}
+
+fn offer_triangle() {
+  add_listings()
+  expect outcome(offer(1, [1, 2, 3], triangle)) == "saved"
+}
+
+const refusal: List<Sql> = [
+  "update proposal set status = 'refused', deadline = null where id = 1",
+  "update leg set answer = 'refused' where proposal_id = 1 and listing_id = 2",
+  "update listing set status = 'open' where id in (1, 2, 3)",
+]
+
+// ## Rings
+
+test "an item is reserved exactly while it's in one live proposal" {
+  offer_triangle()
+  expect outcome(offer(2, [1, 4, 3], with_dayo)) == "item_in_one_live_proposal"
+  expect outcome(["update listing set status = 'open' where id = 1"])
+    == "reserved_while_in_live_proposal"
+  expect outcome(["update listing set status = 'reserved' where id = 4"])
+    == "reserved_while_in_live_proposal"
+  expect outcome(refusal[..2]) == "reserved_while_in_live_proposal"
+
+  expect outcome(refusal) == "saved" and outcome(offer(2, [1, 4, 3], with_dayo)) == "saved"
+  expect outcome(["update proposal set status = 'pending', deadline = now() where id = 1"])
+    == "item_in_one_live_proposal"
+}
+
+test "a ring isn't offered again, however it's written" {
+  offer_triangle()
+  expect outcome(refusal) == "saved"
+  expect outcome(offer(2, [1, 2, 3], triangle)) == "ring_is_offered_once"
+  expect outcome(offer(2, [2, 3, 1], triangle)) == "ring_begins_with_oldest"
+  expect outcome(offer(2, [1, 3, 2], triangle)) == "legs_are_the_ring"
+  expect outcome(offer(2, [1, 4, 3], triangle)) == "legs_are_the_ring"
+
+  backward = ["0 1 ada chidi kano", "2 2 bayo ada lagos", "1 3 chidi bayo jos"]
+  expect outcome(offer(2, [1, 3, 2], backward)) == "items_go_around_the_ring"
+}
+
+test "a proposal has one leg for each place in its ring" {
+  add_listings()
+  expect outcome(offer(1, [1, 2, 3], [])) == "legs_are_the_ring"
+  expect outcome(offer(1, [1, 2, 3, 4], triangle)) == "legs_are_the_ring"
+  expect outcome(offer(1, [1, 2], triangle)) == "legs_are_the_ring"
+  expect outcome(offer(1, [1, 2, 3], [triangle[0], triangle[1], "5 3 chidi bayo jos"]))
+    == "legs_are_the_ring"
+  expect outcome(offer(1, [1, 2, 3], triangle[..2])) == "legs_are_the_ring"
+}
+
+test "everyone in a ring gives once and receives once" {
+  add_listings()
+  expect outcome(offer(1, [1, 2, 3], [triangle[0], triangle[1], "2 3 bayo dayo jos"]))
+    == "member_gives_once"
+  expect outcome(offer(1, [1, 2, 3], [triangle[0], triangle[1], "2 3 chidi ada kano"]))
+    == "member_receives_once"
+
+  // At the commit, another rule would refuse this first.
+  var unpaid = offer(1, [1, 2, 3], [triangle[0], triangle[1], "2 3 chidi dayo jos"])
+  unpaid.push("set constraints receiver_also_gives immediate")
+  expect outcome(unpaid) == "receiver_also_gives"
+}
+
+test "a member gives their own item, and receives one that they want in a city that suits both" {
+  add_listings()
+  for (ring, legs) in [
+    ([1, 2], ["0 1 ada bayo lagos", "1 2 bayo ada lagos"]),  // Bayo doesn't want a phone.
+    ([1, 4], ["0 1 ada dayo jos", "1 4 dayo ada lagos"]),    // Ada won't take her phone to Jos,
+    ([1, 4], ["0 1 ada dayo lagos", "1 4 dayo ada jos"]),    // or fetch a bicycle from there.
+  ] {
+    expect outcome(offer(1, ring, legs)) == "handover_suits_both"
+  }
+
+  expect outcome(offer(1, [1, 4], ["0 1 ada bayo lagos", "1 4 bayo ada lagos"]))
+    == "giver_owns_the_item"
+  expect outcome(offer(1, [1, 4], ["0 1 ada dayo kano", "1 4 dayo ada lagos"])) == "saved"
+}
