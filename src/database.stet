@@ -154,5 +154,46 @@ pub Migrations is db.Schema {
             and new.city = any(item.cities) and new.city = any(terms.cities))
         """,
     ),
+    db.step(
+      "check_proposal_deadline",
+      """
+        alter table proposal add constraint deadline_while_waiting
+          check ((deadline is not null) = (status in ('pending', 'agreed')))
+        """,
+    ),
+    db.step(
+      "check_leg_answer",
+      "alter table leg add constraint answer_is_known check (answer in ('waiting', 'accepted', 'refused'))",
+    ),
+    // Proposal's claim says the same of a value in memory. An unknown status is refused too.
+    db_rules.always(
+      "status_fits_the_legs",
+      "proposal",
+      """
+        (select case
+            when proposal.status in ('pending', 'expired')
+              then bool_or(answer = 'waiting') and not bool_or(answer = 'refused' or is_handed_over)
+            when proposal.status = 'refused'
+              then bool_or(answer = 'refused') and not bool_or(is_handed_over)
+            when proposal.status in ('agreed', 'canceled')
+              then bool_and(answer = 'accepted') and not bool_and(is_handed_over)
+            when proposal.status = 'disputed' then bool_and(answer = 'accepted')
+            when proposal.status = 'completed' then bool_and(answer = 'accepted' and is_handed_over)
+          end
+          from leg where proposal_id = proposal.id)
+        """,
+    ),
+    db.step(
+      "index_handed_over_leg",
+      "create index concurrently if not exists handed_over_leg on leg (listing_id) where is_handed_over",
+    ),
+    db_rules.always(
+      "swapped_when_handed_over",
+      "listing",
+      """
+        (status = 'swapped')
+          = exists (select 1 from leg where listing_id = listing.id and is_handed_over and not is_live)
+        """,
+    ),
   ]
 }

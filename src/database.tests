@@ -73,31 +73,50 @@ fn offer_triangle() {
   expect outcome(offer(1, [1, 2, 3], triangle)) == "saved"
 }
 
-const refusal: List<Sql> = [
-  "update proposal set status = 'refused', deadline = null where id = 1",
-  "update leg set answer = 'refused' where proposal_id = 1 and listing_id = 2",
-  "update listing set status = 'open' where id in (1, 2, 3)",
-]
+// These change proposal 1, and the legs or the listings with the given ids.
+fn set_status(status: Str) -> Sql {
+  """
+    update proposal set status = {status},
+      deadline = case when {status} in ('pending', 'agreed') then deadline end
+    where id = 1
+    """
+}
+
+fn set_answers(answer: Str, ids: [Int]) -> Sql {
+  "update leg set answer = {answer} where proposal_id = 1 and listing_id = any({ids})"
+}
+
+fn hand_over(ids: [Int]) -> Sql {
+  "update leg set is_handed_over = true where proposal_id = 1 and listing_id = any({ids})"
+}
+
+fn set_listings(status: Str, ids: [Int]) -> Sql {
+  "update listing set status = {status} where id = any({ids})"
+}
+
+fn refusal() -> List<Sql> {
+  [set_status("refused"), set_answers("refused", [2]), set_listings("open", [1, 2, 3])]
+}
+
+fn agreement() -> List<Sql> { [set_status("agreed"), set_answers("accepted", [1, 2, 3])] }
 
 // ## Rings
 
 test "an item is reserved exactly while it's in one live proposal" {
   offer_triangle()
   expect outcome(offer(2, [1, 4, 3], with_dayo)) == "item_in_one_live_proposal"
-  expect outcome(["update listing set status = 'open' where id = 1"])
-    == "reserved_while_in_live_proposal"
-  expect outcome(["update listing set status = 'reserved' where id = 4"])
-    == "reserved_while_in_live_proposal"
-  expect outcome(refusal[..2]) == "reserved_while_in_live_proposal"
+  expect outcome([set_listings("open", [1])]) == "reserved_while_in_live_proposal"
+  expect outcome([set_listings("reserved", [4])]) == "reserved_while_in_live_proposal"
+  expect outcome(refusal()[..2]) == "reserved_while_in_live_proposal"
 
-  expect outcome(refusal) == "saved" and outcome(offer(2, [1, 4, 3], with_dayo)) == "saved"
+  expect outcome(refusal()) == "saved" and outcome(offer(2, [1, 4, 3], with_dayo)) == "saved"
   expect outcome(["update proposal set status = 'pending', deadline = now() where id = 1"])
     == "item_in_one_live_proposal"
 }
 
 test "a ring isn't offered again, however it's written" {
   offer_triangle()
-  expect outcome(refusal) == "saved"
+  expect outcome(refusal()) == "saved"
   expect outcome(offer(2, [1, 2, 3], triangle)) == "ring_is_offered_once"
   expect outcome(offer(2, [2, 3, 1], triangle)) == "ring_begins_with_oldest"
   expect outcome(offer(2, [1, 3, 2], triangle)) == "legs_are_the_ring"
@@ -143,4 +162,63 @@ test "a member gives their own item, and receives one that they want in a city t
   expect outcome(offer(1, [1, 4], ["0 1 ada bayo lagos", "1 4 bayo ada lagos"]))
     == "giver_owns_the_item"
   expect outcome(offer(1, [1, 4], ["0 1 ada dayo kano", "1 4 dayo ada lagos"])) == "saved"
+}
+
+// ## Answers and handovers
+
+test "a swap is agreed exactly when everyone has accepted" {
+  offer_triangle()
+  expect outcome([set_answers("accepted", [1, 2])]) == "saved"
+  for status in ["agreed", "disputed"] {
+    expect outcome([set_status(status)]) == "status_fits_the_legs"
+    expect outcome([set_status(status), set_answers("refused", [3])]) == "status_fits_the_legs"
+  }
+
+  expect outcome([set_answers("accepted", [3])]) == "status_fits_the_legs"
+  expect outcome([set_answers("maybe", [1])]) == "answer_is_known"
+  expect outcome(agreement()) == "saved"
+  expect outcome([set_answers("refused", [3])]) == "status_fits_the_legs"
+}
+
+test "a proposal is refused exactly when someone has refused it" {
+  offer_triangle()
+  (refuse, free) = (set_answers("refused", [2]), set_listings("open", [1, 2, 3]))
+  expect outcome([refuse]) == "status_fits_the_legs"
+  expect outcome([refuse, set_status("expired"), free]) == "status_fits_the_legs"
+  expect outcome([set_status("refused"), free]) == "status_fits_the_legs"
+  expect outcome([set_status("forgotten"), free]) == "status_fits_the_legs"
+  expect outcome([set_status("expired"), free]) == "saved"
+}
+
+test "no proposal waits without a deadline" {
+  offer_triangle()
+  expect outcome(["update proposal set deadline = null"]) == "deadline_while_waiting"
+  expect outcome(agreement()) == "saved"
+  expect outcome(["update proposal set deadline = null"]) == "deadline_while_waiting"
+  expect outcome(["update proposal set status = 'disputed'"]) == "deadline_while_waiting"
+}
+
+test "items only move in an agreed swap, which is completed exactly when they all have" {
+  offer_triangle()
+  expect outcome([hand_over([1])]) == "status_fits_the_legs"
+  expect outcome(refusal() + [hand_over([1])]) == "status_fits_the_legs"
+  expect outcome(agreement()) == "saved" and outcome([hand_over([1, 2])]) == "saved"
+
+  close = set_listings("swapped", [1, 2, 3])
+  expect outcome([hand_over([3])]) == "status_fits_the_legs"
+  expect outcome([set_status("completed"), close]) == "status_fits_the_legs"
+  expect outcome([hand_over([3]), set_status("canceled"), close]) == "status_fits_the_legs"
+  expect outcome([hand_over([3]), set_status("completed"), close]) == "saved"
+}
+
+test "an item is swapped exactly when a proposal ends with it handed over" {
+  offer_triangle()
+  expect outcome([set_listings("swapped", [4])]) == "swapped_when_handed_over"
+  expect outcome(agreement()) == "saved"
+  expect outcome([hand_over([2]), set_status("disputed")]) == "saved"
+
+  cancel: List<Sql> = [set_status("canceled"), set_listings("paused", [1, 2, 3])]
+  expect outcome(cancel) == "swapped_when_handed_over"
+  expect outcome(cancel + [set_listings("swapped", [2, 3])]) == "swapped_when_handed_over"
+  expect outcome(cancel + [set_listings("swapped", [2])]) == "saved"
 }
