@@ -195,5 +195,61 @@ pub Migrations is db.Schema {
           = exists (select 1 from leg where listing_id = listing.id and is_handed_over and not is_live)
         """,
     ),
+    // The remaining rules say how rows may change. Among other things, they keep a ring as it was
+    // when it was checked. The `fixed` columns in access.stet only bind this program's statements.
+    db_rules.on_update(
+      "listing_is_the_same_item",
+      "listing",
+      """
+        (new.id, new.member_id, new.title, new.description, new.category, new.contact, new.created_at)
+          = (old.id, old.member_id, old.title, old.description, old.category, old.contact, old.created_at)
+        """,
+    ),
+    // This asks the legs, since a transaction could lift `reserved` and then put it back.
+    db_rules.on_update(
+      "terms_hold_while_proposed",
+      "listing",
+      """
+        (new.wants, new.cities) = (old.wants, old.cities)
+          or not exists (select 1 from leg where listing_id = new.id and is_live)
+        """,
+    ),
+    db_rules.on_update(
+      "closed_listing_stays_closed",
+      "listing",
+      "old.status not in ('swapped', 'withdrawn') or new.status = old.status",
+    ),
+    db_rules.on_update(
+      "handover_is_fixed",
+      "leg",
+      """
+        (new.proposal_id, new.position, new.listing_id, new.giver_id, new.receiver_id, new.city)
+          = (old.proposal_id, old.position, old.listing_id, old.giver_id, old.receiver_id, old.city)
+        """,
+    ),
+    // So a proposal can't be deleted either, which would let its ring be offered again.
+    db_rules.on_delete("legs_are_kept", "leg", "false"),
+    db_rules.on_update(
+      "status_moves_forward",
+      "proposal",
+      """
+        new.status = old.status
+          or (old.status = 'pending' and new.status in ('agreed', 'refused', 'expired'))
+          or (old.status = 'agreed' and new.status in ('disputed', 'completed'))
+          or (old.status = 'disputed' and new.status in ('agreed', 'completed', 'canceled'))
+        """,
+    ),
+    // `now()` is when the transaction began, which is also the time that an answer is given.
+    db_rules.on_update(
+      "agreed_before_the_deadline",
+      "proposal",
+      """
+        old.status <> 'pending' or case new.status
+          when 'pending' then new.deadline = old.deadline
+          when 'agreed' then now() < old.deadline
+          else true
+        end
+        """,
+    ),
   ]
 }

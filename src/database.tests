@@ -2,6 +2,7 @@
 // refuses it.
 import fake_net
 import sql
+import tasks
 import server/test_db
 
 with fake_net.Network = test_db.network(),
@@ -77,7 +78,7 @@ fn offer_triangle() {
 fn set_status(status: Str) -> Sql {
   """
     update proposal set status = {status},
-      deadline = case when {status} in ('pending', 'agreed') then deadline end
+      deadline = case when {status} in ('pending', 'agreed') then coalesce(deadline, now()) end
     where id = 1
     """
 }
@@ -221,4 +222,128 @@ test "an item is swapped exactly when a proposal ends with it handed over" {
   expect outcome(cancel) == "swapped_when_handed_over"
   expect outcome(cancel + [set_listings("swapped", [2, 3])]) == "swapped_when_handed_over"
   expect outcome(cancel + [set_listings("swapped", [2])]) == "saved"
+}
+
+// ## Changes
+
+test "what a listing is, and whose, never changes" {
+  add_listings()
+  changes: List<Sql> = [
+    "id = 9",
+    "member_id = 'bayo'",
+    "title = 'New'",
+    "description = 'New'",
+    "category = 'fan'",
+    "contact = '080'",
+    "created_at = created_at - interval '1 day'",
+  ]
+
+  for change in changes {
+    expect outcome(["update listing set {change} where id = 1"]) == "listing_is_the_same_item"
+  }
+}
+
+test "a listing's terms can't change until its proposal has ended" {
+  offer_triangle()
+  changes: List<Sql> = [
+    "update listing set wants = array['fan'] where id = 1",
+    "update listing set cities = array['jos'] where id = 1",
+  ]
+
+  for change in changes {
+    expect outcome([change]) == "terms_hold_while_proposed"
+    expect outcome([set_listings("open", [1]), change, set_listings("reserved", [1])])
+      == "terms_hold_while_proposed"
+  }
+
+  expect outcome(refusal()) == "saved" and outcome(changes) == "saved"
+}
+
+test "a swapped or withdrawn listing stays closed" {
+  offer_triangle()
+  expect outcome(agreement()) == "saved"
+  expect outcome([hand_over([2]), set_status("disputed")]) == "saved"
+  expect outcome([
+    set_status("canceled"),
+    set_listings("swapped", [2]),
+    set_listings("withdrawn", [1, 3]),
+  ]) == "saved"
+
+  undo: Sql = "update leg set is_handed_over = false"
+  for status in ["open", "paused"] {
+    expect outcome([set_listings(status, [1])]) == "closed_listing_stays_closed"
+    expect outcome([undo, set_listings(status, [2])]) == "closed_listing_stays_closed"
+  }
+
+  expect outcome(offer(2, [1, 4], ["0 1 ada dayo kano", "1 4 dayo ada lagos"]))
+    == "closed_listing_stays_closed"
+}
+
+test "a ring's handovers are never changed or forgotten" {
+  offer_triangle()
+  expect outcome(["update leg set city = 'jos' where listing_id = 1"]) == "handover_is_fixed"
+  expect outcome(refusal()) == "saved"
+  expect outcome(["update proposal set ring = array[1, 4, 3]"]) == "legs_are_the_ring"
+  expect outcome([
+    "update proposal set ring = array[1, 4, 3]",
+    "update leg set listing_id = 4 where listing_id = 2",
+  ]) == "handover_is_fixed"
+  expect outcome(["delete from leg", "delete from proposal"]) == "legs_are_kept"
+}
+
+// Returns statements that put the triangle in this status, with legs and listings to match.
+fn move_to(status: Str) -> List<Sql> {
+  (answer, moved, listings) = match status {
+    "pending" => ("waiting", false, "reserved")
+    "refused" => ("refused", false, "open")
+    "expired" => ("waiting", false, "open")
+    "agreed" | "disputed" => ("accepted", false, "reserved")
+    "canceled" => ("accepted", false, "paused")
+    else => ("accepted", true, "swapped")
+  }
+
+  [
+    set_status(status),
+    "update leg set answer = {answer}, is_handed_over = {moved}",
+    set_listings(listings, [1, 2, 3]),
+  ]
+}
+
+// The items are in no other proposal, and the rows agree with each other, so nothing but the change
+// itself is at fault.
+test "a proposal only moves forward, and one that has ended stays ended" {
+  (path, allowed) = each(
+    ("pending", "agreed refused expired"),
+    ("agreed", "disputed completed"),
+    ("agreed disputed", "agreed completed canceled"),
+    ("refused", ""),
+    ("expired", ""),
+    ("agreed disputed canceled", ""),
+    ("agreed completed", ""),
+  )
+
+  offer_triangle()
+  for status in path.words() { expect outcome(move_to(status)) == "saved" }
+  for status in ["pending", "agreed", "disputed", "completed", "refused", "expired", "canceled"] {
+    if path.ends_with(status) or allowed.contains(status) { continue }
+
+    // Reviving a completed swap would also reopen its items, and that's noticed first.
+    expect outcome(move_to(status))
+      == if path.ends_with("completed") {
+        "closed_listing_stays_closed"
+      } else {
+        "status_moves_forward"
+      }
+  }
+
+  if allowed.words().last() is some(status) { expect outcome(move_to(status)) == "saved" }
+}
+
+test "a swap can't be agreed after its deadline, and that can't be put off" {
+  offer_triangle()
+  expect outcome(["update proposal set deadline = deadline + interval '1 day'"])
+    == "agreed_before_the_deadline"
+  expect tasks.sleep(48h) == :woke
+  expect outcome(agreement()) == "agreed_before_the_deadline"
+  expect outcome(move_to("expired")) == "saved"
 }
