@@ -70,7 +70,15 @@ fn list_notes(
   paging: owned.Wanted<100>,
 ) -> Page<Note> {
   _ = error.found(tx.find<Standing>(access.proposals_of(member), id))
-  tx.page<Note>(access.notes_for(member).where("proposal_id = {id}"), "id", paging.page())
+
+  // The stored ids count everyone's notes, so a gap in them would give away someone else's report.
+  // This numbers just those that the member sees.
+  numbered: sql.Rows<Note> = """
+    select row_number() over (order by note.id) as id, kind, message, created_at
+    from {access.notes_for(member)} where proposal_id = {id}
+    """
+
+  tx.page<Note>(numbered, "id", paging.page())
 }
 
 // ## Moderators

@@ -11,6 +11,7 @@ import server/scenarios {
   Reply, TestClient, anonymous, as_user, becomes_true, day, kill, start, wait,
 }
 import server/test_db
+import server/two_worlds
 
 with scenarios
 
@@ -488,6 +489,19 @@ test "a moderator cancels a failed swap, and only the items that stayed can be o
   })
 }
 
+test "a member's notes are numbered and paged without counting anyone else's" {
+  with_server(() => {
+    (ada, bayo, _) = agree_on_triangle()
+    for member in [bayo, ada, bayo, ada] { expect report(member, "No show").status() == 200 }
+    expect decide(add_moderator("musa"), "proceed", []).status() == 200
+    expect ids_in(ada.get("/proposals/1/notes")) == [1, 2, 3]
+
+    after = ada.get("/proposals/1/notes?limit=2").text_at("next")
+    rest = ada.get("/proposals/1/notes?after={after}")
+    expect ids_in(rest) == [3] and rest.text_at("items.0.kind") == "decision"
+  })
+}
+
 test "overdue handovers reach the moderators, who can let the swap go on" {
   with_server(() => {
     (ada, _, chidi) = agree_on_triangle()
@@ -511,6 +525,7 @@ test "a dispute is decided once, and never by a member or by a moderator in its 
     expect report(moderators[0], "I'm not in it").status() == 404
     for _ in 0..20 { expect report(bayo, "It's broken").status() == 200 }
     expect report(bayo, "It's still broken").text_at("code") == "too_many_reports"
+    expect report(ada, "It works").status() == 200  // Bayo's reports don't count against her.
 
     expect bayo.get("/disputes").status() == 403 and bayo.get("/disputes/1").status() == 403
     expect ids_in(ada.get("/disputes")).is_empty() and ada.get("/disputes/1").status() == 404
@@ -519,6 +534,53 @@ test "a dispute is decided once, and never by a member or by a moderator in its 
     statuses = tasks.map_index(2, i => decide(moderators[i], "cancel", []).status())
     expect statuses.sorted() == [200, 409]
     expect column("select count(*) from note where kind = 'decision'") == ["1"]
+  })
+}
+
+// ## Secrets
+// Each scene is played in two worlds that differ only in a secret. Outsiders then try every route,
+// and have to get the same replies in both.
+
+// Proposes a ring of the given phone, whose owner wants a fan, and a new item from each of
+// `others`. Returns the proposal's id.
+fn propose_with(phone_id: Int, others: [TestClient]) -> Int {
+  items = ["fan", "car", "watch"]
+  var key: List<Int> = [phone_id]
+  for i, member in others {
+    key.push(list(member, items[i], if i == others.size - 1 { "phone" } else { items[i + 1] }))
+  }
+
+  with db.Pool = db.new_pool(), Db = test_db.of_scene() { expect propose(key) }
+  ids_in(others[0].get("/proposals"))[0]
+}
+
+fn all_act(members: [TestClient], action: Str, proposal_id: Int) {
+  for member in members { expect act(member, action, proposal_id).status() == 200 }
+}
+
+// two_worlds makes up its writes from those that it has seen succeed.
+fn manage_a_listing(member: TestClient, partner: TestClient) {
+  id = list(member, "phone", "fan")
+  expect member.put("/listings/{id}/terms", `{"wants":["fan"],"cities":["lagos"]}`).status() == 200
+  for action in ["pause", "resume"] {
+    expect member.post("/listings/{id}/{action}", "").status() == 200
+  }
+
+  all_act([member], "refuse", propose_with(id, [partner]))
+}
+
+// The first report isn't a secret, since it changes the proposal's status.
+test "a moderator in a disputed ring can't tell that another member has sent a report" {
+  set_time_limit(10m)
+  two_worlds.run(without_rounds, worlds => {
+    (ada, bayo) = (add_moderator("ada"), join("bayo"))
+    all_act([ada, bayo], "accept", propose_with(list(ada, "phone", "fan"), [bayo]))
+    expect report(ada, "Bayo was late").status() == 200
+    _ = worlds.secretly(owner: bayo, outsiders: [ada], () => report(bayo, "Ada was rude"))
+    expect decide(log_in("owner"), "proceed", []).status() == 200
+    expect report(ada, "He never came").status() == 200
+    manage_a_listing(ada, bayo)
+    worlds.also_get(["/proposals/1/notes?limit=1", "/proposals/1/notes?limit=2"])
   })
 }
 
