@@ -1,10 +1,22 @@
 // What's shown of each item in a proposal.
 import json { Json }
+import sql { Row }
 import server/http { Staff }
 import ./catalog { Category, City }
-import ./proposal { Answer, Status }
-import ./proposal_store { DescribedLeg }
+import ./proposal { Answer, Leg, Status }
+import ./proposal_store { Standing }
 import ./ring { Handover }
+
+// A leg with its listing's details. `contact` is private, so it only leaves by the views below.
+pub type DescribedLeg {
+  pub readonly leg: Leg,
+  title: Text,
+  description: Text,
+  category: Category,
+  contact: Text,
+}
+
+pub DescribedLeg is Row
 
 // `answer` and `contact` are those of the item's owner, and `city` is where they hand it over.
 pub data ItemView is Json {
@@ -18,20 +30,80 @@ pub data ItemView is Json {
   contact: Text?,
 }
 
-// `mine` is the handover of the viewer's own item. They can reach the two people whom they're to
-// meet, and only while the swap is under way.
-pub fn for_member(item: DescribedLeg, status: Status, mine: Handover) -> ItemView {
-  claim (result.contact is not none)
-    == (status is :agreed | :disputed
-      and (item.leg.handover.receiver_id == mine.giver_id
-        or item.leg.handover.giver_id == mine.receiver_id))
+pub data ProposalView is Json {
+  id: Int,
+  status: Status,
+  deadline: Moment?,
+  you_give: ItemView,
+  you_receive: ItemView,
+  ring: List<ItemView>,
+}
 
-  theirs = item.leg.handover
-  do_meet = theirs.receiver_id == mine.giver_id or theirs.giver_id == mine.receiver_id
-  view(item, shows_contact: do_meet and status.is_under_way())
+// Everyone has accepted, the swap hasn't ended, and one of the two hands an item to the other.
+spec fn agreed_to_meet(member: Str, other: Str, status: Status, items: [DescribedLeg]) -> Bool {
+  status is :agreed | :disputed and any item in items {
+    (item.leg.handover.giver_id == member and item.leg.handover.receiver_id == other)
+      or (item.leg.handover.giver_id == other and item.leg.handover.receiver_id == member)
+  }
+}
+
+// Returns the whole of what a member is shown of a proposal, or none if they aren't in it.
+pub fn for_member(member: Str, standing: Standing, items: [DescribedLeg]) -> ProposalView? {
+  claim (result is not none)
+    == ((any item in items { item.leg.handover.giver_id == member })
+      and any item in items { item.leg.handover.receiver_id == member })
+  claim if result is some(seen) and ring.goes_around(items.map(item => item.leg.handover)) {
+    seen.ring.size == items.size and every at, item in items {
+      handover = item.leg.handover
+      may_reach = agreed_to_meet(member, handover.giver_id, standing.status, items)
+      seen.ring[at].listing_id == handover.listing_id
+        and seen.ring[at].contact == (if may_reach { some(item.contact) } else { none })
+        and (handover.giver_id != member or seen.you_give == seen.ring[at])
+        and (handover.receiver_id != member or seen.you_receive == seen.ring[at])
+    }
+  }
+
+  given = try items.find_where(item => item.leg.handover.giver_id == member)
+  received = try items.find_where(item => item.leg.handover.receiver_id == member)
+  mine = items[given].leg.handover
+  views = items.map(item => {
+    view(item, shows_contact: standing.status.is_under_way() and do_meet(mine, item.leg.handover))
+  })
+
+  ProposalView {
+    id: standing.id,
+    status: standing.status,
+    deadline: standing.deadline,
+    you_give: views[given],
+    you_receive: views[received],
+    ring: views,
+  }
+}
+
+fn do_meet(mine: Handover, theirs: Handover) -> Bool {
+  theirs.receiver_id == mine.giver_id or theirs.giver_id == mine.receiver_id
+}
+
+// No part of a member's view depends on the contact details of anyone they haven't agreed to meet.
+pub proof fn other_contacts_are_ignored(
+  member: Str,
+  standing: Standing,
+  items: [DescribedLeg],
+  changed: [DescribedLeg],
+) {
+  require changed.size == items.size
+  require every at, item in items {
+    changed[at] == DescribedLeg { ..item, contact: changed[at].contact }
+      and (changed[at].contact == item.contact
+        or not agreed_to_meet(member, item.leg.handover.giver_id, standing.status, items))
+  }
+
+  claim for_member(member, standing, changed) == for_member(member, standing, items)
 }
 
 pub fn for_moderator(item: DescribedLeg, _moderator: Staff<Text>) -> ItemView {
+  claim result.listing_id == item.leg.handover.listing_id and result.contact == some(item.contact)
+
   view(item, shows_contact: true)
 }
 

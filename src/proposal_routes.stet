@@ -1,12 +1,11 @@
 // The routes by which a ring's members see their proposal and act on it.
 import error
-import json { Json }
 import server/db { Page, Tx }
 import server/http { SignedIn }
 import server/owned
 import server/verbs { Verbs }
 import ./access
-import ./item_view { ItemView }
+import ./item_view { ProposalView }
 import ./proposal { Status }
 import ./proposal_store { Standing }
 
@@ -26,33 +25,10 @@ fn list(member: SignedIn<Text>, filter: Filter, paging: owned.Wanted<100>) -> Pa
   db.page<Standing>(rows, "id desc", paging.page())
 }
 
-data ProposalView is Json {
-  id: Int,
-  status: Status,
-  deadline: Moment?,
-  you_give: ItemView,
-  you_receive: ItemView,
-  ring: List<ItemView>,
-}
-
 fn show(member: SignedIn<Text>, edit tx: Tx, id: Int) -> ProposalView {
   standing = error.found(tx.find<Standing>(access.proposals_of(member), id))
-  legs = proposal_store.describe_legs(edit tx, id)
-  given = legs.find_where(each => each.leg.handover.giver_id == member.id)
-    else panic("a ring's member gives an item")
-  received = legs.find_where(each => each.leg.handover.receiver_id == member.id)
-    else panic("a ring's member receives an item")
-
-  mine = legs[given].leg.handover
-  ring = legs.map(each => item_view.for_member(each, standing.status, mine))
-  ProposalView {
-    id,
-    status: standing.status,
-    deadline: standing.deadline,
-    you_give: ring[given],
-    you_receive: ring[received],
-    ring,
-  }
+  item_view.for_member(member.id, standing, proposal_store.describe_legs(edit tx, id))
+    else panic("a ring's member gives an item and receives one")
 }
 
 fn accept(member: SignedIn<Text>, edit tx: Tx, id: Int) -> Standing {

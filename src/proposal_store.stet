@@ -6,7 +6,7 @@ import server/db { Tx }
 import server/http { SignedIn, Staff }
 import server/row
 import ./access
-import ./catalog { Category }
+import ./item_view { DescribedLeg }
 import ./listing { Listing }
 import ./proposal { Leg, Outcome, Proposal, Rejection, Status }
 import ./ring
@@ -143,14 +143,6 @@ pub fn refuse_for_listing(member: SignedIn<Text>, edit tx: Tx, listing_id: Int) 
     else return
 
   _ = change(edit tx, id, (proposal, _) => proposal.refuse(member.id))
-}
-
-pub data DescribedLeg is Row {
-  leg: Leg,
-  title: Text,
-  description: Text,
-  category: Category,
-  contact: Text,
 }
 
 // Returns a proposal's legs in the ring's order. The caller has to check who may see them.
