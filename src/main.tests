@@ -584,6 +584,47 @@ test "a moderator in a disputed ring can't tell that another member has sent a r
   })
 }
 
+fn list_phones(member: TestClient, count: Int, contact: Str) -> Reply {
+  body = listing_json("phone", "fan").replace("Call about the phone", contact)
+  for _ in 0..count { expect member.post("/listings", body).status() == 201 }
+  member.get("/my/listings")
+}
+
+// Ada's phones end up in every kind of ring that must hide her number from Bayo, who is a
+// moderator.
+test "no reply depends on contact details that the caller may not see" {
+  set_time_limit(10m)
+  two_worlds.run(without_rounds, worlds => {
+    (ada, bayo, chidi, dayo) = (join("ada"), add_moderator("bayo"), join("chidi"), join("dayo"))
+    _ = worlds.secretly_either(
+      owner: ada,
+      outsiders: [bayo],
+      () => list_phones(ada, 8, "0803 111 1111"),
+      () => list_phones(ada, 8, "Ask for Ada at the market"),
+    )
+
+    // With Bayo: one swap that's called off, one that's completed, one refused and one pending.
+    all_act([ada, bayo], "accept", propose_with(1, [bayo]))
+    expect report(bayo, "No show").status() == 200
+    expect decide(log_in("owner"), "cancel", []).status() == 200
+    completed = propose_with(2, [bayo])
+    for action in ["accept", "received"] { all_act([ada, bayo], action, completed) }
+    all_act([bayo], "refuse", propose_with(3, [bayo]))
+    all_act([bayo], "accept", propose_with(4, [bayo]))
+
+    // Across a ring of four from him, where they never meet: one that's agreed and one in dispute.
+    everyone = [ada, chidi, bayo, dayo]
+    all_act(everyone, "accept", propose_with(5, everyone[1..]))
+    disputed = propose_with(6, everyone[1..])
+    all_act(everyone, "accept", disputed)
+    expect report(bayo, "No show", disputed).status() == 200
+
+    // Without him, in a swap that was never disputed. The last phone stays open.
+    all_act([ada, chidi], "accept", propose_with(7, [chidi]))
+    manage_a_listing(bayo, chidi)
+  })
+}
+
 // ## The rules, whatever happens
 
 // Each of these finds the rows that break a rule. They don't rely on a constraint or on `is_live`.
