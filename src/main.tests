@@ -537,6 +537,159 @@ test "a dispute is decided once, and never by a member or by a moderator in its 
   })
 }
 
+// ## A model of one ring, written from README.md and NOTES.md
+// It says exactly which requests succeed, so it also notices a rule that refuses too much.
+
+type Member = ada | bayo | chidi
+
+type Action =
+  | accept(Member)
+  | refuse(Member)
+  | receive(Member)
+  | report(Member)
+  | withdraw(Member)
+  | resume(Member)
+  | decide(is_canceled: Bool, moved: [Bool; 3])
+  | miss_deadline
+
+type Actions = List<Action> where it.size <= 8
+
+// The arrays are in the order of the members, and `moved` is about the item that each one gives.
+type Model {
+  status: Text = "pending",
+  answers: [Text; 3] = ["waiting", "waiting", "waiting"],
+  moved: [Bool; 3] = [false, false, false],
+  listings: [Text; 3] = ["reserved", "reserved", "reserved"],
+}
+
+fn Model.is_under_way(self) -> Bool { @status == "agreed" or @status == "disputed" }
+
+fn Model.end(edit self, status: Str) {
+  @status = status
+  for i in 0..3 {
+    is_paused = status == "canceled" or (status == "expired" and @answers[i] == "waiting")
+    @listings[i] = if @moved[i] { "swapped" } else if is_paused { "paused" } else { "open" }
+  }
+}
+
+// Returns false if the action has to be refused.
+fn Model.apply(edit self, action: Action) -> Bool {
+  match action {
+    :accept(member) => {
+      if @status != "pending" { return false }
+      @answers[Int(member)] = "accepted"
+      if not @answers.has("waiting") { @status = "agreed" }
+    }
+    :refuse(member) => {
+      if @status != "pending" { return false }
+      @answers[Int(member)] = "refused"
+      @end("refused")
+    }
+    :receive(member) => {
+      if not @is_under_way() { return false }
+      @moved[(Int(member) + 1) % 3] = true
+      if @status == "agreed" and not @moved.has(false) { @end("completed") }
+    }
+    :report(_) => {
+      if not @is_under_way() { return false }
+      @status = "disputed"
+    }
+    :withdraw(member) => {
+      _ = @apply(:refuse(member))
+      return @set_listing(member, "withdrawn")
+    }
+    :resume(member) => return @set_listing(member, "open")
+    :decide(is_canceled, moved) => {
+      if @status != "disputed" or (is_canceled and not moved.has(false)) { return false }
+      @moved = moved
+      @status = "agreed"
+      if is_canceled { @end("canceled") } else if not moved.has(false) { @end("completed") }
+    }
+    :miss_deadline => {
+      if @status == "pending" {
+        @end("expired")
+      } else if @status == "agreed" {
+        @status = "disputed"
+      }
+    }
+  }
+
+  true
+}
+
+fn Model.set_listing(edit self, member: Member, status: Str) -> Bool {
+  if @listings[Int(member)] != "open" and @listings[Int(member)] != "paused" { return false }
+  @listings[Int(member)] = status
+  true
+}
+
+// Returns the reply's status. It logs in each time, since a session doesn't outlast many deadlines.
+fn perform(action: Action) -> Int {
+  match action {
+    :accept(member) => act(log_in(member.name), "accept").status()
+    :refuse(member) => act(log_in(member.name), "refuse").status()
+    :receive(member) => act(log_in(member.name), "received").status()
+    :report(member) => report(log_in(member.name), "No show").status()
+    :withdraw(member) => log_in(member.name).delete("/listings/{Int(member) + 1}").status()
+    :resume(member) => log_in(member.name).post("/listings/{Int(member) + 1}/resume", "").status()
+    :decide(is_canceled, moved) => {
+      ids = [1, 2, 3].filter(id => moved[id - 1])
+      decide(log_in("owner"), if is_canceled { "cancel" } else { "proceed" }, ids).status()
+    }
+    :miss_deadline => {
+      stop_for(day * 14)
+      200
+    }
+  }
+}
+
+fn expect_like_model(actions: [Action]) {
+  with_server(() => {
+    _ = propose_triangle()
+    var model = Model {}
+    for action in actions {
+      expect perform(action) == if model.apply(action) { 200 } else { 409 }
+      expect proposals() == ["1 2 3 {model.status}"]
+      expect listing_statuses() == model.listings.join(" ")
+
+      seen = log_in("ada").get("/proposals/1")
+      expect seen.contains("Call about") == model.is_under_way()
+      for i in 0..3 {
+        expect seen.text_at("ring.{i}.answer") == model.answers[i]
+        expect seen.json_at("ring.{i}.is_handed_over") == "{model.moved[i]}"
+      }
+    }
+  })
+}
+
+// Generated actions alone would seldom get far, so they follow some of these.
+const way_to_dispute: List<Action> = [
+  :accept(:bayo),
+  :accept(:chidi),
+  :accept(:ada),
+  :receive(:ada),
+  :receive(:bayo),
+  :report(:chidi),
+]
+
+type Progress = Int where 0 <= it <= 6
+
+test "the server agrees with a model of one ring" (progress: Progress, actions: Actions) {
+  set_time_limit(120s)
+  expect_like_model(way_to_dispute[..progress] + actions)
+}
+
+test "the server agrees with the model on each decision, and on what follows it" {
+  set_time_limit(120s)
+  (is_canceled, moved) =
+    (each(false, true), each([false, false, false], [true, false, true], [true, true, true]))
+  decision = Action.decide(is_canceled, moved)
+  expect_like_model(
+    way_to_dispute
+      + [:receive(:chidi), decision, :miss_deadline, decision, :resume(:ada), :withdraw(:bayo)]
+  )
+}
+
 // ## Secrets
 // Each scene is played in two worlds that differ only in a secret. Outsiders then try every route,
 // and have to get the same replies in both.
