@@ -12,6 +12,7 @@ import server/scenarios {
 }
 import server/test_db
 import server/two_worlds
+import ./catalog
 
 with scenarios
 
@@ -216,6 +217,47 @@ test "a paused listing waits, and then a direct swap comes before the ring" {
   })
 }
 
+test "an older listing keeps its place through a pause and new terms" {
+  with_server(() => {
+    (bayo, dayo) = (join("bayo"), join("dayo"))
+    (older, _) = (list(bayo, "bicycle", "fan"), list(dayo, "bicycle", "phone"))
+    expect bayo.post("/listings/{older}/pause", "").status() == 200
+    expect bayo.put("/listings/{older}/terms", `{"wants":["phone"],"cities":["lagos"]}`).status()
+      == 200
+    expect bayo.post("/listings/{older}/resume", "").status() == 200
+    _ = list(join("ada"), "phone", "bicycle")
+    wait_for_round()
+    expect proposals() == ["1 3 pending"]
+
+    // The search is told of the refused ring, or it would pick that one for ever.
+    expect act(bayo, "refuse").status() == 200
+    wait_for_round()
+    expect proposals() == ["1 3 refused", "2 3 pending"]
+  })
+}
+
+test "a ring has up to eight people, unless MAX_RING_SIZE says otherwise" {
+  (setting, largest) = each(("", 8), ("MAX_RING_SIZE=9", 9))
+  given: [Str] = ["MATCH_EVERY_SECONDS=5", setting]
+  test_db.run(main, database.Migrations.steps, settings: given.filter(each => each != ""), () => {
+    members = List.filled_by(9, i => join("member{i}"))
+    for (size, city) in [(8, "lagos"), (9, "kano")] {
+      for i in 0..size {
+        _ = list(
+          members[i],
+          catalog.Category.all[i].name,
+          catalog.Category.all[(i + 1) % size].name,
+          city,
+        )
+      }
+    }
+
+    wait_for_round()
+    expect column("select cardinality(ring) from proposal order by id")
+      == if largest == 8 { ["8"] } else { ["8", "9"] }
+  })
+}
+
 test "a ring that has gone stale since the search isn't proposed" {
   without_rounds(() => {
     (ada, _, _) = list_triangle()
@@ -231,6 +273,24 @@ test "a ring that has gone stale since the search isn't proposed" {
       // Two rings that share items are tried at once, as by a server that has outlived its lease.
       _ = list(join("dayo"), "bicycle", "generator", "jos")
       expect tasks.map_index(2, i => propose([1, 2 + 2 * i, 3])).count(is_made => is_made) == 1
+    }
+  })
+}
+
+test "when new terms race a round, just one of them wins" {
+  without_rounds(() => {
+    (ada, _, _) = list_triangle()
+    with db.Pool = db.new_pool(), Db = test_db.of_scene() {
+      (is_proposed, status) = simulate(
+        only: [],
+        () => tasks.all(
+          () => propose([1, 2, 3]),
+          () => ada.put("/listings/1/terms", `{"wants":["fan"],"cities":["jos"]}`).status(),
+        ),
+      )
+
+      expect status == if is_proposed { 409 } else { 200 }
+      expect_no_rule_broken()
     }
   })
 }
