@@ -111,43 +111,32 @@ pub Migrations is db.Schema {
         create index disputed_proposal on proposal (id) where status = 'disputed'
         """,
     ),
-    // This rule and the next tie the handovers to `ring`, so that they can't be offered again under
-    // another one.
+    // This ties the handovers to `ring`, so that they can't be offered again under another one.
+    // `back` is the receiver's own leg. Each rule that reads another table adds about half a
+    // millisecond to saving a ring, so related checks share one.
     db_rules.always(
       "legs_are_the_ring",
       "proposal",
       """
         ring = array(select listing_id from leg where proposal_id = proposal.id order by position)
         and not exists (
-          select 1 from leg
-          where proposal_id = proposal.id and listing_id is distinct from proposal.ring[position + 1])
-        """,
-    ),
-    db_rules.always(
-      "items_go_around_the_ring",
-      "proposal",
-      """
-        not exists (
           select 1 from leg given, leg back
           where given.proposal_id = proposal.id and back.proposal_id = proposal.id
             and back.giver_id = given.receiver_id
             and given.position <> (back.position + 1) % cardinality(proposal.ring))
+        and not exists (
+          select 1 from leg
+          where proposal_id = proposal.id and listing_id is distinct from proposal.ring[position + 1])
         """,
     ),
-    // These two are only checked as a ring is saved, since the terms may change once it has ended.
-    db_rules.on_insert(
-      "giver_owns_the_item",
-      "leg",
-      "new.giver_id = (select member_id from listing where id = new.listing_id)",
-    ),
-    // `back` is the receiver's own leg.
+    // This is only checked as a ring is saved, since the terms may change once it has ended.
     db_rules.on_insert(
       "handover_suits_both",
       "leg",
       """
         exists (
           select 1 from listing item, leg back, listing terms
-          where item.id = new.listing_id
+          where item.id = new.listing_id and item.member_id = new.giver_id
             and back.proposal_id = new.proposal_id and back.giver_id = new.receiver_id
             and terms.id = back.listing_id
             and item.category = any(terms.wants)

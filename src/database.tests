@@ -124,7 +124,7 @@ test "a ring isn't offered again, however it's written" {
   expect outcome(offer(2, [1, 4, 3], triangle)) == "legs_are_the_ring"
 
   backward = ["0 1 ada chidi kano", "2 2 bayo ada lagos", "1 3 chidi bayo jos"]
-  expect outcome(offer(2, [1, 3, 2], backward)) == "items_go_around_the_ring"
+  expect outcome(offer(2, [1, 3, 2], backward)) == "legs_are_the_ring"
 }
 
 test "a proposal has one leg for each place in its ring" {
@@ -161,7 +161,7 @@ test "a member gives their own item, and receives one that they want in a city t
   }
 
   expect outcome(offer(1, [1, 4], ["0 1 ada bayo lagos", "1 4 bayo ada lagos"]))
-    == "giver_owns_the_item"
+    == "handover_suits_both"
   expect outcome(offer(1, [1, 4], ["0 1 ada dayo kano", "1 4 dayo ada lagos"])) == "saved"
 }
 
