@@ -14,6 +14,7 @@
 5. A swap only goes ahead if every one of us accepted it before the deadline.
 6. A shorter ring comes before a longer one, and among rings of one size, the one with the oldest listing comes first.
 7. Nobody else can answer for me or change my listings. Only moderators, and the people I've agreed to meet, see my contact details.
+8. An ended proposal stays ended, and a swapped or withdrawn listing stays closed.
 
 ## Other rules
 - A want is a category, and not one particular listing. The categories and cities are fixed lists, in src/catalog.stet.
@@ -28,6 +29,6 @@
 - A dispute stays open until a moderator decides, even if every item is confirmed meanwhile. A completed swap can't be disputed.
 - A moderator's `handed_over` replaces what the members confirmed. `proceed` gives 14 more days, or completes the swap if every item has moved, and such a swap can't be canceled.
 - A moderator who is in a ring has only a member's rights there.
-- A member's report is seen only by them and the moderators.
+- A member's report is seen only by them and the moderators. The others see that the swap is disputed, but can't tell how many reports there are.
 - The service sends no messages, so a client asks `GET /proposals` for news.
 - A member may have 100 listings that aren't swapped or withdrawn, and send 20 reports about one proposal. A title has up to 120 characters, contact details 200, and a description or a message 4,000.

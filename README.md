@@ -52,7 +52,7 @@ Bodies are JSON. A list comes in pages of up to 100 `items`: pass `limit`, and t
 | | `POST /proposals/:id/accept`, `…/refuse` | |
 | | `POST /proposals/:id/received` | Confirms that you have your item |
 | | `POST /proposals/:id/report` | Reports a failed handover, with a `message` |
-| | `GET /proposals/:id/notes` | Your reports, and the moderators' decisions |
+| | `GET /proposals/:id/notes` | Your reports, and the moderators' decisions. Each `id` is its place in your own list |
 | Moderators | `GET /disputes`, `GET /disputes/:id` | Those that are waiting, and one's items, contacts and notes |
 | | `POST /disputes/:id/decision` | Takes an `outcome` (`proceed` or `cancel`), a `message`, and `handed_over`, the ids of all the listings whose items are with their receivers |
 | The admin | `PUT /moderators/:id`, `DELETE /moderators/:id` | Appoints or dismisses a member |
@@ -73,17 +73,29 @@ NOTES.md has the finer rules, and the open questions about the spec.
 
 **Proved,** of the rules that the server applies to a ring or a proposal:
 - In a ring's plan, everyone gives exactly one item and receives exactly one, of a kind that they asked for, in a city that both sides accept. Every set of listings that fits those rules in its order gets a plan.
-- A proposal is agreed exactly when its last member accepts before the deadline, and nobody's answer changes anyone else's.
+- A proposal is always one ring of two or more people, and its handovers never change. One that has ended never changes at all. A stored proposal is loaded unchanged if it's a ring whose status fits its answers, handovers and deadline, and is rejected otherwise.
+- A pending proposal is agreed exactly when its last member accepts before the deadline, and nobody's answer changes anyone else's.
 - Anyone in a pending proposal can refuse it, and that makes every item open.
-- A member can only confirm the item that they receive, and a swap is only completed when every item is marked as handed over. A moderator can't decide about their own ring.
-- When a proposal ends, an item that's marked as handed over is closed, and any other is open or paused.
-- A member's view of an item has its owner's contact details only if the two are to meet, and the swap is agreed or disputed.
+- A member can only confirm the item that they receive, and a swap is only completed when every item is marked as handed over.
+- A moderator's decision succeeds exactly when the swap is in dispute, they aren't in it, the items that they name are, and they aren't canceling a swap in which every item has moved. Letting an unfinished swap go on gives it a new deadline.
+- When a proposal ends, an item that's marked as handed over is closed. Any other is open, or paused if the swap was canceled or it expired without its owner's answer.
+- In a member's view of a proposal, an item has its own listing's contact details exactly when the member is to meet its owner, and the swap is agreed or disputed. No part of that view depends on any other contact details.
 
-Loading and saving those values, and passing the rules the right caller and time, are only tested.
+The proofs stop at plain values. They say nothing of SQL, the search, or other routes' replies. Loading and saving, passing the rules the right caller and time, the 48 hours and the 14 days, and which error a refusal gets are only tested.
 
-**Checked by the database on every write:** an item is in at most one live proposal, and is reserved exactly while it's in one. No ring is proposed twice. Nobody gives or receives twice in a ring, and whoever receives also gives.
+**Checked by the database at run time,** on each write, whoever sends it. These aren't proved, but src/database.tests has writes that each one refuses.
+- An item is in at most one live proposal, and is reserved exactly while it's in one. No ring is proposed twice, and no proposal is deleted.
+- A proposal's handovers go around its ring, with everyone giving once and receiving once, and they never change.
+- As a ring is saved, each giver owns their item, its receiver wants that kind, and both accept the city. A listing's terms then can't change until the proposal ends. Rings that were saved before this check was added weren't checked again.
+- A proposal is only agreed with everyone's acceptance, and before its deadline, which can't be put off. One that anyone has refused isn't live.
+- Items only move in a swap that was agreed, and an item is swapped exactly when a proposal has ended with it handed over.
+- An ended proposal stays ended, and a swapped or withdrawn listing stays closed. A listing's owner, title, description, category, contact details and age never change.
+
+The database doesn't know who asked for a write, or whether a freed item should be open or paused.
 
 **Only tested:**
 - The search finds a ring whenever there is one, shortest and oldest first. It's compared with a slow model on 1,500 random markets, and each ring that it finds goes through the proved plan before it's saved.
+- Valid requests are accepted and saved. The server is compared with a model of one ring's life, on generated actions.
+- No route's reply depends on contact details that the caller may not see, or on another member's report, apart from the status `disputed` that the first report brings. Each of two scenes is played with and without its secret, and a moderator who is in the rings tries every route. How long a reply takes isn't compared.
 - Who may see and change what, deadlines as time passes, crashes during a round, and members acting at once.
-- Two built servers on one database with 100,000 open listings. A round there takes about 5 seconds, and a server about 65 MB.
+- Two built servers on one database with 100,000 open listings. A round there takes about 2 seconds, and 3 or 4 ms more for each ring that it saves, of which the database's checks are about half. A server takes about 65 MB.
