@@ -73,13 +73,13 @@ NOTES.md has the finer rules, and the open questions about the spec.
 
 **Proved,** of the rules that the server applies to a ring or a proposal:
 - In a ring's plan, everyone gives exactly one item and receives exactly one, of a kind that they asked for, in a city that both sides accept. Every set of listings that fits those rules in its order gets a plan.
-- A proposal is always one ring of two or more people, and its handovers never change. One that has ended never changes at all. A stored proposal is loaded unchanged if it's a ring whose status fits its answers, handovers and deadline, and is rejected otherwise.
+- A proposal is always one ring of two or more people, and its handovers never change. One that has ended never changes at all. The values read from a stored one are taken unchanged if they're a ring whose status fits its answers, handovers and deadline, and are rejected otherwise.
 - A pending proposal is agreed exactly when its last member accepts before the deadline, and nobody's answer changes anyone else's.
 - Anyone in a pending proposal can refuse it, and that makes every item open.
 - A member can only confirm the item that they receive, and a swap is only completed when every item is marked as handed over.
 - A moderator's decision succeeds exactly when the swap is in dispute, they aren't in it, the items that they name are, and they aren't canceling a swap in which every item has moved. Letting an unfinished swap go on gives it a new deadline.
 - When a proposal ends, an item that's marked as handed over is closed. Any other is open, or paused if the swap was canceled or it expired without its owner's answer.
-- In a member's view of a proposal, an item has its own listing's contact details exactly when the member is to meet its owner, and the swap is agreed or disputed. No part of that view depends on any other contact details.
+- In a member's view of a ring, an item has its own listing's contact details exactly when the member is to meet its owner, and the swap is agreed or disputed. No part of that view depends on any other contact details.
 
 The proofs stop at plain values. They say nothing of SQL, the search, or other routes' replies. Loading and saving, passing the rules the right caller and time, the 48 hours and the 14 days, and which error a refusal gets are only tested.
 
