@@ -71,6 +71,39 @@ test "a crowd that shares one dead end doesn't hold up the search" {
   expect rings_in(listings).is_empty()
 }
 
+// A dealer has as many listings as a member may, and takes anything in most cities.
+fn dealer_listings(first_id: Int) -> List<Listing> {
+  List.filled_by(100, i => {
+    cities = City.all.filter(city => city != :lagos and (Int(city) + i / 36) % 9 != 0)
+    offer(first_id + i, "dealer", Category.all[i % 36], Category.all, cities)
+  })
+}
+
+test "a dealer who takes anything doesn't hold up other people's ring" {
+  expect rings_in(triangle() + dealer_listings(10)) == [[1, 2, 3]]
+}
+
+// Everyone wants something from later in the catalog than their own item, so they make no ring.
+fn crowd_that_trades_up(edit rng: random.Rng, size: Int, first_id: Int) -> List<Listing> {
+  List.filled_by(size, i => {
+    kind = rng.below(34)
+    wants = List.filled_by(3, _ => Category.all[kind + 1 + rng.below(34 - kind)])
+    cities = List.filled_by(3, _ => City.all[rng.below(20)])
+    offer(first_id + i, "m{rng.below(size)}", Category.all[kind], wants, cities)
+  })
+}
+
+test "one member's two items that lead back to a varied crowd don't hold up the search" {
+  var rng = random.new(1)
+  crowd = crowd_that_trades_up(edit rng, 20_000, first_id: 10)
+  way_back = [
+    offer(30_000, "last", Category.all[34], [Category.all[35]], City.all[..20]),
+    offer(30_001, "last", Category.all[35], Category.all[..1], City.all[..20]),
+  ]
+
+  expect rings_in(triangle() + crowd + way_back) == [[1, 2, 3]]
+}
+
 // ## A slow model, written from the spec
 
 fn model_can_receive(receiver: Listing, item: Listing) -> Bool {
