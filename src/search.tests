@@ -104,6 +104,35 @@ test "one member's two items that lead back to a varied crowd don't hold up the 
   expect rings_in(triangle() + crowd + way_back) == [[1, 2, 3]]
 }
 
+// A few members' listings, whose wants lead around a circle of groups of categories. If the circle
+// needs more people than there are, it's full of paths that never close.
+fn tangle(edit rng: random.Rng, first_id: Int) -> List<Listing> {
+  members = 1 + rng.below(7)
+  groups = members + 1 + rng.below(8 - members)
+  (width, city_count) = (36 / groups, 10 + rng.below(30))
+  List.filled_by(members * (20 + rng.below(81)), i => {
+    group = rng.below(groups)
+    category = Category.all[group * width + rng.below(width)]
+    wants = Category.all[(group + 1) % groups * width..][..width]
+    cities = List.filled_by(city_count, _ => City.all[rng.below(40)])
+    offer(first_id + i, "tangler{i % members}", category, wants, cities)
+  })
+}
+
+// The ring is in a city of its own, so it's right whatever the others have listed. It's also the
+// youngest, so the search has to get past all of them.
+test "whatever some members list, the search ends and finds other people's ring" {
+  var rng = random.new(u64(each(0..12)))
+  crowd = crowd_that_trades_up(edit rng, [0, 0, 300][rng.below(3)], first_id: 0)
+  others = tangle(edit rng, first_id: 1_000)
+  size = 2 + rng.below(7)
+  ring = List.filled_by(size, i => {
+    offer(2_000 + i, "neighbor{i}", Category.all[i], [Category.all[(i + 1) % size]], [:zaria])
+  })
+
+  expect rings_in(crowd + others + ring).has(ring.map(listing => listing.id))
+}
+
 // ## A slow model, written from the spec
 
 fn model_can_receive(receiver: Listing, item: Listing) -> Bool {

@@ -1,8 +1,10 @@
 #!/usr/bin/env python3
 """Runs two copies of the built server on one database: first the spec's ring from end to end, then
-a market of 100,000 listings whose members answer while the rounds go on."""
+listings that are made to be hard to search, and last a market of 100,000 listings whose members
+answer while the rounds go on."""
 import json
 import os
+import random
 import subprocess
 import time
 import urllib.error
@@ -44,6 +46,11 @@ def wait_until(what, condition, seconds=180):
     print(f"{what} after {time.monotonic() - began:.1f} s", flush=True)
 
 
+def wait_for_round():
+    due = sql("select due_at from matching_schedule")
+    wait_until("a round ended", lambda: sql("select due_at from matching_schedule") != due)
+
+
 def is_up(server):
     try:
         return call(server, "GET", "/healthz")[0] == 200
@@ -69,6 +76,28 @@ def swap_three_ways():
             replies = pool.map(lambda i: ok(i, "POST", f"/proposals/1/{action}", tokens[i]), range(3))
             assert [reply["status"] for reply in replies].count(last) == 1
     assert sql("select string_agg(status, ' ') from listing") == "swapped swapped swapped"
+
+
+def swap_past_a_tangle(catalog):
+    """Seven members' listings lead around a circle that needs eight people, in a great many ways."""
+    draw = random.Random(1)
+    groups = [catalog["categories"][4 * i:4 * i + 4] for i in range(8)]
+    for name in range(7):
+        token = join(f"tangler{name}")
+        for i in range(100):
+            listing = {"title": "Tangle", "category": draw.choice(groups[i % 8]), "wants": groups[(i + 1) % 8],
+                       "cities": draw.sample(catalog["cities"][:-1], 40), "contact": "080"}
+            ok(i, "POST", "/listings", token, listing)
+
+    # The round that's under way may have seen only some of them.
+    wait_for_round()
+    tokens = [join("dayo"), join("efe")]
+    for token, item, want in zip(tokens, ["fan", "car"], ["car", "fan"]):
+        listing = {"title": item, "category": item, "wants": [want], "cities": ["zaria"], "contact": "080"}
+        ok(0, "POST", "/listings", token, listing)
+
+    wait_until("others got past the tangle", lambda: ok(0, "GET", "/proposals", tokens[0])["items"])
+    sql("update listing set status = 'withdrawn' where title = 'Tangle'")
 
 
 def list_the_largest_item(catalog):
@@ -113,8 +142,7 @@ def trade_in_a_large_market(catalog):
         print(f"the slowest answer took {max(pool.map(answer, range(20))):.2f} s")
 
     for _ in range(2):
-        due = sql("select due_at from matching_schedule")
-        wait_until("a round ended", lambda: sql("select due_at from matching_schedule") != due)
+        wait_for_round()
 
     print(sql("select cardinality(ring), status, count(*) from proposal group by 1, 2 order by 1, 2"))
     assert int(sql("select max(cardinality(ring)) from proposal")) > 3
@@ -137,6 +165,7 @@ def main():
         wait_until("both servers were up", lambda: is_up(0) and is_up(1))
         catalog = ok(0, "GET", "/catalog")
         swap_three_ways()
+        swap_past_a_tangle(catalog)
         list_the_largest_item(catalog)
         trade_in_a_large_market(catalog)
     finally:
