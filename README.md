@@ -94,7 +94,8 @@ The proofs stop at plain values. They say nothing of SQL, the search, or other r
 The database doesn't know who asked for a write, or whether a freed item should be open or paused.
 
 **Only tested:**
-- The search finds a ring whenever there is one, shortest and oldest first. It's compared with a slow model on 1,500 random markets, and each ring that it finds goes through the proved plan before it's saved.
+- The search finds a ring whenever there is one, shortest and oldest first, unless it passes over one of the ring's listings as too costly. It's compared with a slow model on 1,800 random markets, and each ring that it finds goes through the proved plan before it's saved.
+- Listings that are made to be hard to search don't stop a round, or keep other people from an unrelated ring. Such listings from one member added about a second to a round, and none was passed over. The worst that was tried, from 45 members among 100,000 other listings, took about a minute.
 - Valid requests are accepted and saved. The server is compared with a model of one ring's life, on generated actions.
 - No route's reply depends on contact details that the caller may not see, or on another member's report, apart from the status `disputed` that the first report brings. Each of two scenes is played with and without its secret, and a moderator who is in the rings tries every route. How long a reply takes isn't compared.
 - Who may see and change what, deadlines as time passes, crashes during a round, and members acting at once.

@@ -49,11 +49,15 @@ fn begin_round(edit _tx: Tx, schedule: Schedule, _was_cut_short: Bool) -> Int? {
 // its best rings, and the next one finds the rest.
 fn run_round(max_ring_size: Size) -> Int {
   (listings, offered) = (open_listings(), offered_rings())
-  rings = cores.compute(() => search.find_rings(listings, offered, max_ring_size))
+  found = cores.compute(() => search.find_rings(listings, offered, max_ring_size))
     else fail error.unavailable("the search for rings was canceled")
 
+  if not found.passed_over.is_empty() {
+    Log.line("listings that were too costly to search in full: {found.passed_over.size}")
+  }
+
   var proposed = 0
-  for key in rings {
+  for key in found.rings {
     if db.transaction(tx => proposal_store.propose(edit tx, key)) { proposed += 1 }
   }
 

@@ -7,61 +7,142 @@ import ./market { Market, Position, Shelf, shelf_of }
 // A ring's identity: its listings' ids in the order of their wants, beginning with the oldest.
 pub type RingKey = List<Int>
 
-// Returns rings that share no listing and aren't in `offered`, best first, until no more can be
-// made. A shorter ring is better. Among rings of one size, the best has the oldest listing, then
-// gives that one the oldest item, and so on around the ring.
+// Limits the search for rings of one size. A step is a look at one shelf or one listing, and an
+// ordinary market of 100,000 listings takes about 10 million.
+pub data Effort {
+  // The steps that it starts with.
+  reserve: Size = 100_000_000,
+  // The steps that each listing adds, which are also the fewest that its own search is allowed.
+  per_listing: Size = 1_000,
+  // The steps after which the market is tidied. That never removes a listing that has a ring.
+  tidy_after: Size = 2_000_000,
+} where tidy_after >= 1
+
+// `passed_over` has the ids of the listings that ran out of steps, for some size of ring.
+pub data Found { rings: List<RingKey> = [], passed_over: Set<Int> = Set() }
+
+// Finds rings that share no listing and aren't in `offered`, best first, until no more can be made.
+// A shorter ring is better. Among rings of one size, the best has the oldest listing, then gives
+// that one the oldest item, and so on around the ring.
 //
-// The market is refreshed each time the search has tried `refresh_after` listings. That only
-// affects its speed.
+// Members choose the listings, and can make them as hard to search as they like. So a listing that
+// takes too many steps is left out of the rings of that size, and the search goes on with the rest.
 pub fn find_rings(
   listings: [Listing],
   offered: Set<RingKey>,
   max_size: Size,
-  refresh_after: Size = 1_000_000,
-) -> List<RingKey> {
-  var waiting = listings.sorted_by(listing => listing.id), rings = List<RingKey>()
+  effort: Effort = Effort {},
+) -> Found {
+  var waiting = listings.sorted_by(listing => listing.id), found = Found {}
   for size in 2..=max_size {
-    found = find_rings_of_size(waiting, offered, size, refresh_after)
-    used = Set.of(found.flat_map(ring => copy ring))
+    more = find_rings_of_size(waiting, offered, size, effort)
+    used = Set.of(more.rings.flat_map(ring => copy ring))
     waiting.retain(listing => not used.has(listing.id))
-    rings.append(found)
+    found.rings.append(more.rings)
+    found.passed_over.add_all(more.passed_over)
   }
 
-  rings
+  found
 }
 
 fn find_rings_of_size(
   listings: [Listing],
   offered: Set<RingKey>,
   size: Size,
-  refresh_after: Size,
-) -> List<RingKey> {
-  var search = Search { market: Market(listings, size) }, rings = List<RingKey>()
-  for start in 0..listings.size {
-    // If it has no ring of this size, then no later listing's ring can include it either.
-    if not search.market.remove(start) { continue }
-    if search.tried >= refresh_after { search.refresh() }
+  effort: Effort,
+) -> Found {
+  search = Search { market: Market(listings, size) }
+  var sweep = Sweep { search, effort, steps_left: effort.reserve }
+  for start in 0..listings.size { sweep.settle(start, offered) }
+  sweep.found
+}
 
-    search.aim_at(listings[start])
-    ring = search.best_new_ring([start], offered) else continue
-    rings.push(key_of(search.market, ring))
-    for at in ring { search.market.remove(at) }
+// ## Sharing out the work
+
+// One pass over the market, oldest first, for rings of one size.
+type Sweep { search: Search, effort: Effort, steps_left: Int, found: Found = Found {} }
+
+// The steps that one listing or one suspect may take. It leaves most of them for the others.
+fn Sweep.allowance(self) -> Int { max(@steps_left / 8, @effort.per_listing) }
+
+// Removes the market's oldest listing, along with its best ring if it has one. If it has none, then
+// no later listing's ring can include it either.
+fn Sweep.settle(edit self, start: Position, offered: Set<RingKey>) {
+  @steps_left += @effort.per_listing
+
+  // A search that drags on is cut short, since it may be quick once the market has been tidied.
+  var limit: Int = @effort.tidy_after
+  while not @search.market.is_removed[start] {
+    is_last_try = limit >= @allowance()
+    (finding, steps) = @search.ring_of(start, offered, min(limit, @allowance()))
+    @steps_left -= steps
+    match finding {
+      :ring(ring) => {
+        @found.rings.push(key_of(@search.market, ring))
+        for at in ring { @search.market.remove(at) }
+      }
+      :no_ring => @search.market.remove(start)
+      :out_of_steps => if is_last_try { @pass_over(start) } else { limit *= 2 }
+    }
+
+    if @search.steps >= @effort.tidy_after { @tidy(offered) }
+  }
+}
+
+fn Sweep.pass_over(edit self, at: Position) {
+  @search.market.remove(at)
+  @found.passed_over.add(@search.market.listings[at].id)
+}
+
+// The market's index promises too much where listings have gone, and where a path needs one owner
+// twice. Refreshing it mends the first. For the second, this looks into the owner who has most
+// often been needed twice.
+fn Sweep.tidy(edit self, offered: Set<RingKey>) {
+  if @search.clashes.entry_list().max_by(entry => entry.value) is some(suspect) {
+    _ = @search.clashes.swap_remove(suspect.key)
+    @remove_dead_ends(suspect.key, offered)
   }
 
-  rings
+  @search.refresh()
 }
+
+// Removes those of an owner's listings that are in no ring. It searches a market without any of
+// them, whose index can't be misled by that owner.
+fn Sweep.remove_dead_ends(edit self, owner: Size, offered: Set<RingKey>) {
+  var trial = Search { market: copy @search.market }, own = List<Position>()
+  for at, other in @search.market.owners {
+    if other == owner and trial.market.remove(at) { own.push(at) }
+  }
+
+  trial.refresh()
+  allowance = @allowance()
+  for at in own {
+    (finding, steps) = trial.ring_of(at, offered, max(allowance - trial.steps, @effort.per_listing))
+    @steps_left -= steps
+    match finding {
+      :ring(_) => {}
+      :no_ring => @search.market.remove(at)
+      :out_of_steps => @pass_over(at)
+    }
+  }
+}
+
+// ## Finding one listing's ring
 
 // Listings in which each one's owner can receive the next. Of two chains of one size, the lesser is
 // the better.
 type Chain = List<Position>
 
-fn key_of(market: Market, ring: [Position]) -> RingKey { ring.map(at => market.listings[at].id) }
+fn key_of(market: Market, ring: [Position]) -> RingKey {
+  oldest = ring.find_min_by(at => at) else panic("a ring has listings")
+  (ring[oldest..] + ring[..oldest]).map(at => market.listings[at].id)
+}
 
 // Asks for the best chain of `size` listings that begins on `shelf`, whose last owner can receive
 // the `goal`, and whose owners differ and aren't in `excluded`.
 data Question { goal: Size, shelf: Shelf, size: Size, excluded: List<Size> }
 
-// The search for rings of one size.
+// Finds rings of one size.
 type Search {
   market: Market,
   // The number for the category and cities of the listing that the ring has to close on. Listings
@@ -71,7 +152,28 @@ type Search {
   // For each size of chain, the shelves on which one that reaches the goal might begin.
   promising: List<BitSet> = [],
   answers: Map<Question, Chain?> = Map(),
-  tried: Int = 0,
+  // For each owner, how often a chain was no use because they were in the path already.
+  clashes: Map<Size, Int> = Map(),
+  // The steps taken since the last refresh, and the count at which this listing's search stops.
+  steps: Int = 0,
+  stop_at: Int = 0,
+}
+
+type Finding = ring(Chain) | no_ring | out_of_steps
+type OutOfSteps {}
+
+// Looks for the best ring that begins with `first`, and also returns the steps that it took.
+fn Search.ring_of(edit self, first: Position, offered: Set<RingKey>, limit: Int) -> (Finding, Int) {
+  before = @steps
+  @stop_at = before + limit
+  @aim_at(@market.listings[first])
+  ring = @best_new_ring([first], offered) catch _ { return (:out_of_steps, @steps - before) }
+  (if ring is some(found) { :ring(found) } else { :no_ring }, @steps - before)
+}
+
+fn Search.take_steps(edit self, count: Size) {
+  @steps += count
+  if @steps > @stop_at { fail OutOfSteps {} }
 }
 
 fn Search.aim_at(edit self, first: Listing) {
@@ -84,7 +186,7 @@ fn Search.aim_at(edit self, first: Listing) {
 fn Search.refresh(edit self) {
   @market.refresh()
   @answers.clear()
-  @tried = 0
+  @steps = 0
 }
 
 // Returns the best ring that begins with `path` and hasn't been offered. It only branches along
@@ -98,6 +200,7 @@ fn Search.best_new_ring(edit self, path: [Position], offered: Set<RingKey>) -> C
   if missing == 0 { return none }
 
   var choices = @promising_shelves(last, missing).flat_map(shelf => copy @market.shelves[shelf])
+  @take_steps(choices.size)
   choices.sort()
   choices.dedup()
   for next in choices {
@@ -109,7 +212,7 @@ fn Search.best_new_ring(edit self, path: [Position], offered: Set<RingKey>) -> C
 }
 
 // Returns the shelves that `at`'s owner wants, from which `size` listings might close the ring.
-fn Search.promising_shelves(self, at: Position, size: Size) -> List<Shelf> {
+fn Search.promising_shelves(edit self, at: Position, size: Size) -> List<Shelf> {
   var shelves = List<Shelf>()
   for want in @market.listings[at].wants {
     for city in @market.listings[at].cities {
@@ -118,6 +221,9 @@ fn Search.promising_shelves(self, at: Position, size: Size) -> List<Shelf> {
     }
   }
 
+  // Ruling a shelf out is much quicker than a step.
+  looked_at = @market.listings[at].wants.size * @market.listings[at].cities.size
+  @take_steps(1 + looked_at / 32)
   shelves
 }
 
@@ -125,7 +231,6 @@ fn Search.promising_shelves(self, at: Position, size: Size) -> List<Shelf> {
 // `owners`.
 // allow(may-not-terminate): each time around, the chain that's asked for is one shorter.
 fn Search.best_chain_after(edit self, at: Position, size: Size, owners: [Size]) -> Chain? {
-  @tried += 1
   var best: Chain? = none
   for shelf in @promising_shelves(at, size) {
     // For a size of 0, the promising shelves are exactly those that the first listing sits on.
@@ -145,12 +250,15 @@ fn Search.best_chain_from(edit self, shelf: Shelf, size: Size, owners: [Size]) -
   loop {
     chain = try @answer(question)
     clash = chain.first_where(at => owners.has(@market.owners[at])) else return chain
+    @clashes.increment(@market.owners[clash])
     question.excluded.push(@market.owners[clash])
     question.excluded.sort()
   }
 }
 
 fn Search.answer(edit self, question: Question) -> Chain? {
+  @take_steps(1)
+
   // Listings are only ever removed, so an answer holds until one of its own has gone.
   if @answers.get(question) is some(known) {
     chain = try known
@@ -161,6 +269,7 @@ fn Search.answer(edit self, question: Question) -> Chain? {
   for index in reverse 0..@market.shelves[question.shelf].size {
     at = @market.shelves[question.shelf][index]
     owner = @market.owners[at]
+    @take_steps(1)
     if question.excluded.has(owner) { continue }
     rest = @best_chain_after(at, question.size - 1, copy question.excluded + [owner]) else continue
     found = [at] + rest

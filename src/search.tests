@@ -18,12 +18,17 @@ fn triangle() -> List<Listing> {
   ]
 }
 
-fn rings_in(listings: [Listing]) -> List<RingKey> { find_rings(listings, Set(), 8) }
+// Expects a full search, so that a test can't pass by giving up.
+fn rings_in(listings: [Listing]) -> List<RingKey> {
+  found = find_rings(listings, Set(), 8)
+  expect found.passed_over.is_empty()
+  found.rings
+}
 
 test "wants are followed until they close, whatever order the listings come in" {
   expect rings_in(triangle()) == [[1, 2, 3]] and rings_in(triangle().reversed()) == [[1, 2, 3]]
   expect rings_in(triangle()[..2]).is_empty() and rings_in([]).is_empty()
-  expect find_rings(triangle(), Set(), 2).is_empty()
+  expect find_rings(triangle(), Set(), 2).rings.is_empty()
 }
 
 test "a direct swap comes before an older, longer ring" {
@@ -33,8 +38,15 @@ test "a direct swap comes before an older, longer ring" {
 test "the older of two listings gets the place, unless that ring was offered before" {
   listings = triangle() + [offer(4, "dayo", :bicycle, [:generator])]
   expect rings_in(listings) == [[1, 2, 3]]
-  expect find_rings(listings, Set.of<RingKey>([[1, 2, 3]]), 8) == [[1, 4, 3]]
-  expect find_rings(listings, Set.of<RingKey>([[1, 2, 3], [1, 4, 3]]), 8).is_empty()
+  expect find_rings(listings, Set.of<RingKey>([[1, 2, 3]]), 8).rings == [[1, 4, 3]]
+  expect find_rings(listings, Set.of<RingKey>([[1, 2, 3], [1, 4, 3]]), 8).rings.is_empty()
+}
+
+test "an offered ring is known from any of its listings" {
+  listings = triangle()
+  var search = Search { market: Market(listings, 3) }
+  expect search.ring_of(1, Set(), 100).0 == :ring([1, 2, 0])
+  expect search.ring_of(1, Set.of<RingKey>([[1, 2, 3]]), 100).0 == :no_ring
 }
 
 test "nobody is in a ring twice" {
@@ -130,7 +142,9 @@ test "whatever some members list, the search ends and finds other people's ring"
     offer(2_000 + i, "neighbor{i}", Category.all[i], [Category.all[(i + 1) % size]], [:zaria])
   })
 
-  expect rings_in(crowd + others + ring).has(ring.map(listing => listing.id))
+  // This reserve is small to keep the test quick. test/two_servers.py tries the real one.
+  found = find_rings(crowd + others + ring, Set(), 8, Effort { reserve: 2_000_000 })
+  expect found.rings.has(ring.map(listing => listing.id))
 }
 
 // ## A slow model, written from the spec
@@ -187,10 +201,33 @@ test "the search picks just the rings that the model does" {
 
     (percent_offered, max_size) = ([0, 50, 90][rng.below(3)], 2 + rng.below(7))
     offered = Set.of(every_ring.filter(_ => rng.below(100) < percent_offered))
-    found = find_rings(listings, offered, max_size, refresh_after: [5, 1_000_000][rng.below(2)])
-    expect found == model_choose(every_ring, offered, max_size)
-    for ring in found { sizes_seen.add(ring.size) }
+    effort = Effort { tidy_after: [20, 1_000_000][rng.below(2)] }
+    found = find_rings(listings, offered, max_size, effort)
+    expect found == Found { rings: model_choose(every_ring, offered, max_size) }
+    for ring in found.rings { sizes_seen.add(ring.size) }
   }
 
   expect sizes_seen.has_all(Set.of([2, 3, 4, 5, 6, 7, 8]))
+}
+
+test "a search that runs out of steps only misses rings of listings that it says it passed over" {
+  set_time_limit(120s)
+  var rng = random.new(2), cut_short = 0
+  for _ in 0..300 {
+    listings = random_market(edit rng)
+    var every_ring = List<List<Int>>()
+    for first in listings { model_add_rings(edit every_ring, listings, [first]) }
+
+    offered = Set.of(every_ring.filter(_ => rng.below(2) == 0))
+    effort = Effort { reserve: rng.below(400), per_listing: rng.below(30), tidy_after: 50 }
+    found = find_rings(listings, offered, 8, effort)
+    allowed = every_ring.filter(ring => {
+      found.rings.has(ring) or not ring.any(id => found.passed_over.has(id))
+    })
+
+    expect found.rings == model_choose(allowed, offered, 8)
+    if found.rings != model_choose(every_ring, offered, 8) { cut_short += 1 }
+  }
+
+  expect cut_short >= 20
 }
