@@ -258,6 +258,14 @@ test "a ring has up to eight people, unless MAX_RING_SIZE says otherwise" {
   })
 }
 
+test "a shorter pause between rounds applies once the server is restarted" {
+  without_rounds(() => {
+    kill()
+    start(["MATCH_EVERY_SECONDS=5"])
+    _ = propose_triangle()
+  })
+}
+
 test "a ring that has gone stale since the search isn't proposed" {
   without_rounds(() => {
     (ada, _, _) = list_triangle()
