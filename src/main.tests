@@ -266,6 +266,23 @@ test "a shorter pause between rounds applies once the server is restarted" {
   })
 }
 
+// The second restart mustn't put the round off either.
+test "a ring waits no longer than the pause that's set now, whatever was set before" {
+  set_time_limit(120s)
+  (before, now) = (each(20, 60, 3_600, 86_400), each(20, 60))
+  with_rounds_every(before, () => {
+    wait(2s)
+    _ = list_triangle()
+    for _ in 0..2 {
+      kill()
+      start(["MATCH_EVERY_SECONDS={now}"])
+      wait(Duration.from_seconds(now / 2 + 1))
+    }
+
+    expect proposals() == ["1 2 3 pending"]
+  })
+}
+
 test "a ring that has gone stale since the search isn't proposed" {
   without_rounds(() => {
     (ada, _, _) = list_triangle()
