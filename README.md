@@ -15,7 +15,7 @@ Members list an item, the kinds of item that they'd take for it, and the cities 
 | DATABASE_URL | | The Postgres to use. With it set, run the program directly |
 | HOST, PORT, HOSTS | 127.0.0.1, 8080 | Where it listens, and the names that it answers to |
 | ADMIN_NAME, ADMIN_PASSWORD | | Adds the admin, who appoints moderators and is one too |
-| MATCH_EVERY_SECONDS | 60 | The pause between rounds of matching, up to a day |
+| MATCH_EVERY_SECONDS | 60 | The pause between rounds of matching, up to a day. Give every copy the same one |
 | MAX_RING_SIZE | 8 | The most people in a ring, from 2 to 12 |
 
 In another shell, three people join and list an item each, and one accepts their ring:

@@ -26,6 +26,14 @@ pub fn read_settings() -> Settings {
 data Schedule is Row { id: Int }
 
 pub fn run(given: Settings) {
+  // The next round may have been scheduled under a longer pause.
+  db.transaction(tx => {
+    _ = tx.execute("""
+      update {access.matching_schedule()} set due_at = now() + {given.pause}
+      where due_at > now() + {given.pause}
+      """)
+  })
+
   jobs_sql.run_due(
     "matching",
     () => access.matching_schedule(),
