@@ -3,8 +3,12 @@
 ## Open questions about the spec
 - **How long may a ring be?** The spec sets no limit, but a search needs one. It's 8 people, and MAX_RING_SIZE changes it.
 - **Is silence a refusal?** Here a ring that misses its deadline is never offered again either. Otherwise it would be offered again at once, for ever.
-- **What makes two rings the same?** Here it's the same listings, each going to the same person, whatever the cities. The same listings in another order are another ring. An item that's withdrawn and listed again counts as a new item, since nothing can tell that it isn't.
+- **What makes two rings the same?** Here it's the same listings, each going to the same person, whatever the cities. The same listings in another order are another ring. An item that's listed again counts as a new item, since nothing can tell that it isn't. So its owner can have a refused swap offered again, or put one real item in two live proposals. A member's listings with the same category and title could count as one item, but that would hinder someone who has two alike.
 - **What if a ring breaks after some items have changed hands?** The service can't move them back, so someone may have given without receiving. It records which items moved, and a moderator decides.
+- **Should a decision erase a receipt that the moderator hasn't seen?** Here it does. If a member confirms an item after the moderator has read the dispute, a cancellation that leaves it out marks it as not handed over, and its giver can offer it again. A decision could instead be refused if the dispute has changed since it was read, which needs a new field in the request.
+- **Should a member's 20 reports start afresh after a decision?** Here they don't, so someone who has used them can't report a new failure once the swap goes on. It then reaches the moderators only by someone else's report, or at its deadline.
+- **Who decides the admin's own dispute?** Another moderator. If there's none, nobody sees it, and its items stay reserved until the admin appoints one.
+- **What should stop a member who abuses the service?** Nothing does, and nobody can be banned. They can hold 100 other people's items for 48 hours at a time by not answering, or accept just to get contact details. Withdrawn listings and refused rings are kept for ever and have no quota, so they can fill the disk too. The spec sets no limits, and a daily one would also bind a busy dealer.
 
 ## What must always hold
 1. In a ring I give exactly one item and receive exactly one, and it's of a kind that I asked for.
