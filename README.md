@@ -18,6 +18,10 @@ Members list an item, the kinds of item that they'd take for it, and the cities 
 | MATCH_EVERY_SECONDS | 60 | The pause between rounds of matching, up to a day. Give every copy the same one |
 | MAX_RING_SIZE | 8 | The most people in a ring, from 2 to 12 |
 
+Appoint a moderator at the start, with `PUT /moderators/:id`. Nobody decides about their own ring, so the admin's own dispute waits, with its items reserved, until there's another moderator.
+
+There are no bans or daily quotas for now. Nothing stops a member from holding other people's items by never answering, or from adding and withdrawing listings without end.
+
 In another shell, three people join and list an item each, and one accepts their ring:
 
     api=http://127.0.0.1:8080
@@ -67,7 +71,7 @@ Bodies are JSON. A list comes in pages of up to 100 `items`: pass `limit`, and t
 | `completed` | Every item was handed over | Swapped |
 | `canceled` | A moderator called it off | Swapped if they were handed over, and otherwise paused |
 
-NOTES.md has the finer rules, and the open questions about the spec.
+NOTES.md has the finer rules.
 
 ## What's proved, and what's tested
 
