@@ -529,19 +529,36 @@ fn report(member: TestClient, message: Str, proposal_id: Int = 1) -> Reply {
   member.post("/proposals/{proposal_id}/report", json.object().put("message", message).finish())
 }
 
+// Returns the version of the dispute, if the moderator is shown one.
+fn read_version(moderator: TestClient, proposal_id: Int = 1) -> Int? {
+  seen = moderator.get("/disputes/{proposal_id}")
+  if seen.contains("version") { seen.int_at("version") } else { none }
+}
+
+fn decide_on(
+  version: Int?,
+  moderator: TestClient,
+  outcome: Str,
+  handed_over: List<Int>,
+  proposal_id: Int = 1,
+) -> Reply {
+  var body = json.object()
+    .put("outcome", outcome)
+    .put("handed_over", handed_over)
+    .put("message", "I spoke to everyone")
+
+  if version is some(number) { body = body.put("version", number) }
+  moderator.post("/disputes/{proposal_id}/decision", body.finish())
+}
+
+// Reads the dispute, and decides on it at once.
 fn decide(
   moderator: TestClient,
   outcome: Str,
   handed_over: List<Int>,
   proposal_id: Int = 1,
 ) -> Reply {
-  body = json.object()
-    .put("outcome", outcome)
-    .put("handed_over", handed_over)
-    .put("message", "I spoke to everyone")
-    .finish()
-
-  moderator.post("/disputes/{proposal_id}/decision", body)
+  decide_on(read_version(moderator, proposal_id), moderator, outcome, handed_over, proposal_id)
 }
 
 test "a moderator cancels a failed swap, and only the items that stayed can be offered again" {
@@ -619,6 +636,26 @@ test "a dispute is decided once, and never by a member or by a moderator in its 
     statuses = tasks.map_index(2, i => decide(moderators[i], "cancel", []).status())
     expect statuses.sorted() == [200, 409]
     expect column("select count(*) from note where kind = 'decision'") == ["1"]
+  })
+}
+
+test "a decision doesn't erase a receipt that the moderator never saw" {
+  with_server(() => {
+    (ada, _, chidi) = agree_on_triangle()
+    musa = add_moderator("musa")
+    expect report(chidi, "No show").status() == 200
+    version = read_version(musa)
+    expect act(ada, "received").status() == 200
+
+    stale = decide_on(version, musa, "cancel", [])
+    expect listing_statuses() == "reserved reserved reserved"
+    expect stale.status() == 409 and stale.text_at("code") == "dispute_changed"
+    seen = musa.get("/disputes/1")
+    expect seen.text_at("status") == "disputed" and not seen.contains("decision")
+    expect seen.json_at("ring.1.item.is_handed_over") == "true"
+
+    expect decide(musa, "cancel", [2]).status() == 200
+    expect listing_statuses() == "paused swapped paused"
   })
 }
 
