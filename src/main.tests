@@ -812,6 +812,57 @@ test "the server agrees with the model on each decision, and on what follows it"
   )
 }
 
+// What a moderator saw of the dispute at one time.
+type Reading { version: Int?, status: Text, details: Text }
+
+fn read_dispute(moderator: TestClient) -> Reading {
+  seen = moderator.get("/disputes/1")
+  details = seen.json_at("ring") + seen.json_at("notes")
+  Reading { version: read_version(moderator), status: seen.text_at("status"), details }
+}
+
+fn Reading.looks_like(self, other: Reading) -> Bool {
+  @status == other.status and @details == other.details
+}
+
+// None of these ends the swap, and the last leaves it in dispute.
+const dispute_events: List<Action> = [
+  :receive(:ada),
+  :receive(:bayo),
+  :report(:ada),
+  :report(:chidi),
+  :decide(is_canceled: false, moved: [false, false, false]),
+  :decide(is_canceled: false, moved: [false, true, true]),
+  :miss_deadline,
+]
+
+test "a decision takes effect exactly when the dispute still looks as the moderator read it" {
+  set_time_limit(120s)
+  var rng = random.new(u64(each(0..6)))
+  events = List.filled_by(8, _ => dispute_events[rng.below(dispute_events.size)])
+  with_server(() => {
+    _ = propose_triangle()
+    for action in way_to_dispute { expect perform(action) == 200 }
+    var readings: List<Reading> = [read_dispute(log_in("owner"))]
+    for event in events + [:miss_deadline] {
+      _ = perform(event)
+      owner = log_in("owner")
+      now = read_dispute(owner)
+      for stale in readings.filter(earlier => not earlier.looks_like(now)) {
+        refusal = decide_on(stale.version, owner, ["cancel", "proceed"][rng.below(2)], [])
+        expect read_dispute(owner) == now
+        expect refusal.text_at("code")
+          == if now.status == "disputed" { "dispute_changed" } else { "not_disputed" }
+      }
+
+      readings.push(now)
+    }
+
+    oldest_valid = readings.filter(each => each.looks_like(readings[readings.size - 1]))[0]
+    expect decide_on(oldest_valid.version, log_in("owner"), "cancel", []).status() == 200
+  })
+}
+
 // ## Secrets
 // Each scene is played in two worlds that differ only in a secret. Outsiders then try every route,
 // and have to get the same replies in both.
