@@ -13,6 +13,7 @@ There are none.
 7. Nobody else can answer for me or change my listings. Only moderators, and the people I've agreed to meet, see my contact details.
 8. An ended proposal stays ended, and a swapped or withdrawn listing stays closed.
 9. Nothing that other members list can stop the rounds of matching.
+10. A moderator's decision only takes effect on the dispute as they last read it.
 
 ## Other rules
 - A want is a category, and not one particular listing. The categories and cities are fixed lists, in src/catalog.stet.
@@ -32,6 +33,7 @@ There are none.
 - When a ring breaks partway, a moderator decides, and the service only records what moved.
 - A dispute stays open until a moderator decides, even if every item is confirmed meanwhile. A completed swap can't be disputed.
 - A moderator's `handed_over` replaces what the members confirmed. `proceed` gives 14 more days, or completes the swap if every item has moved, and such a swap can't be canceled.
+- A dispute's `version` also changes when overdue handovers put the swap in dispute again. A decision's refusals come in this order: 400 for no `version`, then 404, 403 for their own ring, `not_disputed`, `dispute_changed`, and last those about its items.
 - A moderator who is in a ring has only a member's rights there, so the admin's own dispute waits for another moderator.
 - A member's report is seen only by them and the moderators. The others see that the swap is disputed, but can't tell how many reports there are.
 - The service sends no messages, so a client asks `GET /proposals` for news.

@@ -57,8 +57,8 @@ Bodies are JSON. A list comes in pages of up to 100 `items`: pass `limit`, and t
 | | `POST /proposals/:id/received` | Confirms that you have your item |
 | | `POST /proposals/:id/report` | Reports a failed handover, with a `message` |
 | | `GET /proposals/:id/notes` | Your reports, and the moderators' decisions. Each `id` is its place in your own list |
-| Moderators | `GET /disputes`, `GET /disputes/:id` | Those that are waiting, and one's items, contacts and notes |
-| | `POST /disputes/:id/decision` | Takes an `outcome` (`proceed` or `cancel`), a `message`, and `handed_over`, the ids of all the listings whose items are with their receivers |
+| Moderators | `GET /disputes`, `GET /disputes/:id` | Those that are waiting, and one's items, contacts, notes and `version`. That rises with each newly confirmed item, report and decision, and members never see it |
+| | `POST /disputes/:id/decision` | Takes the `version` that was read, an `outcome` (`proceed` or `cancel`), a `message`, and `handed_over`, the ids of all the listings whose items are with their receivers. Any version but the current one gets 409 `dispute_changed` |
 | The admin | `PUT /moderators/:id`, `DELETE /moderators/:id` | Appoints or dismisses a member |
 
 | A proposal is | When | Its items are |
@@ -81,7 +81,8 @@ NOTES.md has the finer rules.
 - A pending proposal is agreed exactly when its last member accepts before the deadline, and nobody's answer changes anyone else's.
 - Anyone in a pending proposal can refuse it, and that makes every item open.
 - A member can only confirm the item that they receive, and a swap is only completed when every item is marked as handed over.
-- A moderator's decision succeeds exactly when the swap is in dispute, they aren't in it, the items that they name are, and they aren't canceling a swap in which every item has moved. Letting an unfinished swap go on gives it a new deadline.
+- A moderator's decision succeeds exactly when the swap is in dispute, they aren't in it, they give its current version, the items that they name are, and they aren't canceling a swap in which every item has moved. Letting an unfinished swap go on gives it a new deadline.
+- Once a swap is agreed, every change to it and every report raises its version, and nothing lowers it. A repeated confirmation leaves it alone.
 - When a proposal ends, an item that's marked as handed over is closed. Any other is open, or paused if the swap was canceled or it expired without its owner's answer.
 - In a member's view of a ring, an item has its own listing's contact details exactly when the member is to meet its owner, and the swap is agreed or disputed. No part of that view depends on any other contact details.
 
@@ -101,6 +102,7 @@ The database doesn't know who asked for a write, or whether a freed item should 
 - The search finds a ring whenever there is one, shortest and oldest first, unless it passes over one of the ring's listings as too costly. It's compared with a slow model on 1,800 random markets, and each ring that it finds goes through the proved plan before it's saved.
 - Listings that are made to be hard to search don't stop a round, or keep other people from an unrelated ring. Such listings from one member added about a second to a round, and none was passed over. The worst that was tried, from 45 members among 100,000 other listings, took about a minute.
 - Valid requests are accepted and saved. The server is compared with a model of one ring's life, on generated actions.
+- The version that a moderator is shown goes with the items and notes that they're shown. After drawn events, a decision on any reading that's out of date has to change nothing.
 - No route's reply depends on contact details that the caller may not see, or on another member's report, apart from the status `disputed` that the first report brings. Each of two scenes is played with and without its secret, and a moderator who is in the rings tries every route. How long a reply takes isn't compared.
 - Who may see and change what, deadlines as time passes, crashes during a round, and members acting at once.
 - Two built servers on one database with 100,000 open listings. A round there takes about 2 seconds, and 3 or 4 ms more for each ring that it saves, of which the database's checks are about half. A server takes about 65 MB.

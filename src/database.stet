@@ -184,7 +184,7 @@ pub Migrations is db.Schema {
           = exists (select 1 from leg where listing_id = listing.id and is_handed_over and not is_live)
         """,
     ),
-    // The remaining rules say how rows may change. Among other things, they keep a ring as it was
+    // The next rules say how rows may change. Among other things, they keep a ring as it was
     // when it was checked. The `fixed` columns in access.stet only bind this program's statements.
     db_rules.on_update(
       "listing_is_the_same_item",
@@ -240,5 +240,6 @@ pub Migrations is db.Schema {
         end
         """,
     ),
+    db.step("add_proposal_version", "alter table proposal add version bigint not null default 0"),
   ]
 }

@@ -10,7 +10,7 @@ import server/verbs { Verbs }
 import ./access
 import ./item_view { ItemView }
 import ./proposal { Outcome, Status }
-import ./proposal_store { Standing }
+import ./proposal_store { Standing, Stored }
 
 pub fn add_routes(edit router: http.Router<Text>) {
   router.change("POST /proposals/:id/report", report)
@@ -90,10 +90,17 @@ fn list(moderator: Staff<Text>, paging: owned.Wanted<100>) -> Page<Standing> {
 
 data DisputedItem is Json { giver_id: Text, receiver_id: Text, item: ItemView }
 data SignedNote is Json, Row { author_id: Text, kind: NoteKind, message: Text, created_at: Moment }
-data Dispute is Json { id: Int, status: Status, ring: List<DisputedItem>, notes: List<SignedNote> }
+
+data Dispute is Json {
+  id: Int,
+  status: Status,
+  version: Int,
+  ring: List<DisputedItem>,
+  notes: List<SignedNote>,
+}
 
 fn show(moderator: Staff<Text>, edit tx: Tx, id: Int) -> Dispute {
-  standing = error.found(tx.find<Standing>(access.disputes_for(moderator), id))
+  stored = error.found(tx.find<Stored>(access.disputes_for(moderator), id))
   ring = proposal_store.describe_legs(edit tx, id).map(each => DisputedItem {
     giver_id: each.leg.handover.giver_id,
     receiver_id: each.leg.handover.receiver_id,
@@ -102,14 +109,15 @@ fn show(moderator: Staff<Text>, edit tx: Tx, id: Int) -> Dispute {
 
   notes =
     tx.all<SignedNote>("select * from {access.all_notes()} where proposal_id = {id} order by id")
-  Dispute { id, status: standing.status, ring, notes }
+  Dispute { id, status: stored.status, version: stored.version, ring, notes }
 }
 
 // `handed_over` has no default, since leaving an item out of it says that its owner still has it.
-data Decision is Json { outcome: Outcome, handed_over: List<Int>, message: Message }
+data Decision is Json { version: Int, outcome: Outcome, handed_over: List<Int>, message: Message }
 
 fn decide(moderator: Staff<Text>, edit tx: Tx, id: Int, sent: Decision) -> Standing {
-  standing = proposal_store.decide(moderator, edit tx, id, sent.outcome, sent.handed_over)
+  standing =
+    proposal_store.decide(moderator, edit tx, id, sent.version, sent.outcome, sent.handed_over)
   add_note(edit tx, id, moderator.id, :decision, sent.message)
   standing
 }

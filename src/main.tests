@@ -65,6 +65,12 @@ fn ids_in(page: Reply) -> List<Int> {
   List.filled_by(page.int_at("items.size"), i => page.int_at("items.{i}.id"))
 }
 
+// Expects a 409, and returns its code.
+fn conflict_in(reply: Reply) -> Text {
+  expect reply.status() == 409
+  reply.text_at("code")
+}
+
 // ## Accounts and listings
 
 test "a member lists an item, until they log out" {
@@ -529,26 +535,27 @@ fn report(member: TestClient, message: Str, proposal_id: Int = 1) -> Reply {
   member.post("/proposals/{proposal_id}/report", json.object().put("message", message).finish())
 }
 
-// Returns the version of the dispute, if the moderator is shown one.
-fn read_version(moderator: TestClient, proposal_id: Int = 1) -> Int? {
+// Someone who can't read the dispute has to guess.
+fn read_version(moderator: TestClient, proposal_id: Int = 1) -> Int {
   seen = moderator.get("/disputes/{proposal_id}")
-  if seen.contains("version") { seen.int_at("version") } else { none }
+  if seen.status() == 200 { seen.int_at("version") } else { 0 }
 }
 
 fn decide_on(
-  version: Int?,
+  version: Int,
   moderator: TestClient,
   outcome: Str,
   handed_over: List<Int>,
   proposal_id: Int = 1,
 ) -> Reply {
-  var body = json.object()
+  body = json.object()
+    .put("version", version)
     .put("outcome", outcome)
     .put("handed_over", handed_over)
     .put("message", "I spoke to everyone")
+    .finish()
 
-  if version is some(number) { body = body.put("version", number) }
-  moderator.post("/disputes/{proposal_id}/decision", body.finish())
+  moderator.post("/disputes/{proposal_id}/decision", body)
 }
 
 // Reads the dispute, and decides on it at once.
@@ -656,6 +663,74 @@ test "a decision doesn't erase a receipt that the moderator never saw" {
 
     expect decide(musa, "cancel", [2]).status() == 200
     expect listing_statuses() == "paused swapped paused"
+  })
+}
+
+test "a decision needs a version, and may overrule a receipt that the moderator has seen" {
+  with_server(() => {
+    (ada, _, chidi) = agree_on_triangle()
+    musa = add_moderator("musa")
+    expect report(chidi, "No show").status() == 200 and act(ada, "received").status() == 200
+    version = read_version(musa)
+    expect act(ada, "received").status() == 200
+
+    unversioned = `{"outcome":"cancel","handed_over":[],"message":"Off"}`
+    expect musa.post("/disputes/1/decision", unversioned).status() == 400
+    expect decide_on(version, musa, "cancel", []).status() == 200
+    expect listing_statuses() == "paused paused paused"
+  })
+}
+
+test "a decision on one dispute doesn't settle the swap's next" {
+  with_server(() => {
+    (_, _, chidi) = agree_on_triangle()
+    (musa, ngozi) = (add_moderator("musa"), add_moderator("ngozi"))
+    expect report(chidi, "No show").status() == 200
+    version = read_version(ngozi)
+    expect decide(musa, "proceed", []).status() == 200
+    expect conflict_in(decide_on(version, ngozi, "cancel", [])) == "not_disputed"
+    stop_for(day * 14)
+    expect conflict_in(decide_on(version, ngozi, "cancel", [])) == "dispute_changed"
+  })
+}
+
+test "a moderator in the ring gets 403 with any version, and is never shown it" {
+  with_server(() => {
+    (_, bayo, chidi) = agree_on_triangle()
+    owner = log_in("owner")
+    expect owner.put("/moderators/{member_id("bayo")}", "").status() == 204
+    expect report(chidi, "No show").status() == 200
+    for version in [read_version(owner), -1, 99] {
+      expect decide_on(version, bayo, "cancel", []).status() == 403
+      expect decide_on(version, bayo, "cancel", [], proposal_id: 2).status() == 404
+    }
+
+    for path in ["/proposals", "/proposals/1", "/proposals/1/notes", "/disputes", "/disputes/1"] {
+      expect not bayo.get(path).contains("version")
+    }
+
+    for reply in [act(bayo, "received"), report(bayo, "It's broken")] {
+      expect reply.body == `{"id":1,"status":"disputed"}`
+    }
+  })
+}
+
+test "when a receipt races a cancellation, just one of them wins" {
+  with_server(() => {
+    (ada, _, chidi) = agree_on_triangle()
+    owner = log_in("owner")
+    expect report(chidi, "No show").status() == 200
+    version = read_version(owner)
+    (receipt, decision) = simulate(
+      only: [],
+      () => tasks.all(() => act(ada, "received"), () => decide_on(version, owner, "cancel", [])),
+    )
+
+    if receipt.status() == 200 {
+      expect conflict_in(decision) == "dispute_changed" and proposals() == ["1 2 3 disputed"]
+    } else {
+      expect conflict_in(receipt) == "not_under_way" and proposals() == ["1 2 3 canceled"]
+    }
   })
 }
 
@@ -813,12 +888,12 @@ test "the server agrees with the model on each decision, and on what follows it"
 }
 
 // What a moderator saw of the dispute at one time.
-type Reading { version: Int?, status: Text, details: Text }
+type Reading { version: Int, status: Text, details: Text }
 
 fn read_dispute(moderator: TestClient) -> Reading {
   seen = moderator.get("/disputes/1")
   details = seen.json_at("ring") + seen.json_at("notes")
-  Reading { version: read_version(moderator), status: seen.text_at("status"), details }
+  Reading { version: seen.int_at("version"), status: seen.text_at("status"), details }
 }
 
 fn Reading.looks_like(self, other: Reading) -> Bool {
@@ -850,7 +925,7 @@ test "a decision takes effect exactly when the dispute still looks as the modera
       now = read_dispute(owner)
       for stale in readings.filter(earlier => not earlier.looks_like(now)) {
         refusal = decide_on(stale.version, owner, ["cancel", "proceed"][rng.below(2)], [])
-        expect read_dispute(owner) == now
+        expect read_dispute(owner) == now and stale.version < now.version
         expect refusal.text_at("code")
           == if now.status == "disputed" { "dispute_changed" } else { "not_disputed" }
       }
@@ -1075,6 +1150,8 @@ fn set_up_customer(name: Str) -> Customer {
   }
 
   expect report(member, "{name} waited all day", disputed).status() == 200
+  expect decide(owner, "proceed", [], disputed).status() == 200
+  expect report(member, "{name} waited again", disputed).status() == 200
   expect member.get("/proposals/{disputed}/notes").status() == 200
   Customer { people: [member], staff: [owner], staff_only: ["/disputes/*", "/moderators/*"] }
 }

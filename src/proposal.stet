@@ -37,15 +37,18 @@ pub type Rejection =
   | too_late
   | not_under_way
   | not_disputed
+  | dispute_changed
   | own_ring
   | unknown_item
   | nothing_to_cancel
 
-// `deadline` is for the answers while it's pending, and then for the handovers.
+// `deadline` is for the answers while it's pending, and then for the handovers. `version` is for
+// moderators alone, since it would tell a member how many reports the others have sent.
 pub type Proposal {
   pub readonly status: Status,
   pub readonly deadline: Moment?,
   pub readonly legs: List<Leg>,
+  pub readonly version: Int,
 }
   claim forms_ring(@legs) and status_fits(@status, @deadline, @legs)
   // Nobody's part in the swap changes after they were offered it.
@@ -61,6 +64,10 @@ pub type Proposal {
     if old @status is :agreed | :disputed {
       @status is :agreed | :disputed | :completed | :canceled
     }
+  }
+  // Once the swap is agreed, a version never stands for two different states.
+  claim every method {
+    if old @status is :agreed | :disputed { self == old self or @version > old @version }
   }
 
 spec fn forms_ring(legs: [Leg]) -> Bool { ring.goes_around(legs.map(leg => leg.handover)) }
@@ -90,18 +97,26 @@ pub fn Proposal.new(handovers: [Handover], now: Moment) -> Proposal {
   }
 
   legs = handovers.map(handover => Leg { handover })
-  Proposal { status: :pending, deadline: now + time_to_answer, legs }
+  Proposal { status: :pending, deadline: now + time_to_answer, legs, version: 0 }
 }
 
 // Rebuilds a stored proposal. Returns none if it breaks the type's claim.
-pub fn Proposal.restore(status: Status, deadline: Moment?, take legs: List<Leg>) -> Proposal? {
+pub fn Proposal.restore(
+  status: Status,
+  deadline: Moment?,
+  take legs: List<Leg>,
+  version: Int,
+) -> Proposal? {
   claim (result is not none) == (forms_ring(old legs) and status_fits(status, deadline, old legs))
   claim if result is some(proposal) {
-    proposal.status == status and proposal.deadline == deadline and proposal.legs == old legs
+    proposal.status == status
+      and proposal.deadline == deadline
+      and proposal.legs == old legs
+      and proposal.version == version
   }
 
   if not is_consistent(status, deadline, legs) { return none }
-  Proposal { status, deadline, legs }
+  Proposal { status, deadline, legs, version }
 }
 
 fn is_consistent(status: Status, deadline: Moment?, legs: [Leg]) -> Bool {
@@ -216,13 +231,17 @@ pub fn Proposal.confirm_receipt(edit self, member: Str) {
     }
   }
 
+  claim (@version == old @version) == (@legs == old @legs)
+
   if not @includes(member) { fail Rejection.not_in_ring }
   if not @status.is_under_way() { fail Rejection.not_under_way }
 
-  @legs = @legs.map(leg => {
+  legs = @legs.map(leg => {
     Leg { ..leg, is_handed_over: leg.is_handed_over or leg.handover.receiver_id == member }
   })
 
+  if legs != @legs { @version += 1 }
+  @legs = legs
   if @status == :agreed and @legs.all(leg => leg.is_handed_over) {
     @status = :completed
     @deadline = none
@@ -232,22 +251,25 @@ pub fn Proposal.confirm_receipt(edit self, member: Str) {
 pub fn Proposal.report_failure(edit self, member: Str) {
   claim succeeds == ((old self).includes(member) and old @status is :agreed | :disputed)
   claim if succeeds { @status == :disputed and @legs == old @legs } else { self == old self }
+  claim if succeeds { @version > old @version }
 
   if not @includes(member) { fail Rejection.not_in_ring }
   if not @status.is_under_way() { fail Rejection.not_under_way }
 
   @status = :disputed
   @deadline = none
+  @version += 1
 }
 
 pub type Outcome = proceed | cancel
 pub Outcome is Json
 
-// A moderator settles a dispute. `handed_over` lists the items that they found to be with their
-// receivers, and replaces what the members had confirmed.
+// A moderator settles a dispute, which they read at `version`. `handed_over` lists the items that
+// they found to be with their receivers, and replaces what the members had confirmed.
 pub fn Proposal.decide(
   edit self,
   moderator: Str,
+  version: Int,
   outcome: Outcome,
   handed_over: [Int],
   now: Moment,
@@ -255,6 +277,7 @@ pub fn Proposal.decide(
   claim succeeds
     == (old @status == :disputed
       and not (old self).includes(moderator)
+      and version == old @version
       and (every id in handed_over {
         any leg in old @legs { leg.handover.listing_id == id }
       })
@@ -281,6 +304,7 @@ pub fn Proposal.decide(
 
   if @includes(moderator) { fail Rejection.own_ring }
   if @status != :disputed { fail Rejection.not_disputed }
+  if version != @version { fail Rejection.dispute_changed }
   if not handed_over.all(id => @legs.any(leg => leg.handover.listing_id == id)) {
     fail Rejection.unknown_item
   }
@@ -290,6 +314,7 @@ pub fn Proposal.decide(
   if is_complete and outcome == :cancel { fail Rejection.nothing_to_cancel }
 
   @legs = legs
+  @version += 1
   if outcome == :cancel {
     @status = :canceled
   } else if is_complete {
@@ -315,6 +340,7 @@ pub fn Proposal.pass_time(edit self, now: Moment) {
   if not @is_due(now) { return }
   @status = if @status == :pending { :expired } else { :disputed }
   @deadline = none
+  @version += 1
 }
 
 // Says what the listing of a leg's item becomes when the proposal reaches its present status.

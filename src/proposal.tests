@@ -49,23 +49,23 @@ test "at the deadline, the items of those who didn't answer are paused" {
 }
 
 test "a stored proposal can't be agreed without everyone's answer" {
-  expect Proposal.restore(:agreed, start, proposed().legs) is none
-  expect Proposal.restore(:agreed, start, agreed().legs) is not none
+  expect Proposal.restore(:agreed, start, proposed().legs, 0) is none
+  expect Proposal.restore(:agreed, start, agreed().legs, 0) is not none
 }
 
 test "a stored proposal can't be left waiting when everyone has answered" {
-  expect Proposal.restore(:pending, start, agreed().legs) is none
-  expect Proposal.restore(:expired, none, agreed().legs) is none
-  expect Proposal.restore(:refused, none, proposed().legs) is none
+  expect Proposal.restore(:pending, start, agreed().legs, 0) is none
+  expect Proposal.restore(:expired, none, agreed().legs, 0) is none
+  expect Proposal.restore(:refused, none, proposed().legs, 0) is none
 }
 
 test "a stored proposal's legs have to be one ring" {
   legs = proposed().legs
-  expect Proposal.restore(:pending, start, legs) is not none
-  expect Proposal.restore(:completed, none, []) is none
-  expect Proposal.restore(:pending, start, legs[..2]) is none
-  expect Proposal.restore(:pending, start, legs.reversed()) is none
-  expect Proposal.restore(:pending, start, legs + legs) is none
+  expect Proposal.restore(:pending, start, legs, 0) is not none
+  expect Proposal.restore(:completed, none, [], 0) is none
+  expect Proposal.restore(:pending, start, legs[..2], 0) is none
+  expect Proposal.restore(:pending, start, legs.reversed(), 0) is none
+  expect Proposal.restore(:pending, start, legs + legs, 0) is none
 }
 
 test "a swap is complete when every receiver has confirmed, and not before it's agreed" {
@@ -94,25 +94,36 @@ test "overdue handovers go to the moderators, who can allow more time" {
   proposal.pass_time(start + 24h * 14)
   expect proposal.status == :disputed
 
-  proposal.decide("mo", :proceed, [2], start + 24h * 15)
+  proposal.decide("mo", proposal.version, :proceed, [2], start + 24h * 15)
   expect proposal.status == :agreed and proposal.deadline == some(start + 24h * 29)
 }
 
 test "a canceled swap closes just the items that the moderator found to have moved" {
   var proposal = disputed()
-  proposal.decide("mo", :cancel, [3], start)
+  proposal.decide("mo", proposal.version, :cancel, [3], start)
   expect proposal.listing_statuses() == [:paused, :paused, :swapped]
-  expect proposal.decide("mo", :proceed, [], start) fails :not_disputed
+  expect proposal.decide("mo", proposal.version, :proceed, [], start) fails :not_disputed
 }
 
 test "a dispute ends only by an outside moderator's decision that makes sense" {
   var proposal = disputed()
   for member in ["bayo", "chidi"] { proposal.confirm_receipt(member) }
   expect proposal.status == :disputed
-  expect proposal.decide("ada", :cancel, [], start) fails :own_ring
-  expect proposal.decide("mo", :cancel, [4], start) fails :unknown_item
-  expect proposal.decide("mo", :cancel, [1, 2, 3], start) fails :nothing_to_cancel
+  expect proposal.decide("ada", proposal.version, :cancel, [], start) fails :own_ring
+  expect proposal.decide("mo", proposal.version, :cancel, [4], start) fails :unknown_item
+  expect proposal.decide("mo", proposal.version, :cancel, [1, 2, 3], start) fails :nothing_to_cancel
 
-  proposal.decide("mo", :proceed, [3, 2, 1], start)
+  proposal.decide("mo", proposal.version, :proceed, [3, 2, 1], start)
   expect proposal.status == :completed
+}
+
+test "a wrong version is reported after the moderator and the status, and before the items" {
+  var proposal = disputed()
+  wrong = proposal.version + each(-1, 1)
+  expect proposal.decide("ada", wrong, :cancel, [], start) fails :own_ring
+  expect proposal.decide("mo", wrong, :cancel, [4], start) fails :dispute_changed
+  expect proposal.decide("mo", wrong, :cancel, [1, 2, 3], start) fails :dispute_changed
+
+  proposal = agreed()
+  expect proposal.decide("mo", wrong, :cancel, [], start) fails :not_disputed
 }

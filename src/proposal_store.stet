@@ -31,8 +31,8 @@ pub fn propose(edit tx: Tx, key: RingKey) -> Bool {
   new = Proposal(handovers, now_in(edit tx))
 
   id = tx.execute_one<Int>("""
-    insert into {access.all_proposals()} (ring, status, deadline)
-    values ({key}::bigint[], {new.status}, {new.deadline})
+    insert into {access.all_proposals()} (ring, status, deadline, version)
+    values ({key}::bigint[], {new.status}, {new.deadline}, {new.version})
     on conflict (ring) do nothing returning id
     """)
     else return false
@@ -51,6 +51,9 @@ pub fn propose(edit tx: Tx, key: RingKey) -> Bool {
 // Where a proposal stands.
 pub data Standing is Json, Row { id: Int, status: Status, deadline: Moment? }
 
+// This isn't Json, so that it can't be sent to a member.
+pub data Stored is Row { id: Int, status: Status, deadline: Moment?, version: Int }
+
 // Applies one of a proposal's rules for a member. Anyone outside its ring gets 404.
 pub fn change_as(
   member: SignedIn<Text>,
@@ -66,18 +69,23 @@ pub fn decide(
   moderator: Staff<Text>,
   edit tx: Tx,
   id: Int,
+  version: Int,
   outcome: Outcome,
   handed_over: [Int],
 ) -> Standing {
-  change(edit tx, id, (proposal, now) => proposal.decide(moderator.id, outcome, handed_over, now))
+  change(
+    edit tx,
+    id,
+    (proposal, now) => proposal.decide(moderator.id, version, outcome, handed_over, now),
+  )
 }
 
 // Every change to a proposal goes through here. It locks the proposal first, so that members who
 // answer at once take turns.
 fn change(edit tx: Tx, id: Int, rule: pure fn(edit Proposal, Moment) fails Rejection) -> Standing {
-  stored = error.found(tx.find_for_update<Standing>(access.all_proposals(), id))
+  stored = error.found(tx.find_for_update<Stored>(access.all_proposals(), id))
   legs = tx.all<Leg>("select * from {access.all_legs()} where proposal_id = {id} order by position")
-  before = Proposal.restore(stored.status, stored.deadline, legs)
+  before = Proposal.restore(stored.status, stored.deadline, legs, stored.version)
     else panic("a stored proposal was made by its rules")
 
   var after = copy before
@@ -89,7 +97,8 @@ fn change(edit tx: Tx, id: Int, rule: pure fn(edit Proposal, Moment) fails Rejec
 
 fn save(edit tx: Tx, id: Int, before: Proposal, after: Proposal) {
   tx.must_change("""
-    update {access.all_proposals()} set status = {after.status}, deadline = {after.deadline}
+    update {access.all_proposals()}
+    set status = {after.status}, deadline = {after.deadline}, version = {after.version}
     where id = {id}
     """)
 
@@ -119,6 +128,8 @@ fn to_error(rejection: Rejection) -> error.Error {
     :too_late => error.conflict("This proposal's deadline has passed.", code: "too_late")
     :not_under_way => error.conflict("This swap isn't under way.", code: "not_under_way")
     :not_disputed => error.conflict("This swap isn't in dispute.", code: "not_disputed")
+    :dispute_changed =>
+      error.conflict("This dispute has changed. Read it again.", code: "dispute_changed")
     :own_ring => error.forbidden("Another moderator has to decide about your own ring.")
     :unknown_item => error.bad_request("That item isn't in this ring.", code: "unknown_item")
     :nothing_to_cancel =>
