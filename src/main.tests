@@ -734,6 +734,21 @@ test "when a receipt races a cancellation, just one of them wins" {
   })
 }
 
+test "a member who has used their 20 reports has 20 more after a decision" {
+  with_server(() => {
+    (ada, _, _) = agree_on_triangle()
+    for _ in 0..20 { expect report(ada, "No show").status() == 200 }
+    expect conflict_in(report(ada, "No show")) == "too_many_reports"
+    expect decide(log_in("owner"), "proceed", []).text_at("status") == "agreed"
+
+    expect report(ada, "It's broken").status() == 200 and proposals() == ["1 2 3 disputed"]
+    for _ in 0..19 { expect report(ada, "It's broken").status() == 200 }
+    expect conflict_in(report(ada, "It's broken")) == "too_many_reports"
+    notes = ada.get("/proposals/1/notes?limit=100").body
+    expect notes.count(`"kind":"report"`) == 40 and notes.count(`"kind":"decision"`) == 1
+  })
+}
+
 // ## A model of one ring, written from README.md and NOTES.md
 // It says exactly which requests succeed, so it also notices a rule that refuses too much.
 
