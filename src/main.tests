@@ -749,6 +749,34 @@ test "a member who has used their 20 reports has 20 more after a decision" {
   })
 }
 
+// Ada and Bayo are in two swaps. Their reports come in bursts, which race for the last places.
+test "a report is refused exactly when its author has sent 20 since that swap's last decision" {
+  set_time_limit(120s)
+  var rng = random.new(u64(each(0..3)))
+  without_rounds(() => {
+    (members, owner) = ([join("ada"), join("bayo")], log_in("owner"))
+    for _ in 0..2 {
+      all_act(members, "accept", propose_with(list(members[0], "phone", "fan"), members[1..]))
+    }
+
+    var sent = [[0, 0], [0, 0]]
+    for _ in 0..16 {
+      (swap, author) = (rng.below(2), rng.below(2))
+      for _ in 0..4 {
+        allowed = min(3, 20 - sent[swap][author])
+        statuses = tasks.map_index(3, _ => report(members[author], "No show", swap + 1).status())
+        expect statuses.sorted() == List.filled(allowed, 200) + List.filled(3 - allowed, 409)
+        sent[swap][author] += allowed
+      }
+
+      if rng.below(4) == 0 {
+        expect decide(owner, "proceed", [], swap + 1).status() == 200
+        sent[swap] = [0, 0]
+      }
+    }
+  })
+}
+
 // ## A model of one ring, written from README.md and NOTES.md
 // It says exactly which requests succeed, so it also notices a rule that refuses too much.
 
