@@ -37,5 +37,5 @@ There are none.
 - A moderator who is in a ring has only a member's rights there, so the admin's own dispute waits for another moderator.
 - A member's report is seen only by them and the moderators. The others see that the swap is disputed, but can't tell how many reports there are.
 - The service sends no messages, so a client asks `GET /proposals` for news.
-- A member may have 100 listings that aren't swapped or withdrawn, and send 20 reports about one proposal. A title has up to 120 characters, contact details 200, and a description or a message 4,000.
+- A member may have 100 listings that aren't swapped or withdrawn, and send 20 reports about one proposal. Each decision gives every member 20 afresh, and the earlier reports stay. A title has up to 120 characters, contact details 200, and a description or a message 4,000.
 - There are no bans or daily quotas for now.

@@ -20,7 +20,7 @@ pub fn add_routes(edit router: http.Router<Text>) {
   router.change("POST /disputes/:id/decision", decide)
 }
 
-// For each member, in one proposal.
+// For each member, in one proposal, since its last decision.
 const max_reports = 20
 
 type Message = Text
@@ -47,11 +47,12 @@ fn report(member: SignedIn<Text>, edit tx: Tx, id: Int, sent: Report) -> Standin
     id,
     (proposal, _) => proposal.report_failure(member.id),
   )
-  earlier = row.required(
-    tx.one<Int>(
-      "select count(*) from {access.notes_for(member)} where proposal_id = {id} and kind = 'report'"
-    )
-  )
+
+  notes = access.notes_for(member).where("proposal_id = {id}")
+  earlier = row.required(tx.one<Int>("""
+    select count(*) from {notes}
+    where note.id > (select coalesce(max(note.id), 0) from {notes} where note.kind = 'decision')
+    """))
 
   if earlier >= max_reports {
     fail error.conflict("You've sent all the reports that you can.", code: "too_many_reports")
