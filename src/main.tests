@@ -777,6 +777,16 @@ test "a report is refused exactly when its author has sent 20 since that swap's 
   })
 }
 
+test "withdrawing an item from an agreed or disputed swap is refused as reserved" {
+  with_server(() => {
+    (ada, _, chidi) = agree_on_triangle()
+    expect conflict_in(ada.delete("/listings/1")) == "reserved" and proposals() == ["1 2 3 agreed"]
+    expect report(chidi, "No show").status() == 200
+    expect conflict_in(ada.delete("/listings/1")) == "reserved"
+      and proposals() == ["1 2 3 disputed"]
+  })
+}
+
 // ## A model of one ring, written from README.md and NOTES.md
 // It says exactly which requests succeed, so it also notices a rule that refuses too much.
 
