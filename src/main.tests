@@ -822,26 +822,26 @@ fn Model.end(edit self, status: Str) {
   }
 }
 
-// Returns false if the action has to be refused.
-fn Model.apply(edit self, action: Action) -> Bool {
+// Returns "ok", or the code of the 409 with which the action has to be refused.
+fn Model.apply(edit self, action: Action) -> Text {
   match action {
     :accept(member) => {
-      if @status != "pending" { return false }
+      if @status != "pending" { return "not_pending" }
       @answers[Int(member)] = "accepted"
       if not @answers.has("waiting") { @status = "agreed" }
     }
     :refuse(member) => {
-      if @status != "pending" { return false }
+      if @status != "pending" { return "not_pending" }
       @answers[Int(member)] = "refused"
       @end("refused")
     }
     :receive(member) => {
-      if not @is_under_way() { return false }
+      if not @is_under_way() { return "not_under_way" }
       @moved[(Int(member) + 1) % 3] = true
       if @status == "agreed" and not @moved.has(false) { @end("completed") }
     }
     :report(_) => {
-      if not @is_under_way() { return false }
+      if not @is_under_way() { return "not_under_way" }
       @status = "disputed"
     }
     :withdraw(member) => {
@@ -850,7 +850,8 @@ fn Model.apply(edit self, action: Action) -> Bool {
     }
     :resume(member) => return @set_listing(member, "open")
     :decide(is_canceled, moved) => {
-      if @status != "disputed" or (is_canceled and not moved.has(false)) { return false }
+      if @status != "disputed" { return "not_disputed" }
+      if is_canceled and not moved.has(false) { return "nothing_to_cancel" }
       @moved = moved
       @status = "agreed"
       if is_canceled { @end("canceled") } else if not moved.has(false) { @end("completed") }
@@ -864,33 +865,40 @@ fn Model.apply(edit self, action: Action) -> Bool {
     }
   }
 
-  true
+  "ok"
 }
 
-fn Model.set_listing(edit self, member: Member, status: Str) -> Bool {
-  if @listings[Int(member)] != "open" and @listings[Int(member)] != "paused" { return false }
-  @listings[Int(member)] = status
-  true
+fn Model.set_listing(edit self, member: Member, status: Str) -> Text {
+  match @listings[Int(member)] {
+    "reserved" => return "reserved"
+    "swapped" | "withdrawn" => return "closed"
+    else => @listings[Int(member)] = status
+  }
+
+  "ok"
 }
 
-// Returns the reply's status. It logs in each time, since a session doesn't outlast many deadlines.
-fn perform(action: Action) -> Int {
-  match action {
-    :accept(member) => act(log_in(member.name), "accept").status()
-    :refuse(member) => act(log_in(member.name), "refuse").status()
-    :receive(member) => act(log_in(member.name), "received").status()
-    :report(member) => report(log_in(member.name), "No show").status()
-    :withdraw(member) => log_in(member.name).delete("/listings/{Int(member) + 1}").status()
-    :resume(member) => log_in(member.name).post("/listings/{Int(member) + 1}/resume", "").status()
+// Returns "ok", or a 409's code. It logs in each time, since a session doesn't outlast many
+// deadlines.
+fn perform(action: Action) -> Text {
+  reply = match action {
+    :accept(member) => act(log_in(member.name), "accept")
+    :refuse(member) => act(log_in(member.name), "refuse")
+    :receive(member) => act(log_in(member.name), "received")
+    :report(member) => report(log_in(member.name), "No show")
+    :withdraw(member) => log_in(member.name).delete("/listings/{Int(member) + 1}")
+    :resume(member) => log_in(member.name).post("/listings/{Int(member) + 1}/resume", "")
     :decide(is_canceled, moved) => {
       ids = [1, 2, 3].filter(id => moved[id - 1])
-      decide(log_in("owner"), if is_canceled { "cancel" } else { "proceed" }, ids).status()
+      decide(log_in("owner"), if is_canceled { "cancel" } else { "proceed" }, ids)
     }
     :miss_deadline => {
       stop_for(day * 14)
-      200
+      return "ok"
     }
   }
+
+  if reply.status() == 200 { "ok" } else { conflict_in(reply) }
 }
 
 fn expect_like_model(actions: [Action]) {
@@ -898,7 +906,7 @@ fn expect_like_model(actions: [Action]) {
     _ = propose_triangle()
     var model = Model {}
     for action in actions {
-      expect perform(action) == if model.apply(action) { 200 } else { 409 }
+      expect perform(action) == model.apply(action)
       expect proposals() == ["1 2 3 {model.status}"]
       expect listing_statuses() == model.listings.join(" ")
 
@@ -940,6 +948,29 @@ test "the server agrees with the model on each decision, and on what follows it"
   )
 }
 
+test "a member's action gets the model's answer in every status" {
+  set_time_limit(120s)
+  way = each<List<Action>>(
+    [],
+    [:refuse(:bayo)],
+    [:miss_deadline],
+    way_to_dispute[..3],
+    way_to_dispute[..5] + [:receive(:chidi)],
+    way_to_dispute,
+    way_to_dispute + [:decide(is_canceled: true, moved: [false, true, true])],
+  )
+
+  action = each<Action>(
+    :accept(:ada),
+    :refuse(:ada),
+    :receive(:ada),
+    :report(:ada),
+    :withdraw(:ada),
+    :resume(:ada),
+  )
+  expect_like_model(way + [action])
+}
+
 // What a moderator saw of the dispute at one time.
 type Reading { version: Int, status: Text, details: Text }
 
@@ -970,7 +1001,7 @@ test "a decision takes effect exactly when the dispute still looks as the modera
   events = List.filled_by(8, _ => dispute_events[rng.below(dispute_events.size)])
   with_server(() => {
     _ = propose_triangle()
-    for action in way_to_dispute { expect perform(action) == 200 }
+    for action in way_to_dispute { expect perform(action) == "ok" }
     var readings: List<Reading> = [read_dispute(log_in("owner"))]
     for event in events + [:miss_deadline] {
       _ = perform(event)
