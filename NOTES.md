@@ -28,7 +28,7 @@ There are none.
 - Each pair meets in the first of the giver's cities that the receiver accepts.
 - A member who has accepted may still refuse until the last one accepts. After that they can only report a failure.
 - An acceptance at the very moment of the deadline is too late.
-- Withdrawing an item refuses its pending proposal. A reserved item can't be paused or have its terms changed, and can't be withdrawn once the swap is agreed.
+- Withdrawing an item refuses its pending proposal. A reserved item can't be paused or have its terms changed, and can't be withdrawn once the swap is agreed. Each gets 409 `reserved`.
 - Contact details are hidden from members again when a proposal ends. Moderators see those of rings that are or were in dispute.
 - When a ring breaks partway, a moderator decides, and the service only records what moved.
 - A dispute stays open until a moderator decides, even if every item is confirmed meanwhile. A completed swap can't be disputed.

@@ -145,11 +145,12 @@ pub fn watch_deadlines() {
   })
 }
 
-// Withdrawing an item refuses its live proposal, if it has one.
+// Withdrawing an item refuses its pending proposal, if it has one.
 pub fn refuse_for_listing(member: SignedIn<Text>, edit tx: Tx, listing_id: Int) {
   id = tx.one<Int>("""
-    select proposal_id from {access.all_legs()}
-    where listing_id = {listing_id} and is_live and giver_id = {member.id}
+    select proposal.id from {access.all_legs()} join {access.all_proposals()} on proposal.id = leg.proposal_id
+    where leg.listing_id = {listing_id} and leg.is_live and leg.giver_id = {member.id}
+      and proposal.status = 'pending'
     """)
     else return
 
