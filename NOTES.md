@@ -14,6 +14,7 @@ There are none.
 8. An ended proposal stays ended, and a swapped or withdrawn listing stays closed.
 9. Nothing that other members list can stop the rounds of matching.
 10. A moderator's decision only takes effect on the dispute as they last read it.
+11. Each item in a proposal is shown with its own title, description, category and meeting city.
 
 ## Other rules
 - A want is a category, and not one particular listing. The categories and cities are fixed lists, in src/catalog.stet.

@@ -84,6 +84,7 @@ NOTES.md has the finer rules.
 - A moderator's decision succeeds exactly when the swap is in dispute, they aren't in it, they give its current version, the items that they name are, and they aren't canceling a swap in which every item has moved. Letting an unfinished swap go on gives it a new deadline.
 - Once a swap is agreed, every change to it and every report raises its version, and nothing lowers it. A repeated confirmation leaves it alone.
 - When a proposal ends, an item that's marked as handed over is closed. Any other is open, or paused if the swap was canceled or it expired without its owner's answer.
+- In a member's view and a moderator's, each item has the title, description, category and meeting city that were loaded for it.
 - In a member's view of a ring, an item has its own listing's contact details exactly when the member is to meet its owner, and the swap is agreed or disputed. No part of that view depends on any other contact details.
 
 The proofs stop at plain values. They say nothing of SQL, the search, or other routes' replies. Loading and saving, passing the rules the right caller and time, the 48 hours and the 14 days, and which error a refusal gets are only tested.

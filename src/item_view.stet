@@ -39,6 +39,17 @@ pub data ProposalView is Json {
   ring: List<ItemView>,
 }
 
+// Apart from the contact details, all that's shown is the item's own, each part in its own field.
+spec fn shows(seen: ItemView, item: DescribedLeg) -> Bool {
+  seen.listing_id == item.leg.handover.listing_id
+    and seen.title == item.title
+    and seen.description == item.description
+    and seen.category == item.category
+    and seen.city == item.leg.handover.city
+    and seen.answer == item.leg.answer
+    and seen.is_handed_over == item.leg.is_handed_over
+}
+
 // Everyone has accepted, the swap hasn't ended, and one of the two hands an item to the other.
 spec fn agreed_to_meet(member: Str, other: Str, status: Status, items: [DescribedLeg]) -> Bool {
   status is :agreed | :disputed and any item in items {
@@ -56,7 +67,7 @@ pub fn for_member(member: Str, standing: Standing, items: [DescribedLeg]) -> Pro
     seen.ring.size == items.size and every at, item in items {
       handover = item.leg.handover
       may_reach = agreed_to_meet(member, handover.giver_id, standing.status, items)
-      seen.ring[at].listing_id == handover.listing_id
+      shows(seen.ring[at], item)
         and seen.ring[at].contact == (if may_reach { some(item.contact) } else { none })
         and (handover.giver_id != member or seen.you_give == seen.ring[at])
         and (handover.receiver_id != member or seen.you_receive == seen.ring[at])
@@ -102,7 +113,7 @@ pub proof fn other_contacts_are_ignored(
 }
 
 pub fn for_moderator(item: DescribedLeg, _moderator: Staff<Text>) -> ItemView {
-  claim result.listing_id == item.leg.handover.listing_id and result.contact == some(item.contact)
+  claim shows(result, item) and result.contact == some(item.contact)
 
   view(item, shows_contact: true)
 }

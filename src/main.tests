@@ -787,6 +787,49 @@ test "withdrawing an item from an agreed or disputed swap is refused as reserved
   })
 }
 
+fn item_at(seen: Reply, path: Str) -> Text {
+  ["title", "description", "category", "city"]
+    .map(field => seen.text_at("{path}.{field}"))
+    .join(", ")
+}
+
+// The second time, each pair meets in a different city, and the ring isn't in the order of age.
+test "members and moderators see each item with its own title, description, category and city" {
+  (order, cities) =
+    each(([0, 1, 2], ["lagos", "lagos", "lagos"]), ([0, 2, 1], ["kano", "lagos", "jos"]))
+  titles = ["Tecno Spark", "Raleigh", "Tiger 950"]
+  descriptions = ["Cracked screen", "New tires", "Needs a plug"]
+  kinds = ["phone", "bicycle", "generator"]
+  items = List.filled_by(3, i => "{titles[i]}, {descriptions[i]}, {kinds[i]}, {cities[i]}")
+  with_server(() => {
+    members = [join("ada"), join("bayo"), join("chidi")]
+    for i in order {
+      body = json.object()
+        .put("title", titles[i])
+        .put("description", descriptions[i])
+        .put("category", kinds[i])
+        .put("wants", [kinds[(i + 1) % 3]])
+        .put("cities", [cities[(i + 1) % 3], cities[i]])
+        .put("contact", "0803")
+
+      expect members[i].post("/listings", body.finish()).status() == 201
+    }
+
+    wait_for_round()
+    for i, member in members {
+      seen = member.get("/proposals/1")
+      expect item_at(seen, "you_give") == items[i]
+      expect item_at(seen, "you_receive") == items[(i + 1) % 3]
+      expect List.filled_by(3, at => item_at(seen, "ring.{at}")) == items
+      expect act(member, "accept").status() == 200
+    }
+
+    expect report(members[2], "No show").status() == 200
+    dispute = log_in("owner").get("/disputes/1")
+    expect List.filled_by(3, at => item_at(dispute, "ring.{at}.item")) == items
+  })
+}
+
 // ## A model of one ring, written from README.md and NOTES.md
 // It says exactly which requests succeed, so it also notices a rule that refuses too much.
 
