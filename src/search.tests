@@ -147,6 +147,58 @@ test "whatever some members list, the search ends and finds other people's ring"
   expect found.rings.has(ring.map(listing => listing.id))
 }
 
+// ## Listings that are in no ring
+
+const elsewhere = City.all.filter(city => city != :zaria)
+
+// The crowd trades up as far as the category `top`, and so makes no ring. Before every 5,000th of
+// its listings is a ring of eight in Zaria, whose first listing also has wants that lead into it.
+fn rings_beside_crowd(edit rng: random.Rng, size: Int, top: Int) -> List<Listing> {
+  var all = List<Listing>()
+  for i in 0..size {
+    for kind in 0..(if i % 5_000 == 0 { 8 } else { 0 }) {
+      more = if kind == 0 { 2 } else { 0 }
+      wants =
+        [Category.all[(kind + 1) % 8]] + List.filled_by(more, _ => Category.all[12 + rng.below(18)])
+      cities = [City.zaria] + List.filled_by(more, _ => elsewhere[rng.below(44)])
+      all.push(offer(all.size, "neighbor{all.size}", Category.all[kind], wants, cities))
+    }
+
+    kind = rng.below(top)
+    wants = List.filled_by(3, _ => Category.all[kind + 1 + rng.below(top - kind)])
+    cities = List.filled_by(3, _ => elsewhere[rng.below(44)])
+    all.push(offer(all.size, "m{rng.below(size)}", Category.all[kind], wants, cities))
+  }
+
+  all
+}
+
+// In each city elsewhere, listings lead from the category `top` around to the first. `owner_of`
+// says which of that city's members lists each category.
+fn ways_back(top: Int, owner_of: fn(Int) -> Int) -> List<Listing> {
+  var all = List<Listing>()
+  for city in elsewhere {
+    for kind in top..36 {
+      (id, member) = (1_000_000 + all.size, "{city}{owner_of(kind)}")
+      all.push(offer(id, member, Category.all[kind], [Category.all[(kind + 1) % 36]], [city]))
+    }
+  }
+
+  all
+}
+
+test "44 members' listings that are in no ring don't change a large market's rings" {
+  set_time_limit(5m)
+  var rng = random.new(2)
+  market = rings_beside_crowd(edit rng, 100_000, top: 34)
+  rings = rings_in(market)
+  expect rings.map(ring => ring.size) == List.filled(20, 8)
+
+  found = find_rings(market + ways_back(34, _ => 0), Set(), 8)
+  expect found.rings.size == 20
+  expect found == Found { rings }
+}
+
 // ## A slow model, written from the spec
 
 fn model_can_receive(receiver: Listing, item: Listing) -> Bool {
