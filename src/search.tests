@@ -199,6 +199,16 @@ test "44 members' listings that are in no ring don't change a large market's rin
   expect found == Found { rings }
 }
 
+// Each way back has more listings than members, so it always needs someone twice.
+test "whichever members a way back needs twice, one search finds the same rings as without it" {
+  set_time_limit(5m)
+  var rng = random.new(u64(each(0..6)))
+  top = 31 + rng.below(4)
+  owners = List.filled_by(36, _ => rng.below(35 - top))
+  market = rings_beside_crowd(edit rng, 100_000, top)
+  expect rings_in(market + ways_back(top, kind => owners[kind])) == rings_in(market)
+}
+
 // ## A slow model, written from the spec
 
 fn model_can_receive(receiver: Listing, item: Listing) -> Bool {
