@@ -63,11 +63,13 @@ pub fn Market.remove(edit self, at: Position) -> ignorable Bool {
   true
 }
 
-// Works out again which shelves lead to which, from the listings that are left.
-pub fn Market.refresh(edit self) {
-  var wanted_from = List.filled(shelf_count, BitSet.new()), wanted = BitSet.new()
+// Works out again which shelves lead to which, from the listings that are left. Returns the
+// steps that it took to read them.
+pub fn Market.refresh(edit self) -> ignorable Int {
+  var wanted_from = List.filled(shelf_count, BitSet.new()), wanted = BitSet.new(), cost = 0
   for at, listing in @listings {
     if @is_removed[at] { continue }
+    cost += @steps_to_read(at)
     wanted.clear()
     for want in listing.wants {
       for city in listing.cities { wanted.add(shelf_of(want, city)) }
@@ -87,6 +89,8 @@ pub fn Market.refresh(edit self) {
 
     @leads_to.push(further)
   }
+
+  cost
 }
 
 // Returns the shelves from which following `steps` listings' wants might reach `listing`.
@@ -97,4 +101,22 @@ pub fn Market.shelves_leading_to(self, listing: Listing, steps: Size) -> BitSet 
   }
 
   found
+}
+
+// Returns those of `shelves` that `at`'s owner wants.
+pub fn Market.wanted_among(self, at: Position, shelves: BitSet) -> List<Shelf> {
+  var wanted = List<Shelf>()
+  for want in @listings[at].wants {
+    for city in @listings[at].cities {
+      shelf = shelf_of(want, city)
+      if shelves.has(shelf) { wanted.push(shelf) }
+    }
+  }
+
+  wanted
+}
+
+// What it costs to go through a listing's wants. Each shelf is much quicker than a search's step.
+pub fn Market.steps_to_read(self, at: Position) -> Size {
+  1 + @listings[at].wants.size * @listings[at].cities.size / 32
 }

@@ -1,8 +1,9 @@
 // Follows wants until they close into rings.
 import bitset { BitSet }
 import ./catalog { Category, City }
+import ./dead_end
 import ./listing { Listing }
-import ./market { Market, Position, Shelf, shelf_of }
+import ./market { Market, Position, Shelf }
 
 // A ring's identity: its listings' ids in the order of their wants, beginning with the oldest.
 pub type RingKey = List<Int>
@@ -60,7 +61,15 @@ fn find_rings_of_size(
 // ## Sharing out the work
 
 // One pass over the market, oldest first, for rings of one size.
-type Sweep { search: Search, effort: Effort, steps_left: Int, found: Found = Found {} }
+type Sweep {
+  search: Search,
+  effort: Effort,
+  steps_left: Int,
+  // The steps that searches which found nothing have taken, beyond each listing's own.
+  wasted: Int = 0,
+  has_skimmed: Bool = false,
+  found: Found = Found {},
+}
 
 // The steps that one listing or one suspect may take. It leaves most of them for the others.
 fn Sweep.allowance(self) -> Int { max(@steps_left / 8, @effort.per_listing) }
@@ -76,6 +85,7 @@ fn Sweep.settle(edit self, start: Position, offered: Set<RingKey>) {
     is_last_try = limit >= @allowance()
     (finding, steps) = @search.ring_of(start, offered, min(limit, @allowance()))
     @steps_left -= steps
+    if finding is not :ring(_) { @wasted += max(steps - @effort.per_listing, 0) }
     match finding {
       :ring(ring) => {
         @found.rings.push(key_of(@search.market, ring))
@@ -85,7 +95,7 @@ fn Sweep.settle(edit self, start: Position, offered: Set<RingKey>) {
       :out_of_steps => if is_last_try { @pass_over(start) } else { limit *= 2 }
     }
 
-    if @search.steps >= @effort.tidy_after { @tidy(offered) }
+    if @search.steps >= @effort.tidy_after { @tidy() }
   }
 }
 
@@ -95,35 +105,44 @@ fn Sweep.pass_over(edit self, at: Position) {
 }
 
 // The market's index promises too much where listings have gone, and where a path needs one owner
-// twice. Refreshing it mends the first. For the second, this looks into the owner who has most
-// often been needed twice.
-fn Sweep.tidy(edit self, offered: Set<RingKey>) {
+// twice. Refreshing it mends the first. For the second, this removes dead ends: the obvious ones
+// once the index has proved misleading, and those of the owner who was most often needed twice.
+fn Sweep.tidy(edit self) {
   if @search.clashes.entry_list().max_by(entry => entry.value) is some(suspect) {
     _ = @search.clashes.swap_remove(suspect.key)
-    @remove_dead_ends(suspect.key, offered)
+    if @wasted >= @effort.tidy_after / 2 and not @has_skimmed { @skim() }
+    @remove_dead_ends(suspect.key)
   }
 
-  @search.refresh()
+  @steps_left -= @search.refresh()
 }
 
-// Removes those of an owner's listings that are in no ring. It searches a market without any of
-// them, whose index can't be misled by that owner.
-fn Sweep.remove_dead_ends(edit self, owner: Size, offered: Set<RingKey>) {
-  var trial = Search { market: copy @search.market }, own = List<Position>()
+// Takes a brief look at every listing. However many members have made paths that never close, the
+// first listing on each is usually quick to rule out.
+fn Sweep.skim(edit self) {
+  @has_skimmed = true
+  for at in 0..@search.market.listings.size {
+    if @search.market.is_removed[at] { continue }
+    (is_dead_end, steps) = dead_end.check(@search.market, at, @effort.per_listing / 4)
+    @steps_left -= steps
+    if is_dead_end { @search.market.remove(at) }
+  }
+}
+
+// Removes an owner's dead ends. It checks them against a market without any of their listings,
+// whose index can't be misled by that owner.
+fn Sweep.remove_dead_ends(edit self, owner: Size) {
+  var others = copy @search.market, own = List<Position>()
   for at, other in @search.market.owners {
-    if other == owner and trial.market.remove(at) { own.push(at) }
+    if other == owner and others.remove(at) { own.push(at) }
   }
 
-  trial.refresh()
+  @steps_left -= others.refresh()
   allowance = @allowance()
   for at in own {
-    (finding, steps) = trial.ring_of(at, offered, max(allowance - trial.steps, @effort.per_listing))
+    (is_dead_end, steps) = dead_end.check(others, at, allowance / own.size)
     @steps_left -= steps
-    match finding {
-      :ring(_) => {}
-      :no_ring => @search.market.remove(at)
-      :out_of_steps => @pass_over(at)
-    }
+    if is_dead_end { @search.market.remove(at) }
   }
 }
 
@@ -182,11 +201,11 @@ fn Search.aim_at(edit self, first: Listing) {
   @promising = List.filled_by(@market.ring_size, steps => @market.shelves_leading_to(first, steps))
 }
 
-// Dropping the answers keeps their memory bounded.
-fn Search.refresh(edit self) {
-  @market.refresh()
+// Dropping the answers keeps their memory bounded. Returns the steps that it took.
+fn Search.refresh(edit self) -> Int {
   @answers.clear()
   @steps = 0
+  @market.refresh()
 }
 
 // Returns the best ring that begins with `path` and hasn't been offered. It only branches along
@@ -213,18 +232,8 @@ fn Search.best_new_ring(edit self, path: [Position], offered: Set<RingKey>) -> C
 
 // Returns the shelves that `at`'s owner wants, from which `size` listings might close the ring.
 fn Search.promising_shelves(edit self, at: Position, size: Size) -> List<Shelf> {
-  var shelves = List<Shelf>()
-  for want in @market.listings[at].wants {
-    for city in @market.listings[at].cities {
-      shelf = shelf_of(want, city)
-      if @promising[size].has(shelf) { shelves.push(shelf) }
-    }
-  }
-
-  // Ruling a shelf out is much quicker than a step.
-  looked_at = @market.listings[at].wants.size * @market.listings[at].cities.size
-  @take_steps(1 + looked_at / 32)
-  shelves
+  @take_steps(@market.steps_to_read(at))
+  @market.wanted_among(at, @promising[size])
 }
 
 // Returns the best chain of `size` listings that follows `at` and closes the ring, without any of

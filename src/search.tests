@@ -272,6 +272,25 @@ test "the search picks just the rings that the model does" {
   expect sizes_seen.has_all(Set.of([2, 3, 4, 5, 6, 7, 8]))
 }
 
+test "a listing that's called a dead end is in no ring of that size" {
+  set_time_limit(120s)
+  var rng = random.new(3), dead_ends = 0
+  for _ in 0..1_000 {
+    listings = random_market(edit rng).sorted_by(listing => listing.id)
+    var every_ring = List<List<Int>>()
+    for first in listings { model_add_rings(edit every_ring, listings, [first]) }
+
+    market = Market(listings, 2 + rng.below(7))
+    for at, listing in listings {
+      if not dead_end.check(market, at, [10, 1_000_000][rng.below(2)]).0 { continue }
+      expect not every_ring.any(ring => ring.size == market.ring_size and ring.has(listing.id))
+      dead_ends += 1
+    }
+  }
+
+  expect dead_ends >= 1_000
+}
+
 test "a search that runs out of steps only misses rings of listings that it says it passed over" {
   set_time_limit(120s)
   var rng = random.new(2), cut_short = 0
