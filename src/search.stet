@@ -157,9 +157,14 @@ fn key_of(market: Market, ring: [Position]) -> RingKey {
   (ring[oldest..] + ring[..oldest]).map(at => market.listings[at].id)
 }
 
-// Asks for the best chain of `size` listings that begins on `shelf`, whose last owner can receive
+type Origin = shelf(Shelf) | listing(Position)
+
+// Asks for the best chain of `size` listings that begins at `origin`, whose last owner can receive
 // the `goal`, and whose owners differ and aren't in `excluded`.
-data Question { goal: Size, shelf: Shelf, size: Size, excluded: List<Size> }
+data Question { goal: Size, origin: Origin, size: Size, excluded: List<Size> }
+
+// This many take about 100 MB.
+const max_answers = 500_000
 
 // Finds rings of one size.
 type Search {
@@ -244,6 +249,10 @@ fn Search.best_chain_after(edit self, at: Position, size: Size, owners: [Size]) 
   for shelf in @promising_shelves(at, size) {
     // For a size of 0, the promising shelves are exactly those that the first listing sits on.
     if size == 0 { return some([]) }
+
+    // A shelf can only have a better chain if it has an older listing.
+    oldest = @market.shelves[shelf].last() else continue
+    if best is some(earlier) and earlier[0] <= oldest { continue }
     chain = @best_chain_from(shelf, size, owners) else continue
     if not (best is some(earlier) and earlier < chain) { best = chain }
   }
@@ -255,7 +264,7 @@ fn Search.best_chain_after(edit self, at: Position, size: Size, owners: [Size]) 
 // answer, and could take exponential time. So this excludes an owner only once they've turned up in
 // an answer. The number of questions about a shelf then depends on the ring's size alone.
 fn Search.best_chain_from(edit self, shelf: Shelf, size: Size, owners: [Size]) -> Chain? {
-  var question = Question { goal: @goal, shelf, size, excluded: [] }
+  var question = Question { goal: @goal, origin: :shelf(shelf), size, excluded: [] }
   loop {
     chain = try @answer(question)
     clash = chain.first_where(at => owners.has(@market.owners[at])) else return chain
@@ -274,17 +283,35 @@ fn Search.answer(edit self, question: Question) -> Chain? {
     if not chain.any(at => @market.is_removed[at]) { return chain }
   }
 
-  var found: Chain? = none
-  for index in reverse 0..@market.shelves[question.shelf].size {
-    at = @market.shelves[question.shelf][index]
-    owner = @market.owners[at]
-    @take_steps(1)
-    if question.excluded.has(owner) { continue }
-    rest = @best_chain_after(at, question.size - 1, copy question.excluded + [owner]) else continue
-    found = [at] + rest
-    break
+  found = match question.origin {
+    :shelf(shelf) => @answer_from_shelf(shelf, question)
+    :listing(at) => @answer_from_listing(at, question)
   }
 
+  if @answers.size >= max_answers { @answers.clear() }
   @answers[question] = found
   found
+}
+
+fn Search.answer_from_shelf(edit self, shelf: Shelf, question: Question) -> Chain? {
+  for index in reverse 0..@market.shelves[shelf].size {
+    at = @market.shelves[shelf][index]
+    @take_steps(1)
+    if question.excluded.has(@market.owners[at]) { continue }
+
+    // A listing's own answer is only worth keeping if many shelves will ask for it.
+    found = if @market.listings[at].cities.size > 4 {
+      @answer(Question { ..copy question, origin: :listing(at) })
+    } else {
+      @answer_from_listing(at, question)
+    }
+
+    if found is not none { return found }
+  }
+
+  none
+}
+
+fn Search.answer_from_listing(edit self, at: Position, question: Question) -> Chain? {
+  [at] + (try @best_chain_after(at, question.size - 1, question.excluded + [@market.owners[at]]))
 }

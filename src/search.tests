@@ -147,6 +147,26 @@ test "whatever some members list, the search ends and finds other people's ring"
   expect found.rings.has(ring.map(listing => listing.id))
 }
 
+// Seven members go around a circle of eight groups, so each of its rings needs the newcomer.
+test "a ring is found among listings with many cities, when most of their paths never close" {
+  var rng = random.new(1)
+  seven = List.filled_by(700, i => {
+    wants = Category.all[(i + 1) % 8 * 4..][..4]
+    cities = City.all.filter(_ => rng.below(10) > 0)
+    offer(i, "tangler{i / 100}", Category.all[i % 8 * 4 + rng.below(4)], wants, cities)
+  })
+
+  rings = rings_in(seven + [offer(700, "newcomer", Category.all[3], Category.all[4..5])])
+  expect rings.size == 1 and rings[0].has(700)
+}
+
+test "listings that take anything anywhere are paired in order of age" {
+  listings =
+    List.filled_by(2_000, i => offer(i, "m{i}", Category.all[i % 36], Category.all, City.all))
+  expect find_rings(listings, Set(), 8, Effort { reserve: 0 }).rings
+    == List.filled_by<RingKey>(1_000, i => [2 * i, 2 * i + 1])
+}
+
 // ## Listings that are in no ring
 
 const elsewhere = City.all.filter(city => city != :zaria)
@@ -245,7 +265,8 @@ fn random_market(edit rng: random.Rng) -> List<Listing> {
     kind = rng.below(kinds)
     var wants = [Category.all[(kind + 1) % kinds]].map(want => want)
     if rng.below(2 * kinds) == 0 { wants.push(Category.all[rng.below(kinds)]) }
-    cities = List.filled_by(1 + rng.below(3), _ => City.all[rng.below(3)])
+    var cities = List.filled_by(1 + rng.below(3), _ => City.all[rng.below(3)])
+    if rng.below(4) == 0 { cities.extend(City.all[3..7]) }
     listings.push(offer(id * 3, "m{rng.below(members)}", Category.all[kind], wants, cities))
   }
 
