@@ -333,3 +333,25 @@ test "a search that runs out of steps only misses rings of listings that it says
 
   expect cut_short >= 20
 }
+
+fn little_effort(edit rng: random.Rng) -> Effort {
+  Effort { reserve: rng.below(400), per_listing: rng.below(30), tidy_after: 50 }
+}
+
+test "however few steps a search has, it only picks rings that the model does" {
+  set_time_limit(120s)
+  var rng = random.new(2), cut_short = 0
+  for _ in 0..600 {
+    listings = random_market(edit rng)
+    var every_ring = List<List<Int>>()
+    for first in listings { model_add_rings(edit every_ring, listings, [first]) }
+
+    offered = Set.of(every_ring.filter(_ => rng.below(2) == 0))
+    expected = model_choose(every_ring, offered, 8)
+    found = find_rings(listings, offered, 8, little_effort(edit rng))
+    expect found.rings == expected.filter(ring => found.rings.has(ring))
+    if found.rings != expected { cut_short += 1 }
+  }
+
+  expect cut_short >= 40
+}
