@@ -38,7 +38,9 @@ pub fn check(market: Market, first: Position, limit: Int) -> (Bool, Int) {
 fn listings_on(market: Market, shelves: BitSet) -> List<Position> {
   var seen = BitSet.new(), found = List<Position>()
   for shelf in shelves.iter() {
-    for at in market.shelves[shelf] { if seen.add(at) { found.push(at) } }
+    for at in market.shelves[shelf] {
+      if seen.add(at) { found.push(at) }
+    }
   }
 
   found

@@ -120,3 +120,20 @@ pub fn Market.wanted_among(self, at: Position, shelves: BitSet) -> List<Shelf> {
 pub fn Market.steps_to_read(self, at: Position) -> Size {
   1 + @listings[at].wants.size * @listings[at].cities.size / 32
 }
+
+pub fn Market.sits_on(self, at: Position, shelves: BitSet) -> Bool {
+  @listings[at].cities.any(city => shelves.has(shelf_of(@listings[at].category, city)))
+}
+
+// Adds every shelf that a ring with `at` in it might pass through.
+pub fn Market.add_shelves_around(self, at: Position, edit shelves: BitSet) {
+  listing = @listings[at]
+  wanted = BitSet.of(@wanted_among(at, @shelves_leading_to(listing, @ring_size - 1)))
+  for steps in 0..@ring_size {
+    var leading_back = @shelves_leading_to(listing, @ring_size - 1 - steps)
+    leading_back.remove_all(shelves)
+    for shelf in leading_back.iter() {
+      if @leads_to[steps][shelf].has_any(wanted) { shelves.add(shelf) }
+    }
+  }
+}

@@ -19,15 +19,15 @@ pub data Effort {
   tidy_after: Size = 2_000_000,
 } where tidy_after >= 1
 
-// `passed_over` has the ids of the listings that ran out of steps, for some size of ring.
-pub data Found { rings: List<RingKey> = [], passed_over: Set<Int> = Set() }
+pub data Found { rings: List<RingKey> = [], is_finished: Bool = true }
 
 // Finds rings that share no listing and aren't in `offered`, best first, until no more can be made.
 // A shorter ring is better. Among rings of one size, the best has the oldest listing, then gives
 // that one the oldest item, and so on around the ring.
 //
-// Members choose the listings, and can make them as hard to search as they like. So a listing that
-// takes too many steps is left out of the rings of that size, and the search goes on with the rest.
+// Members choose the listings, and can make them as hard to search as they like. If a listing takes
+// too many steps, whatever might be in its ring is in doubt. The search goes on, but holds back any
+// ring that has one of those. So it only returns rings that a full search would.
 pub fn find_rings(
   listings: [Listing],
   offered: Set<RingKey>,
@@ -35,27 +35,42 @@ pub fn find_rings(
   effort: Effort = Effort {},
 ) -> Found {
   var waiting = listings.sorted_by(listing => listing.id), found = Found {}
+  var shelves_in_doubt = BitSet.new()
   for size in 2..=max_size {
-    more = find_rings_of_size(waiting, offered, size, effort)
-    used = Set.of(more.rings.flat_map(ring => copy ring))
-    waiting.retain(listing => not used.has(listing.id))
-    found.rings.append(more.rings)
-    found.passed_over.add_all(more.passed_over)
+    var sweep = Sweep(waiting, size, effort, steps_left: effort.reserve)
+    for start in 0..waiting.size {
+      sweep.steps_left += effort.per_listing
+      finding = sweep.ring_of(start, offered)
+      edit market = sweep.search.market
+      match finding {
+        :no_ring => {}
+        :ring(ring) if not ring.any(at => market.sits_on(at, shelves_in_doubt)) =>
+          found.rings.push(take_ring(edit market, ring))
+        // If a ring is held back, this listing may end up in any other that it has.
+        :ring(_) | :out_of_steps => {
+          found.is_finished = false
+          market.add_shelves_around(start, edit shelves_in_doubt)
+        }
+      }
+
+      // Whatever its outcome, no younger listing's ring of this size can include it.
+      market.remove(start)
+    }
+
+    remove_used(edit waiting, found.rings)
   }
 
   found
 }
 
-fn find_rings_of_size(
-  listings: [Listing],
-  offered: Set<RingKey>,
-  size: Size,
-  effort: Effort,
-) -> Found {
-  search = Search { market: Market(listings, size) }
-  var sweep = Sweep { search, effort, steps_left: effort.reserve }
-  for start in 0..listings.size { sweep.settle(start, offered) }
-  sweep.found
+fn remove_used(edit listings: List<Listing>, rings: [RingKey]) {
+  used = Set.of(rings.flat_map(ring => copy ring))
+  listings.retain(listing => not used.has(listing.id))
+}
+
+fn take_ring(edit market: Market, ring: [Position]) -> RingKey {
+  for at in ring { market.remove(at) }
+  key_of(market, ring)
 }
 
 // ## Sharing out the work
@@ -68,40 +83,30 @@ type Sweep {
   // The steps that searches which found nothing have taken, beyond each listing's own.
   wasted: Int = 0,
   has_skimmed: Bool = false,
-  found: Found = Found {},
+}
+
+fn Sweep.new(listings: [Listing], size: Size, effort: Effort, steps_left: Int) -> Sweep {
+  Sweep { search: Search { market: Market(listings, size) }, effort, steps_left }
 }
 
 // The steps that one listing or one suspect may take. It leaves most of them for the others.
 fn Sweep.allowance(self) -> Int { max(@steps_left / 8, @effort.per_listing) }
 
-// Removes the market's oldest listing, along with its best ring if it has one. If it has none, then
-// no later listing's ring can include it either.
-fn Sweep.settle(edit self, start: Position, offered: Set<RingKey>) {
-  @steps_left += @effort.per_listing
-
+// Looks for the best ring of the market's oldest listing.
+fn Sweep.ring_of(edit self, start: Position, offered: Set<RingKey>) -> Finding {
   // A search that drags on is cut short, since it may be quick once the market has been tidied.
   var limit: Int = @effort.tidy_after
-  while not @search.market.is_removed[start] {
-    is_last_try = limit >= @allowance()
-    (finding, steps) = @search.ring_of(start, offered, min(limit, @allowance()))
+  loop {
+    if @search.steps >= @effort.tidy_after { @tidy() }
+    if @search.market.is_removed[start] { return :no_ring }
+
+    allowance = @allowance()
+    (finding, steps) = @search.ring_of(start, offered, min(limit, allowance))
     @steps_left -= steps
     if finding is not :ring(_) { @wasted += max(steps - @effort.per_listing, 0) }
-    match finding {
-      :ring(ring) => {
-        @found.rings.push(key_of(@search.market, ring))
-        for at in ring { @search.market.remove(at) }
-      }
-      :no_ring => @search.market.remove(start)
-      :out_of_steps => if is_last_try { @pass_over(start) } else { limit *= 2 }
-    }
-
-    if @search.steps >= @effort.tidy_after { @tidy() }
+    if finding != :out_of_steps or limit >= allowance { return finding }
+    limit *= 2
   }
-}
-
-fn Sweep.pass_over(edit self, at: Position) {
-  @search.market.remove(at)
-  @found.passed_over.add(@search.market.listings[at].id)
 }
 
 // The market's index promises too much where listings have gone, and where a path needs one owner

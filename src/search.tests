@@ -21,7 +21,7 @@ fn triangle() -> List<Listing> {
 // Expects a full search, so that a test can't pass by giving up.
 fn rings_in(listings: [Listing]) -> List<RingKey> {
   found = find_rings(listings, Set(), 8)
-  expect found.passed_over.is_empty()
+  expect found.is_finished
   found.rings
 }
 
@@ -312,28 +312,6 @@ test "a listing that's called a dead end is in no ring of that size" {
   expect dead_ends >= 1_000
 }
 
-test "a search that runs out of steps only misses rings of listings that it says it passed over" {
-  set_time_limit(120s)
-  var rng = random.new(2), cut_short = 0
-  for _ in 0..300 {
-    listings = random_market(edit rng)
-    var every_ring = List<List<Int>>()
-    for first in listings { model_add_rings(edit every_ring, listings, [first]) }
-
-    offered = Set.of(every_ring.filter(_ => rng.below(2) == 0))
-    effort = Effort { reserve: rng.below(400), per_listing: rng.below(30), tidy_after: 50 }
-    found = find_rings(listings, offered, 8, effort)
-    allowed = every_ring.filter(ring => {
-      found.rings.has(ring) or not ring.any(id => found.passed_over.has(id))
-    })
-
-    expect found.rings == model_choose(allowed, offered, 8)
-    if found.rings != model_choose(every_ring, offered, 8) { cut_short += 1 }
-  }
-
-  expect cut_short >= 20
-}
-
 fn little_effort(edit rng: random.Rng) -> Effort {
   Effort { reserve: rng.below(400), per_listing: rng.below(30), tidy_after: 50 }
 }
@@ -350,6 +328,7 @@ test "however few steps a search has, it only picks rings that the model does" {
     expected = model_choose(every_ring, offered, 8)
     found = find_rings(listings, offered, 8, little_effort(edit rng))
     expect found.rings == expected.filter(ring => found.rings.has(ring))
+    expect found.rings == expected or not found.is_finished
     if found.rings != expected { cut_short += 1 }
   }
 
