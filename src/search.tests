@@ -334,3 +334,34 @@ test "however few steps a search has, it only picks rings that the model does" {
 
   expect cut_short >= 40
 }
+
+// The listings that are in no ring are listed anew before each round, so no two rounds see the same
+// market.
+test "however few steps the rounds have, they end up with just the model's rings" {
+  set_time_limit(5m)
+  var rng = random.new(4), most_rounds = 0
+  for _ in 0..150 {
+    var listings = random_market(edit rng), every_ring = List<List<Int>>()
+    for first in listings { model_add_rings(edit every_ring, listings, [first]) }
+
+    offered = Set.of(every_ring.filter(_ => rng.below(2) == 0))
+    expected = model_choose(every_ring, offered, 8)
+    in_a_ring = Set.of(every_ring.flat_map(ring => copy ring))
+    effort = little_effort(edit rng)
+    var chosen = List<RingKey>(), rounds = 0
+    while chosen.size < expected.size and rounds < 1_000 {
+      round = find_rings(listings, offered, 8, effort)
+      chosen.extend(round.rings)
+      remove_used(edit listings, chosen)
+      rounds += 1
+      for edit listing in listings {
+        if not in_a_ring.has(listing.id) { listing.id += 1_000 }
+      }
+    }
+
+    expect chosen.sorted() == expected.sorted()
+    most_rounds = max(most_rounds, rounds)
+  }
+
+  expect most_rounds >= 10
+}
