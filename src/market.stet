@@ -63,6 +63,24 @@ pub fn Market.remove(edit self, at: Position) -> ignorable Bool {
   true
 }
 
+pub fn Market.removed_ids(self) -> List<Int> {
+  var ids = List<Int>()
+  for at, listing in @listings {
+    if @is_removed[at] { ids.push(listing.id) }
+  }
+
+  ids
+}
+
+// Says whether the last owner in `path` can receive `at`, from someone who isn't in it yet.
+pub fn Market.can_follow(self, path: [Position], at: Position) -> Bool {
+  last = @listings[path[path.size - 1]]
+  not @is_removed[at]
+    and path.all(earlier => @owners[earlier] != @owners[at])
+    and last.wants.has(@listings[at].category)
+    and last.cities.any(city => @listings[at].cities.has(city))
+}
+
 // Works out again which shelves lead to which, from the listings that are left. Returns the
 // steps that it took to read them.
 pub fn Market.refresh(edit self) -> ignorable Int {

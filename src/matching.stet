@@ -60,7 +60,7 @@ fn run_round(max_ring_size: Size) -> Int {
   found = cores.compute(() => search.find_rings(listings, offered, max_ring_size))
     else fail error.unavailable("the search for rings was canceled")
 
-  if not found.is_finished { Log.line("the search for rings wasn't finished") }
+  if found.bookmark is not none { Log.line("the search for rings wasn't finished") }
 
   var proposed = 0
   for key in found.rings {

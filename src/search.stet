@@ -1,5 +1,6 @@
 // Follows wants until they close into rings.
 import bitset { BitSet }
+import sql { Row }
 import ./catalog { Category, City }
 import ./dead_end
 import ./listing { Listing }
@@ -8,18 +9,35 @@ import ./market { Market, Position, Shelf }
 // A ring's identity: its listings' ids in the order of their wants, beginning with the oldest.
 pub type RingKey = List<Int>
 
-// Limits the search for rings of one size. A step is a look at one shelf or one listing, and an
-// ordinary market of 100,000 listings takes about 10 million.
+// Limits a search's work. A step is about one look at a shelf or a listing, and an ordinary market
+// of 100,000 listings takes about 10 million.
 pub data Effort {
-  // The steps that it starts with.
+  // The steps that `find_rings` starts with, for each size of ring.
   reserve: Size = 100_000_000,
   // The steps that each listing adds, which are also the fewest that its own search is allowed.
   per_listing: Size = 1_000,
+  // The steps after which `resume` stops.
+  per_resume: Size = 300_000_000,
   // The steps after which the market is tidied. That never removes a listing that has a ring.
   tidy_after: Size = 2_000_000,
-} where tidy_after >= 1
+} where per_resume >= 1 and tidy_after >= 1
 
-pub data Found { rings: List<RingKey> = [], is_finished: Bool = true }
+// Where a search first ran out of steps. Every better ring has been taken or ruled out, and that
+// stays true as listings leave the market.
+pub data Bookmark {
+  ring_size: Size,
+  // The ids of listings that are in no further ring of that size.
+  settled: List<Int>,
+  next: Prefix,
+}
+
+pub Bookmark is Row
+
+// The start of a ring's key, as a place in the order of rings. Its ids needn't be in the market.
+pub type Prefix = List<Int>
+
+// `bookmark` is none if the search was finished.
+pub data Found { rings: List<RingKey> = [], bookmark: Bookmark? = none }
 
 // Finds rings that share no listing and aren't in `offered`, best first, until no more can be made.
 // A shorter ring is better. Among rings of one size, the best has the oldest listing, then gives
@@ -38,9 +56,10 @@ pub fn find_rings(
   var shelves_in_doubt = BitSet.new()
   for size in 2..=max_size {
     var sweep = Sweep(waiting, size, effort, steps_left: effort.reserve)
-    for start in 0..waiting.size {
+    for start, listing in waiting {
       sweep.steps_left += effort.per_listing
-      finding = sweep.ring_of(start, offered)
+      var next: Prefix = [listing.id]
+      finding = sweep.ring_of(start, edit next, offered, may_use_all: false)
       edit market = sweep.search.market
       match finding {
         :no_ring => {}
@@ -48,7 +67,10 @@ pub fn find_rings(
           found.rings.push(take_ring(edit market, ring))
         // If a ring is held back, this listing may end up in any other that it has.
         :ring(_) | :out_of_steps => {
-          found.is_finished = false
+          if found.bookmark is none {
+            found.bookmark = Bookmark { ring_size: size, settled: market.removed_ids(), next }
+          }
+
           market.add_shelves_around(start, edit shelves_in_doubt)
         }
       }
@@ -63,7 +85,54 @@ pub fn find_rings(
   found
 }
 
-fn remove_used(edit listings: List<Listing>, rings: [RingKey]) {
+// Goes on with a search, strictly best first, until it's finished or out of steps. Each call gets
+// further than the last. `listings` can't have any that are new or changed since `from` was made.
+pub fn resume(
+  listings: [Listing],
+  offered: Set<RingKey>,
+  max_size: Size,
+  from: Bookmark,
+  effort: Effort,
+) -> Found {
+  var waiting = listings.sorted_by(listing => listing.id), rings = List<RingKey>()
+  var settled = Set.of(from.settled), next = copy from.next, steps_left: Int = effort.per_resume
+  for size in from.ring_size..=max_size {
+    unsettled = waiting.filter(listing => not settled.has(listing.id))
+    var sweep = Sweep(unsettled, size, effort, steps_left)
+    for start, listing in unsettled {
+      if next.first() != some(listing.id) { next = [listing.id] }
+      finding = if sweep.steps_left > 0 {
+        sweep.ring_of(start, edit next, offered, may_use_all: true)
+      } else {
+        :out_of_steps
+      }
+
+      edit market = sweep.search.market
+      match finding {
+        :no_ring => market.remove(start)
+        :ring(ring) => rings.push(take_ring(edit market, ring))
+        :out_of_steps => {
+          // These rings may be too many for any one call, so the next one takes them in parts.
+          if next.size < size { next.push(0) }
+          settled.extend(market.removed_ids())
+          return Found {
+            rings,
+            bookmark: Bookmark { ring_size: size, settled: settled.keys(), next },
+          }
+        }
+      }
+    }
+
+    steps_left = sweep.steps_left
+    remove_used(edit waiting, rings)
+    settled.clear()
+    next.clear()
+  }
+
+  Found { rings }
+}
+
+pub fn remove_used(edit listings: List<Listing>, rings: [RingKey]) {
   used = Set.of(rings.flat_map(ring => copy ring))
   listings.retain(listing => not used.has(listing.id))
 }
@@ -92,16 +161,22 @@ fn Sweep.new(listings: [Listing], size: Size, effort: Effort, steps_left: Int) -
 // The steps that one listing or one suspect may take. It leaves most of them for the others.
 fn Sweep.allowance(self) -> Int { max(@steps_left / 8, @effort.per_listing) }
 
-// Looks for the best ring of the market's oldest listing.
-fn Sweep.ring_of(edit self, start: Position, offered: Set<RingKey>) -> Finding {
+// Looks for the best ring of the market's oldest listing, from `next` on.
+fn Sweep.ring_of(
+  edit self,
+  start: Position,
+  edit next: Prefix,
+  offered: Set<RingKey>,
+  may_use_all: Bool,
+) -> Finding {
   // A search that drags on is cut short, since it may be quick once the market has been tidied.
   var limit: Int = @effort.tidy_after
   loop {
     if @search.steps >= @effort.tidy_after { @tidy() }
     if @search.market.is_removed[start] { return :no_ring }
 
-    allowance = @allowance()
-    (finding, steps) = @search.ring_of(start, offered, min(limit, allowance))
+    allowance = if may_use_all { @steps_left } else { @allowance() }
+    (finding, steps) = @search.ring_of(start, edit next, offered, min(limit, allowance))
     @steps_left -= steps
     if finding is not :ring(_) { @wasted += max(steps - @effort.per_listing, 0) }
     if finding != :out_of_steps or limit >= allowance { return finding }
@@ -191,12 +266,22 @@ type Search {
 type Finding = ring(Chain) | no_ring | out_of_steps
 type OutOfSteps {}
 
-// Looks for the best ring that begins with `first`, and also returns the steps that it took.
-fn Search.ring_of(edit self, first: Position, offered: Set<RingKey>, limit: Int) -> (Finding, Int) {
+// Looks for the best ring that begins with `first`, and also returns the steps that it took. It
+// skips the rings before `next`, and moves that on as it rules out more.
+fn Search.ring_of(
+  edit self,
+  first: Position,
+  edit next: Prefix,
+  offered: Set<RingKey>,
+  limit: Int,
+) -> (Finding, Int) {
   before = @steps
   @stop_at = before + limit
   @aim_at(@market.listings[first])
-  ring = @best_new_ring([first], offered) catch _ { return (:out_of_steps, @steps - before) }
+  ring = @best_ring_from([first], edit next, offered) catch _ {
+    return (:out_of_steps, @steps - before)
+  }
+
   (if ring is some(found) { :ring(found) } else { :no_ring }, @steps - before)
 }
 
@@ -216,6 +301,26 @@ fn Search.refresh(edit self) -> Int {
   @answers.clear()
   @steps = 0
   @market.refresh()
+}
+
+// Like `best_new_ring`, but where `next` is longer than `path`, it tries the listings that can
+// follow one at a time, so that it can stop between them.
+// allow(may-not-terminate): each call lengthens the path, which stops at the size of `next`.
+fn Search.best_ring_from(
+  edit self,
+  path: [Position],
+  edit next: Prefix,
+  offered: Set<RingKey>,
+) -> Chain? {
+  if next.size == path.size { return @best_new_ring(path, offered) }
+  for at in 0..@market.listings.size {
+    id = @market.listings[at].id
+    if id < next[path.size] or not @market.can_follow(path, at) { continue }
+    if id > next[path.size] { next = next[..path.size] + [id] }
+    if @best_ring_from(path + [at], edit next, offered) is some(ring) { return ring }
+  }
+
+  none
 }
 
 // Returns the best ring that begins with `path` and hasn't been offered. It only branches along

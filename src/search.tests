@@ -1,4 +1,5 @@
 import random
+import ./round { Backlog }
 
 fn offer(
   id: Int,
@@ -21,7 +22,7 @@ fn triangle() -> List<Listing> {
 // Expects a full search, so that a test can't pass by giving up.
 fn rings_in(listings: [Listing]) -> List<RingKey> {
   found = find_rings(listings, Set(), 8)
-  expect found.is_finished
+  expect found.bookmark is none
   found.rings
 }
 
@@ -44,9 +45,9 @@ test "the older of two listings gets the place, unless that ring was offered bef
 
 test "an offered ring is known from any of its listings" {
   listings = triangle()
-  var search = Search { market: Market(listings, 3) }
-  expect search.ring_of(1, Set(), 100).0 == :ring([1, 2, 0])
-  expect search.ring_of(1, Set.of<RingKey>([[1, 2, 3]]), 100).0 == :no_ring
+  var search = Search { market: Market(listings, 3) }, next: Prefix = [2]
+  expect search.ring_of(1, edit next, Set(), 100).0 == :ring([1, 2, 0])
+  expect search.ring_of(1, edit next, Set.of<RingKey>([[1, 2, 3]]), 100).0 == :no_ring
 }
 
 test "nobody is in a ring twice" {
@@ -328,7 +329,7 @@ test "however few steps a search has, it only picks rings that the model does" {
     expected = model_choose(every_ring, offered, 8)
     found = find_rings(listings, offered, 8, little_effort(edit rng))
     expect found.rings == expected.filter(ring => found.rings.has(ring))
-    expect found.rings == expected or not found.is_finished
+    expect found.rings == expected or found.bookmark is not none
     if found.rings != expected { cut_short += 1 }
   }
 
@@ -347,11 +348,12 @@ test "however few steps the rounds have, they end up with just the model's rings
     offered = Set.of(every_ring.filter(_ => rng.below(2) == 0))
     expected = model_choose(every_ring, offered, 8)
     in_a_ring = Set.of(every_ring.flat_map(ring => copy ring))
-    effort = little_effort(edit rng)
-    var chosen = List<RingKey>(), rounds = 0
+    effort = Effort { ..little_effort(edit rng), per_resume: 1 + rng.below([5, 200][rng.below(2)]) }
+    var chosen = List<RingKey>(), backlog: Backlog? = none, rounds = 0
     while chosen.size < expected.size and rounds < 1_000 {
-      round = find_rings(listings, offered, 8, effort)
-      chosen.extend(round.rings)
+      outcome = round.choose_rings(listings, offered, 8, backlog, effort)
+      chosen.extend(outcome.rings)
+      backlog = outcome.backlog
       remove_used(edit listings, chosen)
       rounds += 1
       for edit listing in listings {
@@ -364,4 +366,18 @@ test "however few steps the rounds have, they end up with just the model's rings
   }
 
   expect most_rounds >= 10
+}
+
+// The backlog has ruled out direct swaps before Chidi's new terms make one.
+test "a backlog doesn't offer a longer ring to a listing whose new terms make a shorter one" {
+  effort = Effort { reserve: 0, per_listing: 0, per_resume: 1 }
+  var listings = triangle(), outcome = round.Round { rings: [] }
+  while outcome.rings.is_empty() {
+    outcome = round.choose_rings(listings, Set(), 8, outcome.backlog, effort)
+    if outcome.backlog is some(backlog) and backlog.bookmark.ring_size == 3 {
+      listings[2].wants = [:phone, :bicycle]
+    }
+  }
+
+  expect outcome.rings == [[2, 3]]
 }
