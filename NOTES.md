@@ -1,7 +1,7 @@
 # Notes
 
 ## Open questions about the spec
-There are none.
+- **Which listings does rule 6 compare, when one search takes several rounds?** Here it's those that were open when that search began, as it is for a single round. A newer listing gets ahead of a waiting ring if a round can settle its better ring first. If that one has to wait too, the older search's ring is offered. Otherwise new listings could put a ring off for ever.
 
 ## What must always hold
 1. In a ring I give exactly one item and receive exactly one, and it's of a kind that I asked for.
@@ -9,12 +9,13 @@ There are none.
 3. My item is never in two live proposals at once.
 4. If anyone refuses, my item is free again at once, and that ring is never offered again.
 5. A swap only goes ahead if every one of us accepted it before the deadline.
-6. A shorter ring comes before a longer one, and among rings of one size, the one with the oldest listing comes first. The only exception is a listing that's too costly to search (below).
+6. A shorter ring comes before a longer one, and among rings of one size, the one with the oldest listing comes first.
 7. Nobody else can answer for me or change my listings. Only moderators, and the people I've agreed to meet, see my contact details.
 8. An ended proposal stays ended, and a swapped or withdrawn listing stays closed.
 9. Nothing that other members list can stop the rounds of matching.
 10. A moderator's decision only takes effect on the dispute as they last read it.
 11. Each item in a proposal is shown with its own title, description, category and meeting city.
+12. Listings that are in no ring never cost me mine. My ring may wait for a later round, but never for ever.
 
 ## Other rules
 - A want is a category, and not one particular listing. The categories and cities are fixed lists, in src/catalog.stet.
@@ -24,7 +25,6 @@ There are none.
 - A listing is the item, so one that's listed again is a new item.
 - A member is in a ring only once, but their other items may be in other proposals at the same time.
 - Rings are taken one at a time, best first, so a round doesn't always make the most swaps possible. Of two rings with the same size and oldest listing, the one that gives that listing the older item wins, and so on around the ring.
-- The search has a limit on its work, about 20 times what an ordinary market of 100,000 listings needs. A listing that takes more than its share is passed over for that size of ring, in that round, and stays open. That can be an ordinary listing whose wants lead into other members' hard ones. The log counts them.
 - A listing's age runs from when it was added, through pauses and changes of terms. Its title, description, category and contact details can't be changed.
 - Each pair meets in the first of the giver's cities that the receiver accepts.
 - A member who has accepted may still refuse until the last one accepts. After that they can only report a failure.

@@ -73,6 +73,17 @@ Bodies are JSON. A list comes in pages of up to 100 `items`: pass `limit`, and t
 
 NOTES.md has the finer rules.
 
+## When a market is too hard for one round
+
+Members can make listings very costly to search, so a round's work is limited. It's counted in steps, each about one look at a listing, or at one category in one city. An ordinary market of 100,000 listings takes about 10 million.
+
+- Every round searches the whole market. For each size of ring it has 100 million steps, and gains 1,000 as it comes to each open listing. One try at a listing may take an eighth of what's left, or 1,000 if that's more.
+- If a listing needs more, it waits. So does each worse ring with an item whose category and city that listing's ring might use, and so on from those. All other rings are proposed in that round, and no worse ring takes a waiting one's place.
+- The round then spends another 300 million steps on the rings that wait, best first. If those don't finish the search, it saves its place and logs `the search will go on next round`. Each later round goes on from there, on any server and across restarts, and always gets further.
+- A saved search keeps to the listings that it began with, and drops any that it finds closed, paused, reserved or changed. So it always ends. There's one at a time, and it's dropped if a round searches the whole market in full.
+
+So a ring waits at most until the saved search that's under way has ended, and then one more. There's no fixed limit on how many rounds that takes. The hardest market that was tried, 100,000 listings of about 40 cities each that were all made to mislead, took 4.
+
 ## What's proved, and what's tested
 
 **Proved,** of the rules that the server applies to a ring or a proposal:
@@ -100,8 +111,8 @@ The proofs stop at plain values. They say nothing of SQL, the search, or other r
 The database doesn't know who asked for a write, or whether a freed item should be open or paused.
 
 **Only tested:**
-- The search finds a ring whenever there is one, shortest and oldest first, unless it passes over one of the ring's listings as too costly. It's compared with a slow model on 1,800 random markets, and each ring that it finds goes through the proved plan before it's saved.
-- Listings that are made to be hard to search don't stop a round, or keep other people from an unrelated ring. Such listings from one member added about a second to a round, and none was passed over. The worst that was tried, from 45 members among 100,000 other listings, took about a minute.
+- The search finds a ring whenever there is one, shortest and oldest first. It's compared with a slow model on 2,250 random markets. In 750 of them it has very few steps: it still only picks the model's rings, and in the 150 that go on for more rounds, it gets them all. Each ring that it finds goes through the proved plan before it's saved.
+- Listings that are made to be hard to search don't stop a round, or cost other people their ring. Two each from 44 members, among 100,000 others, add about a second to a round and change none of its rings.
 - Valid requests are accepted and saved. The server is compared with a model of one ring's life, on generated actions.
 - The version that a moderator is shown goes with the items and notes that they're shown. After drawn events, a decision on any reading that's out of date has to change nothing.
 - No route's reply depends on contact details that the caller may not see, or on another member's report, apart from the status `disputed` that the first report brings. Each of two scenes is played with and without its secret, and a moderator who is in the rings tries every route. How long a reply takes isn't compared.

@@ -241,5 +241,17 @@ pub Migrations is db.Schema {
         """,
     ),
     db.step("add_proposal_version", "alter table proposal add version bigint not null default 0"),
+    // This has one row while a search is unfinished, and otherwise none.
+    db.step(
+      "create_backlog",
+      """
+        create table backlog (
+          id integer primary key default 1 check (id = 1),
+          fingerprints bigint[] not null,
+          ring_size integer not null,
+          settled bigint[] not null,
+          next bigint[] not null)
+        """,
+    ),
   ]
 }

@@ -13,6 +13,7 @@ import server/scenarios {
 import server/test_db
 import server/two_worlds
 import ./catalog
+import ./search
 
 with scenarios
 
@@ -327,6 +328,31 @@ test "when new terms race a round, just one of them wins" {
 }
 
 fn propose(key: List<Int>) -> Bool { db.transaction(tx => proposal_store.propose(edit tx, key)) }
+
+// These rounds have one step each, and share nothing but the database.
+test "a search that needs many rounds gets to its ring, while other listings come and go" {
+  without_rounds(() => {
+    _ = list_triangle()
+    (dayo, effort) = (join("dayo"), search.Effort { reserve: 0, per_listing: 0, per_resume: 1 })
+    _ = list(dayo, "car", "watch")
+    with db.Pool = db.new_pool(), Db = test_db.of_scene() {
+      var rounds = 0
+      while proposals().is_empty() and rounds < 20 {
+        passing = list(dayo, "bicycle", "fan")
+
+        // A server that has outlived its lease may run a round beside another's.
+        _ = tasks.map_index(2, _ => matching.run_round(8, effort))
+        expect column("select count(*) from backlog") == ["1"]
+        expect dayo.delete("/listings/{passing}").status() == 200
+        rounds += 1
+      }
+
+      expect proposals() == ["1 2 3 pending"] and rounds > 2
+      expect matching.run_round(8, search.Effort {}) == 0
+      expect column("select count(*) from backlog") == ["0"]
+    }
+  })
+}
 
 test "a crash during a round leaves one whole proposal" {
   set_time_limit(120s)

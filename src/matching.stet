@@ -11,7 +11,8 @@ import server/jobs_sql
 import ./access
 import ./listing { Listing }
 import ./proposal_store
-import ./search { RingKey }
+import ./round { Backlog }
+import ./search { Effort, RingKey }
 
 pub data Settings { max_ring_size: Size, pause: Duration }
 
@@ -40,7 +41,7 @@ pub fn run(given: Settings) {
     "due_at",
     once_per: "due_at",
     begin_round,
-    _ => run_round(given.max_ring_size),
+    _ => run_round(given.max_ring_size, Effort {}),
     (tx, _, proposed) => finish_round(edit tx, proposed, given.pause),
     jobs.Options {
       waits: [1s, 10s, 1m],
@@ -55,19 +56,30 @@ fn begin_round(edit _tx: Tx, schedule: Schedule, _was_cut_short: Bool) -> Int? {
 
 // Returns how many proposals it made. Each is saved by itself, so a round that's cut short keeps
 // its best rings, and the next one finds the rest.
-fn run_round(max_ring_size: Size) -> Int {
+pub fn run_round(max_ring_size: Size, effort: Effort) -> Int {
+  backlog = db.one<Backlog>("select * from {access.backlog()}")
   (listings, offered) = (open_listings(), offered_rings())
-  found = cores.compute(() => search.find_rings(listings, offered, max_ring_size))
-    else fail error.unavailable("the search for rings was canceled")
-
-  if found.bookmark is not none { Log.line("the search for rings wasn't finished") }
+  chosen = cores.compute(
+    () => round.choose_rings(listings, offered, max_ring_size, backlog, effort)
+  ) else fail error.unavailable("the search for rings was canceled")
 
   var proposed = 0
-  for key in found.rings {
+  for key in chosen.rings {
     if db.transaction(tx => proposal_store.propose(edit tx, key)) { proposed += 1 }
   }
 
+  // This comes last, or a crash could leave the backlog past rings that were never proposed.
+  if chosen.backlog != backlog { db.transaction(tx => save_backlog(edit tx, chosen.backlog)) }
   proposed
+}
+
+fn save_backlog(edit tx: Tx, backlog: Backlog?) {
+  tx.execute("delete from {access.backlog()}")
+  unfinished = backlog else return
+  tx.insert(access.backlog(), unfinished)
+  tx.log_after_commit(
+    "the search will go on next round, at rings of {unfinished.bookmark.ring_size}"
+  )
 }
 
 fn open_listings() -> List<Listing> {
