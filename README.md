@@ -113,6 +113,7 @@ The database doesn't know who asked for a write, or whether a freed item should 
 **Only tested:**
 - The search finds a ring whenever there is one, shortest and oldest first. It's compared with a slow model on 2,250 random markets. In 750 of them it has very few steps: it still only picks the model's rings, and in the 150 that go on for more rounds, it gets them all. Each ring that it finds goes through the proved plan before it's saved.
 - Listings that are made to be hard to search don't stop a round, or cost other people their ring. Two each from 44 members, among 100,000 others, add about a second to a round and change none of its rings.
+- slow/hard_markets.py, which the gate doesn't run, gives the built server that market and the hardest one, and restarts it during a saved search.
 - Valid requests are accepted and saved. The server is compared with a model of one ring's life, on generated actions.
 - The version that a moderator is shown goes with the items and notes that they're shown. After drawn events, a decision on any reading that's out of date has to change nothing.
 - No route's reply depends on contact details that the caller may not see, or on another member's report, apart from the status `disputed` that the first report brings. Each of two scenes is played with and without its secret, and a moderator who is in the rings tries every route. How long a reply takes isn't compared.

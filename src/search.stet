@@ -218,9 +218,13 @@ fn Sweep.remove_dead_ends(edit self, owner: Size) {
   }
 
   @steps_left -= others.refresh()
-  allowance = @allowance()
+  var allowance = @allowance()
+
+  // The first may use it all, so that even costly ones get settled. Each is sure of an equal part.
+  part = allowance / max(own.size, 1)
   for at in own {
-    (is_dead_end, steps) = dead_end.check(others, at, allowance / own.size)
+    (is_dead_end, steps) = dead_end.check(others, at, max(allowance, part))
+    allowance -= steps
     @steps_left -= steps
     if is_dead_end { @search.market.remove(at) }
   }

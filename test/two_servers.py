@@ -175,4 +175,5 @@ def main():
         print("".join([line for line in open("servers.log") if "audit" not in line][-30:]))
 
 
-main()
+if __name__ == "__main__":
+    main()
