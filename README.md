@@ -78,9 +78,10 @@ NOTES.md has the finer rules.
 Members can make listings very costly to search, so a round's work is limited. It's counted in steps, each about one look at a listing, or at one category in one city. An ordinary market of 100,000 listings takes about 10 million.
 
 - Every round searches the whole market. For each size of ring it has 100 million steps, and gains 1,000 as it comes to each open listing. One try at a listing may take an eighth of what's left, or 1,000 if that's more.
-- If a listing needs more, it waits. So does each worse ring with an item whose category and city that listing's ring might use, and so on from those. All other rings are proposed in that round, and no worse ring takes a waiting one's place.
+- If a listing needs more, it waits. So does each worse ring with an item whose category and city that listing's ring might use, and so on from those. All other rings are proposed in that round.
 - The round then spends another 300 million steps on the rings that wait, best first. If those don't finish the search, it saves its place and logs `the search will go on next round`. Each later round goes on from there, on any server and across restarts, and always gets further.
-- A saved search keeps to the listings that it began with, and drops any that it finds closed, paused, reserved or changed. So it always ends. There's one at a time, and it's dropped if a round searches the whole market in full.
+- A saved search keeps to the listings that it began with, and drops any that it finds closed, paused, reserved or changed. So it always ends, and its rings are the best among those listings. There's one at a time, and it's dropped if a round searches the whole market in full.
+- A check for listings that are in no ring is finished once it has begun, so it can overrun those counts. A round also has 10 minutes of CPU, after which it fails and is tried again. With 100,000 listings, the hardest rounds that were tried took about 30 seconds.
 
 So a ring waits at most until the saved search that's under way has ended, and then one more. There's no fixed limit on how many rounds that takes. The hardest market that was tried, 100,000 listings of about 40 cities each that were all made to mislead, took 4.
 

@@ -112,7 +112,8 @@ pub fn resume(
         :no_ring => market.remove(start)
         :ring(ring) => rings.push(take_ring(edit market, ring))
         :out_of_steps => {
-          // These rings may be too many for any one call, so the next one takes them in parts.
+          // These rings may be too many for any one call, so the next one takes them in parts. No
+          // id is below 0, so this skips none of them.
           if next.size < size { next.push(0) }
           settled.extend(market.removed_ids())
           return Found {
