@@ -1,10 +1,10 @@
 # Notes
 
 ## Open questions about the spec
-- **Which listings does rule 6 compare, when one search takes several rounds?** Here it's those that were open when that search began, as it is for a single round. A newer listing gets ahead of a waiting ring if a round can settle its better ring first. If that one has to wait too, the older search's ring is offered. Otherwise new listings could put a ring off for ever.
+None.
 
 ## What must always hold
-1. In a ring I give exactly one item and receive exactly one, and it's of a kind that I asked for.
+1. In a ring I give exactly one item and receive exactly one, and it's one that my listing takes. It takes an item that isn't in its `passes`, and that's either in its `picks`, or of a category in its `wants` and worth at least its `min_value`.
 2. I'm only asked to meet in a city that both I and the other person accept.
 3. My item is never in two live proposals at once.
 4. If anyone refuses, my item is free again at once, and that ring is never offered again.
@@ -14,18 +14,26 @@
 8. An ended proposal stays ended, and a swapped or withdrawn listing stays closed.
 9. Nothing that other members list can stop the rounds of matching.
 10. A moderator's decision only takes effect on the dispute as they last read it.
-11. Each item in a proposal is shown with its own title, description, category and meeting city.
+11. Each item in a proposal is shown with its own title, description, category, value and meeting city.
 12. Listings that are in no ring never cost me mine. My ring may wait for a later round, but never for ever.
+13. I'm never offered an item that my listing's terms rule out. The terms that count are those at the moment when the proposal is made.
+14. Nobody else is shown my minimum, my picks or my passes, not even a moderator.
 
 ## Other rules
-- A want is a category, and not one particular listing. The categories and cities are fixed lists, in src/catalog.stet.
+- The categories and cities are fixed lists, in src/catalog.stet.
+- A search that takes several rounds ranks rings among the listings that it began with. A newer listing gets ahead of a waiting ring only if a round can settle its better ring first.
+- A pick gets no priority, and still needs a city in common. Passing on a picked item leaves it in `picks`, and the pass wins.
+- An item with no value counts as 0. The filter `min_value` has the same range as the term.
+- A `value`, `min_value`, `picks` or `passes` that's null counts as left out.
+- New terms are refused in this order: 400 for anything out of range, then 404, `reserved` or `closed`, 400 for no want and no pick, and last `unknown_listing`.
+- A pick or a pass stays, and counts toward its limit, after the listing that it names has closed.
 - A ring has at most 8 people by default.
 - A ring that expired is never offered again. A refusal that arrives after the deadline, but before the expiry is recorded, counts as a refusal.
 - Two rings are the same if they have the same listings, each going to the same person, whatever the cities.
 - A listing is the item, so one that's listed again is a new item.
 - A member is in a ring only once, but their other items may be in other proposals at the same time.
 - Rings are taken one at a time, best first, so a round doesn't always make the most swaps possible. Of two rings with the same size and oldest listing, the one that gives that listing the older item wins, and so on around the ring.
-- A listing's age runs from when it was added, through pauses and changes of terms. Its title, description, category and contact details can't be changed.
+- A listing's age runs from when it was added, through pauses and changes of terms. Its title, description, category, value and contact details can't be changed.
 - Each pair meets in the first of the giver's cities that the receiver accepts.
 - A member who has accepted may still refuse until the last one accepts. After that they can only report a failure.
 - An acceptance at the very moment of the deadline is too late.
