@@ -253,5 +253,10 @@ pub Migrations is db.Schema {
           next bigint[] not null)
         """,
     ),
+    db.step(
+      "add_listing_value",
+      "alter table listing add value bigint constraint value_in_range check (value between 1 and 1000000000)",
+    ),
+    db_rules.on_update("value_is_fixed", "listing", "new.value is not distinct from old.value"),
   ]
 }

@@ -243,6 +243,20 @@ test "what a listing is, and whose, never changes" {
   }
 }
 
+test "a listing's value is never added, changed or removed" {
+  add_listings()
+  expect outcome([
+    """
+      insert into listing (member_id, category, value, wants, cities, title, description, contact)
+      values ('ada', 'fan', 5000, array['phone'], array['lagos'], '', '', '')
+      """,
+  ]) == "saved"
+
+  expect outcome(["update listing set value = 5000 where id = 1"]) == "value_is_fixed"
+  expect outcome(["update listing set value = 5001 where id = 5"]) == "value_is_fixed"
+  expect outcome(["update listing set value = null where id = 5"]) == "value_is_fixed"
+}
+
 test "a listing's terms can't change until its proposal has ended" {
   offer_triangle()
   changes: List<Sql> = [

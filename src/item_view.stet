@@ -13,6 +13,7 @@ pub type DescribedLeg {
   title: Text,
   description: Text,
   category: Category,
+  value: Int?,
   contact: Text,
 }
 
@@ -24,6 +25,7 @@ pub data ItemView is Json {
   title: Text,
   description: Text,
   category: Category,
+  value: Int?,
   city: City,
   answer: Answer,
   is_handed_over: Bool,
@@ -45,6 +47,7 @@ spec fn shows(seen: ItemView, item: DescribedLeg) -> Bool {
     and seen.title == item.title
     and seen.description == item.description
     and seen.category == item.category
+    and seen.value == item.value
     and seen.city == item.leg.handover.city
     and seen.answer == item.leg.answer
     and seen.is_handed_over == item.leg.is_handed_over
@@ -124,6 +127,7 @@ fn view(item: DescribedLeg, shows_contact: Bool) -> ItemView {
     title: item.title,
     description: item.description,
     category: item.category,
+    value: item.value,
     city: item.leg.handover.city,
     answer: item.leg.answer,
     is_handed_over: item.leg.is_handed_over,

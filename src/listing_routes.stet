@@ -25,6 +25,12 @@ pub fn add_routes(edit router: http.Router<Text>) {
   router.change("DELETE /listings/:id", withdraw)
 }
 
+// In whole naira.
+const max_value = 1_000_000_000
+
+type Value = Int where 1 <= it <= max_value
+type MinValue = Int where 0 <= it <= max_value
+
 // ## Browsing
 
 data Catalog is Json { categories: List<Category>, cities: List<City> }
@@ -35,6 +41,7 @@ data Filter is http.Query {
   category: Category? = none,
   wants: Category? = none,
   city: City? = none,
+  min_value: MinValue? = none,
 }
 
 fn browse(_: Anyone, filter: Filter, paging: owned.Wanted<100>) -> Page<PublicListing> {
@@ -42,6 +49,7 @@ fn browse(_: Anyone, filter: Filter, paging: owned.Wanted<100>) -> Page<PublicLi
   if filter.category is some(category) { rows = rows.where("category = {category}") }
   if filter.wants is some(wanted) { rows = rows.where("{wanted} = any(wants)") }
   if filter.city is some(city) { rows = rows.where("{city} = any(cities)") }
+  if filter.min_value is some(least) { rows = rows.where("coalesce(value, 0) >= {least}") }
   db.page<PublicListing>(rows, "id desc", paging.page())
 }
 
@@ -69,6 +77,7 @@ data NewListing is Json {
   title: Title,
   description: Description = "",
   category: Category,
+  value: Value? = none,
   wants: Wants,
   cities: Cities,
   contact: Contact,
@@ -79,6 +88,7 @@ data OwnListing is Json, Row {
   title: Text,
   description: Text,
   category: Category,
+  value: Int?,
   wants: List<Category>,
   cities: List<City>,
   contact: Text,
@@ -97,9 +107,9 @@ fn add(member: SignedIn<Text>, edit tx: Tx, new: NewListing) -> Created<OwnListi
   }
 
   Created(row.required(tx.execute_one<OwnListing>("""
-    insert into {listings} (title, description, category, wants, cities, contact)
-    values ({new.title}, {new.description}, {new.category}, {without_repeats(new.wants)}::text[],
-      {without_repeats(new.cities)}::text[], {new.contact})
+    insert into {listings} (title, description, category, value, wants, cities, contact)
+    values ({new.title}, {new.description}, {new.category}, {new.value},
+      {without_repeats(new.wants)}::text[], {without_repeats(new.cities)}::text[], {new.contact})
     returning *
     """)))
 }

@@ -856,6 +856,58 @@ test "members and moderators see each item with its own title, description, cate
   })
 }
 
+// ## Values
+
+// `more` has further fields, as in `"value":5000`.
+fn with_fields(body: Str, more: Str) -> Text { body.trim_suffix("}") + "," + more + "}" }
+
+fn list_with(member: TestClient, category: Str, wants: Str, more: Str) -> Reply {
+  member.post("/listings", with_fields(listing_json(category, wants), more))
+}
+
+test "a value is a whole number of naira, and an item without one counts as 0" {
+  without_rounds(() => {
+    (ada, visitor) = (join("ada"), anonymous())
+    for value in ["0", "-1", "1.5", "1000000001", `"5"`] {
+      expect list_with(ada, "phone", "fan", `"value":` + value).status() == 400
+    }
+
+    expect list_with(ada, "phone", "fan", `"value":1`).int_at("value") == 1
+    expect list_with(ada, "phone", "fan", `"value":1000000000`).int_at("value") == 1_000_000_000
+    expect not ada.post("/listings", listing_json("phone", "fan")).contains(`"value"`)
+    expect visitor.get("/listings/1").int_at("value") == 1
+    expect not visitor.get("/listings/3").contains(`"value"`)
+    expect visitor.get("/listings").int_at("items.2.value") == 1
+    expect ada.get("/my/listings").int_at("items.2.value") == 1
+
+    expect ids_in(visitor.get("/listings?min_value=0")) == [3, 2, 1]
+    expect ids_in(visitor.get("/listings?min_value=1")) == [2, 1]
+    expect ids_in(visitor.get("/listings?min_value=2")) == [2]
+    expect visitor.get("/listings?min_value=-1").status() == 400
+
+    revalued = `{"wants":["fan"],"cities":["jos"],"value":2}`
+    expect ada.put("/listings/1/terms", revalued).status() == 400
+  })
+}
+
+test "members and moderators see each item with its own value, if it has one" {
+  with_server(() => {
+    (ada, bayo) = (join("ada"), join("bayo"))
+    _ = list_with(ada, "phone", "fan", `"value":100000`)
+    _ = list(bayo, "fan", "phone")
+    wait_for_round()
+    seen = bayo.get("/proposals/1")
+    expect seen.int_at("you_receive.value") == 100_000 and seen.int_at("ring.0.value") == 100_000
+    expect not seen.json_at("you_give").contains("value")
+
+    all_act([ada, bayo], "accept", 1)
+    expect report(ada, "No show").status() == 200
+    dispute = log_in("owner").get("/disputes/1")
+    expect dispute.int_at("ring.0.item.value") == 100_000
+    expect not dispute.json_at("ring.1").contains("value")
+  })
+}
+
 // ## A model of one ring, written from README.md and NOTES.md
 // It says exactly which requests succeed, so it also notices a rule that refuses too much.
 

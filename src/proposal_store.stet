@@ -160,7 +160,7 @@ pub fn refuse_for_listing(member: SignedIn<Text>, edit tx: Tx, listing_id: Int) 
 // Returns a proposal's legs in the ring's order. The caller has to check who may see them.
 pub fn describe_legs(edit tx: Tx, id: Int) -> List<DescribedLeg> {
   tx.all<DescribedLeg>("""
-    select leg.*, listing.title, listing.description, listing.category, listing.contact
+    select leg.*, listing.title, listing.description, listing.category, listing.value, listing.contact
     from {access.all_legs()} join {access.all_listings()} on listing.id = leg.listing_id
     where leg.proposal_id = {id} order by leg.position
     """)
