@@ -258,5 +258,43 @@ pub Migrations is db.Schema {
       "alter table listing add value bigint constraint value_in_range check (value between 1 and 1000000000)",
     ),
     db_rules.on_update("value_is_fixed", "listing", "new.value is not distinct from old.value"),
+    // An older build would ignore these terms, so it must not start.
+    db.step(
+      "add_listing_terms",
+      """
+        alter table listing
+          add min_value bigint not null default 0,
+          add picks bigint[] not null default array[]::bigint[],
+          add passes bigint[] not null default array[]::bigint[],
+          add constraint terms_in_range check (
+            min_value between 0 and 1000000000 and cardinality(picks) <= 50 and cardinality(passes) <= 100),
+          add constraint wants_or_picks check (cardinality(wants) + cardinality(picks) > 0),
+          drop constraint listing_wants_check
+        """,
+    ).block_rollback(),
+    db_rules.on_insert(
+      "handover_suits_both_terms",
+      "leg",
+      """
+        exists (
+          select 1 from listing item, leg back, listing terms
+          where item.id = new.listing_id and item.member_id = new.giver_id
+            and back.proposal_id = new.proposal_id and back.giver_id = new.receiver_id
+            and terms.id = back.listing_id
+            and item.id <> all(terms.passes)
+            and (item.id = any(terms.picks)
+              or (item.category = any(terms.wants) and coalesce(item.value, 0) >= terms.min_value))
+            and new.city = any(item.cities) and new.city = any(terms.cities))
+        """,
+    ),
+    db_rules.drop("handover_suits_both"),
+    db_rules.on_update(
+      "private_terms_hold_while_proposed",
+      "listing",
+      """
+        (new.min_value, new.picks, new.passes) = (old.min_value, old.picks, old.passes)
+          or not exists (select 1 from leg where listing_id = new.id and is_live)
+        """,
+    ),
   ]
 }

@@ -157,12 +157,52 @@ test "a member gives their own item, and receives one that they want in a city t
     ([1, 4], ["0 1 ada dayo jos", "1 4 dayo ada lagos"]),    // Ada won't take her phone to Jos,
     ([1, 4], ["0 1 ada dayo lagos", "1 4 dayo ada jos"]),    // or fetch a bicycle from there.
   ] {
-    expect outcome(offer(1, ring, legs)) == "handover_suits_both"
+    expect outcome(offer(1, ring, legs)) == "handover_suits_both_terms"
   }
 
   expect outcome(offer(1, [1, 4], ["0 1 ada bayo lagos", "1 4 bayo ada lagos"]))
-    == "handover_suits_both"
+    == "handover_suits_both_terms"
   expect outcome(offer(1, [1, 4], ["0 1 ada dayo kano", "1 4 dayo ada lagos"])) == "saved"
+}
+
+// Ada would receive Dayo's bicycle. Listing 4 has no value, and listing 5 is worth 500.
+test "a member receives just what their listing takes" {
+  (terms, item, is_taken) = each<(Sql, Int, Bool)>(
+    ("min_value = 1", 4, false),
+    ("min_value = 500", 5, true),
+    ("min_value = 501", 5, false),
+    ("passes = array[4]", 4, false),
+    ("passes = array[4]", 5, true),
+    ("wants = array[]::text[], min_value = 501, picks = array[5]", 5, true),
+    ("wants = array[]::text[], picks = array[5]", 4, false),
+    ("picks = array[5], passes = array[5]", 5, false),
+  )
+
+  add_listings()
+  expect outcome([
+    """
+      insert into listing (member_id, category, value, wants, cities, title, description, contact)
+      values ('dayo', 'bicycle', 500, array['phone'], array['lagos'], '', '', '')
+      """,
+    "update listing set {terms} where id = 1",
+  ]) == "saved"
+
+  expect outcome(offer(1, [1, item], ["0 1 ada dayo lagos", "1 {item} dayo ada lagos"]))
+    == if is_taken { "saved" } else { "handover_suits_both_terms" }
+}
+
+test "a listing has a want or a pick, and terms that are in range" {
+  add_listings()
+  expect outcome(["update listing set wants = array[]::text[]"]) == "wants_or_picks"
+  changes: List<Sql> = [
+    "min_value = -1",
+    "picks = array(select generate_series(1, 51))",
+    "passes = array(select generate_series(1, 101))",
+  ]
+
+  for change in changes {
+    expect outcome(["update listing set {change}"]) == "terms_in_range"
+  }
 }
 
 // ## Answers and handovers
@@ -271,6 +311,21 @@ test "a listing's terms can't change until its proposal has ended" {
   }
 
   expect outcome(refusal()) == "saved" and outcome(changes) == "saved"
+}
+
+test "a listing's minimum, picks and passes can't change until its proposal has ended" {
+  offer_triangle()
+  changes: List<Sql> = [
+    "update listing set min_value = 1 where id = 1",
+    "update listing set picks = array[4] where id = 1",
+    "update listing set passes = array[2] where id = 1",
+  ]
+
+  for change in changes {
+    expect outcome([change]) == "private_terms_hold_while_proposed"
+  }
+
+  expect outcome(refusal() + changes) == "saved"
 }
 
 test "a swapped or withdrawn listing stays closed" {

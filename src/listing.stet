@@ -15,6 +15,20 @@ pub data Listing {
   category: Category,
   wants: List<Category>,
   cities: List<City>,
+  value: Int = 0,
+  min_value: Int = 0,
+  picks: List<Int> = [],
+  passes: List<Int> = [],
 }
 
 pub Listing is Row
+
+// An item with no value counts as 0.
+pub const columns: Sql =
+  "id, member_id, category, wants, cities, coalesce(value, 0) as value, min_value, picks, passes"
+
+// Says whether this listing's owner has asked for `item`. They may still have no city in common.
+pub fn Listing.takes(self, item: Listing) -> Bool {
+  is_wanted = item.value >= @min_value and @wants.has(item.category)
+  (is_wanted or @picks.has(item.id)) and not @passes.has(item.id)
+}

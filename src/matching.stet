@@ -85,7 +85,7 @@ fn save_backlog(edit tx: Tx, backlog: Backlog?) {
 fn open_listings() -> List<Listing> {
   var listings = List<Listing>()
   db.each_batch<Listing>(
-    "select id, member_id, category, wants, cities from {access.all_listings()} where status = 'open'",
+    "select {listing.columns} from {access.all_listings()} where status = 'open'",
     batch => listings.append(batch),
   )
 

@@ -21,7 +21,7 @@ data NewLeg is Row { proposal_id: Int, position: Int, handover: ring.Handover }
 // as they are now. Returns false if they no longer make a ring, or that ring has been offered.
 pub fn propose(edit tx: Tx, key: RingKey) -> Bool {
   listings = tx.all<Listing>("""
-    select id, member_id, category, wants, cities from {access.all_listings()}
+    select {listing.columns} from {access.all_listings()}
     where id = any({key}) and status = 'open'
     order by array_position({key}::bigint[], id)
     """)

@@ -47,8 +47,14 @@ spec fn receiver_of(ring: [Listing], at: Int) -> Listing {
   if at == 0 { ring[ring.size - 1] } else { ring[at - 1] }
 }
 
+spec fn asked_for(receiver: Listing, item: Listing) -> Bool {
+  not receiver.passes.has(item.id)
+    and (receiver.picks.has(item.id)
+      or (receiver.wants.has(item.category) and item.value >= receiver.min_value))
+}
+
 spec fn can_hand_over(giver: Listing, receiver: Listing) -> Bool {
-  receiver.wants.has(giver.category) and any city in giver.cities { receiver.cities.has(city) }
+  asked_for(receiver, giver) and any city in giver.cities { receiver.cities.has(city) }
 }
 
 spec fn is_ring(ring: [Listing]) -> Bool {
@@ -65,7 +71,7 @@ spec fn suits_both(handover: Handover, giver: Listing, receiver: Listing) -> Boo
   handover.listing_id == giver.id
     and handover.giver_id == giver.member_id
     and handover.receiver_id == receiver.member_id
-    and receiver.wants.has(giver.category)
+    and asked_for(receiver, giver)
     and giver.cities.has(handover.city)
     and receiver.cities.has(handover.city)
 }
@@ -81,7 +87,7 @@ fn plan_handover(giver: Listing, receiver: Listing) -> Handover? {
     }
   }
 
-  if not receiver.wants.has(giver.category) { return none }
+  if not receiver.takes(giver) { return none }
   city = try giver.cities.first_where(city => receiver.cities.has(city))
   Handover {
     listing_id: giver.id,
@@ -122,5 +128,18 @@ pub proof fn nobody_is_left_short(ring: [Listing], at: Int, other: Int) {
       and all[at].receiver_id != all[at].giver_id
       and (at == other or all[at].giver_id != all[other].giver_id)
       and (at == other or all[at].receiver_id != all[other].receiver_id)
+  }
+}
+
+// Whichever handover is addressed to a member, it's not of an item that they passed on. Unless they
+// picked it, it's not too cheap or of an unwanted kind either.
+pub proof fn nobody_gets_what_they_ruled_out(ring: [Listing], mine: Int, item: Int) {
+  require 0 <= mine < ring.size and 0 <= item < ring.size
+
+  claim if plan_handovers(ring) is some(all) and all[item].receiver_id == ring[mine].member_id {
+    is_unwanted =
+      ring[item].value < ring[mine].min_value or not ring[mine].wants.has(ring[item].category)
+    not ring[mine].passes.has(all[item].listing_id)
+      and (not is_unwanted or ring[mine].picks.has(all[item].listing_id))
   }
 }

@@ -31,3 +31,16 @@ test "a ring needs its wants met, shared cities and two or more different member
   expect plan_handovers([offer(1, "ada", :phone, :phone, [:lagos])]) is none
   expect plan_handovers([]) is none
 }
+
+test "a pick overrules the category and the minimum, and a pass overrules everything" {
+  wants_it = Listing { ..phone(), min_value: 500 }
+  picks_it = Listing { ..phone(), wants: [], min_value: 501, picks: [2] }
+  rest = [Listing { ..bicycle(), value: 500 }, generator()]
+  for first in [wants_it, picks_it] {
+    expect plan_handovers([first] + rest) is not none
+    expect plan_handovers([Listing { ..copy first, passes: [2] }] + rest) is none
+    expect plan_handovers([Listing { ..copy first, cities: [:kano] }] + rest) is none
+  }
+
+  expect plan_handovers([Listing { ..phone(), min_value: 501 }] + rest) is none
+}
