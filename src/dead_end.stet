@@ -11,7 +11,7 @@ pub fn check(market: Market, first: Position, limit: Int) -> (Bool, Int) {
   // The shelves that the next item may come from, by the owners who are known to be in the path.
   var reached = Map<List<Size>, BitSet>(), steps = market.steps_to_read(first)
   reached[[market.owners[first]]] =
-    BitSet.of(market.wanted_among(first, market.shelves_leading_to(listing, market.ring_size - 1)))
+    BitSet.of(market.sources_among(first, market.shelves_leading_to(listing, market.ring_size - 1)))
 
   for missing in reverse 0..market.ring_size - 1 {
     promising = market.shelves_leading_to(listing, missing)
@@ -58,7 +58,7 @@ fn follow(
 ) {
   var by_owner = Map<Size, BitSet>(), by_anyone = BitSet.new()
   for at in givers {
-    wanted = market.wanted_among(at, promising)
+    wanted = market.sources_among(at, promising)
     for shelf in wanted { by_anyone.add(shelf) }
     if by_owner.size < market.ring_size and not wanted.is_empty() {
       by_owner.get_or_insert(market.owners[at], BitSet.new()).add_all(BitSet.of(wanted))

@@ -27,6 +27,11 @@ pub Listing is Row
 pub const columns: Sql =
   "id, member_id, category, wants, cities, coalesce(value, 0) as value, min_value, picks, passes"
 
+pub fn Listing.has_private_terms(self) -> Bool { @is_choosy() or not @picks.is_empty() }
+
+// A choosy listing may not take every item of a category that it wants.
+pub fn Listing.is_choosy(self) -> Bool { @min_value > 0 or not @passes.is_empty() }
+
 // Says whether this listing's owner has asked for `item`. They may still have no city in common.
 pub fn Listing.takes(self, item: Listing) -> Bool {
   is_wanted = item.value >= @min_value and @wants.has(item.category)

@@ -1,8 +1,9 @@
 // An index of the listings that a search can still use.
 //
 // A shelf is one category in one city. A listing sits on its category's shelf in each of its
-// cities, and its owner can receive whatever sits on a shelf that they want. However many listings
-// there are, the shelves are few, so it's cheap to work out which ones lead to which.
+// cities, and its owner receives from a shelf that they want, or one that has a pick of theirs.
+// However many listings there are, the shelves are few, so it's cheap to work out which ones lead
+// to which.
 import bitset { BitSet }
 import ./catalog { Category, City }
 import ./listing { Listing }
@@ -18,6 +19,15 @@ pub fn shelf_of(category: Category, city: City) -> Shelf {
   Int(category) * City.all.size + Int(city)
 }
 
+// Listings with the same appeal can be received by just the same others.
+pub data Appeal {
+  category: Category,
+  cities: List<City>,
+  minimums_met: Size,
+  // A listing that someone has picked or passed on is like no other.
+  named: Position?,
+}
+
 pub type Market {
   pub readonly listings: [Listing],
   pub readonly ring_size: Size,
@@ -25,9 +35,20 @@ pub type Market {
   pub readonly owners: List<Size>,
   // The listings on each shelf. The oldest is last, since those are removed first.
   pub readonly shelves: List<List<Position>>,
+  // Each listing's picks that it can receive, oldest first. They may have been removed since.
+  pub readonly picks: List<List<Position>> = [],
+  // One of each listing's shelves, which stands for it where it's picked.
+  pub readonly first_shelves: List<Shelf>,
+  // Each listing's value. This is much quicker to read than the listings are.
+  pub readonly values: List<Int>,
   pub readonly is_removed: List<Bool>,
+  // Everyone's minimums, in order.
+  minimums: List<Int>,
+  // The listings that are in anyone's picks or passes.
+  named: BitSet = BitSet.new(),
   // `leads_to[n][shelf]` has the shelves from which following n listings' wants can reach `shelf`.
-  // It ignores owners and later removals, so it may promise too much, but never too little.
+  // It ignores owners, minimums, passes and later removals, so it may promise too much, but never
+  // too little.
   leads_to: List<List<BitSet>> = [],
 }
 
@@ -45,11 +66,39 @@ pub fn Market.new(listings: [Listing], ring_size: Size) -> Market {
     ring_size,
     owners,
     shelves,
+    first_shelves: listings.map(listing => shelf_of(listing.category, listing.cities[0])),
+    values: listings.map(listing => listing.value),
     is_removed: List.filled(listings.size, false),
+    minimums: listings.map(listing => listing.min_value).sorted(),
   }
 
+  market.find_named_listings()
   market.refresh()
   market
+}
+
+fn Market.find_named_listings(edit self) {
+  var positions = Map<Int, Position>()
+  for at, listing in @listings { positions[listing.id] = at }
+  for at, listing in @listings {
+    picked = listing.picks.filter_map(id => positions.get(id))
+    for other in picked + listing.passes.filter_map(id => positions.get(id)) { @named.add(other) }
+    @picks.push(picked.filter(other => @can_receive(at, other)).sorted())
+  }
+}
+
+pub fn Market.appeal_of(self, at: Position) -> Appeal {
+  Appeal {
+    category: @listings[at].category,
+    cities: @listings[at].cities.sorted_by(city => Int(city)),
+    minimums_met: @minimums.partition_point(minimum => minimum <= @values[at]),
+    named: if @named.has(at) { at } else { none },
+  }
+}
+
+pub fn Market.can_receive(self, at: Position, item: Position) -> Bool {
+  @listings[at].takes(@listings[item])
+    and @listings[at].cities.any(city => @listings[item].cities.has(city))
 }
 
 // Takes a listing off its shelves. Returns false if it had been removed already.
@@ -74,11 +123,9 @@ pub fn Market.removed_ids(self) -> List<Int> {
 
 // Says whether the last owner in `path` can receive `at`, from someone who isn't in it yet.
 pub fn Market.can_follow(self, path: [Position], at: Position) -> Bool {
-  last = @listings[path[path.size - 1]]
   not @is_removed[at]
     and path.all(earlier => @owners[earlier] != @owners[at])
-    and last.wants.has(@listings[at].category)
-    and last.cities.any(city => @listings[at].cities.has(city))
+    and @can_receive(path[path.size - 1], at)
 }
 
 // Works out again which shelves lead to which, from the listings that are left. Returns the
@@ -93,6 +140,7 @@ pub fn Market.refresh(edit self) -> ignorable Int {
       for city in listing.cities { wanted.add(shelf_of(want, city)) }
     }
 
+    for pick in @picks[at] { wanted.add(@first_shelves[pick]) }
     for city in listing.cities {
       wanted_from[shelf_of(listing.category, city)].add_all(wanted)
     }
@@ -134,9 +182,20 @@ pub fn Market.wanted_among(self, at: Position, shelves: BitSet) -> List<Shelf> {
   wanted
 }
 
-// What it costs to go through a listing's wants. Each shelf is much quicker than a search's step.
+// Returns those of `shelves` that `at`'s owner wants or has picked from. Some may be repeated.
+pub fn Market.sources_among(self, at: Position, shelves: BitSet) -> List<Shelf> {
+  var sources = @wanted_among(at, shelves)
+  for pick in @picks[at] {
+    if shelves.has(@first_shelves[pick]) { sources.push(@first_shelves[pick]) }
+  }
+
+  sources
+}
+
+// What it costs to go through a listing's wants and picks. Each is much quicker than a search's
+// step.
 pub fn Market.steps_to_read(self, at: Position) -> Size {
-  1 + @listings[at].wants.size * @listings[at].cities.size / 32
+  1 + @listings[at].wants.size * @listings[at].cities.size / 32 + @picks[at].size / 8
 }
 
 pub fn Market.sits_on(self, at: Position, shelves: BitSet) -> Bool {
@@ -146,7 +205,7 @@ pub fn Market.sits_on(self, at: Position, shelves: BitSet) -> Bool {
 // Adds every shelf that a ring with `at` in it might pass through.
 pub fn Market.add_shelves_around(self, at: Position, edit shelves: BitSet) {
   listing = @listings[at]
-  wanted = BitSet.of(@wanted_among(at, @shelves_leading_to(listing, @ring_size - 1)))
+  wanted = BitSet.of(@sources_among(at, @shelves_leading_to(listing, @ring_size - 1)))
   for steps in 0..@ring_size {
     var leading_back = @shelves_leading_to(listing, @ring_size - 1 - steps)
     leading_back.remove_all(shelves)

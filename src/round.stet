@@ -39,6 +39,13 @@ pub fn choose_rings(
 
 // Stands for one listing with its present terms.
 fn fingerprint(listing: Listing) -> Int {
-  digest = sha256.sha256("{listing.id} {listing.wants} {listing.cities}")
+  var terms = "{listing.id} {listing.wants} {listing.cities}"
+
+  // Other listings keep the fingerprints that were saved before these terms existed.
+  if listing.has_private_terms() {
+    terms.add(" {listing.min_value} {listing.picks} {listing.passes}")
+  }
+
+  digest = sha256.sha256(terms)
   Int((digest.be64(0) else panic("a digest has 32 bytes")) >> 1)
 }

@@ -1,10 +1,9 @@
 // Follows wants until they close into rings.
 import bitset { BitSet }
 import sql { Row }
-import ./catalog { Category, City }
 import ./dead_end
 import ./listing { Listing }
-import ./market { Market, Position, Shelf }
+import ./market { Appeal, Market, Position, Shelf }
 
 // A ring's identity: its listings' ids in the order of their wants, beginning with the oldest.
 pub type RingKey = List<Int>
@@ -254,10 +253,11 @@ const max_answers = 500_000
 // Finds rings of one size.
 type Search {
   market: Market,
-  // The number for the category and cities of the listing that the ring has to close on. Listings
-  // that are alike in those have the same goal, and so share their answers.
+  // The listing that the ring has to close on, and the number for its appeal. Listings that are
+  // alike in that have the same goal, and so share their answers.
+  first: Position = 0,
   goal: Size = 0,
-  goals: Map<(Category, List<City>), Size> = Map(),
+  goals: Map<Appeal, Size> = Map(),
   // For each size of chain, the shelves on which one that reaches the goal might begin.
   promising: List<BitSet> = [],
   answers: Map<Question, Chain?> = Map(),
@@ -282,7 +282,7 @@ fn Search.ring_of(
 ) -> (Finding, Int) {
   before = @steps
   @stop_at = before + limit
-  @aim_at(@market.listings[first])
+  @aim_at(first)
   ring = @best_ring_from([first], edit next, offered) catch _ {
     return (:out_of_steps, @steps - before)
   }
@@ -295,10 +295,12 @@ fn Search.take_steps(edit self, count: Size) {
   if @steps > @stop_at { fail OutOfSteps {} }
 }
 
-fn Search.aim_at(edit self, first: Listing) {
-  @goal =
-    @goals.get_or_insert((first.category, first.cities.sorted_by(city => Int(city))), @goals.size)
-  @promising = List.filled_by(@market.ring_size, steps => @market.shelves_leading_to(first, steps))
+fn Search.aim_at(edit self, first: Position) {
+  @first = first
+  @goal = @goals.get_or_insert(@market.appeal_of(first), @goals.size)
+  @promising = List.filled_by(@market.ring_size, steps => {
+    @market.shelves_leading_to(@market.listings[first], steps)
+  })
 }
 
 // Dropping the answers keeps their memory bounded. Returns the steps that it took.
@@ -339,11 +341,12 @@ fn Search.best_new_ring(edit self, path: [Position], offered: Set<RingKey>) -> C
   if missing == 0 { return none }
 
   var choices = @promising_shelves(last, missing).flat_map(shelf => copy @market.shelves[shelf])
+  choices.extend(@market.picks[last])
   @take_steps(choices.size)
   choices.sort()
   choices.dedup()
   for next in choices {
-    if owners.has(@market.owners[next]) { continue }
+    if not @market.can_follow(path, next) { continue }
     if @best_new_ring(path + [next], offered) is some(other) { return other }
   }
 
@@ -360,26 +363,72 @@ fn Search.promising_shelves(edit self, at: Position, size: Size) -> List<Shelf> 
 // `owners`.
 // allow(may-not-terminate): each time around, the chain that's asked for is one shorter.
 fn Search.best_chain_after(edit self, at: Position, size: Size, owners: [Size]) -> Chain? {
-  var best: Chain? = none
-  for shelf in @promising_shelves(at, size) {
-    // For a size of 0, the promising shelves are exactly those that the first listing sits on.
-    if size == 0 { return some([]) }
+  if size == 0 {
+    @take_steps(@market.steps_to_read(at))
+    return if @market.can_receive(at, @first) { some([]) } else { none }
+  }
 
+  var best = @best_picked_chain(at, size, owners)
+  for shelf in @promising_shelves(at, size) {
     // A shelf can only have a better chain if it has an older listing.
+    to_beat = if best is some(earlier) { earlier[0] } else { @market.listings.size }
     oldest = @market.shelves[shelf].last() else continue
-    if best is some(earlier) and earlier[0] <= oldest { continue }
-    chain = @best_chain_from(shelf, size, owners) else continue
-    if not (best is some(earlier) and earlier < chain) { best = chain }
+    if oldest >= to_beat { continue }
+    found = if @market.listings[at].is_choosy() {
+      @best_acceptable_chain(at, shelf, to_beat, size, owners)
+    } else {
+      @best_chain_from(:shelf(shelf), size, owners)
+    }
+
+    if found is some(chain) and chain[0] < to_beat { best = chain }
   }
 
   best
 }
 
+fn Search.best_picked_chain(edit self, at: Position, size: Size, owners: [Size]) -> Chain? {
+  for index in 0..@market.picks[at].size {
+    pick = @market.picks[at][index]
+    if @market.is_removed[pick] or not @promising[size].has(@market.first_shelves[pick]) {
+      continue
+    }
+
+    if @best_chain_from(:listing(pick), size, owners) is some(chain) { return chain }
+  }
+
+  none
+}
+
+// A choosy listing can't use a shelf's shared answer, so this tries each item there that it takes.
+fn Search.best_acceptable_chain(
+  edit self,
+  at: Position,
+  shelf: Shelf,
+  older_than: Position,
+  size: Size,
+  owners: [Size],
+) -> Chain? {
+  minimum = @market.listings[at].min_value
+  for index in reverse 0..@market.shelves[shelf].size {
+    item = @market.shelves[shelf][index]
+    if item >= older_than { break }
+
+    // Skipping an item is much quicker than a step.
+    if index % 16 == 0 { @take_steps(1) }
+    if @market.values[item] < minimum { continue }
+    @take_steps(1)
+    if @market.listings[at].passes.has(@market.listings[item].id) { continue }
+    if @best_chain_from(:listing(item), size, owners) is some(chain) { return chain }
+  }
+
+  none
+}
+
 // Most paths to a shelf have different owners, so asking about all of them would never reuse an
 // answer, and could take exponential time. So this excludes an owner only once they've turned up in
 // an answer. The number of questions about a shelf then depends on the ring's size alone.
-fn Search.best_chain_from(edit self, shelf: Shelf, size: Size, owners: [Size]) -> Chain? {
-  var question = Question { goal: @goal, origin: :shelf(shelf), size, excluded: [] }
+fn Search.best_chain_from(edit self, origin: Origin, size: Size, owners: [Size]) -> Chain? {
+  var question = Question { goal: @goal, origin, size, excluded: [] }
   loop {
     chain = try @answer(question)
     clash = chain.first_where(at => owners.has(@market.owners[at])) else return chain
@@ -428,5 +477,6 @@ fn Search.answer_from_shelf(edit self, shelf: Shelf, question: Question) -> Chai
 }
 
 fn Search.answer_from_listing(edit self, at: Position, question: Question) -> Chain? {
+  if question.excluded.has(@market.owners[at]) { return none }
   [at] + (try @best_chain_after(at, question.size - 1, question.excluded + [@market.owners[at]]))
 }

@@ -1,4 +1,5 @@
 import random
+import ./catalog { Category, City }
 import ./round { Backlog }
 
 fn offer(
@@ -230,10 +231,25 @@ test "whichever members a way back needs twice, one search finds the same rings 
   expect rings_in(market + ways_back(top, kind => owners[kind])) == rings_in(market)
 }
 
+// ## Minimums, picks and passes
+
+// The two phones are alike, apart from the one thing that makes Chidi take the younger.
+test "what's learned about one listing isn't used for another that fewer people would take" {
+  (ada, bayo) = (offer(1, "ada", :phone, [:fan]), offer(2, "bayo", :phone, [:fan]))
+  fan = offer(3, "chidi", :fan, [:phone])
+  expect rings_in([ada, bayo, fan]) == [[1, 3]]
+  expect rings_in([ada, bayo, Listing { ..copy fan, passes: [1] }]) == [[2, 3]]
+  expect rings_in([ada, bayo, Listing { ..copy fan, wants: [], picks: [2] }]) == [[2, 3]]
+  expect rings_in([ada, Listing { ..bayo, value: 5 }, Listing { ..fan, min_value: 5 }]) == [[2, 3]]
+}
+
 // ## A slow model, written from the spec
 
 fn model_can_receive(receiver: Listing, item: Listing) -> Bool {
-  receiver.wants.has(item.category) and receiver.cities.any(city => item.cities.has(city))
+  if not receiver.cities.any(city => item.cities.has(city)) { return false }
+  if receiver.passes.has(item.id) { return false }
+  if receiver.picks.has(item.id) { return true }
+  receiver.wants.has(item.category) and item.value >= receiver.min_value
 }
 
 // Adds every ring that begins with `path`, and has no listing older than the path's first.
@@ -259,7 +275,7 @@ fn model_choose(rings: [List<Int>], offered: Set<List<Int>>, max_size: Int) -> L
 }
 
 // Most listings want the next category around a circle, so that long rings are common.
-fn random_market(edit rng: random.Rng) -> List<Listing> {
+fn random_market(edit rng: random.Rng, has_terms: Bool) -> List<Listing> {
   (kinds, members) = (1 + rng.below(8), 3 + rng.below(14))
   var listings = List<Listing>()
   for id in 0..rng.below(5 + 4 * kinds) {
@@ -271,15 +287,34 @@ fn random_market(edit rng: random.Rng) -> List<Listing> {
     listings.push(offer(id * 3, "m{rng.below(members)}", Category.all[kind], wants, cities))
   }
 
+  if has_terms { add_random_terms(edit rng, edit listings) }
   rng.shuffle(edit listings)
   listings
 }
 
+// The values are few, so that ties are common. Some ids are of listings that aren't in the market.
+fn add_random_terms(edit rng: random.Rng, edit listings: List<Listing>) {
+  (ids, odds) = (listings.size + 1, 2 + rng.below(8))
+  for edit listing in listings {
+    listing.value = rng.below(5)
+    if rng.below(odds) == 0 { listing.min_value = rng.below(5) }
+    if rng.below(odds) == 0 {
+      listing.passes = List.filled_by(1 + rng.below(6), _ => 3 * rng.below(ids))
+    }
+
+    if rng.below(2 * odds) == 0 {
+      listing.picks = List.filled_by(1 + rng.below(3), _ => 3 * rng.below(ids))
+      if rng.below(2) == 0 { listing.wants = [] }
+    }
+  }
+}
+
 test "the search picks just the rings that the model does" {
   set_time_limit(120s)
+  has_terms = each(false, true)
   var rng = random.new(1), sizes_seen = Set<Int>()
-  for _ in 0..1_500 {
-    listings = random_market(edit rng)
+  for _ in 0..3_000 {
+    listings = random_market(edit rng, has_terms)
     var every_ring = List<List<Int>>()
     for first in listings { model_add_rings(edit every_ring, listings, [first]) }
 
@@ -296,9 +331,10 @@ test "the search picks just the rings that the model does" {
 
 test "a listing that's called a dead end is in no ring of that size" {
   set_time_limit(120s)
+  has_terms = each(false, true)
   var rng = random.new(3), dead_ends = 0
   for _ in 0..1_000 {
-    listings = random_market(edit rng).sorted_by(listing => listing.id)
+    listings = random_market(edit rng, has_terms).sorted_by(listing => listing.id)
     var every_ring = List<List<Int>>()
     for first in listings { model_add_rings(edit every_ring, listings, [first]) }
 
@@ -319,9 +355,10 @@ fn little_effort(edit rng: random.Rng) -> Effort {
 
 test "however few steps a search has, it only picks rings that the model does" {
   set_time_limit(120s)
+  has_terms = each(false, true)
   var rng = random.new(2), cut_short = 0
   for _ in 0..600 {
-    listings = random_market(edit rng)
+    listings = random_market(edit rng, has_terms)
     var every_ring = List<List<Int>>()
     for first in listings { model_add_rings(edit every_ring, listings, [first]) }
 
@@ -337,17 +374,19 @@ test "however few steps a search has, it only picks rings that the model does" {
 }
 
 // The listings that are in no ring are listed anew before each round, so no two rounds see the same
-// market.
+// market. That leaves out any that someone has passed on, since a new id could give it a ring.
 test "however few steps the rounds have, they end up with just the model's rings" {
   set_time_limit(5m)
+  has_terms = each(false, true)
   var rng = random.new(4), most_rounds = 0
   for _ in 0..150 {
-    var listings = random_market(edit rng), every_ring = List<List<Int>>()
+    var listings = random_market(edit rng, has_terms), every_ring = List<List<Int>>()
     for first in listings { model_add_rings(edit every_ring, listings, [first]) }
 
     offered = Set.of(every_ring.filter(_ => rng.below(2) == 0))
     expected = model_choose(every_ring, offered, 8)
     in_a_ring = Set.of(every_ring.flat_map(ring => copy ring))
+    passed = Set.of(listings.flat_map(listing => copy listing.passes))
     effort = Effort { ..little_effort(edit rng), per_resume: 1 + rng.below([5, 200][rng.below(2)]) }
     var chosen = List<RingKey>(), backlog: Backlog? = none, rounds = 0
     while chosen.size < expected.size and rounds < 1_000 {
@@ -357,7 +396,7 @@ test "however few steps the rounds have, they end up with just the model's rings
       remove_used(edit listings, chosen)
       rounds += 1
       for edit listing in listings {
-        if not in_a_ring.has(listing.id) { listing.id += 1_000 }
+        if not in_a_ring.has(listing.id) and not passed.has(listing.id) { listing.id += 1_000 }
       }
     }
 
@@ -371,12 +410,21 @@ test "however few steps the rounds have, they end up with just the model's rings
 // The backlog has ruled out direct swaps before Chidi's new terms make one.
 test "a backlog doesn't offer a longer ring to a listing whose new terms make a shorter one" {
   effort = Effort { reserve: 0, per_listing: 0, per_resume: 1 }
-  var listings = triangle(), outcome = round.Round { rings: [] }
+  plain = triangle()[2]
+  keen = Listing { ..copy plain, wants: [:phone, :bicycle] }
+  (before, after) = each(
+    (copy plain, copy keen),
+    (Listing { ..copy keen, min_value: 6 }, Listing { ..copy keen, min_value: 5 }),
+    (Listing { ..copy plain, picks: [9] }, Listing { ..copy plain, picks: [2] }),
+    (Listing { ..copy keen, passes: [2] }, Listing { ..copy keen, passes: [9] }),
+  )
+
+  var listings = triangle()[..2] + [before], outcome = round.Round { rings: [] }
+  listings[0].value = 6
+  listings[1].value = 5
   while outcome.rings.is_empty() {
     outcome = round.choose_rings(listings, Set(), 8, outcome.backlog, effort)
-    if outcome.backlog is some(backlog) and backlog.bookmark.ring_size == 3 {
-      listings[2].wants = [:phone, :bicycle]
-    }
+    if outcome.backlog is some(backlog) and backlog.bookmark.ring_size == 3 { listings[2] = after }
   }
 
   expect outcome.rings == [[2, 3]]
