@@ -29,7 +29,8 @@ pub fn own_listings(member: SignedIn<Text>) -> sql.Writable<Listings> {
   Listings.writable(member.owner())
 }
 
-// The columns that anyone may read. They leave out the member and their contact details.
+// The columns that anyone may read. They leave out the member, their contact details, and the
+// listing's minimum, picks and passes.
 pub data PublicListing is Json, Row {
   id: Int,
   title: Text,
@@ -44,6 +45,11 @@ pub data PublicListing is Json, Row {
 pub fn open_listings() -> sql.Rows<PublicListing> {
   Listings.whole().any_owner_read<PublicListing>("status = 'open'")
 }
+
+pub data ListingId is Row { id: Int }
+
+// A member may name anyone else's listing, whatever its status, but only learns that it exists.
+pub fn listing_ids() -> sql.Rows<ListingId> { Listings.whole().any_owner_read<ListingId>("true") }
 
 // ## Proposals
 

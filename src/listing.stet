@@ -23,6 +23,8 @@ pub data Listing {
 
 pub Listing is Row
 
+pub const max_passes = 100
+
 // An item with no value counts as 0.
 pub const columns: Sql =
   "id, member_id, category, wants, cities, coalesce(value, 0) as value, min_value, picks, passes"

@@ -70,8 +70,10 @@ type Description = Text where it.char_count() <= 4_000, "must have at most 4000 
 type Contact = Text
   where not it.is_blank() and it.char_count() <= 200, "must have 1 to 200 characters"
 
-type Wants = List<Category> where 1 <= it.size <= 50, "must name 1 to 50 categories"
+type Wants = List<Category> where it.size <= 50, "must name at most 50 categories"
 type Cities = List<City> where 1 <= it.size <= 50, "must name 1 to 50 cities"
+type Picks = List<Int> where it.size <= 50, "must name at most 50 listings"
+type Passes = List<Int> where it.size <= listing.max_passes, "must name at most 100 listings"
 
 data NewListing is Json {
   title: Title,
@@ -80,6 +82,9 @@ data NewListing is Json {
   value: Value? = none,
   wants: Wants,
   cities: Cities,
+  min_value: MinValue? = none,
+  picks: Picks? = none,
+  passes: Passes? = none,
   contact: Contact,
 }
 
@@ -91,12 +96,18 @@ data OwnListing is Json, Row {
   value: Int?,
   wants: List<Category>,
   cities: List<City>,
+  min_value: Int,
+  picks: List<Int>,
+  passes: List<Int>,
   contact: Text,
   status: ListingStatus,
   created_at: Moment,
 }
 
 fn add(member: SignedIn<Text>, edit tx: Tx, new: NewListing) -> Created<OwnListing> {
+  (picks, passes) = (without_repeats(new.picks else []), without_repeats(new.passes else []))
+  check_terms(member, edit tx, new.wants, picks, passes)
+
   listings = access.own_listings(member)
   count = row.required(
     tx.one<Int>("select count(*) from {listings} where status not in ('swapped', 'withdrawn')")
@@ -107,9 +118,11 @@ fn add(member: SignedIn<Text>, edit tx: Tx, new: NewListing) -> Created<OwnListi
   }
 
   Created(row.required(tx.execute_one<OwnListing>("""
-    insert into {listings} (title, description, category, value, wants, cities, contact)
+    insert into {listings}
+      (title, description, category, value, wants, cities, min_value, picks, passes, contact)
     values ({new.title}, {new.description}, {new.category}, {new.value},
-      {without_repeats(new.wants)}::text[], {without_repeats(new.cities)}::text[], {new.contact})
+      {without_repeats(new.wants)}::text[], {without_repeats(new.cities)}::text[],
+      {new.min_value else 0}, {picks}::bigint[], {passes}::bigint[], {new.contact})
     returning *
     """)))
 }
@@ -120,15 +133,53 @@ fn list_own(member: SignedIn<Text>, paging: owned.Wanted<100>) -> Page<OwnListin
   db.page<OwnListing>(access.own_listings(member), "id desc", paging.page())
 }
 
-data Terms is Json { wants: Wants, cities: Cities }
+// An optional term that's left out stays as it was.
+data Terms is Json {
+  wants: Wants,
+  cities: Cities,
+  min_value: MinValue? = none,
+  picks: Picks? = none,
+  passes: Passes? = none,
+}
 
 fn set_terms(member: SignedIn<Text>, edit tx: Tx, id: Int, terms: Terms) -> OwnListing {
-  check_is_changeable(member, edit tx, id)
+  current = find_changeable(member, edit tx, id)
+  picks = if terms.picks is some(ids) { without_repeats(ids) } else { current.picks }
+  passes = if terms.passes is some(ids) { without_repeats(ids) } else { current.passes }
+  check_terms(member, edit tx, terms.wants, picks, passes)
   row.required(tx.execute_one<OwnListing>("""
     update {access.own_listings(member)}
-    set wants = {without_repeats(terms.wants)}::text[], cities = {without_repeats(terms.cities)}::text[]
+    set wants = {without_repeats(terms.wants)}::text[], cities = {without_repeats(terms.cities)}::text[],
+      min_value = {terms.min_value else current.min_value},
+      picks = {picks}::bigint[], passes = {passes}::bigint[]
     where id = {id} returning *
     """))
+}
+
+fn check_terms(
+  member: SignedIn<Text>,
+  edit tx: Tx,
+  wants: [Category],
+  picks: [Int],
+  passes: [Int],
+) {
+  if wants.is_empty() and picks.is_empty() {
+    fail error.bad_request("A listing needs a want or a pick.")
+  }
+
+  named = without_repeats(picks + passes)
+  if named.is_empty() { return }
+  known = row.required(tx.one<Int>("""
+    select (select count(*) from {access.listing_ids()} where id = any({named}))
+      - (select count(*) from {access.own_listings(member)} where id = any({named}))
+    """))
+
+  if known != named.size {
+    fail error.bad_request(
+      "Each pick and pass has to be another member's listing.",
+      code: "unknown_listing",
+    )
+  }
 }
 
 fn pause(member: SignedIn<Text>, edit tx: Tx, id: Int) -> OwnListing {
@@ -145,7 +196,7 @@ fn withdraw(member: SignedIn<Text>, edit tx: Tx, id: Int) -> OwnListing {
 }
 
 fn set_status(member: SignedIn<Text>, edit tx: Tx, id: Int, status: ListingStatus) -> OwnListing {
-  check_is_changeable(member, edit tx, id)
+  _ = find_changeable(member, edit tx, id)
   row.required(
     tx.execute_one<OwnListing>(
       "update {access.own_listings(member)} set status = {status} where id = {id} returning *"
@@ -154,9 +205,10 @@ fn set_status(member: SignedIn<Text>, edit tx: Tx, id: Int, status: ListingStatu
 }
 
 // Someone else's listing gets 404.
-fn check_is_changeable(member: SignedIn<Text>, edit tx: Tx, id: Int) {
-  match error.found(tx.find<OwnListing>(access.own_listings(member), id)).status {
-    :open | :paused => {}
+fn find_changeable(member: SignedIn<Text>, edit tx: Tx, id: Int) -> OwnListing {
+  own = error.found(tx.find<OwnListing>(access.own_listings(member), id))
+  match own.status {
+    :open | :paused => own
     :reserved => fail error.conflict("This item is in a live proposal.", code: "reserved")
     :swapped | :withdrawn => fail error.conflict("This listing is closed.", code: "closed")
   }

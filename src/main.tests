@@ -908,6 +908,202 @@ test "members and moderators see each item with its own value, if it has one" {
   })
 }
 
+// ## Minimums, picks and passes
+
+fn run_round() {
+  with db.Pool = db.new_pool(), Db = test_db.of_scene() {
+    _ = matching.run_round(8, search.Effort {})
+  }
+}
+
+fn set_terms(member: TestClient, id: Int, terms: Str) -> Reply {
+  member.put("/listings/{id}/terms", with_fields(`{"cities":["lagos"]}`, terms))
+}
+
+// Returns a listing's minimum, picks and passes, as in "500 [2] []".
+fn private_terms(reply: Reply, prefix: Str = "") -> Text {
+  ["min_value", "picks", "passes"].map(field => reply.json_at("{prefix}{field}")).join(" ")
+}
+
+fn newest_terms_of(member: TestClient) -> Text {
+  private_terms(member.get("/my/listings"), "items.0.")
+}
+
+fn has_private_terms(reply: Reply) -> Bool {
+  ["min_value", "picks", "passes"].any(field => reply.contains(field))
+}
+
+test "a member is offered the oldest item that meets their minimum" {
+  without_rounds(() => {
+    (ada, dayo) = (join("ada"), join("dayo"))
+    _ = list_with(ada, "phone", "laptop", `"value":100000,"min_value":80000`)
+    _ = list_with(join("bayo"), "laptop", "phone", `"value":79999`)
+    _ = list(join("chidi"), "laptop", "phone")
+    _ = list_with(dayo, "laptop", "phone", `"value":80000`)
+    _ = list_with(join("efe"), "laptop", "phone", `"value":500000`)
+    expect ids_in(anonymous().get("/listings?category=laptop&min_value=79999")) == [5, 4, 2]
+
+    run_round()
+    expect proposals() == ["1 4 pending"]
+    expect ada.get("/proposals/1").int_at("you_receive.value") == 80_000
+    expect dayo.get("/proposals/1").int_at("you_receive.value") == 100_000
+  })
+}
+
+test "a minimum turns a direct swap into a ring, and its moderator sees only the values" {
+  without_rounds(() => {
+    members = [join("ada"), join("bayo"), join("chidi")]
+    _ = list_with(members[0], "phone", "laptop", `"value":100000,"min_value":80000`)
+    _ = list_with(members[1], "laptop", "phone generator", `"value":150000,"min_value":120000`)
+    _ = list_with(members[2], "generator", "phone", `"value":130000,"min_value":90000`)
+    run_round()
+    expect proposals() == ["1 2 3 pending"]
+    expect members.map(member => member.get("/proposals/1").text_at("you_receive.category"))
+      == ["laptop", "generator", "phone"]
+
+    all_act(members, "accept", 1)
+    expect report(members[0], "No show").status() == 200
+    seen = add_moderator("musa").get("/disputes/1")
+    expect List.filled_by(3, i => seen.int_at("ring.{i}.item.value")) == [100_000, 150_000, 130_000]
+    expect not has_private_terms(seen)
+  })
+}
+
+test "a pick needs no want or value, but does need a city in common and no pass" {
+  passes = each("[]", "[2]")
+  without_rounds(() => {
+    _ = list(join("chidi"), "fan", "phone", "kano")
+    _ = list(join("bayo"), "bicycle", "phone")
+    added =
+      list_with(join("ada"), "phone", "", `"min_value":50000,"picks":[1,2,1],"passes":` + passes)
+    expect private_terms(added) == "50000 [1,2] {passes}"
+    shown = anonymous().get("/listings/3")
+    expect shown.json_at("wants") == "[]" and not has_private_terms(shown)
+
+    run_round()
+    expect proposals().join("") == if passes == "[]" { "2 3 pending" } else { "" }
+  })
+}
+
+test "a pick gets no priority, and doesn't bring back a refused ring" {
+  without_rounds(() => {
+    for name in ["bayo", "chidi"] { _ = list(join(name), "laptop", "phone") }
+    ada = join("ada")
+    _ = list_with(ada, "phone", "laptop", `"picks":[2]`)
+    run_round()
+    expect proposals() == ["1 3 pending"] and act(ada, "refuse").status() == 200
+
+    expect set_terms(ada, 3, `"wants":[],"picks":[1]`).status() == 200
+    run_round()
+    expect proposals() == ["1 3 refused"]
+
+    expect set_terms(ada, 3, `"wants":[],"picks":[2]`).status() == 200
+    run_round()
+    expect proposals() == ["1 3 refused", "2 3 pending"]
+  })
+}
+
+test "new terms keep what they leave out, and change nothing if they're refused" {
+  without_rounds(() => {
+    (ada, bayo) = (join("ada"), join("bayo"))
+    for _ in 0..3 { _ = list(bayo, "fan", "car") }
+    expect bayo.delete("/listings/3").status() == 200
+    expect private_terms(ada.post("/listings", listing_json("watch", "car"))) == "0 [] []"
+    _ = list_with(ada, "phone", "laptop", `"min_value":80000,"picks":[1],"passes":[2]`)
+    for terms in [
+      `"wants":["fan"]`,
+      `"wants":["fan"],"min_value":null,"picks":null,"passes":null`,
+      `"wants":[]`,
+    ] {
+      expect private_terms(set_terms(ada, 5, terms)) == "80000 [1] [2]"
+    }
+
+    before = ada.get("/my/listings").body
+    expect set_terms(ada, 5, `"wants":[],"picks":[]`).status() == 400
+    expect set_terms(ada, 4, `"wants":[]`).status() == 400
+    for ids in [`"picks":[4]`, `"passes":[5]`, `"passes":[1,99]`, `"picks":[-1]`] {
+      for reply in [
+        set_terms(ada, 5, `"wants":["car"],` + ids),
+        list_with(ada, "fan", "car", ids),
+      ] {
+        expect reply.status() == 400 and reply.text_at("code") == "unknown_listing"
+      }
+    }
+
+    expect ada.get("/my/listings").body == before
+    expect private_terms(set_terms(ada, 5, `"wants":[],"picks":[3,1,3],"passes":[2,2,1]`))
+      == "80000 [3,1] [2,1]"
+    expect private_terms(ada.get("/my/listings"), "items.1.") == "0 [] []"
+    cleared = set_terms(ada, 5, `"wants":["fan"],"min_value":0,"picks":[],"passes":[]`)
+    expect private_terms(cleared) == "0 [] []"
+  })
+}
+
+test "each term has a limit, which repeats count toward" {
+  without_rounds(() => {
+    ada = join("ada")
+    _ = list(join("bayo"), "fan", "car")
+    id = list(ada, "phone", "fan")
+    for (field, value, is_valid) in [
+      ("min_value", "{1_000_000_000}", true),
+      ("min_value", "{1_000_000_001}", false),
+      ("min_value", "{-1}", false),
+      ("picks", "{List.filled(50, 1)}", true),
+      ("picks", "{List.filled(51, 1)}", false),
+      ("passes", "{List.filled(100, 1)}", true),
+      ("passes", "{List.filled(101, 1)}", false),
+    ] {
+      term = "{json.quote(field)}:{value}"
+      added = list_with(ada, "phone", "fan", term)
+      changed = set_terms(ada, id, `"wants":["fan"],` + term)
+      expect (added.status(), changed.status()) == if is_valid { (201, 200) } else { (400, 400) }
+    }
+  })
+}
+
+test "when terms that rule out an item race its proposal, just one of them wins" {
+  terms =
+    each(`"wants":["fan"],"min_value":1`, `"wants":["fan"],"passes":[2]`, `"wants":[],"picks":[3]`)
+
+  without_rounds(() => {
+    (ada, bayo) = (join("ada"), join("bayo"))
+    _ = list(ada, "phone", "fan")
+    for _ in 0..2 { _ = list(bayo, "fan", "phone") }
+    with db.Pool = db.new_pool(), Db = test_db.of_scene() {
+      expect set_terms(ada, 1, terms).status() == 200 and not propose([1, 2])
+      expect set_terms(ada, 1, `"wants":["fan"],"min_value":0,"passes":[]`).status() == 200
+
+      (is_proposed, status) = simulate(
+        only: [],
+        () => tasks.all(() => propose([1, 2]), () => set_terms(ada, 1, terms).status()),
+      )
+
+      expect status == if is_proposed { 409 } else { 200 }
+    }
+  })
+}
+
+test "listings from before these terms have none, and are still matched" {
+  steps_before_values = database.Migrations.steps[..28]
+  inserts: [Sql] = [
+    """
+      insert into st_member (id, name, login_name, stamp) values ('a', 'a', 'a', ''), ('b', 'b', 'b', '');
+      insert into listing (member_id, category, wants, cities, title, description, contact) values
+        ('a', 'phone', array['fan'], array['lagos'], '', '', ''),
+        ('b', 'fan', array['phone'], array['lagos'], '', '', '')
+      """,
+  ]
+
+  test_db.run(main, steps_before_values, inserts: inserts, () => {
+    wait_for_round()
+    expect proposals() == ["1 2 pending"]
+    expect column("""
+      select count(*) from listing where value is null and min_value = 0 and cardinality(picks || passes) = 0
+      """)
+      == ["2"]
+  })
+}
+
 // ## A model of one ring, written from README.md and NOTES.md
 // It says exactly which requests succeed, so it also notices a rule that refuses too much.
 
@@ -1369,6 +1565,10 @@ test "each route keeps members apart" {
     :shared("/catalog"),
     :shared_reply("GET /listings"),
     :shared_input("GET /listings/:id", "id"),
+    // Picks and passes are meant to be other members' listings. The test gives a list's items an
+    // empty name, so it still checks each named input.
+    :shared_input("POST /listings", ""),
+    :shared_input("PUT /listings/:id/terms", ""),
   ])
 }
 
