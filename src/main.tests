@@ -1104,6 +1104,81 @@ test "listings from before these terms have none, and are still matched" {
   })
 }
 
+// ## Passing on an item
+
+test "a pass keeps an item from coming back in another ring, and a plain refusal doesn't" {
+  (action, passes, next) = each(("pass", "[2]", "1 4 3"), ("refuse", "[]", "1 2 3"))
+  without_rounds(() => {
+    (ada, bayo) = (join("ada"), join("bayo"))
+    _ = list(ada, "phone", "laptop")
+    _ = list(bayo, "laptop", "phone fan")
+    _ = list(join("chidi"), "fan", "phone")
+    _ = list(join("dayo"), "laptop", "fan")
+    run_round()
+    expect proposals() == ["1 2 pending"]
+
+    reply = act(ada, action)
+    expect reply.status() == 200 and reply.body == `{"id":1,"status":"refused"}`
+    expect listing_statuses() == "open open open open"
+    expect newest_terms_of(ada) == "0 [] {passes}" and newest_terms_of(bayo) == "0 [] []"
+    run_round()
+    expect proposals() == ["1 2 refused", "{next} pending"]
+  })
+}
+
+test "a pass is on the item that I'd receive, and only for the listing that I'd give" {
+  with_server(() => {
+    (_, bayo, _) = propose_triangle()
+    _ = list(bayo, "car", "generator")
+    expect act(bayo, "accept").status() == 200 and act(bayo, "pass").status() == 200
+    expect column("select array_to_string(passes, ' ') from listing order by id")
+      == ["", "3", "", ""]
+  })
+}
+
+// Gives the admin this many withdrawn listings, and returns their ids with commas between them.
+fn add_closed_listings(count: Int) -> Text {
+  owner = log_in("owner")
+  List
+    .filled_by(count, _ => owner.delete("/listings/{list(owner, "car", "fan")}").json_at("id"))
+    .join(",")
+}
+
+test "a pass that would be a listing's 101st changes nothing" {
+  without_rounds(() => {
+    (ada, bayo, chidi) = (join("ada"), join("bayo"), join("chidi"))
+    passes = `"passes":[` + add_closed_listings(99) + "]"
+    phone = list_with(ada, "phone", "laptop", passes).int_at("id")
+    for member in [chidi, bayo] { _ = list(member, "laptop", "phone") }
+    run_round()
+    expect act(ada, "pass").status() == 200
+    expect ada.get("/my/listings").int_at("items.0.passes.99") == 101
+    run_round()
+
+    expect conflict_in(set_terms(ada, phone, `"wants":["laptop"],"passes":[]`)) == "reserved"
+    expect conflict_in(act(ada, "pass", 2)) == "too_many_passes"
+    expect proposals() == ["100 101 refused", "100 102 pending"]
+    expect act(chidi, "pass", 2).status() == 404 and act(ada, "refuse", 2).status() == 200
+    for member in [ada, bayo] { expect conflict_in(act(member, "pass", 2)) == "not_pending" }
+    expect newest_terms_of(bayo) == "0 [] []"
+    expect ada.get("/my/listings").int_at("items.0.passes.size") == 100
+  })
+}
+
+test "when two passes race the last acceptance, only the winner leaves a mark" {
+  with_server(() => {
+    (ada, bayo, chidi) = propose_triangle()
+    all_act([ada, bayo], "accept", 1)
+    (members, actions) = ([ada, bayo, chidi], ["pass", "pass", "accept"])
+    statuses =
+      simulate(only: [], () => tasks.map_index(3, i => act(members[i], actions[i]).status()))
+    expect statuses.sorted() == [200, 409, 409]
+    expect newest_terms_of(ada) == if statuses[0] == 200 { "0 [] [2]" } else { "0 [] []" }
+    expect newest_terms_of(bayo) == if statuses[1] == 200 { "0 [] [3]" } else { "0 [] []" }
+    expect proposals() == [if statuses[2] == 200 { "1 2 3 agreed" } else { "1 2 3 refused" }]
+  })
+}
+
 // ## A model of one ring, written from README.md and NOTES.md
 // It says exactly which requests succeed, so it also notices a rule that refuses too much.
 
@@ -1112,6 +1187,7 @@ type Member = ada | bayo | chidi
 type Action =
   | accept(Member)
   | refuse(Member)
+  | pass(Member)
   | receive(Member)
   | report(Member)
   | withdraw(Member)
@@ -1147,7 +1223,7 @@ fn Model.apply(edit self, action: Action) -> Text {
       @answers[Int(member)] = "accepted"
       if not @answers.has("waiting") { @status = "agreed" }
     }
-    :refuse(member) => {
+    :refuse(member) | :pass(member) => {
       if @status != "pending" { return "not_pending" }
       @answers[Int(member)] = "refused"
       @end("refused")
@@ -1201,6 +1277,7 @@ fn perform(action: Action) -> Text {
   reply = match action {
     :accept(member) => act(log_in(member.name), "accept")
     :refuse(member) => act(log_in(member.name), "refuse")
+    :pass(member) => act(log_in(member.name), "pass")
     :receive(member) => act(log_in(member.name), "received")
     :report(member) => report(log_in(member.name), "No show")
     :withdraw(member) => log_in(member.name).delete("/listings/{Int(member) + 1}")
@@ -1280,6 +1357,7 @@ test "a member's action gets the model's answer in every status" {
   action = each<Action>(
     :accept(:ada),
     :refuse(:ada),
+    :pass(:ada),
     :receive(:ada),
     :report(:ada),
     :withdraw(:ada),
@@ -1368,7 +1446,7 @@ fn manage_a_listing(member: TestClient, partner: TestClient) {
     expect member.post("/listings/{id}/{action}", "").status() == 200
   }
 
-  all_act([member], "refuse", propose_with(id, [partner]))
+  for action in ["refuse", "pass"] { all_act([member], action, propose_with(id, [partner])) }
 }
 
 // The first report isn't a secret, since it changes the proposal's status.
@@ -1427,6 +1505,39 @@ test "no reply depends on contact details that the caller may not see" {
   })
 }
 
+// Ada's phones end up in a dispute that Bayo moderates, in a ring of his that she turns down, and
+// in one that they agree on.
+fn trade_on_terms(ada: TestClient, bayo: TestClient, terms: Str, answer: Str) -> Reply {
+  for _ in 0..3 { expect list_with(ada, "phone", "fan", terms).status() == 201 }
+  with db.Pool = db.new_pool(), Db = test_db.of_scene() {
+    expect propose([1, 5]) and propose([2, 6]) and propose([3, 7])
+  }
+
+  expect act(bayo, "accept", 2).status() == 200
+  act(ada, answer, 2)
+}
+
+test "no reply to anyone else depends on a minimum, a pick, or whether a refusal was a pass" {
+  set_time_limit(10m)
+  two_worlds.run(without_rounds, worlds => {
+    (ada, bayo, chidi) = (join("ada"), add_moderator("bayo"), join("chidi"))
+    for member in [chidi, bayo, bayo, bayo] { _ = list_with(member, "fan", "phone", `"value":900`) }
+    _ = worlds.secretly_either(
+      owner: ada,
+      outsiders: [bayo],
+      () => trade_on_terms(ada, bayo, `"min_value":700,"picks":[1],"passes":[4]`, "pass"),
+      () => trade_on_terms(ada, bayo, `"min_value":0`, "refuse"),
+    )
+
+    all_act([ada, chidi], "accept", 1)
+    expect report(ada, "No show").status() == 200 and decide(bayo, "proceed", []).status() == 200
+    expect report(ada, "No show").status() == 200
+    all_act([ada, bayo], "accept", 3)
+    all_act([bayo], "received", 3)
+    manage_a_listing(bayo, chidi)
+  })
+}
+
 // ## The rules, whatever happens
 
 // Each of these finds the rows that break a rule. They don't rely on a constraint or on `is_live`.
@@ -1447,6 +1558,15 @@ fn expect_no_rule_broken() {
       where given.proposal_id = own.proposal_id and given.receiver_id = own.giver_id
         and own.giver_id = mine.member_id and theirs.category = any(mine.wants)
         and given.city = any(mine.cities) and given.city = any(theirs.cities))
+    """)
+    .is_empty()
+
+  // Nobody is being offered an item that they've passed on.
+  expect column("""
+    select mine.id from leg given
+    join proposal on proposal.id = given.proposal_id and proposal.status = 'pending'
+    join listing mine on mine.id = any(proposal.ring) and mine.member_id = given.receiver_id
+    where given.listing_id = any(mine.passes)
     """)
     .is_empty()
 
@@ -1488,8 +1608,8 @@ fn act_at_random(member: TestClient, moderator: TestClient, seed: Int) {
   }
 
   for id in ids_in(member.get("/proposals?status=pending")) {
-    expect act(member, if rng.below(6) == 0 { "refuse" } else { "accept" }, id).status() is 200
-      | 409
+    answer = if rng.below(6) == 0 { ["refuse", "pass"][id % 2] } else { "accept" }
+    expect act(member, answer, id).status() is 200 | 409
   }
 
   for id in ids_in(member.get("/proposals?status=agreed")) {

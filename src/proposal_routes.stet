@@ -6,6 +6,7 @@ import server/owned
 import server/verbs { Verbs }
 import ./access
 import ./item_view { ProposalView }
+import ./listing
 import ./proposal { Status }
 import ./proposal_store { Standing }
 
@@ -14,6 +15,7 @@ pub fn add_routes(edit router: http.Router<Text>) {
   router.query("GET /proposals/:id", show)
   router.change("POST /proposals/:id/accept", accept)
   router.change("POST /proposals/:id/refuse", refuse)
+  router.change("POST /proposals/:id/pass", pass)
   router.change("POST /proposals/:id/received", confirm_receipt)
 }
 
@@ -37,6 +39,23 @@ fn accept(member: SignedIn<Text>, edit tx: Tx, id: Int) -> Standing {
 
 fn refuse(member: SignedIn<Text>, edit tx: Tx, id: Int) -> Standing {
   proposal_store.change_as(member, edit tx, id, (proposal, _) => proposal.refuse(member.id))
+}
+
+// Refuses the proposal, and keeps its item from being offered to that listing again.
+fn pass(member: SignedIn<Text>, edit tx: Tx, id: Int) -> Standing {
+  standing = refuse(member, edit tx, id)
+  seen = show(member, edit tx, id)
+  added = tx.execute_and_count("""
+    update {access.own_listings(member)} set passes = passes || {seen.you_receive.listing_id}::bigint
+    where id = {seen.you_give.listing_id} and cardinality(passes) < {listing.max_passes}
+    """)
+
+  // This undoes the refusal too.
+  if added == 0 {
+    fail error.conflict("This listing can't have any more passes.", code: "too_many_passes")
+  }
+
+  standing
 }
 
 fn confirm_receipt(member: SignedIn<Text>, edit tx: Tx, id: Int) -> Standing {
