@@ -13,7 +13,7 @@ pub type Shelf = Size
 // A listing's index in the market's list, so a lower position is an older listing.
 pub type Position = Size
 
-const shelf_count = Category.all.size * City.all.size
+pub const shelf_count = Category.all.size * City.all.size
 
 pub fn shelf_of(category: Category, city: City) -> Shelf {
   Int(category) * City.all.size + Int(city)
@@ -42,6 +42,7 @@ pub type Market {
   // Each listing's value. This is much quicker to read than the listings are.
   pub readonly values: List<Int>,
   pub readonly is_removed: List<Bool>,
+  pub readonly steps_to_read_all: Int = 0,
   // Everyone's minimums, in order.
   minimums: List<Int>,
   // The listings that are in anyone's picks or passes.
@@ -104,6 +105,7 @@ pub fn Market.can_receive(self, at: Position, item: Position) -> Bool {
 // Takes a listing off its shelves. Returns false if it had been removed already.
 pub fn Market.remove(edit self, at: Position) -> ignorable Bool {
   if replace(edit @is_removed[at], true) { return false }
+  @steps_to_read_all -= @steps_to_read(at)
   for city in @listings[at].cities {
     edit shelf = @shelves[shelf_of(@listings[at].category, city)]
     shelf.remove(shelf.partition_point(other => other > at))
@@ -131,10 +133,11 @@ pub fn Market.can_follow(self, path: [Position], at: Position) -> Bool {
 // Works out again which shelves lead to which, from the listings that are left. Returns the
 // steps that it took to read them.
 pub fn Market.refresh(edit self) -> ignorable Int {
-  var wanted_from = List.filled(shelf_count, BitSet.new()), wanted = BitSet.new(), cost = 0
+  var wanted_from = List.filled(shelf_count, BitSet.new()), wanted = BitSet.new()
+  @steps_to_read_all = 0
   for at, listing in @listings {
     if @is_removed[at] { continue }
-    cost += @steps_to_read(at)
+    @steps_to_read_all += @steps_to_read(at)
     wanted.clear()
     for want in listing.wants {
       for city in listing.cities { wanted.add(shelf_of(want, city)) }
@@ -156,7 +159,7 @@ pub fn Market.refresh(edit self) -> ignorable Int {
     @leads_to.push(further)
   }
 
-  cost
+  @steps_to_read_all
 }
 
 // Returns the shelves from which following `steps` listings' wants might reach `listing`.

@@ -2,6 +2,7 @@
 import bitset { BitSet }
 import sql { Row }
 import ./dead_end
+import ./ladder { Guide, Ladder, max_goals, steps_to_guide }
 import ./listing { Listing }
 import ./market { Appeal, Market, Position, Shelf }
 
@@ -152,10 +153,21 @@ type Sweep {
   // The steps that searches which found nothing have taken, beyond each listing's own.
   wasted: Int = 0,
   has_skimmed: Bool = false,
+  // A market with no minimums, picks or passes needs none.
+  ladder: Ladder?,
+  // The steps that a guide would lately have saved. Many markets are quicker without one.
+  guide_savings: Int = 0,
 }
 
 fn Sweep.new(listings: [Listing], size: Size, effort: Effort, steps_left: Int) -> Sweep {
-  Sweep { search: Search { market: Market(listings, size) }, effort, steps_left }
+  market = Market(listings, size)
+  ladder = if listings.any(listing => listing.has_private_terms()) {
+    some(Ladder(market))
+  } else {
+    none
+  }
+
+  Sweep { search: Search { market }, effort, steps_left, ladder }
 }
 
 // The steps that one listing or one suspect may take. It leaves most of them for the others.
@@ -173,14 +185,49 @@ fn Sweep.ring_of(
   var limit: Int = @effort.tidy_after
   loop {
     if @search.steps >= @effort.tidy_after { @tidy() }
+    if @lacks_guide(start) and @guide_savings >= @patience() { @guide_from(start) }
     if @search.market.is_removed[start] { return :no_ring }
 
+    lacks_guide = @lacks_guide(start)
     allowance = if may_use_all { @steps_left } else { @allowance() }
-    (finding, steps) = @search.ring_of(start, edit next, offered, min(limit, allowance))
+    cutoff = if lacks_guide { min(limit, 2 * @patience()) } else { limit }
+    (finding, steps) = @search.ring_of(start, edit next, offered, min(cutoff, allowance))
     @steps_left -= steps
-    if finding is not :ring(_) { @wasted += max(steps - @effort.per_listing, 0) }
-    if finding != :out_of_steps or limit >= allowance { return finding }
+    if lacks_guide {
+      @guide_savings = max(@guide_savings + steps - steps_to_guide(@search.market) / max_goals, 0)
+    } else if finding is not :ring(_) {
+      @wasted += max(steps - @effort.per_listing, 0)
+    }
+
+    if finding != :out_of_steps or cutoff >= allowance { return finding }
     limit *= 2
+  }
+}
+
+// Says whether `start` has no guide, though it could be given one.
+fn Sweep.lacks_guide(self, start: Position) -> Bool {
+  @ladder is not none and @steps_left > 0 and not @search.guide.bits.has(start)
+}
+
+// The savings at which a guide is made.
+fn Sweep.patience(self) -> Int { @search.market.steps_to_read_all / 2 + 1 }
+
+// Makes a guide to `start` and the listings that come next, and removes any that it rules out.
+fn Sweep.guide_from(edit self, start: Position) {
+  edit ladder = @ladder else return
+  edit market = @search.market
+  var goals = List<Position>()
+  for at in start..market.listings.size {
+    if goals.size == max_goals { break }
+    if not market.is_removed[at] { goals.push(at) }
+  }
+
+  ladder.drop_removed(market)
+  @search.guide = ladder.guide_to(market, goals)
+  @steps_left -= steps_to_guide(market)
+  @guide_savings = 0
+  for bit, goal in goals {
+    if not @search.guide.may_reach(goal, market.ring_size, bit) { market.remove(goal) }
   }
 }
 
@@ -260,6 +307,9 @@ type Search {
   goals: Map<Appeal, Size> = Map(),
   // For each size of chain, the shelves on which one that reaches the goal might begin.
   promising: List<BitSet> = [],
+  guide: Guide = Guide.empty(),
+  // The guide's bit for `first`, if it has one.
+  bit: Size? = none,
   answers: Map<Question, Chain?> = Map(),
   // For each owner, how often a chain was no use because they were in the path already.
   clashes: Map<Size, Int> = Map(),
@@ -297,10 +347,16 @@ fn Search.take_steps(edit self, count: Size) {
 
 fn Search.aim_at(edit self, first: Position) {
   @first = first
+  @bit = @guide.bits.get(first)
   @goal = @goals.get_or_insert(@market.appeal_of(first), @goals.size)
   @promising = List.filled_by(@market.ring_size, steps => {
     @market.shelves_leading_to(@market.listings[first], steps)
   })
+}
+
+// Says whether a chain of `size` listings that begins with `at` might close the ring.
+fn Search.may_close(self, at: Position, size: Size) -> Bool {
+  @guide.may_reach(at, size, @bit else return true)
 }
 
 // Dropping the answers keeps their memory bounded. Returns the steps that it took.
@@ -343,6 +399,7 @@ fn Search.best_new_ring(edit self, path: [Position], offered: Set<RingKey>) -> C
   var choices = @promising_shelves(last, missing).flat_map(shelf => copy @market.shelves[shelf])
   choices.extend(@market.picks[last])
   @take_steps(choices.size)
+  choices.retain(next => @may_close(next, missing))
   choices.sort()
   choices.dedup()
   for next in choices {
@@ -389,10 +446,8 @@ fn Search.best_chain_after(edit self, at: Position, size: Size, owners: [Size]) 
 fn Search.best_picked_chain(edit self, at: Position, size: Size, owners: [Size]) -> Chain? {
   for index in 0..@market.picks[at].size {
     pick = @market.picks[at][index]
-    if @market.is_removed[pick] or not @promising[size].has(@market.first_shelves[pick]) {
-      continue
-    }
-
+    is_promising = @promising[size].has(@market.first_shelves[pick]) and @may_close(pick, size)
+    if @market.is_removed[pick] or not is_promising { continue }
     if @best_chain_from(:listing(pick), size, owners) is some(chain) { return chain }
   }
 
@@ -415,7 +470,7 @@ fn Search.best_acceptable_chain(
 
     // Skipping an item is much quicker than a step.
     if index % 16 == 0 { @take_steps(1) }
-    if @market.values[item] < minimum { continue }
+    if @market.values[item] < minimum or not @may_close(item, size) { continue }
     @take_steps(1)
     if @market.listings[at].passes.has(@market.listings[item].id) { continue }
     if @best_chain_from(:listing(item), size, owners) is some(chain) { return chain }
@@ -461,7 +516,7 @@ fn Search.answer_from_shelf(edit self, shelf: Shelf, question: Question) -> Chai
   for index in reverse 0..@market.shelves[shelf].size {
     at = @market.shelves[shelf][index]
     @take_steps(1)
-    if question.excluded.has(@market.owners[at]) { continue }
+    if question.excluded.has(@market.owners[at]) or not @may_close(at, question.size) { continue }
 
     // A listing's own answer is only worth keeping if many shelves will ask for it.
     found = if @market.listings[at].cities.size > 4 {

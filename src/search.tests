@@ -349,6 +349,32 @@ test "a listing that's called a dead end is in no ring of that size" {
   expect dead_ends >= 1_000
 }
 
+// Each small market is dearer than the last, and takes nothing cheaper. So wants lead from one into
+// all the later ones, but every ring stays within one, where the model can find it.
+test "a large market with minimums, picks and passes gets just the model's rings" {
+  set_time_limit(120s)
+  var rng = random.new(u64(each(0..3)))
+  var all = List<Listing>(), offered = Set<RingKey>(), expected = List<RingKey>()
+  for band in 0..400 {
+    var listings = random_market(edit rng, has_terms: true), every_ring = List<List<Int>>()
+    for edit listing in listings {
+      listing.id = listing.id * 400 + band
+      for edit id in listing.picks { id = id * 400 + band }
+      for edit id in listing.passes { id = id * 400 + band }
+      listing.value += 10 * band
+      listing.min_value += 10 * band
+    }
+
+    for first in listings { model_add_rings(edit every_ring, listings, [first]) }
+    offered.extend(every_ring.filter(_ => rng.below(4) == 0))
+    expected.extend(model_choose(every_ring, offered, 8))
+    all.append(listings)
+  }
+
+  expect find_rings(all, offered, 8)
+    == Found { rings: expected.sorted_by(ring => (ring.size, copy ring)) }
+}
+
 fn little_effort(edit rng: random.Rng) -> Effort {
   Effort { reserve: rng.below(400), per_listing: rng.below(30), tidy_after: 50 }
 }
