@@ -4,6 +4,7 @@
 // Each listing offers its item at its value, and asks for others at its minimum. With those in
 // order of price, an ask can take from just the offers above it. So one pass down the ladder
 // follows every want in the market, and it does that for many goals at once.
+import bitset { BitSet }
 import ./catalog { Category, City }
 import ./market { Market, Position, Shelf, shelf_count, shelf_of }
 
@@ -19,6 +20,14 @@ inline fn add_marks(edit marks: Marks, more: Marks) {
   for word in 0..words { marks[word] |= more[word] }
 }
 
+fn share_a_mark(marks: Marks, others: Marks) -> Bool {
+  for word in 0..words {
+    if marks[word] & others[word] != 0 { return true }
+  }
+
+  false
+}
+
 type Rung { at: Position, is_ask: Bool, categories: List<Category>, cities: List<City> }
 
 inline fn Rung.each_shelf(self, visit: fn(Shelf)) {
@@ -27,8 +36,13 @@ inline fn Rung.each_shelf(self, visit: fn(Shelf)) {
   }
 }
 
-// The highest price is first, and at one price the offers come before the asks.
-pub type Ladder { rungs: List<Rung> }
+pub type Ladder {
+  // The highest price is first, and at one price the offers come before the asks.
+  rungs: List<Rung>,
+  // The listings that might take an item that's offered below their own. Not everyone in a ring can
+  // trade up, so each ring has one of these.
+  trading_down: List<Position>,
+}
 
 pub fn Ladder.new(market: Market) -> Ladder {
   var order = List<(Int, Bool, Position)>()
@@ -38,17 +52,39 @@ pub fn Ladder.new(market: Market) -> Ladder {
   }
 
   order.sort()
-  Ladder {
-    rungs: order.map(((_, is_ask, at)) => {
-      listing = market.listings[at]
-      categories: List<Category> = if is_ask { listing.wants } else { [listing.category] }
-      Rung { at, is_ask, categories, cities: listing.cities }
-    }),
+  rungs = order.map(((_, is_ask, at)) => {
+    listing = market.listings[at]
+    categories: List<Category> = if is_ask { listing.wants } else { [listing.category] }
+    Rung { at, is_ask, categories, cities: listing.cities }
+  })
+
+  trading_down = find_trading_down(market, rungs)
+  Ladder { rungs, trading_down }
+}
+
+fn find_trading_down(market: Market, rungs: [Rung]) -> List<Position> {
+  var depths = List.filled(market.listings.size, 0)
+  for depth, rung in rungs {
+    if not rung.is_ask { depths[rung.at] = depth }
   }
+
+  var deepest = List.filled(shelf_count, 0), found = List<Position>()
+  for depth, rung in rungs {
+    if rung.is_ask {
+      var trades_down = market.picks[rung.at].any(pick => depths[pick] > depths[rung.at])
+      rung.each_shelf(shelf => if deepest[shelf] > depths[rung.at] { trades_down = true })
+      if trades_down { found.push(rung.at) }
+    } else {
+      rung.each_shelf(shelf => deepest[shelf] = depth)
+    }
+  }
+
+  found
 }
 
 pub fn Ladder.drop_removed(edit self, market: Market) {
   @rungs.retain(rung => not market.is_removed[rung.at])
+  @trading_down.retain(at => not market.is_removed[at])
 }
 
 // ## Guiding a search
@@ -99,6 +135,46 @@ simd fn Ladder.to_takers(self, market: Market, marks: [Marks]) -> List<Marks> {
       rung.each_shelf(shelf => add_marks(edit taken, on_shelf[shelf]))
       for pick in market.picks[rung.at] { add_marks(edit taken, marks[pick]) }
       found[rung.at] = taken
+    }
+  }
+
+  found
+}
+
+// ## Sifting the market
+
+// Returns the listings that might be in a ring with one that trades down, and so in any ring. Where
+// few trade down, that's much quicker than making a guide to every listing.
+pub fn Ladder.sift(self, market: Market) -> BitSet {
+  var kept = BitSet.new()
+  for goals in @trading_down.chunks(max_goals) {
+    guide = @guide_to(market, goals)
+    var reached = copy guide.reaches[0]
+    for missing in reverse 0..market.ring_size {
+      reached = @to_items(market, reached)
+      for at, marks in reached {
+        if share_a_mark(marks, guide.reaches[missing][at]) { kept.add(at) }
+      }
+    }
+  }
+
+  kept
+}
+
+pub fn Ladder.steps_to_sift(self, market: Market) -> Int {
+  2 * @trading_down.size.ceil_div(max_goals) * steps_to_guide(market)
+}
+
+// Gives each listing the marks of those that might take its item.
+simd fn Ladder.to_items(self, market: Market, marks: [Marks]) -> List<Marks> {
+  var found = List.filled(marks.size, no_marks), on_shelf = List.filled(shelf_count, no_marks)
+  for rung in reverse @rungs {
+    if rung.is_ask {
+      own = marks[rung.at]
+      rung.each_shelf(shelf => add_marks(edit on_shelf[shelf], own))
+      for pick in market.picks[rung.at] { add_marks(edit found[pick], own) }
+    } else {
+      rung.each_shelf(shelf => add_marks(edit found[rung.at], on_shelf[shelf]))
     }
   }
 

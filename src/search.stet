@@ -157,6 +157,8 @@ type Sweep {
   ladder: Ladder?,
   // The steps that a guide would lately have saved. Many markets are quicker without one.
   guide_savings: Int = 0,
+  // The steps that guides have taken since the market was last sifted.
+  spent_on_guides: Int = 0,
 }
 
 fn Sweep.new(listings: [Listing], size: Size, effort: Effort, steps_left: Int) -> Sweep {
@@ -185,7 +187,11 @@ fn Sweep.ring_of(
   var limit: Int = @effort.tidy_after
   loop {
     if @search.steps >= @effort.tidy_after { @tidy() }
-    if @lacks_guide(start) and @guide_savings >= @patience() { @guide_from(start) }
+    if @lacks_guide(start) and @guide_savings >= @patience() {
+      @sift()
+      @guide_from(start)
+    }
+
     if @search.market.is_removed[start] { return :no_ring }
 
     lacks_guide = @lacks_guide(start)
@@ -212,6 +218,24 @@ fn Sweep.lacks_guide(self, start: Position) -> Bool {
 // The savings at which a guide is made.
 fn Sweep.patience(self) -> Int { @search.market.steps_to_read_all / 2 + 1 }
 
+// Removes all that the ladder can rule out, but only once guides have taken as many steps as that
+// will. So it at most doubles their cost.
+fn Sweep.sift(edit self) {
+  edit ladder = @ladder else return
+  edit market = @search.market
+  ladder.drop_removed(market)
+  steps = ladder.steps_to_sift(market)
+  if steps > min(@spent_on_guides, @steps_left) { return }
+
+  kept = ladder.sift(market)
+  for at in 0..market.listings.size {
+    if not kept.has(at) { market.remove(at) }
+  }
+
+  @steps_left -= steps
+  @spent_on_guides = 0
+}
+
 // Makes a guide to `start` and the listings that come next, and removes any that it rules out.
 fn Sweep.guide_from(edit self, start: Position) {
   edit ladder = @ladder else return
@@ -225,6 +249,7 @@ fn Sweep.guide_from(edit self, start: Position) {
   ladder.drop_removed(market)
   @search.guide = ladder.guide_to(market, goals)
   @steps_left -= steps_to_guide(market)
+  @spent_on_guides += steps_to_guide(market)
   @guide_savings = 0
   for bit, goal in goals {
     if not @search.guide.may_reach(goal, market.ring_size, bit) { market.remove(goal) }

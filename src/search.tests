@@ -243,6 +243,30 @@ test "what's learned about one listing isn't used for another that fewer people 
   expect rings_in([ada, Listing { ..bayo, value: 5 }, Listing { ..fan, min_value: 5 }]) == [[2, 3]]
 }
 
+// Everyone asks for a naira more than their own item is worth, so they make no ring.
+fn crowd_that_asks_for_more(edit rng: random.Rng, size: Int) -> List<Listing> {
+  List.filled_by(size, id => {
+    wants = List.filled_by(3, _ => Category.all[rng.below(36)])
+    cities = List.filled_by(3, _ => City.all[rng.below(45)])
+    value = 5_000 + rng.below(495_001)
+    plain = offer(id, "m{id}", Category.all[rng.below(36)], wants, cities)
+    Listing { ..plain, value, min_value: value + 1 }
+  })
+}
+
+test "a crowd that asks for more than it offers takes few steps, and costs nobody their ring" {
+  set_time_limit(5m)
+  var rng = random.new(1)
+  value = each(1_000, 1_000_000)
+  ring = triangle().map(listing => {
+    Listing { ..copy listing, id: 100_000 + listing.id, value, min_value: value }
+  })
+
+  effort = Effort { reserve: 10_000_000, per_listing: 0 }
+  expect find_rings(crowd_that_asks_for_more(edit rng, 100_000) + ring, Set(), 8, effort)
+    == Found { rings: [[100_001, 100_002, 100_003]] }
+}
+
 // ## A slow model, written from the spec
 
 fn model_can_receive(receiver: Listing, item: Listing) -> Bool {
