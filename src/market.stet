@@ -31,6 +31,7 @@ pub data Appeal {
 pub type Market {
   pub readonly listings: [Listing],
   pub readonly ring_size: Size,
+  pub readonly has_private_terms: Bool,
   // Each listing's owner, as a number.
   pub readonly owners: List<Size>,
   // The listings on each shelf. The oldest is last, since those are removed first.
@@ -65,6 +66,7 @@ pub fn Market.new(listings: [Listing], ring_size: Size) -> Market {
   var market = Market {
     listings,
     ring_size,
+    has_private_terms: listings.any(listing => listing.has_private_terms()),
     owners,
     shelves,
     first_shelves: listings.map(listing => shelf_of(listing.category, listing.cities[0])),

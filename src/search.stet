@@ -163,11 +163,7 @@ type Sweep {
 
 fn Sweep.new(listings: [Listing], size: Size, effort: Effort, steps_left: Int) -> Sweep {
   market = Market(listings, size)
-  ladder = if listings.any(listing => listing.has_private_terms()) {
-    some(Ladder(market))
-  } else {
-    none
-  }
+  ladder = if market.has_private_terms { some(Ladder(market)) } else { none }
 
   Sweep { search: Search { market }, effort, steps_left, ladder }
 }
@@ -186,7 +182,7 @@ fn Sweep.ring_of(
   // A search that drags on is cut short, since it may be quick once the market has been tidied.
   var limit: Int = @effort.tidy_after
   loop {
-    if @search.steps >= @effort.tidy_after { @tidy() }
+    if @search.steps >= @effort.tidy_after { @tidy(offered) }
     if @lacks_guide(start) and @guide_savings >= @patience() {
       @sift()
       @guide_from(start)
@@ -200,6 +196,8 @@ fn Sweep.ring_of(
     (finding, steps) = @search.ring_of(start, edit next, offered, min(cutoff, allowance))
     @steps_left -= steps
     if lacks_guide {
+      // These steps call for a guide, so they don't count toward tidying.
+      @search.steps -= steps
       @guide_savings = max(@guide_savings + steps - steps_to_guide(@search.market) / max_goals, 0)
     } else if finding is not :ring(_) {
       @wasted += max(steps - @effort.per_listing, 0)
@@ -257,13 +255,14 @@ fn Sweep.guide_from(edit self, start: Position) {
 }
 
 // The market's index promises too much where listings have gone, and where a path needs one owner
-// twice. Refreshing it mends the first. For the second, this removes dead ends: the obvious ones
-// once the index has proved misleading, and those of the owner who was most often needed twice.
-fn Sweep.tidy(edit self) {
+// twice or an item that was passed on. Refreshing it mends the first. For the others, this removes
+// dead ends: the obvious ones once the index has proved misleading, and those of the owner who was
+// most often in the way.
+fn Sweep.tidy(edit self, offered: Set<RingKey>) {
   if @search.clashes.entry_list().max_by(entry => entry.value) is some(suspect) {
     _ = @search.clashes.swap_remove(suspect.key)
-    if @wasted >= @effort.tidy_after / 2 and not @has_skimmed { @skim() }
-    @remove_dead_ends(suspect.key)
+    if @wasted >= @effort.tidy_after / 2 and not @has_skimmed { @skim(offered) }
+    @remove_dead_ends(suspect.key, offered)
   }
 
   @steps_left -= @search.refresh()
@@ -271,11 +270,11 @@ fn Sweep.tidy(edit self) {
 
 // Takes a brief look at every listing. However many members have made paths that never close, the
 // first listing on each is usually quick to rule out.
-fn Sweep.skim(edit self) {
+fn Sweep.skim(edit self, offered: Set<RingKey>) {
   @has_skimmed = true
   for at in 0..@search.market.listings.size {
     if @search.market.is_removed[at] { continue }
-    (is_dead_end, steps) = dead_end.check(@search.market, at, @effort.per_listing / 4)
+    (is_dead_end, steps) = @search.check_dead_end(at, offered, @effort.per_listing / 4)
     @steps_left -= steps
     if is_dead_end { @search.market.remove(at) }
   }
@@ -283,19 +282,24 @@ fn Sweep.skim(edit self) {
 
 // Removes an owner's dead ends. It checks them against a market without any of their listings,
 // whose index can't be misled by that owner.
-fn Sweep.remove_dead_ends(edit self, owner: Size) {
-  var others = copy @search.market, own = List<Position>()
+fn Sweep.remove_dead_ends(edit self, owner: Size, offered: Set<RingKey>) {
+  var others = Search { market: copy @search.market }, own = List<Position>()
   for at, other in @search.market.owners {
-    if other == owner and others.remove(at) { own.push(at) }
+    if other == owner and others.market.remove(at) { own.push(at) }
   }
 
   @steps_left -= others.refresh()
+  if @ladder is some(ladder) {
+    others.guide = ladder.guide_to(others.market, own.first_items(max_goals))
+    @steps_left -= steps_to_guide(others.market)
+  }
+
   var allowance = @allowance()
 
   // The first may use it all, so that even costly ones get settled. Each is sure of an equal part.
   part = allowance / max(own.size, 1)
   for at in own {
-    (is_dead_end, steps) = dead_end.check(others, at, max(allowance, part))
+    (is_dead_end, steps) = others.check_dead_end(at, offered, max(allowance, part))
     allowance -= steps
     @steps_left -= steps
     if is_dead_end { @search.market.remove(at) }
@@ -335,8 +339,11 @@ type Search {
   guide: Guide = Guide.empty(),
   // The guide's bit for `first`, if it has one.
   bit: Size? = none,
+  // The owners that every question excludes from the start.
+  excluded: List<Size> = [],
   answers: Map<Question, Chain?> = Map(),
-  // For each owner, how often a chain was no use because they were in the path already.
+  // For each owner, how often a chain was no use because they were in the path already, or had
+  // passed on its item.
   clashes: Map<Size, Int> = Map(),
   // The steps taken since the last refresh, and the count at which this listing's search stops.
   steps: Int = 0,
@@ -365,6 +372,25 @@ fn Search.ring_of(
   (if ring is some(found) { :ring(found) } else { :no_ring }, @steps - before)
 }
 
+// Like `dead_end.check`. That only knows of shelves, so if there are finer terms, this also tries a
+// real search.
+fn Search.check_dead_end(
+  edit self,
+  at: Position,
+  offered: Set<RingKey>,
+  limit: Int,
+) -> (Bool, Int) {
+  (is_dead_end, steps) = dead_end.check(@market, at, limit)
+  if is_dead_end or not @market.has_private_terms { return (is_dead_end, steps) }
+
+  // A path then fails as soon as it meets this owner again, before the rest of it is worked out.
+  @excluded = [@market.owners[at]]
+  var next: Prefix = [@market.listings[at].id]
+  (finding, more_steps) = @ring_of(at, edit next, offered, limit)
+  @excluded = []
+  (finding == :no_ring, steps + more_steps)
+}
+
 fn Search.take_steps(edit self, count: Size) {
   @steps += count
   if @steps > @stop_at { fail OutOfSteps {} }
@@ -384,9 +410,11 @@ fn Search.may_close(self, at: Position, size: Size) -> Bool {
   @guide.may_reach(at, size, @bit else return true)
 }
 
-// Dropping the answers keeps their memory bounded. Returns the steps that it took.
+// Dropping the answers keeps their memory bounded, and the guide may be out of date. Returns the
+// steps that it took.
 fn Search.refresh(edit self) -> Int {
   @answers.clear()
+  @guide = Guide.empty()
   @steps = 0
   @market.refresh()
 }
@@ -497,8 +525,11 @@ fn Search.best_acceptable_chain(
     if index % 16 == 0 { @take_steps(1) }
     if @market.values[item] < minimum or not @may_close(item, size) { continue }
     @take_steps(1)
-    if @market.listings[at].passes.has(@market.listings[item].id) { continue }
-    if @best_chain_from(:listing(item), size, owners) is some(chain) { return chain }
+    if @market.listings[at].passes.has(@market.listings[item].id) {
+      @clashes.increment(@market.owners[at])
+    } else if @best_chain_from(:listing(item), size, owners) is some(chain) {
+      return chain
+    }
   }
 
   none
@@ -508,7 +539,7 @@ fn Search.best_acceptable_chain(
 // answer, and could take exponential time. So this excludes an owner only once they've turned up in
 // an answer. The number of questions about a shelf then depends on the ring's size alone.
 fn Search.best_chain_from(edit self, origin: Origin, size: Size, owners: [Size]) -> Chain? {
-  var question = Question { goal: @goal, origin, size, excluded: [] }
+  var question = Question { goal: @goal, origin, size, excluded: @excluded }
   loop {
     chain = try @answer(question)
     clash = chain.first_where(at => owners.has(@market.owners[at])) else return chain

@@ -216,7 +216,10 @@ test "44 members' listings that are in no ring don't change a large market's rin
   rings = rings_in(market)
   expect rings.map(ring => ring.size) == List.filled(20, 8)
 
-  found = find_rings(market + ways_back(34, _ => 0), Set(), 8)
+  // One pass, even on a listing that isn't here, has the search use guides.
+  var extra = ways_back(34, _ => 0)
+  extra[0].passes = each<List<Int>>([], [-1])
+  found = find_rings(market + extra, Set(), 8)
   expect found.rings.size == 20
   expect found == Found { rings }
 }
@@ -265,6 +268,41 @@ test "a crowd that asks for more than it offers takes few steps, and costs nobod
   effort = Effort { reserve: 10_000_000, per_listing: 0 }
   expect find_rings(crowd_that_asks_for_more(edit rng, 100_000) + ring, Set(), 8, effort)
     == Found { rings: [[100_001, 100_002, 100_003]] }
+}
+
+type Flaw = owner_twice | pass | minimum
+
+// In each city, a costly car leads by a watch to a fan, whose owner takes the crowd's items. That
+// would close a great many rings, but for the flaw.
+fn flawed_ways_back(flaw: Flaw) -> List<Listing> {
+  City.all.flat_map(city => {
+    id = 1_000_000 + 3 * Int(city)
+    var car = Listing { ..offer(id, "a{id}", :car, [:watch], [city]), value: 900_000 }
+    watch = Listing { ..offer(id + 1, "b{id}", :watch, [], [city]), picks: [id + 2] }
+    wants = Category.all.filter(category => category != :car)
+    var fan = Listing { ..offer(id + 2, "c{id}", :fan, wants, [city]), min_value: 5_000 }
+    match flaw {
+      :owner_twice => fan.member_id = car.member_id
+      :pass => car.passes = [watch.id]
+      :minimum => car.min_value = 1
+    }
+
+    [car, watch, fan]
+  })
+}
+
+test "ways back that never close don't hold up a ring that's younger than the crowd" {
+  set_time_limit(5m)
+  var rng = random.new(1)
+  crowd = crowd_that_asks_for_more(edit rng, 20_000).filter(listing => listing.category != :watch)
+  ring = List.filled_by(8, i => {
+    plain =
+      offer(2_000_000 + i, "neighbor{i}", Category.all[i + 10], [Category.all[(i + 1) % 8 + 10]])
+    Listing { ..plain, value: 1_000, min_value: 1_000 }
+  })
+
+  expect rings_in(crowd + flawed_ways_back(each(Flaw.all)) + ring)
+    == [ring.map(listing => listing.id)]
 }
 
 // ## A slow model, written from the spec
@@ -363,8 +401,9 @@ test "a listing that's called a dead end is in no ring of that size" {
     for first in listings { model_add_rings(edit every_ring, listings, [first]) }
 
     market = Market(listings, 2 + rng.below(7))
+    var search = Search { market: copy market }
     for at, listing in listings {
-      if not dead_end.check(market, at, [10, 1_000_000][rng.below(2)]).0 { continue }
+      if not search.check_dead_end(at, Set(), [10, 1_000_000][rng.below(2)]).0 { continue }
       expect not every_ring.any(ring => ring.size == market.ring_size and ring.has(listing.id))
       dead_ends += 1
     }
