@@ -19,6 +19,16 @@ pub fn shelf_of(category: Category, city: City) -> Shelf {
   Int(category) * City.all.size + Int(city)
 }
 
+// The extra shelf that has all of this one's category, from every city. `leads_to` has none of
+// these.
+pub fn in_any_city(shelf: Shelf) -> Shelf { shelf_count + shelf / City.all.size }
+
+fn shelves_of(listing: Listing) -> List<Shelf> {
+  var shelves = listing.cities.map(city => shelf_of(listing.category, city))
+  shelves.push(in_any_city(shelves[0]))
+  shelves
+}
+
 // Listings with the same appeal can be received by just the same others.
 pub data Appeal {
   category: Category,
@@ -57,10 +67,10 @@ pub type Market {
 // `listings` has to be in order of age.
 pub fn Market.new(listings: [Listing], ring_size: Size) -> Market {
   var numbers = Map<Text, Size>(), owners = List<Size>()
-  var shelves = List.filled(shelf_count, List<Position>())
+  var shelves = List.filled(shelf_count + Category.all.size, List<Position>())
   for at, listing in listings { owners.push(numbers.get_or_insert(listing.member_id, at)) }
   for at, listing in reverse listings {
-    for city in listing.cities { shelves[shelf_of(listing.category, city)].push(at) }
+    for shelf in shelves_of(listing) { shelves[shelf].push(at) }
   }
 
   var market = Market {
@@ -108,8 +118,8 @@ pub fn Market.can_receive(self, at: Position, item: Position) -> Bool {
 pub fn Market.remove(edit self, at: Position) -> ignorable Bool {
   if replace(edit @is_removed[at], true) { return false }
   @steps_to_read_all -= @steps_to_read(at)
-  for city in @listings[at].cities {
-    edit shelf = @shelves[shelf_of(@listings[at].category, city)]
+  for number in shelves_of(@listings[at]) {
+    edit shelf = @shelves[number]
     shelf.remove(shelf.partition_point(other => other > at))
   }
 

@@ -4,7 +4,7 @@ import sql { Row }
 import ./dead_end
 import ./ladder { Guide, Ladder, max_goals, steps_to_guide }
 import ./listing { Listing }
-import ./market { Appeal, Market, Position, Shelf }
+import ./market { Appeal, Market, Position, Shelf, in_any_city }
 
 // A ring's identity: its listings' ids in the order of their wants, beginning with the oldest.
 pub type RingKey = List<Int>
@@ -479,7 +479,15 @@ fn Search.best_chain_after(edit self, at: Position, size: Size, owners: [Size]) 
   }
 
   var best = @best_picked_chain(at, size, owners)
-  for shelf in @promising_shelves(at, size) {
+  var shelves = @promising_shelves(at, size)
+
+  // With this many cities, it would come across the same items again and again.
+  if @market.listings[at].is_choosy() and @market.listings[at].cities.size > 12 {
+    shelves = shelves.map(in_any_city)
+    shelves.dedup()
+  }
+
+  for shelf in shelves {
     // A shelf can only have a better chain if it has an older listing.
     to_beat = if best is some(earlier) { earlier[0] } else { @market.listings.size }
     oldest = @market.shelves[shelf].last() else continue
@@ -525,10 +533,10 @@ fn Search.best_acceptable_chain(
     if index % 16 == 0 { @take_steps(1) }
     if @market.values[item] < minimum or not @may_close(item, size) { continue }
     @take_steps(1)
-    if @market.listings[at].passes.has(@market.listings[item].id) {
+    if @market.can_receive(at, item) {
+      if @best_chain_from(:listing(item), size, owners) is some(chain) { return chain }
+    } else if @market.listings[at].passes.has(@market.listings[item].id) {
       @clashes.increment(@market.owners[at])
-    } else if @best_chain_from(:listing(item), size, owners) is some(chain) {
-      return chain
     }
   }
 

@@ -359,6 +359,7 @@ fn add_random_terms(edit rng: random.Rng, edit listings: List<Listing>) {
   (ids, odds) = (listings.size + 1, 2 + rng.below(8))
   for edit listing in listings {
     listing.value = rng.below(5)
+    if rng.below(8) == 0 { listing.cities.extend(City.all[7..19]) }
     if rng.below(odds) == 0 { listing.min_value = rng.below(5) }
     if rng.below(odds) == 0 {
       listing.passes = List.filled_by(1 + rng.below(6), _ => 3 * rng.below(ids))
