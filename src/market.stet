@@ -229,3 +229,11 @@ pub fn Market.add_shelves_around(self, at: Position, edit shelves: BitSet) {
     }
   }
 }
+
+// Says whether `at` sits on one of `shelves`, and none of its rings could pass through any other.
+pub fn Market.is_confined_to(self, at: Position, shelves: BitSet) -> Bool {
+  if not @sits_on(at, shelves) { return false }
+  var around = copy shelves
+  @add_shelves_around(at, edit around)
+  shelves.has_all(around)
+}

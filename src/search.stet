@@ -58,6 +58,12 @@ pub fn find_rings(
     var sweep = Sweep(waiting, size, effort, steps_left: effort.reserve)
     for start, listing in waiting {
       sweep.steps_left += effort.per_listing
+      if sweep.search.market.is_confined_to(start, shelves_in_doubt) {
+        // Its ring would be held back, and could put nothing more in doubt.
+        sweep.search.market.remove(start)
+        continue
+      }
+
       var next: Prefix = [listing.id]
       finding = sweep.ring_of(start, edit next, offered, may_use_all: false)
       edit market = sweep.search.market
