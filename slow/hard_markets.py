@@ -1,6 +1,6 @@
 #!/usr/bin/env python3
-"""Gives the built server two markets of 100,000 listings that are made to be hard to search, with
-its real limits. Run it on an empty database, after `stet build`:
+"""Gives the built server several markets of 100,000 listings that are hard to search, with its
+real limits. Run it on an empty database, after `stet build`:
 
     DATA=$(mktemp -d) PORT=8090 PROGRAM=tmp/main kit/bin/with-database slow/hard_markets.py
 """
@@ -26,16 +26,20 @@ def server():
 
 
 def load(listings, catalog):
-    """Each listing is its member, category, wants and cities, the last three by number."""
+    """Each listing is its member, category, wants and cities, the last three by number. Its value
+    and its minimum may follow."""
     def names(kind, numbers):
         return "{" + ",".join(catalog[kind][n] for n in sorted(set(numbers))) + "}"
 
+    def row(name, kind, wants, cities, value="\\N", min_value=0):
+        return "\t".join([name, catalog["categories"][kind], names("categories", wants), names("cities", cities),
+                          str(value), str(min_value), "Item", "", "080"])
+
     members = [f"{name}\t{name}\t{name}\t" for name in {listing[0] for listing in listings}]
-    rows = ["\t".join([name, catalog["categories"][kind], names("categories", wants), names("cities", cities),
-                       "Item", "", "080"]) for name, kind, wants, cities in listings]
+    columns = "member_id, category, wants, cities, value, min_value, title, description, contact"
     script = ["copy st_member (id, name, login_name, stamp) from stdin;", *members, "\\.",
-              "copy listing (member_id, category, wants, cities, title, description, contact) from stdin;",
-              *rows, "\\.", "analyze listing;"]
+              f"copy listing ({columns}) from stdin;", *(row(*listing) for listing in listings), "\\.",
+              "analyze listing;"]
     subprocess.run(["psql", os.environ["DATABASE_URL"], "-Xq", "-v", "ON_ERROR_STOP=1"],
                    input="\n".join(script), text=True, check=True)
 
@@ -68,6 +72,36 @@ def woven_circle(draw):
     yield from ring_in_zaria("last", [], [43])
 
 
+def traders(draw, name, minimum_for):
+    for i in range(100_000):
+        value = draw.randint(5_000, 500_000)
+        yield (f"{name}{i}", draw.randrange(36), draw.sample(range(36), 3), draw.sample(range(45), 3),
+               value, minimum_for(value))
+
+
+def trade_by_value(catalog):
+    draw, lagos = random.Random(1), catalog["cities"].index("lagos")
+    kinds = [catalog["categories"].index(kind) for kind in ["phone", "bicycle", "generator"]]
+    ring = [(name, kinds[i], [kinds[(i + 1) % 3]], [lagos], 1_000, 1_000)
+            for i, name in enumerate(["ada", "bayo", "chidi"])]
+    last = sql("select coalesce(max(id), 0) from proposal")
+    sql("update listing set status = 'withdrawn' where status = 'open'")
+    load([*traders(draw, "greedy", lambda value: value + 1), *ring], catalog)
+    with server():
+        wait_until("the one ring was proposed", lambda: sql(f"select id from proposal where id > {last}"), 60)
+        wait_for_round(60)
+        assert sql("select count(*) from backlog") == "0"
+        assert sql(f"select giver_id from leg where proposal_id > {last} order by 1").split() == ["ada", "bayo", "chidi"]
+
+    sql("update listing set status = 'withdrawn' where status = 'open'")
+    load(list(traders(draw, "trader", lambda value: int(value * draw.uniform(0.7, 1.3)))), catalog)
+    with server():
+        wait_until("the traders' first ring was proposed", lambda: sql(f"select id from proposal where id > {last} offset 1"))
+        wait_for_round(600)
+        print(len(ring_sizes()), "rings in all")
+        assert len(ring_sizes()) > 25_000 and sql("select count(*) from backlog") == "0"
+
+
 def ring_sizes():
     return sql("select cardinality(ring) from proposal").split()
 
@@ -91,6 +125,8 @@ def main():
         wait_until("a new swap was proposed", lambda: "2" in ring_sizes())
         assert ring_sizes().count("8") == 20
         wait_until("the ring that waited was proposed", lambda: ring_sizes().count("8") == 21, 600)
+
+    trade_by_value(catalog)
 
 
 main()

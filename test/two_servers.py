@@ -46,9 +46,9 @@ def wait_until(what, condition, seconds=180):
     print(f"{what} after {time.monotonic() - began:.1f} s", flush=True)
 
 
-def wait_for_round():
+def wait_for_round(seconds=180):
     due = sql("select due_at from matching_schedule")
-    wait_until("a round ended", lambda: sql("select due_at from matching_schedule") != due)
+    wait_until("a round ended", lambda: sql("select due_at from matching_schedule") != due, seconds)
 
 
 def is_up(server):
@@ -102,12 +102,15 @@ def swap_past_a_tangle(catalog):
 
 def list_the_largest_item(catalog):
     listing = {"title": "ọ" * 120, "description": "😀" * 4000, "contact": "ẹ" * 200, "category": "watch",
-               "wants": (catalog["categories"] * 2)[:50], "cities": (catalog["cities"] * 2)[:50]}
+               "wants": (catalog["categories"] * 2)[:50], "cities": (catalog["cities"] * 2)[:50],
+               "value": 10**9, "min_value": 10**9, "picks": list(range(1, 51)), "passes": list(range(51, 151))}
     token = join("largest")
     for _ in range(100):
-        ok(0, "POST", "/listings", token, listing)
+        added = ok(0, "POST", "/listings", token, listing)
+    terms = {name: listing[name] for name in ["wants", "cities", "min_value", "picks", "passes"]}
+    assert ok(1, "PUT", f"/listings/{added['id']}/terms", token, terms) == added
     assert len(ok(1, "GET", "/my/listings", token)["items"]) == 100
-    assert len(ok(1, "GET", "/listings?city=zaria")["items"]) == 100
+    assert len(ok(1, "GET", "/listings?city=zaria&min_value=1000000000")["items"]) == 100
 
 
 def trade_in_a_large_market(catalog):
@@ -130,7 +133,7 @@ def trade_in_a_large_market(catalog):
         slowest = 0
         for _ in range(5):
             for proposal in ok(i, "GET", "/proposals?status=pending&limit=10", tokens[i])["items"]:
-                action = "refuse" if (proposal["id"] + i) % 3 == 0 else "accept"
+                action = ["refuse", "pass"][i % 2] if (proposal["id"] + i) % 3 == 0 else "accept"
                 began = time.monotonic()
                 status, body = call(i, "POST", f"/proposals/{proposal['id']}/{action}", tokens[i])
                 assert status == 200 or json.loads(body).get("code") == "not_pending", (status, body)
