@@ -2,7 +2,7 @@
 
 A classifieds service that finds rings of people who can each give one item and receive one that they want. It's an HTTP API that keeps its data in Postgres 14 or later, and any number of copies can share a database.
 
-Members list an item, the kinds of item that they'd take for it, and the cities where they can meet. Once a minute the service follows those wants until they close into rings, shortest first and then oldest first. Everyone in a ring has 48 hours to accept. They then get the contact details of the people they're to meet, and 14 days to hand over. Moderators settle the handovers that fail.
+Members list an item, the kinds of item that they'd take for it, and the cities where they can meet. They can also set the least value that they'd take, pick particular items, and pass on others. Once a minute the service follows those wants until they close into rings, shortest first and then oldest first. Everyone in a ring has 48 hours to accept. They then get the contact details of the people they're to meet, and 14 days to hand over. Moderators settle the handovers that fail.
 
 ## Running it
 
@@ -44,22 +44,27 @@ Bodies are JSON. A list comes in pages of up to 100 `items`: pass `limit`, and t
 |-|-|-|
 | Anyone | `POST /join`, `POST /login` | Takes `name` and `password`, and returns the member's `id` and a bearer `token` |
 | | `GET /catalog` | The categories and the cities |
-| | `GET /listings`, `GET /listings/:id` | Open listings, newest first. Filter by `category`, `wants` or `city` |
+| | `GET /listings`, `GET /listings/:id` | Open listings, newest first. Filter by `category`, `wants`, `city` or `min_value`, the least that the item is worth |
 | Members | `POST /logout` | |
-| | `POST /listings` | Takes `title`, `category`, `wants`, `cities`, `contact`, and optionally `description` |
+| | `POST /listings` | Takes `title`, `category`, `wants`, `cities`, `contact`, and optionally `description`, `value`, `min_value`, `picks` and `passes` |
 | | `GET /my/listings` | Each is `open`, `paused`, `reserved`, `swapped` or `withdrawn` |
-| | `PUT /listings/:id/terms` | Replaces its `wants` and `cities` |
+| | `PUT /listings/:id/terms` | Replaces its `wants` and `cities`, and any of `min_value`, `picks` and `passes` that are sent |
 | | `POST /listings/:id/pause`, `…/resume` | Takes it out of matching, or puts it back |
 | | `DELETE /listings/:id` | Withdraws it |
 | | `GET /proposals` | Your proposals, newest first. Filter by `status` |
 | | `GET /proposals/:id` | Has `you_give`, `you_receive`, the whole `ring` and the `deadline` |
 | | `POST /proposals/:id/accept`, `…/refuse` | |
+| | `POST /proposals/:id/pass` | Refuses it, and adds the item that you'd have received to your listing's `passes`. The others see an ordinary refusal. If it has 100 already, this gets 409 `too_many_passes` |
 | | `POST /proposals/:id/received` | Confirms that you have your item |
 | | `POST /proposals/:id/report` | Reports a failed handover, with a `message` |
 | | `GET /proposals/:id/notes` | Your reports, and the moderators' decisions. Each `id` is its place in your own list |
 | Moderators | `GET /disputes`, `GET /disputes/:id` | Those that are waiting, and one's items, contacts, notes and `version`. That rises with each newly confirmed item, report and decision, and members never see it |
 | | `POST /disputes/:id/decision` | Takes the `version` that was read, an `outcome` (`proceed` or `cancel`), a `message`, and `handed_over`, the ids of all the listings whose items are with their receivers. Any version but the current one gets 409 `dispute_changed` |
 | The admin | `PUT /moderators/:id`, `DELETE /moderators/:id` | Appoints or dismisses a member |
+
+A `value` is the owner's estimate in whole naira, from 1 to 1,000,000,000. It can't be changed, and is shown wherever the title is. An item without one counts as 0.
+
+A listing takes an item that isn't in its `passes`, and that's either in its `picks`, or of a category in its `wants` and worth at least its `min_value`. It needs a want or a pick, and may have 50 picks and 100 passes. Each of those is the id of another member's listing, or the request gets 400 `unknown_listing`. Only a listing's owner is shown its minimum, picks and passes.
 
 | A proposal is | When | Its items are |
 |-|-|-|
@@ -73,22 +78,31 @@ Bodies are JSON. A list comes in pages of up to 100 `items`: pass `limit`, and t
 
 NOTES.md has the finer rules.
 
+## How long a round takes
+
+These were measured on the built server, with 100,000 listings of three wants and three cities each, and values from 5,000 to 500,000. Each search finished in one round.
+
+| Minimums | Rings | The round |
+|-|-|-|
+| 70% to 130% of the item's value | About 30,500 | About 130 seconds: 9 to find the rings, and the rest to save them |
+| One naira more than the item's value, but for one ring | 1 | About 2 seconds |
+
 ## When a market is too hard for one round
 
-Members can make listings very costly to search, so a round's work is limited. It's counted in steps, each about one look at a listing, or at one category in one city. An ordinary market of 100,000 listings takes about 10 million.
+Members can make listings very costly to search, so a round's work is limited. It's counted in steps, each about one look at a listing, or at one category in one city. A market of 100,000 listings with no minimums, picks or passes takes about 10 million.
 
 - Every round searches the whole market. For each size of ring it has 100 million steps, and gains 1,000 as it comes to each open listing. One try at a listing may take an eighth of what's left, or 1,000 if that's more.
 - If a listing needs more, it waits. So does each worse ring with an item whose category and city that listing's ring might use, and so on from those. All other rings are proposed in that round.
 - The round then spends another 300 million steps on the rings that wait, best first. If those don't finish the search, it saves its place and logs `the search will go on next round`. Each later round goes on from there, on any server and across restarts, and always gets further.
 - A saved search keeps to the listings that it began with, and drops any that it finds closed, paused, reserved or changed. So it always ends, and its rings are the best among those listings. There's one at a time, and it's dropped if a round searches the whole market in full.
-- A check for listings that are in no ring is finished once it has begun, so it can overrun those counts. A round also has 10 minutes of CPU, after which it fails and is tried again. With 100,000 listings, the hardest rounds that were tried took about 30 seconds.
+- A check for listings that are in no ring is finished once it has begun, so it can overrun those counts. A round also has 10 minutes of CPU, after which it fails and is tried again. With 100,000 listings, the hardest rounds that were tried took about a minute.
 
-So a ring waits at most until the saved search that's under way has ended, and then one more. There's no fixed limit on how many rounds that takes. The hardest market that was tried, 100,000 listings of about 40 cities each that were all made to mislead, took 4.
+So a ring waits at most until the saved search that's under way has ended, and then one more. There's no fixed limit on how many rounds that takes. The hardest market that was tried, 100,000 listings of about 40 cities each that were all made to mislead, took 4, or 8 if one of them also had a pass.
 
 ## What's proved, and what's tested
 
 **Proved,** of the rules that the server applies to a ring or a proposal:
-- In a ring's plan, everyone gives exactly one item and receives exactly one, of a kind that they asked for, in a city that both sides accept. Every set of listings that fits those rules in its order gets a plan.
+- In a ring's plan, everyone gives exactly one item and receives exactly one that their listing takes, in a city that both sides accept. So nobody gets an item that they passed on, or unless they picked it, one that's below their minimum or of a kind that they don't want. Every set of listings that fits those rules in its order gets a plan.
 - A proposal is always one ring of two or more people, and its handovers never change. One that has ended never changes at all. The values read from a stored one are taken unchanged if they're a ring whose status fits its answers, handovers and deadline, and are rejected otherwise.
 - A pending proposal is agreed exactly when its last member accepts before the deadline, and nobody's answer changes anyone else's.
 - Anyone in a pending proposal can refuse it, and that makes every item open.
@@ -96,7 +110,7 @@ So a ring waits at most until the saved search that's under way has ended, and t
 - A moderator's decision succeeds exactly when the swap is in dispute, they aren't in it, they give its current version, the items that they name are, and they aren't canceling a swap in which every item has moved. Letting an unfinished swap go on gives it a new deadline.
 - Once a swap is agreed, every change to it and every report raises its version, and nothing lowers it. A repeated confirmation leaves it alone.
 - When a proposal ends, an item that's marked as handed over is closed. Any other is open, or paused if the swap was canceled or it expired without its owner's answer.
-- In a member's view and a moderator's, each item has the title, description, category and meeting city that were loaded for it.
+- In a member's view and a moderator's, each item has the title, description, category, value and meeting city that were loaded for it.
 - In a member's view of a ring, an item has its own listing's contact details exactly when the member is to meet its owner, and the swap is agreed or disputed. No part of that view depends on any other contact details.
 
 The proofs stop at plain values. They say nothing of SQL, the search, or other routes' replies. Loading and saving, passing the rules the right caller and time, the 48 hours and the 14 days, and which error a refusal gets are only tested.
@@ -104,19 +118,20 @@ The proofs stop at plain values. They say nothing of SQL, the search, or other r
 **Checked by the database at run time,** on each write, whoever sends it. These aren't proved, but src/database.tests has writes that each one refuses.
 - An item is in at most one live proposal, and is reserved exactly while it's in one. No ring is proposed twice, and no proposal is deleted.
 - A proposal's handovers go around its ring, with everyone giving once and receiving once, and they never change.
-- As a ring is saved, each giver owns their item, its receiver wants that kind, and both accept the city. A listing's terms then can't change until the proposal ends. Rings that were saved before this check was added weren't checked again.
+- As a ring is saved, each giver owns their item, its receiver's listing takes it, and both accept the city. A listing's terms then can't change until the proposal ends. Rings that were saved before this check was added weren't checked again.
 - A proposal is only agreed with everyone's acceptance, and before its deadline, which can't be put off. One that anyone has refused isn't live.
 - Items only move in a swap that was agreed, and an item is swapped exactly when a proposal has ended with it handed over.
-- An ended proposal stays ended, and a swapped or withdrawn listing stays closed. A listing's owner, title, description, category, contact details and age never change.
+- An ended proposal stays ended, and a swapped or withdrawn listing stays closed. A listing's owner, title, description, category, value, contact details and age never change.
 
 The database doesn't know who asked for a write, or whether a freed item should be open or paused.
 
 **Only tested:**
-- The search finds a ring whenever there is one, shortest and oldest first. It's compared with a slow model on 2,250 random markets. In 750 of them it has very few steps: it still only picks the model's rings, and in the 150 that go on for more rounds, it gets them all. Each ring that it finds goes through the proved plan before it's saved.
-- Listings that are made to be hard to search don't stop a round, or cost other people their ring. Two each from 44 members, among 100,000 others, add about a second to a round and change none of its rings.
-- slow/hard_markets.py, which the gate doesn't run, gives the built server that market and the hardest one, and restarts it during a saved search.
+- The search finds a ring whenever there is one, shortest and oldest first. It's compared with a slow model on 7,500 small random markets, half of them with minimums, picks and passes, and on three large ones. In 1,500 of them it has very few steps: it still only picks the model's rings, and in the 300 that go on for more rounds, it gets them all. Each ring that it finds goes through the proved plan before it's saved.
+- Listings that are made to be hard to search don't stop a round, or cost other people their ring. Two each from 44 members, among 100,000 others, add about a second to a round and change none of its rings. That's about 10 seconds once anyone has a minimum, a pick or a pass. Ways back through a crowd that are spoiled by a pass or a minimum don't delay a ring either.
+- slow/hard_markets.py, which the gate doesn't run, gives the built server the market with those 44 members and the hardest one, and restarts it during a saved search. It also runs the two markets in the table above.
+- A pass adds the right item to the right listing, and a ring is checked against the terms as they are when it's saved.
 - Valid requests are accepted and saved. The server is compared with a model of one ring's life, on generated actions.
 - The version that a moderator is shown goes with the items and notes that they're shown. After drawn events, a decision on any reading that's out of date has to change nothing.
-- No route's reply depends on contact details that the caller may not see, or on another member's report, apart from the status `disputed` that the first report brings. Each of two scenes is played with and without its secret, and a moderator who is in the rings tries every route. How long a reply takes isn't compared.
+- No route's reply depends on contact details that the caller may not see, on another member's minimum, picks or passes, apart from the rings that those lead to, or on another member's report, apart from the status `disputed` that the first report brings. Each of three scenes is played with and without its secret, and a moderator who is in the rings tries every route. How long a reply takes isn't compared.
 - Who may see and change what, deadlines as time passes, crashes during a round, and members acting at once.
-- Two built servers on one database with 100,000 open listings. A round there takes about 2 seconds, and 3 or 4 ms more for each ring that it saves, of which the database's checks are about half. A server takes about 65 MB.
+- Two built servers on one database with 100,000 open listings. A round there takes about 2 seconds, and 3 or 4 ms more for each ring that it saves, of which the database's checks are about half. A server takes about 100 MB, or 550 MB if each listing has 50 picks and 100 passes.

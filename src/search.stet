@@ -9,8 +9,8 @@ import ./market { Appeal, Market, Position, Shelf, in_any_city }
 // A ring's identity: its listings' ids in the order of their wants, beginning with the oldest.
 pub type RingKey = List<Int>
 
-// Limits a search's work. A step is about one look at a shelf or a listing, and an ordinary market
-// of 100,000 listings takes about 10 million.
+// Limits a search's work. A step is about one look at a shelf or a listing, and a market of
+// 100,000 listings with no minimums, picks or passes takes about 10 million.
 pub data Effort {
   // The steps that `find_rings` starts with, for each size of ring.
   reserve: Size = 100_000_000,
@@ -170,7 +170,6 @@ type Sweep {
 fn Sweep.new(listings: [Listing], size: Size, effort: Effort, steps_left: Int) -> Sweep {
   market = Market(listings, size)
   ladder = if market.has_private_terms { some(Ladder(market)) } else { none }
-
   Sweep { search: Search { market }, effort, steps_left, ladder }
 }
 
