@@ -1,7 +1,9 @@
 # Notes
 
 ## Open questions about the spec
-None.
+- What should lowering the value of an item in a live proposal do? The ticket on corrections says that a proposal shouldn't by itself stand in the way, but a value below its receiver's minimum would break rule 1. Refusing just those values would let the owner work out that minimum in 30 requests, at no cost, against rule 14. So for now:
+  - While it's pending, every correction is made, and one that the receiver's listing wouldn't take refuses the proposal in the owner's name. That tells the owner that the value was too low, so by going down in small steps they can find the minimum, but they lose the ring.
+  - Once it's agreed or disputed, nobody can back out alone, so any lower value gets 409 `reserved`, whatever the receiver's terms.
 
 ## What must always hold
 1. In a ring I give exactly one item and receive exactly one, and it's one that my listing takes. It takes an item that isn't in its `passes`, and that's either in its `picks`, or of a category in its `wants` and worth at least its `min_value`.
@@ -18,22 +20,27 @@ None.
 12. Listings that are in no ring never cost me mine. My ring may wait for a later round, but never for ever.
 13. I'm never offered an item that my listing's terms rule out. The terms that count are those at the moment when the proposal is made.
 14. Nobody else is shown my minimum, my picks or my passes, not even a moderator.
+15. Only I can change my item's value.
+16. Correcting a value never costs my listing its age.
 
 ## Other rules
 - The categories and cities are fixed lists, in src/catalog.stet.
 - A search that takes several rounds ranks rings among the listings that it began with. A newer listing gets ahead of a waiting ring only if a round can settle its better ring first.
+- A corrected item keeps its place in such a search, at its new value. But if it's raised to meet the minimum of a listing there that wants its category, the search may have gone past its best ring. So it leaves that search, as it would with new terms, and has its full age in every other.
 - A pick gets no priority, and still needs a city in common. Passing on a picked item leaves it in `picks`, and the pass wins.
 - An item with no value counts as 0. The filter `min_value` has the same range as the term.
 - A `value`, `min_value`, `picks` or `passes` that's null counts as left out.
+- An owner can raise, lower or add the value of an open, paused or reserved item, but can't remove it. A correction is refused in this order: 400, 404, `closed`, and last `reserved`. Sending the value that it already has changes nothing.
+- A proposal that outlasts a correction keeps its deadline and its answers. Every proposal shows the item's present value, even one that has ended.
 - New terms are refused in this order: 400 for anything out of range, then 404, `reserved` or `closed`, 400 for no want and no pick, and last `unknown_listing`.
 - A pick or a pass stays, and counts toward its limit, after the listing that it names has closed.
 - A ring has at most 8 people by default.
 - A ring that expired is never offered again. A refusal that arrives after the deadline, but before the expiry is recorded, counts as a refusal.
-- Two rings are the same if they have the same listings, each going to the same person, whatever the cities.
+- Two rings are the same if they have the same listings, each going to the same person, whatever the cities and the values.
 - A listing is the item, so one that's listed again is a new item.
 - A member is in a ring only once, but their other items may be in other proposals at the same time.
 - Rings are taken one at a time, best first, so a round doesn't always make the most swaps possible. Of two rings with the same size and oldest listing, the one that gives that listing the older item wins, and so on around the ring.
-- A listing's age runs from when it was added, through pauses and changes of terms. Its title, description, category, value and contact details can't be changed.
+- A listing's age runs from when it was added, through pauses, changes of terms and corrections. Its title, description, category and contact details can't be changed.
 - Each pair meets in the first of the giver's cities that the receiver accepts.
 - A member who has accepted may still refuse until the last one accepts. After that they can only report a failure.
 - An acceptance at the very moment of the deadline is too late.
@@ -42,7 +49,7 @@ None.
 - When a ring breaks partway, a moderator decides, and the service only records what moved.
 - A dispute stays open until a moderator decides, even if every item is confirmed meanwhile. A completed swap can't be disputed.
 - A moderator's `handed_over` replaces what the members confirmed. `proceed` gives 14 more days, or completes the swap if every item has moved, and such a swap can't be canceled.
-- A dispute's `version` also changes when overdue handovers put the swap in dispute again. A decision's refusals come in this order: 400 for no `version`, then 404, 403 for their own ring, `not_disputed`, `dispute_changed`, and last those about its items.
+- A dispute's `version` also changes when overdue handovers put the swap in dispute again, and when an item's value is corrected before the swap has ended. A decision's refusals come in this order: 400 for no `version`, then 404, 403 for their own ring, `not_disputed`, `dispute_changed`, and last those about its items.
 - A moderator who is in a ring has only a member's rights there, so the admin's own dispute waits for another moderator.
 - A member's report is seen only by them and the moderators. The others see that the swap is disputed, but can't tell how many reports there are.
 - The service sends no messages, so a client asks `GET /proposals` for news.
