@@ -296,5 +296,9 @@ pub Migrations is db.Schema {
           or not exists (select 1 from leg where listing_id = new.id and is_live)
         """,
     ),
+    db.step(
+      "add_backlog_item_values",
+      "alter table backlog add item_values bigint[] not null default array[]::bigint[]",
+    ),
   ]
 }

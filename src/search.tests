@@ -519,3 +519,89 @@ test "a backlog doesn't offer a longer ring to a listing whose new terms make a 
 
   expect outcome.rings == [[2, 3]]
 }
+
+// ## Values that are corrected during a saved search
+
+// Runs rounds of one step each, and returns the first rings that they find. Once the backlog has
+// ruled out direct swaps, `change` is called before every round.
+fn first_rings_despite(
+  take listings: List<Listing>,
+  change: fn(edit List<Listing>, edit Backlog),
+) -> List<RingKey> {
+  effort = Effort { reserve: 0, per_listing: 0, per_resume: 1 }
+  var outcome = round.Round { rings: [] }, changes = 0
+  for _ in 0..100 {
+    outcome = round.choose_rings(listings, Set(), 8, outcome.backlog, effort)
+    if not outcome.rings.is_empty() { break }
+    if edit outcome.backlog is some(backlog) and backlog.bookmark.ring_size == 3 {
+      change(edit listings, edit backlog)
+      changes += 1
+    }
+  }
+
+  expect changes > 0
+  outcome.rings
+}
+
+// An older build's backlog doesn't say which values it went by.
+test "a backlog doesn't offer a longer ring to an item whose new value makes a shorter one" {
+  (before, is_from_older_build) = (each(0, 5), each(false, true))
+  var market = triangle()
+  market[0].value = 6
+  market[1].value = before
+  market[2] = Listing { ..market[2], wants: [:phone, :bicycle], min_value: 6 }
+  rings = first_rings_despite(market, (listings, backlog) => {
+    listings[1].value = 6
+    if is_from_older_build { backlog.item_values = [] }
+  })
+
+  expect rings == [[2, 3]]
+}
+
+// Ada takes a bicycle of at least 500, and Bayo's is older than Dayo's. Efe doesn't want one.
+test "an item that's corrected in every round keeps its place in a backlog, at its new value" {
+  (step, winner) = each((1, 2), (1_000, 2), (-1, 2), (-200, 4))
+  var market =
+    triangle() + [offer(4, "dayo", :bicycle, [:generator]), offer(5, "efe", :car, [:fan])]
+  market[0].min_value = 500
+  market[1].value = 600
+  market[3].value = 600
+  market[4].min_value = 700
+  rings = first_rings_despite(market, (listings, _) => {
+    listings[1].value = max(listings[1].value + step, 1)
+  })
+
+  expect rings == [[1, winner, 3]]
+}
+
+test "whatever values are corrected, no ring is picked whose own listings make a better one" {
+  set_time_limit(5m)
+  var rng = random.new(5), picked = 0
+  for _ in 0..100 {
+    var listings = random_market(edit rng, has_terms: true), backlog: Backlog? = none
+    for edit listing in listings {
+      listing.min_value = rng.below(5)
+      listing.wants.push(Category.all[rng.below(4)])
+    }
+
+    effort = Effort { reserve: 0, per_listing: 0, per_resume: 1 + rng.below(100) }
+    for _ in 0..20 {
+      outcome = round.choose_rings(listings, Set(), 4, backlog, effort)
+      for ring in outcome.rings {
+        own = listings.filter(listing => ring.has(listing.id))
+        var every_ring = List<List<Int>>()
+        for first in own { model_add_rings(edit every_ring, own, [first]) }
+        expect model_choose(every_ring, Set(), 4) == [ring]
+        if ring.size > 2 and backlog is not none { picked += 1 }
+      }
+
+      backlog = outcome.backlog
+      remove_used(edit listings, outcome.rings)
+      for edit listing in listings {
+        if rng.below(4) == 0 { listing.value = 1 + rng.below(4) }
+      }
+    }
+  }
+
+  expect picked >= 10
+}
