@@ -17,7 +17,7 @@ pub type Listings {}
 Listings is tables.OfMember {
   name = "listing"
   member_column = "member_id"
-  fixed = ["title", "description", "category", "value", "contact", "created_at"]
+  fixed = ["title", "description", "category", "contact", "created_at"]
 }
 
 pub Listings is row_ids.Table {

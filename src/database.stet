@@ -300,5 +300,14 @@ pub Migrations is db.Schema {
       "add_backlog_item_values",
       "alter table backlog add item_values bigint[] not null default array[]::bigint[]",
     ),
+    db_rules.on_update(
+      "value_is_only_corrected",
+      "listing",
+      """
+        new.value is not distinct from old.value
+          or (new.value is not null and old.status not in ('swapped', 'withdrawn'))
+        """,
+    ),
+    db_rules.drop("value_is_fixed"),
   ]
 }

@@ -95,6 +95,8 @@ fn set_listings(status: Str, ids: [Int]) -> Sql {
   "update listing set status = {status} where id = any({ids})"
 }
 
+fn set_value(id: Int, value: Int?) -> Sql { "update listing set value = {value} where id = {id}" }
+
 fn refusal() -> List<Sql> {
   [set_status("refused"), set_answers("refused", [2]), set_listings("open", [1, 2, 3])]
 }
@@ -283,7 +285,7 @@ test "what a listing is, and whose, never changes" {
   }
 }
 
-test "a listing's value is never added, changed or removed" {
+test "a listing's value is never removed, or changed once it has closed" {
   add_listings()
   expect outcome([
     """
@@ -292,9 +294,13 @@ test "a listing's value is never added, changed or removed" {
       """,
   ]) == "saved"
 
-  expect outcome(["update listing set value = 5000 where id = 1"]) == "value_is_fixed"
-  expect outcome(["update listing set value = 5001 where id = 5"]) == "value_is_fixed"
-  expect outcome(["update listing set value = null where id = 5"]) == "value_is_fixed"
+  expect outcome([set_value(1, 5_000), set_value(5, 4_999)]) == "saved"
+  expect outcome([set_value(5, 0)]) == "value_in_range"
+  expect outcome([set_value(5, none)]) == "value_is_only_corrected"
+  expect outcome([set_listings("withdrawn", [4, 5])]) == "saved"
+  for id in [4, 5] {
+    expect outcome([set_value(id, 5_001)]) == "value_is_only_corrected"
+  }
 }
 
 test "a listing's terms can't change until its proposal has ended" {

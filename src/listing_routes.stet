@@ -20,6 +20,7 @@ pub fn add_routes(edit router: http.Router<Text>) {
   router.change("POST /listings", add)
   router.read("GET /my/listings", list_own)
   router.change("PUT /listings/:id/terms", set_terms)
+  router.change("PUT /listings/:id/value", correct_value)
   router.change("POST /listings/:id/pause", pause)
   router.change("POST /listings/:id/resume", resume)
   router.change("DELETE /listings/:id", withdraw)
@@ -180,6 +181,18 @@ fn check_terms(
       code: "unknown_listing",
     )
   }
+}
+
+data Correction is Json { value: Value }
+
+fn correct_value(member: SignedIn<Text>, edit tx: Tx, id: Int, sent: Correction) -> OwnListing {
+  own = find_changeable(member, edit tx, id)
+  if own.value == some(sent.value) { return own }
+  row.required(
+    tx.execute_one<OwnListing>(
+      "update {access.own_listings(member)} set value = {sent.value} where id = {id} returning *"
+    )
+  )
 }
 
 fn pause(member: SignedIn<Text>, edit tx: Tx, id: Int) -> OwnListing {

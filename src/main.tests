@@ -1179,6 +1179,119 @@ test "when two passes race the last acceptance, only the winner leaves a mark" {
   })
 }
 
+// ## Correcting a value
+
+fn correct(member: TestClient, id: Int, value: Int) -> Reply {
+  member.put("/listings/{id}/value", json.object().put("value", value).finish())
+}
+
+test "an item that's given a value is browsed and matched by it" {
+  without_rounds(() => {
+    ada = join("ada")
+    added = ada.post("/listings", listing_json("phone", "laptop"))
+    _ = list_with(join("bayo"), "laptop", "phone", `"min_value":80000`)
+    run_round()
+    expect proposals().is_empty()
+
+    wait(1m)
+    reply = correct(ada, 1, 80_000)
+    expect reply.status() == 200 and reply.int_at("value") == 80_000
+    expect reply.body.replace(`"value":80000,`, "") == added.body
+    expect ids_in(anonymous().get("/listings?category=phone&min_value=80000")) == [1]
+    run_round()
+    expect proposals() == ["1 2 pending"]
+  })
+}
+
+test "a corrected item keeps its age and its picks, and is matched at its new value" {
+  (before, after, picks, ring) = each(
+    (10_000, 100_000, "[]", "1 3"),
+    (799_990, 79_999, "[]", "2 3"),
+    (799_990, 79_999, "[1]", "1 3"),
+  )
+
+  without_rounds(() => {
+    ada = join("ada")
+    _ = list_with(ada, "phone", "laptop", `"value":` + "{before}")
+    _ = list_with(join("chidi"), "phone", "laptop", `"value":100000`)
+    _ = list_with(join("bayo"), "laptop", "phone", `"min_value":80000,"picks":` + picks)
+    expect correct(ada, 1, after).status() == 200
+    run_round()
+    expect proposals() == ["{ring} pending"]
+  })
+}
+
+test "a correction doesn't undo a pass, or bring back a refused ring" {
+  (action, passes) = each(("pass", "[1]"), ("refuse", "[]"))
+  without_rounds(() => {
+    (ada, bayo) = (join("ada"), join("bayo"))
+    _ = list_with(ada, "phone", "laptop", `"value":50000`)
+    _ = list(bayo, "laptop", "phone")
+    run_round()
+    expect act(bayo, action).status() == 200 and correct(ada, 1, 150_000).status() == 200
+    expect newest_terms_of(bayo) == "0 [] {passes}"
+    run_round()
+    expect proposals() == ["1 2 refused"]
+  })
+}
+
+test "a paused item is corrected, and stays paused with the same terms" {
+  without_rounds(() => {
+    (ada, bayo) = (join("ada"), join("bayo"))
+    for _ in 0..2 { _ = list(bayo, "fan", "car") }
+    _ = list_with(ada, "phone", "fan", `"value":60000,"min_value":40000,"picks":[1],"passes":[2]`)
+    paused = ada.post("/listings/3/pause", "")
+    expect paused.text_at("status") == "paused" and private_terms(paused) == "40000 [1] [2]"
+    for value in [1, 1_000_000_000, 1_000_000_000] {
+      reply = correct(ada, 3, value)
+      expect reply.status() == 200
+      expect reply.body == paused.body.replace(`"value":60000`, `"value":` + "{value}")
+      expect ada.get("/my/listings").json_at("items.0") == reply.body
+    }
+  })
+}
+
+test "a correction needs a valid value, then the owner, and then a listing that isn't closed" {
+  without_rounds(() => {
+    (ada, others) = (join("ada"), [join("bayo"), log_in("owner")])
+    _ = list_with(ada, "phone", "laptop", `"value":60000`)
+    for is_closed in [false, true] {
+      if is_closed { expect ada.delete("/listings/1").status() == 200 }
+      for body in [
+        `{}`,
+        `{"value":null}`,
+        `{"value":0}`,
+        `{"value":1.5}`,
+        `{"value":1000000001}`,
+        `{"value":70000,"title":"New"}`,
+      ] {
+        for member in [ada, others[0]] {
+          expect member.put("/listings/1/value", body).status() == 400
+        }
+      }
+
+      for value in [60_000, 70_000] {
+        for other in others { expect correct(other, 1, value).status() == 404 }
+        expect correct(anonymous(), 1, value).status() == 401
+        if is_closed { expect conflict_in(correct(ada, 1, value)) == "closed" }
+      }
+
+      expect column("select value from listing") == ["60000"]
+    }
+  })
+}
+
+test "a retried correction doesn't undo a later one" {
+  without_rounds(() => {
+    ada = join("ada")
+    (id, retrying) = (list(ada, "phone", "fan"), ada.with_header("idempotency-key", "k"))
+    first = correct(retrying, id, 500)
+    expect first.status() == 200 and correct(ada, id, 600).status() == 200
+    expect correct(retrying, id, 500).body == first.body
+    expect column("select value from listing") == ["600"]
+  })
+}
+
 // ## A model of one ring, written from README.md and NOTES.md
 // It says exactly which requests succeed, so it also notices a rule that refuses too much.
 
@@ -1442,6 +1555,7 @@ fn all_act(members: [TestClient], action: Str, proposal_id: Int) {
 fn manage_a_listing(member: TestClient, partner: TestClient) {
   id = list(member, "phone", "fan")
   expect member.put("/listings/{id}/terms", `{"wants":["fan"],"cities":["lagos"]}`).status() == 200
+  expect correct(member, id, 500).status() == 200
   for action in ["pause", "resume"] {
     expect member.post("/listings/{id}/{action}", "").status() == 200
   }
@@ -1661,6 +1775,7 @@ fn set_up_customer(name: Str) -> Customer {
   }
 
   spare = list_as(name, member, "car", "watch")
+  expect correct(member, spare, 500).status() == 200
   expect member.put("/listings/{spare}/terms", `{"wants":["books"],"cities":["jos"]}`).status()
     == 200
   [_, refused, agreed, disputed] =
