@@ -308,6 +308,18 @@ pub Migrations is db.Schema {
           or (new.value is not null and old.status not in ('swapped', 'withdrawn'))
         """,
     ),
+    db_rules.on_update(
+      "value_suits_its_receiver",
+      "listing",
+      """
+        new.value is not distinct from old.value or not exists (
+          select 1 from leg given, leg back, listing terms
+          where given.listing_id = new.id and given.is_live
+            and back.proposal_id = given.proposal_id and back.giver_id = given.receiver_id
+            and terms.id = back.listing_id
+            and new.value < terms.min_value and new.id <> all(terms.picks))
+        """,
+    ),
     db_rules.drop("value_is_fixed"),
   ]
 }

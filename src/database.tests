@@ -303,6 +303,23 @@ test "a listing's value is never removed, or changed once it has closed" {
   }
 }
 
+// Ada receives listing 2. Chidi's minimum isn't about that one.
+test "a value can't fall below its receiver's minimum in a live proposal, unless it's their pick" {
+  (picks, is_agreed) = (each<List<Int>>([], [2], [3]), each(false, true))
+  add_listings()
+  expect outcome([
+    "update listing set value = 900, min_value = 900",
+    "update listing set min_value = 500, picks = {picks}::bigint[] where id = 1",
+  ]) == "saved"
+
+  expect outcome(offer(1, [1, 2, 3], triangle)) == "saved"
+  if is_agreed { expect outcome(agreement()) == "saved" }
+  expect outcome([set_value(2, 500)]) == "saved"
+  expect outcome([set_value(2, 499)])
+    == if picks == [2] { "saved" } else { "value_suits_its_receiver" }
+  if not is_agreed { expect outcome(refusal() + [set_value(2, 1)]) == "saved" }
+}
+
 test "a listing's terms can't change until its proposal has ended" {
   offer_triangle()
   changes: List<Sql> = [

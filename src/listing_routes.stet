@@ -186,8 +186,9 @@ fn check_terms(
 data Correction is Json { value: Value }
 
 fn correct_value(member: SignedIn<Text>, edit tx: Tx, id: Int, sent: Correction) -> OwnListing {
-  own = find_changeable(member, edit tx, id)
+  own = find_unclosed(member, edit tx, id)
   if own.value == some(sent.value) { return own }
+  proposal_store.prepare_for_value(member, edit tx, id, sent.value)
   row.required(
     tx.execute_one<OwnListing>(
       "update {access.own_listings(member)} set value = {sent.value} where id = {id} returning *"
@@ -217,12 +218,20 @@ fn set_status(member: SignedIn<Text>, edit tx: Tx, id: Int, status: ListingStatu
   )
 }
 
-// Someone else's listing gets 404.
 fn find_changeable(member: SignedIn<Text>, edit tx: Tx, id: Int) -> OwnListing {
+  own = find_unclosed(member, edit tx, id)
+  if own.status == :reserved {
+    fail error.conflict("This item is in a live proposal.", code: "reserved")
+  }
+
+  own
+}
+
+// Someone else's listing gets 404.
+fn find_unclosed(member: SignedIn<Text>, edit tx: Tx, id: Int) -> OwnListing {
   own = error.found(tx.find<OwnListing>(access.own_listings(member), id))
   match own.status {
-    :open | :paused => own
-    :reserved => fail error.conflict("This item is in a live proposal.", code: "reserved")
+    :open | :paused | :reserved => own
     :swapped | :withdrawn => fail error.conflict("This listing is closed.", code: "closed")
   }
 }

@@ -1292,6 +1292,129 @@ test "a retried correction doesn't undo a later one" {
   })
 }
 
+// Ada's phone is listing 1, and Bayo's laptop has these terms.
+fn propose_phone(value: Int, terms: Str) -> (TestClient, TestClient) {
+  (ada, bayo) = (join("ada"), join("bayo"))
+  _ = list_with(ada, "phone", "laptop", `"value":` + "{value}")
+  _ = list_with(bayo, "laptop", "phone", terms)
+  run_round()
+  expect proposals() == ["1 2 pending"]
+  (ada, bayo)
+}
+
+test "a proposal goes on as it was, if its receiver takes the corrected item" {
+  (before, after, terms) = each(
+    (10_000, 100_000, `"min_value":null`),
+    (100_000, 1, `"min_value":null`),
+    (100_000, 80_000, `"min_value":80000`),
+    (100_000, 1, `"min_value":80000,"picks":[1]`),
+  )
+
+  without_rounds(() => {
+    (ada, bayo) = propose_phone(before, terms)
+    deadline = act(bayo, "accept").text_at("deadline")
+    wait(1m)
+    reply = correct(ada, 1, after)
+    expect reply.status() == 200 and reply.text_at("status") == "reserved"
+
+    seen = bayo.get("/proposals/1")
+    expect seen.text_at("status") == "pending" and seen.text_at("deadline") == deadline
+    expect seen.text_at("you_give.answer") == "accepted"
+      and seen.int_at("you_receive.value") == after
+    expect act(ada, "accept").text_at("status") == "agreed"
+  })
+}
+
+// Chidi receives the phone. Ada's minimum and Bayo's are higher, but aren't about that.
+test "a value that its receiver wouldn't take refuses a pending proposal, in its owner's name" {
+  without_rounds(() => {
+    (ada, bayo, chidi) = (join("ada"), join("bayo"), join("chidi"))
+    _ = list_with(ada, "phone", "bicycle", `"value":900,"min_value":900`)
+    _ = list_with(bayo, "bicycle", "generator", `"value":900,"min_value":900`)
+    _ = list_with(chidi, "generator", "phone", `"value":900,"min_value":500`)
+    run_round()
+    all_act([bayo, chidi], "accept", 1)
+    expect correct(chidi, 1, 499).status() == 404
+    expect correct(ada, 1, 500).text_at("status") == "reserved"
+
+    reply = correct(ada, 1, 499)
+    expect reply.int_at("value") == 499 and reply.text_at("status") == "open"
+    expect column("select answer from leg order by position") == ["refused", "accepted", "accepted"]
+    expect conflict_in(act(ada, "accept")) == "not_pending"
+
+    expect correct(ada, 1, 900).status() == 200
+    run_round()
+    expect proposals() == ["1 2 3 refused"] and listing_statuses() == "open open open"
+  })
+}
+
+test "once a swap is agreed, a value can be raised but not lowered, whatever its receiver's terms" {
+  terms = each(`"min_value":0`, `"min_value":80000`, `"min_value":80000,"picks":[1]`)
+  status = each("agreed", "disputed")
+  without_rounds(() => {
+    (ada, bayo) = propose_phone(100_000, terms)
+    all_act([ada, bayo], "accept", 1)
+    if status == "disputed" { expect report(bayo, "No show").status() == 200 }
+    before = bayo.get("/proposals/1").body
+    for value in [99_999, 79_999] { expect conflict_in(correct(ada, 1, value)) == "reserved" }
+    expect bayo.get("/proposals/1").body == before
+
+    for value in [100_000, 100_001] { expect correct(ada, 1, value).int_at("value") == value }
+    expect bayo.get("/proposals/1").body == before.replace(`"value":100000`, `"value":100001`)
+  })
+}
+
+test "a decision doesn't take effect on a value that the moderator never saw" {
+  without_rounds(() => {
+    (ada, bayo) = propose_phone(10_000, `"min_value":0`)
+    owner = log_in("owner")
+    all_act([ada, bayo], "accept", 1)
+    expect report(bayo, "No show").status() == 200
+    version = read_version(owner)
+    expect correct(ada, 1, 100_000).status() == 200
+    expect conflict_in(decide_on(version, owner, "cancel", [1])) == "dispute_changed"
+
+    seen = owner.get("/disputes/1")
+    expect seen.int_at("ring.0.item.value") == 100_000
+    expect correct(ada, 1, 100_000).status() == 200 and correct(ada, 1, 1).status() == 409
+    expect decide_on(seen.int_at("version"), owner, "cancel", [1]).status() == 200
+    expect conflict_in(correct(ada, 1, 100_000)) == "closed"
+  })
+}
+
+test "when a value that's too low races the last acceptance, just one of them wins" {
+  without_rounds(() => {
+    (ada, bayo) = propose_phone(100_000, `"min_value":80000`)
+    all_act([ada], "accept", 1)
+    (correction, acceptance) =
+      simulate(only: [], () => tasks.all(() => correct(ada, 1, 79_999), () => act(bayo, "accept")))
+
+    value = bayo.get("/proposals/1").int_at("you_receive.value")
+    if correction.status() == 200 {
+      expect conflict_in(acceptance) == "not_pending"
+      expect proposals() == ["1 2 refused"] and value == 79_999
+    } else {
+      expect conflict_in(correction) == "reserved"
+      expect proposals() == ["1 2 agreed"] and value == 100_000
+    }
+  })
+}
+
+test "when a value that's too low races its proposal, the item ends up free" {
+  without_rounds(() => {
+    ada = join("ada")
+    _ = list_with(ada, "phone", "laptop", `"value":100000`)
+    _ = list_with(join("bayo"), "laptop", "phone", `"min_value":80000`)
+    with db.Pool = db.new_pool(), Db = test_db.of_scene() {
+      (is_proposed, reply) =
+        simulate(only: [], () => tasks.all(() => propose([1, 2]), () => correct(ada, 1, 79_999)))
+
+      expect reply.status() == 200 and listing_statuses() == "open open"
+      expect proposals().join("") == if is_proposed { "1 2 refused" } else { "" }
+    }
+  })
+}
+
 // ## A model of one ring, written from README.md and NOTES.md
 // It says exactly which requests succeed, so it also notices a rule that refuses too much.
 
@@ -1648,6 +1771,7 @@ test "no reply to anyone else depends on a minimum, a pick, or whether a refusal
     expect report(ada, "No show").status() == 200
     all_act([ada, bayo], "accept", 3)
     all_act([bayo], "received", 3)
+    for value in [800, 600] { _ = correct(bayo, 3, value) }
     manage_a_listing(bayo, chidi)
   })
 }
@@ -1792,11 +1916,40 @@ fn set_up_customer(name: Str) -> Customer {
   Customer { people: [member], staff: [owner], staff_only: ["/disputes/*", "/moderators/*"] }
 }
 
+// The access test also needs to see a request that works for a pass, and for each list of ids.
+fn set_up_with_lists(name: Str) -> Customer {
+  customer = set_up_customer(name)
+  (member, partner) = (customer.people[0], log_in("{name}-partner"))
+  theirs = ids_in(partner.get("/my/listings"))
+  named = `"picks":` + "{theirs[..2]}" + `,"passes":` + "{theirs[2..]}"
+  phone = list_with(member, "phone", "fan", named).int_at("id")
+  expect set_terms(member, phone, `"wants":["fan"],` + named).status() == 200
+  all_act([member], "pass", propose_with(phone, [partner]))
+
+  settled = propose_with(phone, [partner])
+  fan = ids_in(partner.get("/my/listings"))[0]
+  all_act([member, partner], "accept", settled)
+  expect report(member, "{name} was late", settled).status() == 200
+  expect decide(log_in("owner"), "proceed", [phone, fan], settled).status() == 200
+  customer
+}
+
+// Otherwise the access test takes a proposal's id for that of the listing with the same number.
+fn with_distinct_ids(scene: fn()) {
+  without_rounds(() => {
+    with db.Pool = db.new_pool(), Db = test_db.of_scene() {
+      _ = db.transaction(tx => tx.execute_one<Int>("select setval('proposal_id_seq', 1000)"))
+    }
+
+    scene()
+  })
+}
+
 // This finds each route by itself, including any that's added later. It has no rounds, since those
 // would rightly put the two customers in rings together.
 test "each route keeps members apart" {
   set_time_limit(10m)
-  access_test.run(without_rounds, set_up_customer, [
+  access_test.run(with_distinct_ids, set_up_with_lists, [
     :shared("/catalog"),
     :shared_reply("GET /listings"),
     :shared_input("GET /listings/:id", "id"),

@@ -134,6 +134,8 @@ fn to_error(rejection: Rejection) -> error.Error {
     :unknown_item => error.bad_request("That item isn't in this ring.", code: "unknown_item")
     :nothing_to_cancel =>
       error.conflict("Every item has been handed over.", code: "nothing_to_cancel")
+    :lowered_after_agreement =>
+      error.conflict("A value can't be lowered once the swap is agreed.", code: "reserved")
   }
 }
 
@@ -155,6 +157,32 @@ pub fn refuse_for_listing(member: SignedIn<Text>, edit tx: Tx, listing_id: Int) 
     else return
 
   _ = change(edit tx, id, (proposal, _) => proposal.refuse(member.id))
+}
+
+data LiveLeg is Row { proposal_id: Int, receiver_id: Text }
+
+// Tells an item's live proposal, if it has one, that its value is about to change.
+pub fn prepare_for_value(member: SignedIn<Text>, edit tx: Tx, listing_id: Int, value: Int) {
+  leg = tx.one<LiveLeg>("""
+    select proposal_id, receiver_id from {access.all_legs()}
+    where listing_id = {listing_id} and is_live and giver_id = {member.id}
+    """)
+    else return
+
+  item = listing_given_by(edit tx, leg.proposal_id, member.id)
+  receiver = listing_given_by(edit tx, leg.proposal_id, leg.receiver_id)
+  _ = change(
+    edit tx,
+    leg.proposal_id,
+    (proposal, _) => proposal.correct_value(item, value, receiver),
+  )
+}
+
+fn listing_given_by(edit tx: Tx, proposal_id: Int, giver_id: Str) -> Listing {
+  row.required(tx.one<Listing>("""
+    select {listing.columns} from {access.all_legs()} join {access.all_listings()} on listing.id = leg.listing_id
+    where leg.proposal_id = {proposal_id} and leg.giver_id = {giver_id}
+    """))
 }
 
 // Returns a proposal's legs in the ring's order. The caller has to check who may see them.
