@@ -1419,6 +1419,7 @@ test "when a value that's too low races its proposal, the item ends up free" {
 // It says exactly which requests succeed, so it also notices a rule that refuses too much.
 
 type Member = ada | bayo | chidi
+type SmallValue = Int where 1 <= it <= 4
 
 type Action =
   | accept(Member)
@@ -1428,17 +1429,20 @@ type Action =
   | report(Member)
   | withdraw(Member)
   | resume(Member)
+  | correct(member: Member, value: SmallValue)
   | decide(is_canceled: Bool, moved: [Bool; 3])
   | miss_deadline
 
 type Actions = List<Action> where it.size <= 8
 
 // The arrays are in the order of the members, and `moved` is about the item that each one gives.
+// Ada, who receives Bayo's item, has a minimum of 2.
 type Model {
   status: Text = "pending",
   answers: [Text; 3] = ["waiting", "waiting", "waiting"],
   moved: [Bool; 3] = [false, false, false],
   listings: [Text; 3] = ["reserved", "reserved", "reserved"],
+  values: [Int; 3] = [0, 3, 0],
 }
 
 fn Model.is_under_way(self) -> Bool { @status == "agreed" or @status == "disputed" }
@@ -1478,6 +1482,12 @@ fn Model.apply(edit self, action: Action) -> Text {
       return @set_listing(member, "withdrawn")
     }
     :resume(member) => return @set_listing(member, "open")
+    :correct(member, value) => {
+      if @listings[Int(member)] is "swapped" | "withdrawn" { return "closed" }
+      if @is_under_way() and value < @values[Int(member)] { return "reserved" }
+      if member == :bayo and value < 2 { _ = @apply(:refuse(member)) }
+      @values[Int(member)] = value
+    }
     :decide(is_canceled, moved) => {
       if @status != "disputed" { return "not_disputed" }
       if is_canceled and not moved.has(false) { return "nothing_to_cancel" }
@@ -1518,6 +1528,7 @@ fn perform(action: Action) -> Text {
     :report(member) => report(log_in(member.name), "No show")
     :withdraw(member) => log_in(member.name).delete("/listings/{Int(member) + 1}")
     :resume(member) => log_in(member.name).post("/listings/{Int(member) + 1}/resume", "")
+    :correct(member, value) => correct(log_in(member.name), Int(member) + 1, value)
     :decide(is_canceled, moved) => {
       ids = [1, 2, 3].filter(id => moved[id - 1])
       decide(log_in("owner"), if is_canceled { "cancel" } else { "proceed" }, ids)
@@ -1533,12 +1544,20 @@ fn perform(action: Action) -> Text {
 
 fn expect_like_model(actions: [Action]) {
   with_server(() => {
-    _ = propose_triangle()
+    (ada, bayo, _) = list_triangle()
+    terms = `{"wants":["bicycle"],"cities":["lagos","kano"],"min_value":2}`
+    expect ada.put("/listings/1/terms", terms).status() == 200
+      and correct(bayo, 2, 3).status() == 200
+    wait_for_round()
+    expect proposals() == ["1 2 3 pending"]
+
     var model = Model {}
     for action in actions {
       expect perform(action) == model.apply(action)
       expect proposals() == ["1 2 3 {model.status}"]
       expect listing_statuses() == model.listings.join(" ")
+      expect column("select coalesce(value, 0) from listing order by id")
+        == model.values.map(value => "{value}")
 
       seen = log_in("ada").get("/proposals/1")
       expect seen.contains("Call about") == model.is_under_way()
@@ -1598,6 +1617,9 @@ test "a member's action gets the model's answer in every status" {
     :report(:ada),
     :withdraw(:ada),
     :resume(:ada),
+    :correct(member: :bayo, value: 1),
+    :correct(member: :bayo, value: 2),
+    :correct(member: :ada, value: 4),
   )
   expect_like_model(way + [action])
 }
@@ -1621,6 +1643,8 @@ const dispute_events: List<Action> = [
   :receive(:bayo),
   :report(:ada),
   :report(:chidi),
+  :correct(member: :ada, value: 2),
+  :correct(member: :ada, value: 3),
   :decide(is_canceled: false, moved: [false, false, false]),
   :decide(is_canceled: false, moved: [false, true, true]),
   :miss_deadline,

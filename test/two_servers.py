@@ -1,7 +1,7 @@
 #!/usr/bin/env python3
 """Runs two copies of the built server on one database: first the spec's ring from end to end, then
 listings that are made to be hard to search, and last a market of 100,000 listings whose members
-answer while the rounds go on."""
+answer and correct their values while the rounds go on."""
 import json
 import os
 import random
@@ -109,6 +109,8 @@ def list_the_largest_item(catalog):
         added = ok(0, "POST", "/listings", token, listing)
     terms = {name: listing[name] for name in ["wants", "cities", "min_value", "picks", "passes"]}
     assert ok(1, "PUT", f"/listings/{added['id']}/terms", token, terms) == added
+    for value in [1, 10**9]:
+        assert ok(0, "PUT", f"/listings/{added['id']}/value", token, {"value": value}) == {**added, "value": value}
     assert len(ok(1, "GET", "/my/listings", token)["items"]) == 100
     assert len(ok(1, "GET", "/listings?city=zaria&min_value=1000000000")["items"]) == 100
 
@@ -135,6 +137,8 @@ def trade_in_a_large_market(catalog):
             for proposal in ok(i, "GET", "/proposals?status=pending&limit=10", tokens[i])["items"]:
                 action = ["refuse", "pass"][i % 2] if (proposal["id"] + i) % 3 == 0 else "accept"
                 began = time.monotonic()
+                item = ok(i, "GET", f"/proposals/{proposal['id']}", tokens[i])["you_give"]["listing_id"]
+                ok(i, "PUT", f"/listings/{item}/value", tokens[i], {"value": proposal["id"]})
                 status, body = call(i, "POST", f"/proposals/{proposal['id']}/{action}", tokens[i])
                 assert status == 200 or json.loads(body).get("code") == "not_pending", (status, body)
                 slowest = max(slowest, time.monotonic() - began)
@@ -142,7 +146,7 @@ def trade_in_a_large_market(catalog):
 
     wait_until("500 rings were proposed", lambda: int(sql("select count(*) from proposal")) > 500)
     with ThreadPoolExecutor(20) as pool:
-        print(f"the slowest answer took {max(pool.map(answer, range(20))):.2f} s")
+        print(f"the slowest correction and answer took {max(pool.map(answer, range(20))):.2f} s")
 
     for _ in range(2):
         wait_for_round()
