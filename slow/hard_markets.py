@@ -120,6 +120,7 @@ def main():
     with server():
         wait_until("a search was saved", lambda: sql("select count(*) from backlog") == "1")
 
+    sql("update listing set value = id where status = 'open'")  # As if every owner corrected theirs.
     load([("dayo", 34, [35], [0]), ("efe", 35, [34], [0])], catalog)
     with server():
         wait_until("a new swap was proposed", lambda: "2" in ring_sizes())
