@@ -4,6 +4,7 @@
 - What should lowering the value of an item in a live proposal do? The ticket on corrections says that a proposal shouldn't by itself stand in the way, but a value below its receiver's minimum would break rule 1. Refusing just those values would let the owner work out that minimum in 30 requests, at no cost, against rule 14. So for now:
   - While it's pending, every correction is made, and one that the receiver's listing wouldn't take refuses the proposal in the owner's name. That tells the owner that the value was too low, so by going down in small steps they can find the minimum, but they lose the ring.
   - Once it's agreed or disputed, nobody can back out alone, so any lower value gets 409 `reserved`, whatever the receiver's terms.
+- Should corrections during a dispute be limited, as reports are? Each one changes the `version` (rule 10), so a member who keeps raising their value can keep a moderator's decision from taking effect. The ticket gives no limit, so there's none for now.
 
 ## What must always hold
 1. In a ring I give exactly one item and receive exactly one, and it's one that my listing takes. It takes an item that isn't in its `passes`, and that's either in its `picks`, or of a category in its `wants` and worth at least its `min_value`.

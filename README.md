@@ -49,6 +49,7 @@ Bodies are JSON. A list comes in pages of up to 100 `items`: pass `limit`, and t
 | | `POST /listings` | Takes `title`, `category`, `wants`, `cities`, `contact`, and optionally `description`, `value`, `min_value`, `picks` and `passes` |
 | | `GET /my/listings` | Each is `open`, `paused`, `reserved`, `swapped` or `withdrawn` |
 | | `PUT /listings/:id/terms` | Replaces its `wants` and `cities`, and any of `min_value`, `picks` and `passes` that are sent |
+| | `PUT /listings/:id/value` | Corrects its `value`, or gives it one |
 | | `POST /listings/:id/pause`, `…/resume` | Takes it out of matching, or puts it back |
 | | `DELETE /listings/:id` | Withdraws it |
 | | `GET /proposals` | Your proposals, newest first. Filter by `status` |
@@ -58,18 +59,20 @@ Bodies are JSON. A list comes in pages of up to 100 `items`: pass `limit`, and t
 | | `POST /proposals/:id/received` | Confirms that you have your item |
 | | `POST /proposals/:id/report` | Reports a failed handover, with a `message` |
 | | `GET /proposals/:id/notes` | Your reports, and the moderators' decisions. Each `id` is its place in your own list |
-| Moderators | `GET /disputes`, `GET /disputes/:id` | Those that are waiting, and one's items, contacts, notes and `version`. That rises with each newly confirmed item, report and decision, and members never see it |
+| Moderators | `GET /disputes`, `GET /disputes/:id` | Those that are waiting, and one's items, contacts, notes and `version`. That rises with each newly confirmed item, corrected value, report and decision, and members never see it |
 | | `POST /disputes/:id/decision` | Takes the `version` that was read, an `outcome` (`proceed` or `cancel`), a `message`, and `handed_over`, the ids of all the listings whose items are with their receivers. Any version but the current one gets 409 `dispute_changed` |
 | The admin | `PUT /moderators/:id`, `DELETE /moderators/:id` | Appoints or dismisses a member |
 
-A `value` is the owner's estimate in whole naira, from 1 to 1,000,000,000. It can't be changed, and is shown wherever the title is. An item without one counts as 0.
+A `value` is the owner's estimate in whole naira, from 1 to 1,000,000,000. It's shown wherever the title is. An item without one counts as 0.
+
+Its owner can correct it until the listing is swapped or withdrawn, and the listing keeps its age, its terms, and other members' picks and passes of it. A pending proposal goes on as it was, unless the item's receiver wouldn't take it at the new value, and then the correction refuses the proposal. While a swap is agreed or disputed, a value can only go up, and a lower one gets 409 `reserved`.
 
 A listing takes an item that isn't in its `passes`, and that's either in its `picks`, or of a category in its `wants` and worth at least its `min_value`. It needs a want or a pick, and may have 50 picks and 100 passes. Each of those is the id of another member's listing, or the request gets 400 `unknown_listing`. Only a listing's owner is shown its minimum, picks and passes.
 
 | A proposal is | When | Its items are |
 |-|-|-|
 | `pending` | It's waiting for answers | Reserved |
-| `refused` | Anyone refused | Open |
+| `refused` | Anyone refused, withdrew their item, or corrected it to a value that its receiver wouldn't take | Open |
 | `expired` | The deadline for answers passed | Open, or paused if their owner didn't answer |
 | `agreed` | Everyone accepted, or a moderator said to proceed | Reserved |
 | `disputed` | Someone reported a failure, or the handovers are overdue | Reserved |
@@ -94,7 +97,7 @@ Members can make listings very costly to search, so a round's work is limited. I
 - Every round searches the whole market. For each size of ring it has 100 million steps, and gains 1,000 as it comes to each open listing. One try at a listing may take an eighth of what's left, or 1,000 if that's more.
 - If a listing needs more, it waits. So does each worse ring with an item whose category and city that listing's ring might use, and so on from those. All other rings are proposed in that round.
 - The round then spends another 300 million steps on the rings that wait, best first. If those don't finish the search, it saves its place and logs `the search will go on next round`. Each later round goes on from there, on any server and across restarts, and always gets further.
-- A saved search keeps to the listings that it began with, and drops any that it finds closed, paused, reserved or changed. So it always ends, and its rings are the best among those listings. There's one at a time, and it's dropped if a round searches the whole market in full.
+- A saved search keeps to the listings that it began with, and drops any that it finds closed, paused, reserved or with new terms. A corrected item stays in it, unless it has come to meet the minimum of one of them that wants its category. So it always ends, and its rings are the best among those listings. There's one at a time, and it's dropped if a round searches the whole market in full.
 - A check for listings that are in no ring is finished once it has begun, so it can overrun those counts. A round also has 10 minutes of CPU, after which it fails and is tried again. With 100,000 listings, the hardest rounds that were tried took about a minute.
 
 So a ring waits at most until the saved search that's under way has ended, and then one more. There's no fixed limit on how many rounds that takes. The hardest market that was tried, 100,000 listings of about 40 cities each that were all made to mislead, took 4, or 8 if one of them also had a pass.
@@ -106,6 +109,7 @@ So a ring waits at most until the saved search that's under way has ended, and t
 - A proposal is always one ring of two or more people, and its handovers never change. One that has ended never changes at all. The values read from a stored one are taken unchanged if they're a ring whose status fits its answers, handovers and deadline, and are rejected otherwise.
 - A pending proposal is agreed exactly when its last member accepts before the deadline, and nobody's answer changes anyone else's.
 - Anyone in a pending proposal can refuse it, and that makes every item open.
+- Correcting a value never leaves anyone in a live proposal for an item that has fallen below their minimum, unless they picked it. A pending proposal is unchanged if the receiver still takes the item, and is otherwise refused in its owner's name. An owner's correction is rejected exactly when it lowers a value in an agreed or disputed swap, whatever the receiver's terms, and any other there changes only the version, which rises.
 - A member can only confirm the item that they receive, and a swap is only completed when every item is marked as handed over.
 - A moderator's decision succeeds exactly when the swap is in dispute, they aren't in it, they give its current version, the items that they name are, and they aren't canceling a swap in which every item has moved. Letting an unfinished swap go on gives it a new deadline.
 - Once a swap is agreed, every change to it and every report raises its version, and nothing lowers it. A repeated confirmation leaves it alone.
@@ -119,19 +123,21 @@ The proofs stop at plain values. They say nothing of SQL, the search, or other r
 - An item is in at most one live proposal, and is reserved exactly while it's in one. No ring is proposed twice, and no proposal is deleted.
 - A proposal's handovers go around its ring, with everyone giving once and receiving once, and they never change.
 - As a ring is saved, each giver owns their item, its receiver's listing takes it, and both accept the city. A listing's terms then can't change until the proposal ends. Rings that were saved before this check was added weren't checked again.
+- An item in a live proposal can't be given a value below its receiver's minimum, unless they picked it.
 - A proposal is only agreed with everyone's acceptance, and before its deadline, which can't be put off. One that anyone has refused isn't live.
 - Items only move in a swap that was agreed, and an item is swapped exactly when a proposal has ended with it handed over.
-- An ended proposal stays ended, and a swapped or withdrawn listing stays closed. A listing's owner, title, description, category, value, contact details and age never change.
+- An ended proposal stays ended, and a swapped or withdrawn listing stays closed. A listing's owner, title, description, category, contact details and age never change. Its value is never removed, or changed once it has closed.
 
 The database doesn't know who asked for a write, or whether a freed item should be open or paused.
 
 **Only tested:**
 - The search finds a ring whenever there is one, shortest and oldest first. It's compared with a slow model on 7,500 small random markets, half of them with minimums, picks and passes, and on three large ones. In 1,500 of them it has very few steps: it still only picks the model's rings, and in the 300 that go on for more rounds, it gets them all. Each ring that it finds goes through the proved plan before it's saved.
 - Listings that are made to be hard to search don't stop a round, or cost other people their ring. Two each from 44 members, among 100,000 others, add about a second to a round and change none of its rings. That's about 10 seconds once anyone has a minimum, a pick or a pass. Ways back through a crowd that are spoiled by a pass or a minimum don't delay a ring either.
-- slow/hard_markets.py, which the gate doesn't run, gives the built server the market with those 44 members and the hardest one, and restarts it during a saved search. It also runs the two markets in the table above.
+- slow/hard_markets.py, which the gate doesn't run, gives the built server the market with those 44 members and the hardest one, and restarts it and changes every value during a saved search. It also runs the two markets in the table above.
 - A pass adds the right item to the right listing, and a ring is checked against the terms as they are when it's saved.
+- Only its owner can correct a value, browsing and matching then go by the new one, and the item keeps its age. A saved search doesn't offer a ring whose own listings a correction has given a shorter one.
 - Valid requests are accepted and saved. The server is compared with a model of one ring's life, on generated actions.
 - The version that a moderator is shown goes with the items and notes that they're shown. After drawn events, a decision on any reading that's out of date has to change nothing.
-- No route's reply depends on contact details that the caller may not see, on another member's minimum, picks or passes, apart from the rings that those lead to, or on another member's report, apart from the status `disputed` that the first report brings. Each of three scenes is played with and without its secret, and a moderator who is in the rings tries every route. How long a reply takes isn't compared.
+- No route's reply depends on contact details that the caller may not see, on another member's minimum, picks or passes, apart from the rings that those lead to or that they end after a correction (see the open question in NOTES.md), or on another member's report, apart from the status `disputed` that the first report brings. Each of three scenes is played with and without its secret, and a moderator who is in the rings tries every route. How long a reply takes isn't compared.
 - Who may see and change what, deadlines as time passes, crashes during a round, and members acting at once.
 - Two built servers on one database with 100,000 open listings. A round there takes about 2 seconds, and 3 or 4 ms more for each ring that it saves, of which the database's checks are about half. A server takes about 100 MB, or 550 MB if each listing has 50 picks and 100 passes.
