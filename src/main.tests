@@ -1382,12 +1382,22 @@ test "a decision doesn't take effect on a value that the moderator never saw" {
   })
 }
 
+// A correction has more to read, so it only wins with a head start.
 test "when a value that's too low races the last acceptance, just one of them wins" {
+  head_start = each(0ms, 2ms, 50ms)
   without_rounds(() => {
     (ada, bayo) = propose_phone(100_000, `"min_value":80000`)
     all_act([ada], "accept", 1)
-    (correction, acceptance) =
-      simulate(only: [], () => tasks.all(() => correct(ada, 1, 79_999), () => act(bayo, "accept")))
+    (correction, acceptance) = simulate(
+      only: [],
+      () => tasks.all(
+        () => correct(ada, 1, 79_999),
+        () => {
+          wait(head_start)
+          act(bayo, "accept")
+        },
+      ),
+    )
 
     value = bayo.get("/proposals/1").int_at("you_receive.value")
     if correction.status() == 200 {
