@@ -105,19 +105,23 @@ So a ring waits at most until the saved search that's under way has ended, and t
 ## What's proved, and what's tested
 
 **Proved,** of the rules that the server applies to a ring or a proposal:
-- In a ring's plan, everyone gives exactly one item and receives exactly one that their listing takes, in a city that both sides accept. So nobody gets an item that they passed on, or unless they picked it, one that's below their minimum or of a kind that they don't want. Every set of listings that fits those rules in its order gets a plan.
-- A proposal is always one ring of two or more people, and its handovers never change. One that has ended never changes at all. The values read from a stored one are taken unchanged if they're a ring whose status fits its answers, handovers and deadline, and are rejected otherwise.
+- In a ring, everyone gives exactly one item and receives exactly one that their listing takes, in a city that both sides accept. So nobody gets an item that they passed on. Unless they picked it, they don't get one that's below their minimum or of a kind that they don't want.
+- Any ring of two or more different members that meets those rules passes the server's check of them.
+- A proposal is always one ring, and who gives what to whom, and where, never changes. Once it has ended, nor do its status, its answers or which items moved.
+- A stored proposal is only acted on if it's a ring whose status fits its answers, handovers and deadline.
 - A pending proposal is agreed exactly when its last member accepts before the deadline, and nobody's answer changes anyone else's.
 - Anyone in a pending proposal can refuse it, and that makes every item open.
-- Correcting a value never leaves anyone in a live proposal for an item that has fallen below their minimum, unless they picked it. A pending proposal is unchanged if the receiver still takes the item, and is otherwise refused in its owner's name. An owner's correction is rejected exactly when it lowers a value in an agreed or disputed swap, whatever the receiver's terms, and any other there changes only the version, which rises.
+- Correcting a value never leaves anyone in a live proposal for an item that has fallen below their minimum, unless they picked it.
+- If the receiver's listing no longer takes a corrected item, its pending proposal is refused in the owner's name. Otherwise every acceptance stands, however far the value fell. So a swap can be agreed at a value that its receiver never saw.
+- In an agreed or disputed swap, a value can be raised but not lowered, whatever the receiver's terms. The swap keeps its status, deadline and confirmations.
 - A member can only confirm the item that they receive, and a swap is only completed when every item is marked as handed over.
-- A moderator's decision succeeds exactly when the swap is in dispute, they aren't in it, they give its current version, the items that they name are, and they aren't canceling a swap in which every item has moved. Letting an unfinished swap go on gives it a new deadline.
-- Once a swap is agreed, every change to it and every report raises its version, and nothing lowers it. A repeated confirmation leaves it alone.
-- When a proposal ends, an item that's marked as handed over is closed. Any other is open, or paused if the swap was canceled or it expired without its owner's answer.
-- In a member's view and a moderator's, each item has the title, description, category, value and meeting city that were loaded for it.
-- In a member's view of a ring, an item has its own listing's contact details exactly when the member is to meet its owner, and the swap is agreed or disputed. No part of that view depends on any other contact details.
+- A moderator can decide any dispute that they aren't in, if they give its current version and name only its items, but can't cancel it while saying that every item has moved. No other decision takes effect. Letting an unfinished swap go on gives it a new deadline.
+- While a swap is agreed or disputed, its version rises with every change to it, every report and every corrected value, and never falls. A repeated confirmation leaves it alone.
+- When a proposal ends, an item that's marked as handed over is swapped. Any other is open, or paused if the swap was canceled or it expired without its owner's answer.
+- Members and moderators are shown each item in a proposal with its own title, description, category, value and meeting city.
+- A proposal shows a member an item's contact details exactly when they're to meet its owner, and the swap is agreed or disputed. Nothing that it shows them depends on any other contact details.
 
-The proofs stop at plain values. They say nothing of SQL, the search, or other routes' replies. Loading and saving, passing the rules the right caller and time, the 48 hours and the 14 days, and which error a refusal gets are only tested.
+The proofs take it that these rules are given the right facts. Getting those is only tested: who is calling and whether they're a moderator, the time, each item's details, and which listing is to receive a corrected item. So are saving the outcome, the 48 hours and the 14 days, and which error a refusal gets. Nothing is proved of the SQL, the search, or other routes' replies.
 
 **Checked by the database at run time,** on each write, whoever sends it. These aren't proved, but src/database.tests has writes that each one refuses.
 - An item is in at most one live proposal, and is reserved exactly while it's in one. No ring is proposed twice, and no proposal is deleted.
@@ -135,7 +139,7 @@ The database doesn't know who asked for a write, or whether a freed item should 
 - Listings that are made to be hard to search don't stop a round, or cost other people their ring. Two each from 44 members, among 100,000 others, add about a second to a round and change none of its rings. That's about 10 seconds once anyone has a minimum, a pick or a pass. Ways back through a crowd that are spoiled by a pass or a minimum don't delay a ring either.
 - slow/hard_markets.py, which the gate doesn't run, gives the built server the market with those 44 members and the hardest one, and restarts it and changes every value during a saved search. It also runs the two markets in the table above.
 - A pass adds the right item to the right listing, and a ring is checked against the terms as they are when it's saved.
-- Only its owner can correct a value, browsing and matching then go by the new one, and the item keeps its age. A saved search doesn't offer a ring whose own listings a correction has given a shorter one.
+- Only its owner can correct a value, browsing and matching then go by the new one, and the item keeps its age. But it can lose its place in a saved search, and so its ring, to a younger item (see REVIEWS.md). A saved search doesn't offer a ring whose own listings a correction has given a shorter one.
 - Valid requests are accepted and saved. The server is compared with a model of one ring's life, on generated actions.
 - The version that a moderator is shown goes with the items and notes that they're shown. After drawn events, a decision on any reading that's out of date has to change nothing.
 - No route's reply depends on contact details that the caller may not see, on another member's minimum, picks or passes, apart from the rings that those lead to or that they end after a correction (see the open question in NOTES.md), or on another member's report, apart from the status `disputed` that the first report brings. Each of three scenes is played with and without its secret, and a moderator who is in the rings tries every route. How long a reply takes isn't compared.
