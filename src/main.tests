@@ -1302,6 +1302,50 @@ fn propose_phone(value: Int, terms: Str) -> (TestClient, TestClient) {
   (ada, bayo)
 }
 
+test "while a proposal is pending, a value can be raised but not lowered, whatever its receiver's terms" {
+  terms = each(`"min_value":80000`, `"min_value":0`, `"min_value":80000,"picks":[1]`)
+  has_accepted = each(true, false)
+  without_rounds(() => {
+    (ada, bayo) = propose_phone(100_000, terms)
+    if has_accepted { all_act([bayo], "accept", 1) }
+    before = bayo.get("/proposals/1").body
+    wait(1m)
+    refusal = correct(ada, 1, 99_999)
+    expect conflict_in(refusal) == "reserved"
+    for value in [80_000, 79_999, 1] { expect correct(ada, 1, value).body == refusal.body }
+    expect bayo.get("/proposals/1").body == before
+
+    for value in [100_000, 120_000] {
+      reply = correct(ada, 1, value)
+      expect reply.int_at("value") == value and reply.text_at("status") == "reserved"
+    }
+
+    expect conflict_in(correct(ada, 1, 100_000)) == "reserved"
+    expect bayo.get("/proposals/1").body == before.replace(`"value":100000`, `"value":120000`)
+    expect act(ada, "refuse").status() == 200 and correct(ada, 1, 1_000).text_at("status") == "open"
+  })
+}
+
+test "a correction can't change an agreed swap, or keep its dispute from being decided" {
+  without_rounds(() => {
+    (ada, bayo) = propose_phone(100_000, `"min_value":80000`)
+    all_act([ada, bayo], "accept", 1)
+    for reply in [correct(ada, 1, 100_001), correct(ada, 1, 99_999), correct(bayo, 2, 50_000)] {
+      expect conflict_in(reply) == "reserved"
+    }
+
+    expect correct(ada, 1, 100_000).status() == 200 and correct(ada, 1, 0).status() == 400
+    expect correct(bayo, 1, 1).status() == 404
+
+    expect report(bayo, "No show").status() == 200
+    owner = log_in("owner")
+    version = read_version(owner)
+    expect conflict_in(correct(ada, 1, 100_001)) == "reserved"
+    expect decide_on(version, owner, "cancel", []).status() == 200
+    expect correct(ada, 1, 1_000).text_at("status") == "paused"
+  })
+}
+
 test "a proposal goes on as it was, if its receiver takes the corrected item" {
   (before, after, terms) = each(
     (10_000, 100_000, `"min_value":null`),
