@@ -1538,8 +1538,8 @@ fn Model.apply(edit self, action: Action) -> Text {
     :resume(member) => return @set_listing(member, "open")
     :correct(member, value) => {
       if @listings[Int(member)] is "swapped" | "withdrawn" { return "closed" }
-      if @is_under_way() and value < @values[Int(member)] { return "reserved" }
-      if member == :bayo and value < 2 { _ = @apply(:refuse(member)) }
+      if @status == "pending" and value < @values[Int(member)] { return "reserved" }
+      if @is_under_way() and value != @values[Int(member)] { return "reserved" }
       @values[Int(member)] = value
     }
     :decide(is_canceled, moved) => {
@@ -1673,6 +1673,7 @@ test "a member's action gets the model's answer in every status" {
     :resume(:ada),
     :correct(member: :bayo, value: 1),
     :correct(member: :bayo, value: 2),
+    :correct(member: :bayo, value: 3),
     :correct(member: :ada, value: 4),
   )
   expect_like_model(way + [action])
@@ -1847,11 +1848,45 @@ test "no reply to anyone else depends on a minimum, a pick, or whether a refusal
     all_act([ada, chidi], "accept", 1)
     expect report(ada, "No show").status() == 200 and decide(bayo, "proceed", []).status() == 200
     expect report(ada, "No show").status() == 200
+
+    // Bayo tries values on both sides of her minimum, before and after they agree.
+    for value in [800, 600, 1_000] { _ = correct(bayo, 3, value) }
     all_act([ada, bayo], "accept", 3)
     all_act([bayo], "received", 3)
-    for value in [800, 600] { _ = correct(bayo, 3, value) }
+    for value in [800, 600, 1_100] { _ = correct(bayo, 3, value) }
     manage_a_listing(bayo, chidi)
   })
+}
+
+// Returns the replies to drawn corrections of Ada's phone, and what she then sees, at each stage of
+// her swap with Bayo.
+fn replies_to_corrections(seed: u64, his_terms: Str) -> List<Text> {
+  var rng = random.new(seed), replies = List<Text>()
+  without_rounds(() => {
+    (ada, bayo) = (join("ada"), join("bayo"))
+    for _ in 0..2 { _ = list_with(ada, "phone", "laptop", `"value":5`) }
+    _ = list_with(bayo, "laptop", "phone", his_terms)
+    run_round()
+    cancel = Action.decide(is_canceled: true, moved: [false, false, false])
+    for action in [Action.accept(:bayo), :accept(:ada), :report(:bayo), cancel, :resume(:ada)] {
+      for _ in 0..8 {
+        reply = correct(ada, [1, 1, 1, 2][rng.below(4)], 1 + rng.below(7))
+        replies.push("{reply.status()} {reply.body.cut_text(`"created_at"`).0}")
+        replies.push(ada.get("/proposals/1").json_at("ring"))
+      }
+
+      _ = perform(action)
+    }
+  })
+
+  replies
+}
+
+test "no reply to a correction depends on its receiver's minimum, picks or passes" {
+  set_time_limit(120s)
+  seed = u64(each(0..3))
+  terms = each(`"min_value":5`, `"min_value":3,"picks":[1]`, `"min_value":3,"passes":[2]`)
+  expect replies_to_corrections(seed, terms) == replies_to_corrections(seed, `"min_value":0`)
 }
 
 // ## The rules, whatever happens

@@ -360,6 +360,12 @@ pub fn Proposal.correct_value(edit self, item: Listing, value: Int, receiver: Li
     value >= receiver.min_value or receiver.picks.has(item.id)
   }
 
+  // Nobody is held to an item that has fallen in value, or to a swap that has changed since it was
+  // agreed. Nor does a correction end a proposal, or put a moderator's reading out of date.
+  claim if succeeds and (old @status).is_live { value >= item.value }
+  claim if succeeds and old @status is :agreed | :disputed { value == item.value }
+  claim self == old self
+
   if not @includes(item.member_id) { fail Rejection.not_in_ring }
   if @status.is_under_way() {
     if value < item.value { fail Rejection.lowered_after_agreement }
