@@ -1,11 +1,5 @@
 # Notes
 
-## Open questions about the spec
-- What should lowering the value of an item in a live proposal do? The ticket on corrections says that a proposal shouldn't by itself stand in the way, but a value below its receiver's minimum would break rule 1. Refusing just those values would let the owner work out that minimum in 30 requests, at no cost, against rule 14. So for now:
-  - While it's pending, every correction is made, and one that the receiver's listing wouldn't take refuses the proposal in the owner's name. That tells the owner that the value was too low, so by going down in small steps they can find the minimum, but they lose the ring.
-  - Once it's agreed or disputed, nobody can back out alone, so any lower value gets 409 `reserved`, whatever the receiver's terms.
-- Should corrections during a dispute be limited, as reports are? Each one changes the `version` (rule 10), so a member who keeps raising their value can keep a moderator's decision from taking effect. The ticket gives no limit, so there's none for now.
-
 ## What must always hold
 1. In a ring I give exactly one item and receive exactly one, and it's one that my listing takes. It takes an item that isn't in its `passes`, and that's either in its `picks`, or of a category in its `wants` and worth at least its `min_value`.
 2. I'm only asked to meet in a city that both I and the other person accept.
@@ -20,9 +14,10 @@
 11. Each item in a proposal is shown with its own title, description, category, value and meeting city.
 12. Listings that are in no ring never cost me mine. My ring may wait for a later round, but never for ever.
 13. I'm never offered an item that my listing's terms rule out. The terms that count are those at the moment when the proposal is made.
-14. Nobody else is shown my minimum, my picks or my passes, not even a moderator.
+14. Nobody else is shown my minimum, my picks or my passes, not even a moderator. No reply to a correction depends on them.
 15. Only I can change my item's value.
 16. Correcting a value never costs my listing its age.
+17. No item in my proposal falls in value while it's live, and no value changes while the swap is agreed or disputed.
 
 ## Other rules
 - The categories and cities are fixed lists, in src/catalog.stet.
@@ -31,8 +26,8 @@
 - A pick gets no priority, and still needs a city in common. Passing on a picked item leaves it in `picks`, and the pass wins.
 - An item with no value counts as 0. The filter `min_value` has the same range as the term.
 - A `value`, `min_value`, `picks` or `passes` that's null counts as left out.
-- An owner can raise, lower or add the value of an open, paused or reserved item, but can't remove it. A correction is refused in this order: 400, 404, `closed`, and last `reserved`. Sending the value that it already has changes nothing.
-- A proposal that outlasts a correction keeps its deadline and its answers. Every proposal shows the item's present value, even one that has ended.
+- A value can't be removed. Giving one to an item that has none counts as a raise. A correction is refused in this order: 400, 404, `closed`, and last `reserved`. Sending the value that it already has changes nothing.
+- Every proposal shows the item's present value, even one that has ended.
 - New terms are refused in this order: 400 for anything out of range, then 404, `reserved` or `closed`, 400 for no want and no pick, and last `unknown_listing`.
 - A pick or a pass stays, and counts toward its limit, after the listing that it names has closed.
 - A ring has at most 8 people by default.
@@ -50,7 +45,7 @@
 - When a ring breaks partway, a moderator decides, and the service only records what moved.
 - A dispute stays open until a moderator decides, even if every item is confirmed meanwhile. A completed swap can't be disputed.
 - A moderator's `handed_over` replaces what the members confirmed. `proceed` gives 14 more days, or completes the swap if every item has moved, and such a swap can't be canceled.
-- A dispute's `version` also changes when overdue handovers put the swap in dispute again, and when an item's value is corrected before the swap has ended. A decision's refusals come in this order: 400 for no `version`, then 404, 403 for their own ring, `not_disputed`, `dispute_changed`, and last those about its items.
+- A dispute's `version` also changes when overdue handovers put the swap in dispute again. A decision's refusals come in this order: 400 for no `version`, then 404, 403 for their own ring, `not_disputed`, `dispute_changed`, and last those about its items.
 - A moderator who is in a ring has only a member's rights there, so the admin's own dispute waits for another moderator.
 - A member's report is seen only by them and the moderators. The others see that the swap is disputed, but can't tell how many reports there are.
 - The service sends no messages, so a client asks `GET /proposals` for news.

@@ -59,20 +59,20 @@ Bodies are JSON. A list comes in pages of up to 100 `items`: pass `limit`, and t
 | | `POST /proposals/:id/received` | Confirms that you have your item |
 | | `POST /proposals/:id/report` | Reports a failed handover, with a `message` |
 | | `GET /proposals/:id/notes` | Your reports, and the moderators' decisions. Each `id` is its place in your own list |
-| Moderators | `GET /disputes`, `GET /disputes/:id` | Those that are waiting, and one's items, contacts, notes and `version`. That rises with each newly confirmed item, corrected value, report and decision, and members never see it |
+| Moderators | `GET /disputes`, `GET /disputes/:id` | Those that are waiting, and one's items, contacts, notes and `version`. That rises with each newly confirmed item, report and decision, and members never see it |
 | | `POST /disputes/:id/decision` | Takes the `version` that was read, an `outcome` (`proceed` or `cancel`), a `message`, and `handed_over`, the ids of all the listings whose items are with their receivers. Any version but the current one gets 409 `dispute_changed` |
 | The admin | `PUT /moderators/:id`, `DELETE /moderators/:id` | Appoints or dismisses a member |
 
 A `value` is the owner's estimate in whole naira, from 1 to 1,000,000,000. It's shown wherever the title is. An item without one counts as 0.
 
-Its owner can correct it until the listing is swapped or withdrawn, and the listing keeps its age, its terms, and other members' picks and passes of it. A pending proposal goes on as it was, unless the item's receiver wouldn't take it at the new value, and then the correction refuses the proposal. While a swap is agreed or disputed, a value can only go up, and a lower one gets 409 `reserved`.
+Its owner can correct it until the listing is swapped or withdrawn, and the listing keeps its age, its terms, and other members' picks and passes of it. While its proposal is pending, a value can only go up, and the proposal keeps its deadline and its answers. To lower it, refuse first. While the swap is agreed or disputed, it can't change at all. A correction that isn't allowed gets 409 `reserved`, and changes nothing.
 
 A listing takes an item that isn't in its `passes`, and that's either in its `picks`, or of a category in its `wants` and worth at least its `min_value`. It needs a want or a pick, and may have 50 picks and 100 passes. Each of those is the id of another member's listing, or the request gets 400 `unknown_listing`. Only a listing's owner is shown its minimum, picks and passes.
 
 | A proposal is | When | Its items are |
 |-|-|-|
 | `pending` | It's waiting for answers | Reserved |
-| `refused` | Anyone refused, withdrew their item, or corrected it to a value that its receiver wouldn't take | Open |
+| `refused` | Anyone refused, or withdrew their item | Open |
 | `expired` | The deadline for answers passed | Open, or paused if their owner didn't answer |
 | `agreed` | Everyone accepted, or a moderator said to proceed | Reserved |
 | `disputed` | Someone reported a failure, or the handovers are overdue | Reserved |
@@ -111,23 +111,21 @@ So a ring waits at most until the saved search that's under way has ended, and t
 - A stored proposal is only acted on if it's a ring whose status fits its answers, handovers and deadline.
 - A pending proposal is agreed exactly when its last member accepts before the deadline, and nobody's answer changes anyone else's.
 - Anyone in a pending proposal can refuse it, and that makes every item open.
-- Correcting a value never leaves anyone in a live proposal for an item that has fallen below their minimum, unless they picked it.
-- If the receiver's listing no longer takes a corrected item, its pending proposal is refused in the owner's name. Otherwise every acceptance stands, however far the value fell. So a swap can be agreed at a value that its receiver never saw.
-- In an agreed or disputed swap, a value can be raised but not lowered, whatever the receiver's terms. The swap keeps its status, deadline and confirmations.
+- While a proposal is pending, its items' values can be raised but not lowered. While it's agreed or disputed, they can't be changed. That rule can't change the proposal, and isn't told anyone's minimum, picks or passes.
 - A member can only confirm the item that they receive, and a swap is only completed when every item is marked as handed over.
 - A moderator can decide any dispute that they aren't in, if they give its current version and name only its items, but can't cancel it while saying that every item has moved. No other decision takes effect. Letting an unfinished swap go on gives it a new deadline.
-- While a swap is agreed or disputed, its version rises with every change to it, every report and every corrected value, and never falls. A repeated confirmation leaves it alone.
+- While a swap is agreed or disputed, its version rises with every change to it and every report, and never falls. A repeated confirmation leaves it alone.
 - When a proposal ends, an item that's marked as handed over is swapped. Any other is open, or paused if the swap was canceled or it expired without its owner's answer.
 - Members and moderators are shown each item in a proposal with its own title, description, category, value and meeting city.
 - A proposal shows a member an item's contact details exactly when they're to meet its owner, and the swap is agreed or disputed. Nothing that it shows them depends on any other contact details.
 
-The proofs take it that these rules are given the right facts. Getting those is only tested: who is calling and whether they're a moderator, the time, each item's details, and which listing is to receive a corrected item. So are saving the outcome, the 48 hours and the 14 days, and which error a refusal gets. Nothing is proved of the SQL, the search, or other routes' replies.
+The proofs take it that these rules are given the right facts. Getting those is only tested: who is calling and whether they're a moderator, the time, each item's details, and which proposal a corrected item is in. So are saving the outcome, the 48 hours and the 14 days, and which error a refusal gets. Nothing is proved of the SQL, the search, or other routes' replies.
 
 **Checked by the database at run time,** on each write, whoever sends it. These aren't proved, but src/database.tests has writes that each one refuses.
 - An item is in at most one live proposal, and is reserved exactly while it's in one. No ring is proposed twice, and no proposal is deleted.
 - A proposal's handovers go around its ring, with everyone giving once and receiving once, and they never change.
 - As a ring is saved, each giver owns their item, its receiver's listing takes it, and both accept the city. A listing's terms then can't change until the proposal ends. Rings that were saved before this check was added weren't checked again.
-- An item in a live proposal can't be given a value below its receiver's minimum, unless they picked it.
+- An item's value can't fall while it's in a live proposal, or change while that's agreed or disputed.
 - A proposal is only agreed with everyone's acceptance, and before its deadline, which can't be put off. One that anyone has refused isn't live.
 - Items only move in a swap that was agreed, and an item is swapped exactly when a proposal has ended with it handed over.
 - An ended proposal stays ended, and a swapped or withdrawn listing stays closed. A listing's owner, title, description, category, contact details and age never change. Its value is never removed, or changed once it has closed.
@@ -142,6 +140,6 @@ The database doesn't know who asked for a write, or whether a freed item should 
 - Only its owner can correct a value, browsing and matching then go by the new one, and the item keeps its age. But it can lose its place in a saved search, and so its ring, to a younger item (see REVIEWS.md). A saved search doesn't offer a ring whose own listings a correction has given a shorter one.
 - Valid requests are accepted and saved. The server is compared with a model of one ring's life, on generated actions.
 - The version that a moderator is shown goes with the items and notes that they're shown. After drawn events, a decision on any reading that's out of date has to change nothing.
-- No route's reply depends on contact details that the caller may not see, on another member's minimum, picks or passes, apart from the rings that those lead to or that they end after a correction (see the open question in NOTES.md), or on another member's report, apart from the status `disputed` that the first report brings. Each of three scenes is played with and without its secret, and a moderator who is in the rings tries every route. How long a reply takes isn't compared.
+- No route's reply depends on contact details that the caller may not see, on another member's minimum, picks or passes, apart from the rings that those lead to, or on another member's report, apart from the status `disputed` that the first report brings. Each of three scenes is played with and without its secret, and a moderator who is in the rings tries every route. How long a reply takes isn't compared.
 - Who may see and change what, deadlines as time passes, crashes during a round, and members acting at once.
 - Two built servers on one database with 100,000 open listings. A round there takes about 2 seconds, and 3 or 4 ms more for each ring that it saves, of which the database's checks are about half. A server takes about 100 MB, or 550 MB if each listing has 50 picks and 100 passes.

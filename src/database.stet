@@ -321,5 +321,16 @@ pub Migrations is db.Schema {
         """,
     ),
     db_rules.drop("value_is_fixed"),
+    db_rules.on_update(
+      "value_holds_while_proposed",
+      "listing",
+      """
+        new.value is not distinct from old.value or not exists (
+          select 1 from leg join proposal on proposal.id = leg.proposal_id
+          where leg.listing_id = new.id and leg.is_live
+            and (proposal.status <> 'pending' or new.value < old.value))
+        """,
+    ),
+    db_rules.drop("value_suits_its_receiver"),
   ]
 }

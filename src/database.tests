@@ -303,21 +303,31 @@ test "a listing's value is never removed, or changed once it has closed" {
   }
 }
 
-// Ada receives listing 2. Chidi's minimum isn't about that one.
-test "a value can't fall below its receiver's minimum in a live proposal, unless it's their pick" {
-  (picks, is_agreed) = (each<List<Int>>([], [2], [3]), each(false, true))
+// Ada receives listing 2, and listing 3 has no value.
+test "a value can only rise while its proposal is pending, and can't change once that's agreed" {
+  (picks, status) = (each<List<Int>>([], [2], [3]), each("pending", "agreed", "disputed"))
   add_listings()
   expect outcome([
-    "update listing set value = 900, min_value = 900",
+    set_value(2, 900),
     "update listing set min_value = 500, picks = {picks}::bigint[] where id = 1",
   ]) == "saved"
 
   expect outcome(offer(1, [1, 2, 3], triangle)) == "saved"
-  if is_agreed { expect outcome(agreement()) == "saved" }
-  expect outcome([set_value(2, 500)]) == "saved"
-  expect outcome([set_value(2, 499)])
-    == if picks == [2] { "saved" } else { "value_suits_its_receiver" }
-  if not is_agreed { expect outcome(refusal() + [set_value(2, 1)]) == "saved" }
+  if status != "pending" {
+    expect outcome(agreement() + [set_status(status)]) == "saved"
+  }
+
+  expect outcome([set_value(2, 900)]) == "saved"
+  for value in [899, 499] {
+    expect outcome([set_value(2, value)]) == "value_holds_while_proposed"
+  }
+
+  for id in [2, 3] {
+    expect outcome([set_value(id, 901)])
+      == if status == "pending" { "saved" } else { "value_holds_while_proposed" }
+  }
+
+  if status == "pending" { expect outcome(refusal() + [set_value(2, 1)]) == "saved" }
 }
 
 test "a listing's terms can't change until its proposal has ended" {

@@ -188,7 +188,7 @@ data Correction is Json { value: Value }
 fn correct_value(member: SignedIn<Text>, edit tx: Tx, id: Int, sent: Correction) -> OwnListing {
   own = find_unclosed(member, edit tx, id)
   if own.value == some(sent.value) { return own }
-  proposal_store.prepare_for_value(member, edit tx, id, sent.value)
+  proposal_store.check_correction(member, edit tx, id, own.value else 0, sent.value)
   row.required(
     tx.execute_one<OwnListing>(
       "update {access.own_listings(member)} set value = {sent.value} where id = {id} returning *"

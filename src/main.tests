@@ -1346,115 +1346,45 @@ test "a correction can't change an agreed swap, or keep its dispute from being d
   })
 }
 
-test "a proposal goes on as it was, if its receiver takes the corrected item" {
-  (before, after, terms) = each(
-    (10_000, 100_000, `"min_value":null`),
-    (100_000, 1, `"min_value":null`),
-    (100_000, 80_000, `"min_value":80000`),
-    (100_000, 1, `"min_value":80000,"picks":[1]`),
-  )
-
+test "a proposal is agreed at a raised value, on the acceptances that it had" {
   without_rounds(() => {
-    (ada, bayo) = propose_phone(before, terms)
-    deadline = act(bayo, "accept").text_at("deadline")
-    wait(1m)
-    reply = correct(ada, 1, after)
-    expect reply.status() == 200 and reply.text_at("status") == "reserved"
-
-    seen = bayo.get("/proposals/1")
-    expect seen.text_at("status") == "pending" and seen.text_at("deadline") == deadline
-    expect seen.text_at("you_give.answer") == "accepted"
-      and seen.int_at("you_receive.value") == after
+    (ada, bayo) = propose_phone(10_000, `"min_value":null`)
+    all_act([bayo], "accept", 1)
+    expect correct(ada, 1, 100_000).status() == 200 and correct(bayo, 2, 1).status() == 200
     expect act(ada, "accept").text_at("status") == "agreed"
-  })
-}
-
-// Chidi receives the phone. Ada's minimum and Bayo's are higher, but aren't about that.
-test "a value that its receiver wouldn't take refuses a pending proposal, in its owner's name" {
-  without_rounds(() => {
-    (ada, bayo, chidi) = (join("ada"), join("bayo"), join("chidi"))
-    _ = list_with(ada, "phone", "bicycle", `"value":900,"min_value":900`)
-    _ = list_with(bayo, "bicycle", "generator", `"value":900,"min_value":900`)
-    _ = list_with(chidi, "generator", "phone", `"value":900,"min_value":500`)
-    run_round()
-    all_act([bayo, chidi], "accept", 1)
-    expect correct(chidi, 1, 499).status() == 404
-    expect correct(ada, 1, 500).text_at("status") == "reserved"
-
-    reply = correct(ada, 1, 499)
-    expect reply.int_at("value") == 499 and reply.text_at("status") == "open"
-    expect column("select answer from leg order by position") == ["refused", "accepted", "accepted"]
-    expect conflict_in(act(ada, "accept")) == "not_pending"
-
-    expect correct(ada, 1, 900).status() == 200
-    run_round()
-    expect proposals() == ["1 2 3 refused"] and listing_statuses() == "open open open"
-  })
-}
-
-test "once a swap is agreed, a value can be raised but not lowered, whatever its receiver's terms" {
-  terms = each(`"min_value":0`, `"min_value":80000`, `"min_value":80000,"picks":[1]`)
-  status = each("agreed", "disputed")
-  without_rounds(() => {
-    (ada, bayo) = propose_phone(100_000, terms)
-    all_act([ada, bayo], "accept", 1)
-    if status == "disputed" { expect report(bayo, "No show").status() == 200 }
-    before = bayo.get("/proposals/1").body
-    for value in [99_999, 79_999] { expect conflict_in(correct(ada, 1, value)) == "reserved" }
-    expect bayo.get("/proposals/1").body == before
-
-    for value in [100_000, 100_001] { expect correct(ada, 1, value).int_at("value") == value }
-    expect bayo.get("/proposals/1").body == before.replace(`"value":100000`, `"value":100001`)
-  })
-}
-
-test "a decision doesn't take effect on a value that the moderator never saw" {
-  without_rounds(() => {
-    (ada, bayo) = propose_phone(10_000, `"min_value":0`)
-    owner = log_in("owner")
-    all_act([ada, bayo], "accept", 1)
     expect report(bayo, "No show").status() == 200
-    version = read_version(owner)
-    expect correct(ada, 1, 100_000).status() == 200
-    expect conflict_in(decide_on(version, owner, "cancel", [1])) == "dispute_changed"
-
-    seen = owner.get("/disputes/1")
-    expect seen.int_at("ring.0.item.value") == 100_000
-    expect correct(ada, 1, 100_000).status() == 200 and correct(ada, 1, 1).status() == 409
-    expect decide_on(seen.int_at("version"), owner, "cancel", [1]).status() == 200
-    expect conflict_in(correct(ada, 1, 100_000)) == "closed"
+    expect log_in("owner").get("/disputes/1").int_at("ring.0.item.value") == 100_000
   })
 }
 
 // A correction has more to read, so it only wins with a head start.
-test "when a value that's too low races the last acceptance, just one of them wins" {
-  head_start = each(0ms, 2ms, 50ms)
+test "a raise that races the last acceptance is made or refused whole, and a cut is always refused" {
+  (head_start, value) = (each(0ms, 2ms, 50ms), each(79_999, 100_001))
   without_rounds(() => {
     (ada, bayo) = propose_phone(100_000, `"min_value":80000`)
     all_act([ada], "accept", 1)
-    (correction, acceptance) = simulate(
+    (correction, agreed_at) = simulate(
       only: [],
       () => tasks.all(
-        () => correct(ada, 1, 79_999),
+        () => correct(ada, 1, value),
         () => {
           wait(head_start)
-          act(bayo, "accept")
+          expect act(bayo, "accept").text_at("status") == "agreed"
+          bayo.get("/proposals/1").int_at("you_receive.value")
         },
       ),
     )
 
-    value = bayo.get("/proposals/1").int_at("you_receive.value")
+    expect bayo.get("/proposals/1").int_at("you_receive.value") == agreed_at
     if correction.status() == 200 {
-      expect conflict_in(acceptance) == "not_pending"
-      expect proposals() == ["1 2 refused"] and value == 79_999
+      expect agreed_at == 100_001
     } else {
-      expect conflict_in(correction) == "reserved"
-      expect proposals() == ["1 2 agreed"] and value == 100_000
+      expect conflict_in(correction) == "reserved" and agreed_at == 100_000
     }
   })
 }
 
-test "when a value that's too low races its proposal, the item ends up free" {
+test "when a value that's too low races its proposal, just one of them wins" {
   without_rounds(() => {
     ada = join("ada")
     _ = list_with(ada, "phone", "laptop", `"value":100000`)
@@ -1463,8 +1393,13 @@ test "when a value that's too low races its proposal, the item ends up free" {
       (is_proposed, reply) =
         simulate(only: [], () => tasks.all(() => propose([1, 2]), () => correct(ada, 1, 79_999)))
 
-      expect reply.status() == 200 and listing_statuses() == "open open"
-      expect proposals().join("") == if is_proposed { "1 2 refused" } else { "" }
+      value = ada.get("/my/listings").int_at("items.0.value")
+      if is_proposed {
+        expect conflict_in(reply) == "reserved"
+        expect proposals() == ["1 2 pending"] and value == 100_000
+      } else {
+        expect reply.status() == 200 and listing_statuses() == "open open" and value == 79_999
+      }
     }
   })
 }

@@ -1,7 +1,7 @@
 // The life of a proposal, as rules on plain values. proposal_store.stet loads and saves one.
 import json { Json }
 import sql { Row }
-import ./listing { Listing, ListingStatus }
+import ./listing { ListingStatus }
 import ./ring { Handover }
 
 pub const time_to_answer = 48h
@@ -41,7 +41,8 @@ pub type Rejection =
   | own_ring
   | unknown_item
   | nothing_to_cancel
-  | lowered_after_agreement
+  | lowered_while_pending
+  | corrected_after_agreement
 
 // `deadline` is for the answers while it's pending, and then for the handovers. `version` is for
 // moderators alone, since it would tell a member how many reports the others have sent.
@@ -328,51 +329,25 @@ pub fn Proposal.decide(
 
 // ## Corrections
 
-// The owner of `item`, which goes to the owner of `receiver`, changes its value to `value`. Nobody
-// may be left to receive an item that their listing doesn't take.
-//
-// Once the swap is agreed, every lower value is rejected. Rejecting just those below the receiver's
-// minimum would let the owner work out that minimum, at no cost.
-pub fn Proposal.correct_value(edit self, item: Listing, value: Int, receiver: Listing) {
-  spec is_taken = ring.asked_for(receiver, Listing { ..item, value })
-  claim succeeds
-    == ((old self).includes(item.member_id)
-      and (old @status is not :agreed | :disputed or value >= item.value))
-  claim if fails { self == old self }
-  claim if succeeds and old @status == :pending {
-    if is_taken {
-      self == old self
-    } else {
-      @status == :refused and only_answered(old @legs, @legs, item.member_id, :refused)
-    }
+// Fails unless `owner` may change their item's value from `before` to `after`. This isn't told the
+// receiver's terms, or an owner could work those out from its answers.
+pub fn Proposal.check_correction(self, owner: Str, before: Int, after: Int) {
+  claim succeeds == (@includes(owner) and match @status {
+    :pending => after >= before
+    :agreed | :disputed => after == before
+    :completed | :refused | :expired | :canceled => true
+  })
+
+  // Nobody is held to an item that has fallen in value, or to a swap that has changed since they
+  // all accepted it.
+  claim if succeeds and @status.is_live { after >= before }
+  claim if succeeds and @status.is_live and after != before {
+    any leg in @legs { leg.answer == :waiting }
   }
 
-  // A moderator reads the values too.
-  claim if succeeds and old @status is :agreed | :disputed {
-    @status == old @status
-      and @deadline == old @deadline
-      and @legs == old @legs
-      and @version > old @version
-  }
-
-  // A correction never leaves anyone in a swap for an item that's too cheap, unless they picked it.
-  claim if succeeds and @status.is_live and item.value >= receiver.min_value {
-    value >= receiver.min_value or receiver.picks.has(item.id)
-  }
-
-  // Nobody is held to an item that has fallen in value, or to a swap that has changed since it was
-  // agreed. Nor does a correction end a proposal, or put a moderator's reading out of date.
-  claim if succeeds and (old @status).is_live { value >= item.value }
-  claim if succeeds and old @status is :agreed | :disputed { value == item.value }
-  claim self == old self
-
-  if not @includes(item.member_id) { fail Rejection.not_in_ring }
-  if @status.is_under_way() {
-    if value < item.value { fail Rejection.lowered_after_agreement }
-    @version += 1
-  } else if @status == :pending and not receiver.takes(Listing { ..item, value }) {
-    @refuse(item.member_id)
-  }
+  if not @includes(owner) { fail Rejection.not_in_ring }
+  if @status == :pending and after < before { fail Rejection.lowered_while_pending }
+  if @status.is_under_way() and after != before { fail Rejection.corrected_after_agreement }
 }
 
 // ## Deadlines and what follows

@@ -134,8 +134,10 @@ fn to_error(rejection: Rejection) -> error.Error {
     :unknown_item => error.bad_request("That item isn't in this ring.", code: "unknown_item")
     :nothing_to_cancel =>
       error.conflict("Every item has been handed over.", code: "nothing_to_cancel")
-    :lowered_after_agreement =>
-      error.conflict("A value can't be lowered once the swap is agreed.", code: "reserved")
+    :lowered_while_pending =>
+      error.conflict("Refuse this item's proposal before you lower its value.", code: "reserved")
+    :corrected_after_agreement =>
+      error.conflict("A value can't be changed once the swap is agreed.", code: "reserved")
   }
 }
 
@@ -159,30 +161,22 @@ pub fn refuse_for_listing(member: SignedIn<Text>, edit tx: Tx, listing_id: Int) 
   _ = change(edit tx, id, (proposal, _) => proposal.refuse(member.id))
 }
 
-data LiveLeg is Row { proposal_id: Int, receiver_id: Text }
-
-// Tells an item's live proposal, if it has one, that its value is about to change.
-pub fn prepare_for_value(member: SignedIn<Text>, edit tx: Tx, listing_id: Int, value: Int) {
-  leg = tx.one<LiveLeg>("""
-    select proposal_id, receiver_id from {access.all_legs()}
+// Fails if the item's live proposal, if it has one, doesn't allow its value to go from `before` to
+// `after`. It takes the proposal's lock, so that the last acceptance can't slip in between.
+pub fn check_correction(
+  member: SignedIn<Text>,
+  edit tx: Tx,
+  listing_id: Int,
+  before: Int,
+  after: Int,
+) {
+  id = tx.one<Int>("""
+    select proposal_id from {access.all_legs()}
     where listing_id = {listing_id} and is_live and giver_id = {member.id}
     """)
     else return
 
-  item = listing_given_by(edit tx, leg.proposal_id, member.id)
-  receiver = listing_given_by(edit tx, leg.proposal_id, leg.receiver_id)
-  _ = change(
-    edit tx,
-    leg.proposal_id,
-    (proposal, _) => proposal.correct_value(item, value, receiver),
-  )
-}
-
-fn listing_given_by(edit tx: Tx, proposal_id: Int, giver_id: Str) -> Listing {
-  row.required(tx.one<Listing>("""
-    select {listing.columns} from {access.all_legs()} join {access.all_listings()} on listing.id = leg.listing_id
-    where leg.proposal_id = {proposal_id} and leg.giver_id = {giver_id}
-    """))
+  _ = change(edit tx, id, (proposal, _) => proposal.check_correction(member.id, before, after))
 }
 
 // Returns a proposal's legs in the ring's order. The caller has to check who may see them.
