@@ -574,6 +574,18 @@ test "an item that's corrected in every round keeps its place in a backlog, at i
   expect rings == [[1, winner, 3]]
 }
 
+// Bayo's bicycle is older than Dayo's, and Efe has no city in common with either.
+test "an item that's raised past someone's minimum still gets the ring that it fitted before" {
+  value = each(79_999, 100_000)
+  var market = triangle() + [
+    Listing { ..offer(4, "dayo", :bicycle, [:generator]), value: 100_000 },
+    Listing { ..offer(5, "efe", :water_pump, [:bicycle], [:kano]), min_value: 80_000 },
+  ]
+
+  market[1].value = 10_000
+  expect first_rings_despite(market, (listings, _) => listings[1].value = value) == [[1, 2, 3]]
+}
+
 test "whatever values are corrected, no ring is picked whose own listings make a better one" {
   set_time_limit(5m)
   var rng = random.new(5), picked = 0
