@@ -586,6 +586,30 @@ test "an item that's raised past someone's minimum still gets the ring that it f
   expect first_rings_despite(market, (listings, _) => listings[1].value = value) == [[1, 2, 3]]
 }
 
+// A fresh search has no steps here, so every ring comes from the backlog.
+test "whatever values are raised, a backlog ends up with the rings that the model gave it before" {
+  set_time_limit(5m)
+  var rng = random.new(6), picked_after_raises = 0
+  for _ in 0..100 {
+    var listings = random_market(edit rng, has_terms: true), every_ring = List<List<Int>>()
+    for first in listings { model_add_rings(edit every_ring, listings, [first]) }
+
+    effort = Effort { reserve: 0, per_listing: 0, per_resume: 1 + rng.below(100) }
+    var outcome = round.choose_rings(listings, Set(), 4, none, effort), chosen = copy outcome.rings
+    while outcome.backlog is not none {
+      remove_used(edit listings, chosen)
+      for edit listing in listings { listing.value += rng.below(2) }
+      outcome = round.choose_rings(listings, Set(), 4, outcome.backlog, effort)
+      chosen.extend(outcome.rings)
+      picked_after_raises += outcome.rings.size
+    }
+
+    expect chosen == model_choose(every_ring, Set(), 4)
+  }
+
+  expect picked_after_raises >= 20
+}
+
 test "whatever values are corrected, no ring is picked whose own listings make a better one" {
   set_time_limit(5m)
   var rng = random.new(5), picked = 0
