@@ -22,7 +22,7 @@
 ## Other rules
 - The categories and cities are fixed lists, in src/catalog.stet.
 - A search that takes several rounds ranks rings among the listings that it began with. A newer listing gets ahead of a waiting ring only if a round can settle its better ring first.
-- A corrected item keeps its place in such a search, at its new value. But if it's raised to meet the minimum of a listing there that wants its category, the search may have gone past its best ring. So it leaves that search, as it would with new terms, and has its full age in every other.
+- A corrected item keeps its place in such a search, at the lowest value that the search has seen it at. A ring that only a raise makes possible waits as a newer listing's does, even if it's shorter.
 - A pick gets no priority, and still needs a city in common. Passing on a picked item leaves it in `picks`, and the pass wins.
 - An item with no value counts as 0. The filter `min_value` has the same range as the term.
 - A `value`, `min_value`, `picks` or `passes` that's null counts as left out.

@@ -97,7 +97,7 @@ Members can make listings very costly to search, so a round's work is limited. I
 - Every round searches the whole market. For each size of ring it has 100 million steps, and gains 1,000 as it comes to each open listing. One try at a listing may take an eighth of what's left, or 1,000 if that's more.
 - If a listing needs more, it waits. So does each worse ring with an item whose category and city that listing's ring might use, and so on from those. All other rings are proposed in that round.
 - The round then spends another 300 million steps on the rings that wait, best first. If those don't finish the search, it saves its place and logs `the search will go on next round`. Each later round goes on from there, on any server and across restarts, and always gets further.
-- A saved search keeps to the listings that it began with, and drops any that it finds closed, paused, reserved or with new terms. A corrected item stays in it, unless it has come to meet the minimum of one of them that wants its category. So it always ends, and its rings are the best among those listings. There's one at a time, and it's dropped if a round searches the whole market in full.
+- A saved search keeps to the listings that it began with, and drops any that it finds closed, paused, reserved or with new terms. A corrected item keeps its place, but a ring that only a raise makes possible may have to wait for the next search. So it always ends, and its rings are the best among those listings. There's one at a time, and it's dropped if a round searches the whole market in full.
 - A check for listings that are in no ring is finished once it has begun, so it can overrun those counts. A round also has 10 minutes of CPU, after which it fails and is tried again. With 100,000 listings, the hardest rounds that were tried took about a minute.
 
 So a ring waits at most until the saved search that's under way has ended, and then one more. There's no fixed limit on how many rounds that takes. The hardest market that was tried, 100,000 listings of about 40 cities each that were all made to mislead, took 4, or 8 if one of them also had a pass.
@@ -137,7 +137,7 @@ The database doesn't know who asked for a write, or whether a freed item should 
 - Listings that are made to be hard to search don't stop a round, or cost other people their ring. Two each from 44 members, among 100,000 others, add about a second to a round and change none of its rings. That's about 10 seconds once anyone has a minimum, a pick or a pass. Ways back through a crowd that are spoiled by a pass or a minimum don't delay a ring either.
 - slow/hard_markets.py, which the gate doesn't run, gives the built server the market with those 44 members and the hardest one, and restarts it and changes every value during a saved search. It also runs the two markets in the table above.
 - A pass adds the right item to the right listing, and a ring is checked against the terms as they are when it's saved.
-- Only its owner can correct a value, browsing and matching then go by the new one, and the item keeps its age. But it can lose its place in a saved search, and so its ring, to a younger item (see REVIEWS.md). A saved search doesn't offer a ring whose own listings a correction has given a shorter one.
+- Only its owner can correct a value, browsing and matching then go by the new one, and the item keeps its age. No raise changes which rings a saved search finds.
 - Valid requests are accepted and saved. The server is compared with a model of one ring's life, on generated actions.
 - The version that a moderator is shown goes with the items and notes that they're shown. After drawn events, a decision on any reading that's out of date has to change nothing.
 - No route's reply depends on contact details that the caller may not see, on another member's minimum, picks or passes, apart from the rings that those lead to, or on another member's report, apart from the status `disputed` that the first report brings. Each of three scenes is played with and without its secret, and a moderator who is in the rings tries every route. How long a reply takes isn't compared.

@@ -2,12 +2,11 @@
 // can't hold up easy rings. If that isn't finished, it also goes on with the backlog.
 import sha256
 import sql { Row }
-import ./catalog { Category }
 import ./listing { Listing }
 import ./search { Bookmark, Effort, RingKey }
 
 // A search that takes more than one round. It keeps to the listings that it began with, and drops
-// any that close or change. So nothing that members do can set it back, and it always ends.
+// any that close or get new terms. So nothing that members do can set it back, and it always ends.
 pub data Backlog {
   fingerprints: List<Int>,
   // The value that each of those was last searched at. An older build saved none.
@@ -47,34 +46,15 @@ pub fn choose_rings(
   }
 }
 
-// Keeps the listings that the bookmark still holds for. A corrected item keeps its place, unless it
-// has come to meet someone's minimum, since that could make a ring that the search has gone past.
+// Keeps the listings that the bookmark still holds for. A raised item keeps its place at the value
+// that it was searched at, since the higher one could make a ring that the search has gone past.
 fn Backlog.keep_covered(self, edit listings: List<Listing>) {
-  var saved = Map<Int, Int>(), searched_values = Map<Int, Int>()
-  for at, known in @fingerprints { saved[known] = @item_values[at] }
-  for listing in listings {
-    if saved.get(fingerprint(listing)) is some(value) { searched_values[listing.id] = value }
-  }
-
-  listings.retain(listing => searched_values.has(listing.id))
-  minimums = minimums_by_want(listings)
-  listings.retain(item => {
-    searched = searched_values.get(item.id) else panic("the others have been dropped")
-    asked = minimums[Int(item.category)]
-    asked.partition_point(minimum => minimum <= item.value)
-      <= asked.partition_point(minimum => minimum <= searched)
+  var searched_values = Map<Int, Int>()
+  for at, known in @fingerprints { searched_values[known] = @item_values[at] }
+  listings = listings.filter_map(listing => {
+    searched = try searched_values.get(fingerprint(listing))
+    some(Listing { ..copy listing, value: min(listing.value, searched) })
   })
-}
-
-// For each category, returns the minimums of the listings that want it, in order.
-fn minimums_by_want(listings: [Listing]) -> List<List<Int>> {
-  var minimums = List.filled(Category.all.size, List<Int>())
-  for listing in listings {
-    for want in listing.wants { minimums[Int(want)].push(listing.min_value) }
-  }
-
-  for edit asked in minimums { asked.sort() }
-  minimums
 }
 
 // Stands for one listing with its present terms.

@@ -543,8 +543,8 @@ fn first_rings_despite(
   outcome.rings
 }
 
-// An older build's backlog doesn't say which values it went by.
-test "a backlog doesn't offer a longer ring to an item whose new value makes a shorter one" {
+// An older build's backlog doesn't say which values it went by, so that search starts again.
+test "a shorter ring that only a raise makes possible doesn't cost a backlog its ring" {
   (before, is_from_older_build) = (each(0, 5), each(false, true))
   var market = triangle()
   market[0].value = 6
@@ -555,7 +555,7 @@ test "a backlog doesn't offer a longer ring to an item whose new value makes a s
     if is_from_older_build { backlog.item_values = [] }
   })
 
-  expect rings == [[2, 3]]
+  expect rings == if is_from_older_build { [[2, 3]] } else { [[1, 2, 3]] }
 }
 
 // Ada takes a bicycle of at least 500, and Bayo's is older than Dayo's. Efe doesn't want one.
@@ -610,7 +610,7 @@ test "whatever values are raised, a backlog ends up with the rings that the mode
   expect picked_after_raises >= 20
 }
 
-test "whatever values are corrected, no ring is picked whose own listings make a better one" {
+test "whatever values are corrected, a ring is the best that its listings make at their lowest" {
   set_time_limit(5m)
   var rng = random.new(5), picked = 0
   for _ in 0..100 {
@@ -621,10 +621,17 @@ test "whatever values are corrected, no ring is picked whose own listings make a
     }
 
     effort = Effort { reserve: 0, per_listing: 0, per_resume: 1 + rng.below(100) }
+    var lowest = Map<Int, Listing>()
     for _ in 0..20 {
+      if backlog is none { lowest.clear() }
+      for listing in listings {
+        edit known = lowest.get_or_insert(listing.id, listing)
+        known.value = min(known.value, listing.value)
+      }
+
       outcome = round.choose_rings(listings, Set(), 4, backlog, effort)
       for ring in outcome.rings {
-        own = listings.filter(listing => ring.has(listing.id))
+        own = lowest.values().filter(listing => ring.has(listing.id))
         var every_ring = List<List<Int>>()
         for first in own { model_add_rings(edit every_ring, own, [first]) }
         expect model_choose(every_ring, Set(), 4) == [ring]
