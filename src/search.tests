@@ -305,6 +305,41 @@ test "ways back that never close don't hold up a ring that's younger than the cr
     == [ring.map(listing => listing.id)]
 }
 
+// ## Refused rings
+
+// Each phone takes any laptop, and each laptop takes just the phone that it picked. Returns them
+// with all of those swaps. A member has 100 of one or the other.
+fn phones_and_laptops(phones: Int, laptops: Int) -> (List<Listing>, Set<RingKey>) {
+  var all = List.filled_by(phones, n => {
+    Listing { ..offer(10 + n, "p{n / 100}", :phone, [:laptop], City.all), value: 50_000 }
+  })
+
+  var swaps = Set<RingKey>()
+  for n in 0..laptops {
+    (id, phone) = (10 + phones + n, 10 + n % phones)
+    plain = offer(id, "l{n / 100}", :laptop, [:laptop], City.all)
+    all.push(Listing { ..plain, value: 100_000, min_value: 200_000, picks: [phone] })
+    swaps.add([phone, id])
+  }
+
+  (all, swaps)
+}
+
+test "a round ends among 99,000 refused swaps, and picks a new one" {
+  set_time_limit(120s)
+  (crowd, refused) = phones_and_laptops(1_000, 99_000)
+  others = [
+    offer(1, "efe", :fan, [:cooker]),
+    offer(2, "efe", :cooker, [:fan]),
+    offer(200_000, "ada", :bicycle, [:generator]),
+    offer(200_001, "bayo", :generator, [:bicycle]),
+  ]
+
+  // This keeps the test quick. slow/hard_markets.py tries the real limits.
+  effort = Effort { per_resume: 1 }
+  expect round.choose_rings(crowd + others, refused, 2, none, effort).rings == [[200_000, 200_001]]
+}
+
 // ## A slow model, written from the spec
 
 fn model_can_receive(receiver: Listing, item: Listing) -> Bool {
