@@ -448,6 +448,30 @@ test "a listing that's called a dead end is in no ring of that size" {
   expect dead_ends >= 1_000
 }
 
+// A round gives every listing a few steps, so any overrun is multiplied by the size of the market.
+test "whatever is listed and refused, a listing's search takes no more steps than it's given" {
+  set_time_limit(120s)
+  has_terms = each(false, true)
+  var rng = random.new(7), cut_short = 0
+  for _ in 0..500 {
+    listings = random_market(edit rng, has_terms).sorted_by(listing => listing.id)
+    var every_ring = List<List<Int>>()
+    for first in listings { model_add_rings(edit every_ring, listings, [first]) }
+
+    offered = Set.of(every_ring.filter(_ => rng.below(4) > 0))
+    var search = Search { market: Market(listings, 2 + rng.below(4)) }
+    for at, listing in listings {
+      var next: Prefix = [listing.id]
+      limit = rng.below(40)
+      (finding, steps) = search.ring_of(at, edit next, offered, limit)
+      expect steps <= limit + 1
+      if finding == :out_of_steps { cut_short += 1 }
+    }
+  }
+
+  expect cut_short >= 500
+}
+
 // Each small market is dearer than the last, and takes nothing cheaper. So wants lead from one into
 // all the later ones, but every ring stays within one, where the model can find it.
 test "a large market with minimums, picks and passes gets just the model's rings" {
