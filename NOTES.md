@@ -9,7 +9,7 @@
 6. A shorter ring comes before a longer one, and among rings of one size, the one with the oldest listing comes first.
 7. Nobody else can answer for me or change my listings. Only moderators, and the people I've agreed to meet, see my contact details.
 8. An ended proposal stays ended, and a swapped or withdrawn listing stays closed.
-9. Nothing that other members list can stop the rounds of matching.
+9. Nothing that other members list or refuse can stop the rounds of matching.
 10. A moderator's decision only takes effect on the dispute as they last read it.
 11. Each item in a proposal is shown with its own title, description, category, value and meeting city.
 12. Listings that are in no ring never cost me mine. My ring may wait for a later round, but never for ever.

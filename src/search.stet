@@ -396,9 +396,15 @@ fn Search.check_dead_end(
   (finding == :no_ring, steps + more_steps)
 }
 
+// Call this before the work that it pays for, since that may be far more than the search is
+// allowed.
 fn Search.take_steps(edit self, count: Size) {
+  if @steps + count > @stop_at {
+    @steps = max(@steps, @stop_at)
+    fail OutOfSteps {}
+  }
+
   @steps += count
-  if @steps > @stop_at { fail OutOfSteps {} }
 }
 
 fn Search.aim_at(edit self, first: Position) {
@@ -454,9 +460,10 @@ fn Search.best_new_ring(edit self, path: [Position], offered: Set<RingKey>) -> C
   if not offered.has(key_of(@market, ring)) { return ring }
   if missing == 0 { return none }
 
-  var choices = @promising_shelves(last, missing).flat_map(shelf => copy @market.shelves[shelf])
+  shelves = @promising_shelves(last, missing)
+  @take_steps(shelves.sum(shelf => @market.shelves[shelf].size) + @market.picks[last].size)
+  var choices = shelves.flat_map(shelf => copy @market.shelves[shelf])
   choices.extend(@market.picks[last])
-  @take_steps(choices.size)
   choices.retain(next => @may_close(next, missing))
   choices.sort()
   choices.dedup()

@@ -464,7 +464,7 @@ test "whatever is listed and refused, a listing's search takes no more steps tha
       var next: Prefix = [listing.id]
       limit = rng.below(40)
       (finding, steps) = search.ring_of(at, edit next, offered, limit)
-      expect steps <= limit + 1
+      expect steps <= limit
       if finding == :out_of_steps { cut_short += 1 }
     }
   }
