@@ -39,7 +39,7 @@ fn listings_on(market: Market, shelves: BitSet) -> List<Position> {
   var seen = BitSet.new(), found = List<Position>()
   for shelf in shelves.iter() {
     for at in market.shelves[shelf] {
-      if seen.add(at) { found.push(at) }
+      if not market.is_removed[at] and seen.add(at) { found.push(at) }
     }
   }
 

@@ -44,8 +44,11 @@ pub type Market {
   pub readonly has_private_terms: Bool,
   // Each listing's owner, as a number.
   pub readonly owners: List<Size>,
-  // The listings on each shelf. The oldest is last, since those are removed first.
+  // The listings on each shelf. The oldest is last, since those are removed first. Up to an eighth
+  // of the others may have been removed already.
   pub readonly shelves: List<List<Position>>,
+  // How many removed listings are still on each shelf.
+  gaps: List<Int>,
   // Each listing's picks that it can receive, oldest first. They may have been removed since.
   pub readonly picks: List<List<Position>> = [],
   // One of each listing's shelves, which stands for it where it's picked.
@@ -78,6 +81,7 @@ pub fn Market.new(listings: [Listing], ring_size: Size) -> Market {
     ring_size,
     has_private_terms: listings.any(listing => listing.has_private_terms()),
     owners,
+    gaps: List.filled(shelves.size, 0),
     shelves,
     first_shelves: listings.map(listing => shelf_of(listing.category, listing.cities[0])),
     values: listings.map(listing => listing.value),
@@ -114,13 +118,23 @@ pub fn Market.can_receive(self, at: Position, item: Position) -> Bool {
     and @listings[at].cities.any(city => @listings[item].cities.has(city))
 }
 
-// Takes a listing off its shelves. Returns false if it had been removed already.
+// Returns false if the listing had been removed already. Closing each gap at once would move much of
+// a shelf every time, so they're closed in batches.
 pub fn Market.remove(edit self, at: Position) -> ignorable Bool {
   if replace(edit @is_removed[at], true) { return false }
   @steps_to_read_all -= @steps_to_read(at)
   for number in shelves_of(@listings[at]) {
     edit shelf = @shelves[number]
-    shelf.remove(shelf.partition_point(other => other > at))
+    @gaps[number] += 1
+    while shelf.last() is some(oldest) and @is_removed[oldest] {
+      _ = shelf.pop()
+      @gaps[number] -= 1
+    }
+
+    if @gaps[number] > shelf.size / 8 {
+      shelf.retain(other => not @is_removed[other])
+      @gaps[number] = 0
+    }
   }
 
   true
@@ -143,7 +157,7 @@ pub fn Market.can_follow(self, path: [Position], at: Position) -> Bool {
 }
 
 // Works out again which shelves lead to which, from the listings that are left. Returns the
-// steps that it took to read them.
+// steps that it took.
 pub fn Market.refresh(edit self) -> ignorable Int {
   var wanted_from = List.filled(shelf_count, BitSet.new()), wanted = BitSet.new()
   @steps_to_read_all = 0
@@ -171,7 +185,8 @@ pub fn Market.refresh(edit self) -> ignorable Int {
     @leads_to.push(further)
   }
 
-  @steps_to_read_all
+  // A few listings are enough to link every shelf with every other.
+  @steps_to_read_all + wanted_from.sum(targets => targets.count()) * @ring_size / 16
 }
 
 // Returns the shelves from which following `steps` listings' wants might reach `listing`.

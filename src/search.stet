@@ -418,7 +418,7 @@ fn Search.aim_at(edit self, first: Position) {
 
 // Says whether a chain of `size` listings that begins with `at` might close the ring.
 fn Search.may_close(self, at: Position, size: Size) -> Bool {
-  @guide.may_reach(at, size, @bit else return true)
+  not @market.is_removed[at] and @guide.may_reach(at, size, @bit else return true)
 }
 
 // Dropping the answers keeps their memory bounded, and the guide may be out of date. Returns the
@@ -520,7 +520,7 @@ fn Search.best_picked_chain(edit self, at: Position, size: Size, owners: [Size])
   for index in 0..@market.picks[at].size {
     pick = @market.picks[at][index]
     is_promising = @promising[size].has(@market.first_shelves[pick]) and @may_close(pick, size)
-    if @market.is_removed[pick] or not is_promising { continue }
+    if not is_promising { continue }
     if @best_chain_from(:listing(pick), size, owners) is some(chain) { return chain }
   }
 

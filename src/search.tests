@@ -169,6 +169,15 @@ test "listings that take anything anywhere are paired in order of age" {
     == List.filled_by<RingKey>(1_000, i => [2 * i, 2 * i + 1])
 }
 
+// Each swap takes a listing from the far end of all 45 shelves.
+test "a large market in which the oldest and the youngest pick each other is quick to search" {
+  listings = List.filled_by(100_000, i => {
+    Listing { ..offer(i, "m{i}", :phone, [], City.all), picks: [99_999 - i] }
+  })
+
+  expect rings_in(listings) == List.filled_by<RingKey>(50_000, i => [i, 99_999 - i])
+}
+
 // ## Listings that are in no ring
 
 const elsewhere = City.all.filter(city => city != :zaria)
