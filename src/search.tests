@@ -314,6 +314,73 @@ test "ways back that never close don't hold up a ring that's younger than the cr
     == [ring.map(listing => listing.id)]
 }
 
+// ## Listings that no ring could reach
+
+// Wants lead around eight groups of categories. A crowd fills four, and three members the four
+// between them. Its one ring is the last eight listings.
+fn woven_circle(edit rng: random.Rng, crowd: Int) -> List<Listing> {
+  var all = List.filled_by(crowd + 300, id => {
+    group = if id < crowd { 2 * rng.below(4) } else { id % 4 * 2 + 1 }
+    var cities = copy elsewhere
+    rng.shuffle(edit cities)
+    wants = Category.all[(group + 1) % 8 * 4..][..4]
+    offer(id, "m{id / 100}", Category.all[group * 4 + rng.below(4)], wants, cities[..40])
+  })
+
+  for kind in 0..8 {
+    wants = [Category.all[(kind + 1) % 8]]
+    all.push(offer(all.size, "neighbor{kind}", Category.all[kind], wants, [:zaria]))
+  }
+
+  all[crowd + 300].cities.push(:yola)
+  all
+}
+
+// Each wants the next, and only at the value of their own item.
+fn newcomers(kinds: [Category]) -> List<Listing> {
+  List.filled_by(kinds.size, i => {
+    plain = offer(2_000_000 + i, "newcomer{i}", kinds[i], [kinds[(i + 1) % kinds.size]])
+    Listing { ..plain, value: 1_000, min_value: 1_000 }
+  })
+}
+
+fn ids_of(listings: [Listing]) -> List<Int> { listings.map(listing => listing.id) }
+
+test "listings that want everything, at a minimum that no item meets, hold up no ring" {
+  set_time_limit(5m)
+  var rng = random.new(1)
+  (market, three) = (woven_circle(edit rng, 10_000), newcomers([:phone, :bicycle, :generator]))
+  efe = Category.all.map(category => {
+    plain = offer(1_000_000 + Int(category), "efe", category, Category.all, City.all)
+    Listing { ..plain, min_value: 1_000_000_000 }
+  })
+
+  expect round.choose_rings(market + efe + three, Set(), 8, none).rings
+    == [ids_of(three), ids_of(market.last_items(8))]
+}
+
+// Each has 100 items and a price of their own, and takes nothing cheaper. So they make no ring.
+fn dealers_at_par(edit rng: random.Rng, count: Int) -> List<Listing> {
+  var prices = List.filled_by(count, i => 5_000 + i * (495_000 / count))
+  rng.shuffle(edit prices)
+  List.filled_by(100 * count, id => {
+    wants = List.filled_by(3, _ => Category.all[rng.below(36)])
+    plain = offer(id, "dealer{id / 100}", Category.all[rng.below(36)], wants)
+    Listing { ..plain, value: prices[id / 100], min_value: prices[id / 100] }
+  })
+}
+
+test "1,000 dealers who ask for as much as they offer don't hold up other people's ring" {
+  set_time_limit(5m)
+  var rng = random.new(1)
+  four = newcomers([:phone, :bicycle, :generator, :fan])
+
+  // These limits are small to keep the test quick. slow/hard_markets.py tries the real ones.
+  effort = Effort { reserve: 5_000_000, per_listing: 50, per_resume: 5_000_000 }
+  expect round.choose_rings(dealers_at_par(edit rng, 1_000) + four, Set(), 8, none, effort).rings
+    == [ids_of(four)]
+}
+
 // ## Refused rings
 
 // Each phone takes any laptop, and each laptop takes just the phone that it picked. Returns them
