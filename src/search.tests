@@ -632,6 +632,46 @@ test "however few steps the rounds have, they end up with just the model's rings
   expect most_rounds >= 10
 }
 
+// Each bystander has a price of their own, above all the market's values, and takes nothing
+// cheaper. Others may want their items, but no wants lead back.
+test "listings that no ring could reach don't change which rings come, or in which round" {
+  set_time_limit(5m)
+  var rng = random.new(8), picked_late = 0
+  for _ in 0..100 {
+    var listings = random_market(edit rng, has_terms: rng.below(2) == 0)
+    bystanders = random_market(edit rng, has_terms: false).map(listing => {
+      price = 10 + rng.below(4)
+      Listing {
+        ..copy listing,
+        id: listing.id + 1,
+        member_id: "bystander{price}",
+        value: price * rng.below(2),
+        min_value: price,
+      }
+    })
+
+    effort = Effort { ..little_effort(edit rng), per_resume: 1 + rng.below(200) }
+    var alone = round.Round { rings: [] }, beside = round.Round { rings: [] }
+    for earlier_rounds in 0..10 {
+      alone = round.choose_rings(listings, Set(), 8, alone.backlog, effort)
+      beside = round.choose_rings(listings + bystanders, Set(), 8, beside.backlog, effort)
+      expect beside.rings == alone.rings
+      remove_used(edit listings, alone.rings)
+      if earlier_rounds > 0 { picked_late += alone.rings.size }
+    }
+  }
+
+  expect picked_late >= 10
+}
+
+// The tangle wants the newcomers' items, in their city, but they take none of its own.
+test "a ring doesn't wait for hard listings that its wants don't lead to" {
+  set_time_limit(120s)
+  var rng = random.new(u64(each(0..12)))
+  (others, ring) = (tangle(edit rng, first_id: 0), newcomers(Category.all[..2 + rng.below(7)]))
+  expect find_rings(others + ring, Set(), 8, Effort { reserve: 0 }).rings == [ids_of(ring)]
+}
+
 // The backlog has ruled out direct swaps before Chidi's new terms make one.
 test "a backlog doesn't offer a longer ring to a listing whose new terms make a shorter one" {
   effort = Effort { reserve: 0, per_listing: 0, per_resume: 1 }
