@@ -39,3 +39,7 @@ pub fn Listing.takes(self, item: Listing) -> Bool {
   is_wanted = item.value >= @min_value and @wants.has(item.category)
   (is_wanted or @picks.has(item.id)) and not @passes.has(item.id)
 }
+
+pub fn Listing.can_receive(self, item: Listing) -> Bool {
+  @takes(item) and @cities.any(city => item.cities.has(city))
+}

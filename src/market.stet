@@ -114,8 +114,7 @@ pub fn Market.appeal_of(self, at: Position) -> Appeal {
 }
 
 pub fn Market.can_receive(self, at: Position, item: Position) -> Bool {
-  @listings[at].takes(@listings[item])
-    and @listings[at].cities.any(city => @listings[item].cities.has(city))
+  @listings[at].can_receive(@listings[item])
 }
 
 // Returns false if the listing had been removed already. Closing each gap at once would move much of

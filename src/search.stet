@@ -2,6 +2,7 @@
 import bitset { BitSet }
 import sql { Row }
 import ./dead_end
+import ./groups
 import ./ladder { Guide, Ladder, max_goals, steps_to_guide }
 import ./listing { Listing }
 import ./market { Appeal, Market, Position, Shelf, in_any_city }
@@ -55,6 +56,7 @@ pub fn find_rings(
   var waiting = listings.sorted_by(listing => listing.id), found = Found {}
   var shelves_in_doubt = BitSet.new()
   for size in 2..=max_size {
+    groups.drop_small(edit waiting, size)
     var sweep = Sweep(waiting, size, effort, steps_left: effort.reserve)
     for start, listing in waiting {
       sweep.steps_left += effort.per_listing
@@ -103,7 +105,8 @@ pub fn resume(
   var waiting = listings.sorted_by(listing => listing.id), rings = List<RingKey>()
   var settled = Set.of(from.settled), next = copy from.next, steps_left: Int = effort.per_resume
   for size in from.ring_size..=max_size {
-    unsettled = waiting.filter(listing => not settled.has(listing.id))
+    var unsettled = waiting.filter(listing => not settled.has(listing.id))
+    groups.drop_small(edit unsettled, size)
     var sweep = Sweep(unsettled, size, effort, steps_left)
     for start, listing in unsettled {
       if next.first() != some(listing.id) { next = [listing.id] }

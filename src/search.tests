@@ -524,6 +524,45 @@ test "a listing that's called a dead end is in no ring of that size" {
   expect dead_ends >= 1_000
 }
 
+// Returns the ids of the listings that wants and picks lead to from `first`.
+fn model_reach(listings: [Listing], first: Listing) -> Set<Int> {
+  var reached = Set.of([first.id]), to_follow: List<Listing> = [first]
+  while to_follow.pop() is some(last) {
+    for next in listings {
+      if model_can_receive(last, next) and reached.add(next.id) { to_follow.push(next) }
+    }
+  }
+
+  reached
+}
+
+test "a listing is kept exactly when wants lead to enough members and back" {
+  var rng = random.new(9), kept_in_all = 0
+  for _ in 0..300 {
+    listings =
+      random_market(edit rng, has_terms: true).map(each => Listing { ..copy each, passes: [] })
+    reaches = listings.map(listing => model_reach(listings, listing))
+    var kept = copy listings
+    size = 2 + rng.below(4)
+    group_of = groups.drop_small(edit kept, size)
+    kept_in_all += kept.size
+    for at, listing in listings {
+      var members = Set<Text>()
+      for other_at, other in listings {
+        is_linked = reaches[at].has(other.id) and reaches[other_at].has(listing.id)
+        if is_linked { members.add(other.member_id) }
+        if kept.has(listing) {
+          expect is_linked == (group_of.get(other.id) == group_of.get(listing.id))
+        }
+      }
+
+      expect kept.has(listing) == (members.size >= size)
+    }
+  }
+
+  expect kept_in_all >= 300
+}
+
 // A round gives every listing a few steps, so any overrun is multiplied by the size of the market.
 test "whatever is listed and refused, a listing's search takes no more steps than it's given" {
   set_time_limit(120s)
