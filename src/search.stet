@@ -2,7 +2,7 @@
 import bitset { BitSet }
 import sql { Row }
 import ./dead_end
-import ./groups
+import ./groups { Group }
 import ./ladder { Guide, Ladder, max_goals, steps_to_guide }
 import ./listing { Listing }
 import ./market { Appeal, Market, Position, Shelf, in_any_city }
@@ -45,8 +45,8 @@ pub data Found { rings: List<RingKey> = [], bookmark: Bookmark? = none }
 // that one the oldest item, and so on around the ring.
 //
 // Members choose the listings, and can make them as hard to search as they like. If a listing takes
-// too many steps, whatever might be in its ring is in doubt. The search goes on, but holds back any
-// ring that has one of those. So it only returns rings that a full search would.
+// too many steps, whatever in its group might be in its ring is in doubt. The search goes on, but
+// holds back any ring that has one of those. So it only returns rings that a full search would.
 pub fn find_rings(
   listings: [Listing],
   offered: Set<RingKey>,
@@ -54,12 +54,17 @@ pub fn find_rings(
   effort: Effort = Effort {},
 ) -> Found {
   var waiting = listings.sorted_by(listing => listing.id), found = Found {}
-  var shelves_in_doubt = BitSet.new()
+  var group_of = Map<Int, Group>(), doubts = Map<Group, BitSet>()
   for size in 2..=max_size {
-    groups.drop_small(edit waiting, size)
+    // Groups split as rings are taken, but a doubt has to stay with every part.
+    latest = groups.drop_small(edit waiting, size)
+    if found.bookmark is none { group_of = latest }
+
     var sweep = Sweep(waiting, size, effort, steps_left: effort.reserve)
     for start, listing in waiting {
       sweep.steps_left += effort.per_listing
+      group = group_of.get(listing.id) else panic("no listing joins a search")
+      edit shelves_in_doubt = doubts.get_or_insert(group, BitSet.new())
       if sweep.search.market.is_confined_to(start, shelves_in_doubt) {
         // Its ring would be held back, and could put nothing more in doubt.
         sweep.search.market.remove(start)

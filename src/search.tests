@@ -381,6 +381,17 @@ test "1,000 dealers who ask for as much as they offer don't hold up other people
     == [ids_of(four)]
 }
 
+// The ways back join all the dealers in one group, which is too hard for this search.
+test "a ring isn't held back by doubt about another group's listings on the same shelves" {
+  set_time_limit(120s)
+  var rng = random.new(1)
+  ring = newcomers(Category.all[10..][..each(3, 8)])
+  others = dealers_at_par(edit rng, 50).filter(listing => listing.category != :watch)
+    + flawed_ways_back(:owner_twice)
+  found = find_rings(others + ring, Set(), 8, Effort { reserve: 0 })
+  expect found.rings == [ids_of(ring)] and found.bookmark is not none
+}
+
 // ## Refused rings
 
 // Each phone takes any laptop, and each laptop takes just the phone that it picked. Returns them
