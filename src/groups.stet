@@ -12,9 +12,10 @@ import ./market { Position, shelf_count, shelf_of }
 // A group goes by the id of one of its listings.
 pub type Group = Int
 
-// Drops each group that has too few members for a ring of `size`. Returns the group of every
-// listing that's left, by its id.
-pub fn drop_small(edit listings: List<Listing>, size: Size) -> ignorable Map<Int, Group> {
+// Drops each want that can't be met, and each group that has too few members for a ring of `size`.
+// Returns the group of every listing that's left, by its id.
+pub fn prune(edit listings: List<Listing>, size: Size) -> ignorable Map<Int, Group> {
+  drop_unmet_wants(edit listings)
   var group_of = Map<Int, Group>()
   for group in split(listings) {
     if not has_members(listings, group, size) { continue }
@@ -23,6 +24,23 @@ pub fn drop_small(edit listings: List<Listing>, size: Size) -> ignorable Map<Int
 
   listings.retain(listing => group_of.has(listing.id))
   group_of
+}
+
+// The walks would follow a want to an item that's passed on, or that's the member's own.
+fn drop_unmet_wants(edit listings: [Listing]) {
+  var dearest_first = List.filled(Category.all.size, List<Position>())
+  for at, item in listings { dearest_first[Int(item.category)].push(at) }
+  for edit items in dearest_first { items.sort_by_int(at => -listings[at].value) }
+  for at in 0..listings.size {
+    taker = listings[at]
+    listings[at].wants = taker.wants.filter(want => {
+      best = dearest_first[Int(want)].first_where(item => {
+        listings[item].member_id != taker.member_id and not taker.passes.has(listings[item].id)
+      })
+
+      best is some(item) and listings[item].value >= taker.min_value
+    })
+  }
 }
 
 fn has_members(listings: [Listing], group: [Position], count: Size) -> Bool {

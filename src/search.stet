@@ -57,7 +57,7 @@ pub fn find_rings(
   var group_of = Map<Int, Group>(), doubts = Map<Group, BitSet>()
   for size in 2..=max_size {
     // Groups split as rings are taken, but a doubt has to stay with every part.
-    latest = groups.drop_small(edit waiting, size)
+    latest = groups.prune(edit waiting, size)
     if found.bookmark is none { group_of = latest }
 
     var sweep = Sweep(waiting, size, effort, steps_left: effort.reserve)
@@ -111,7 +111,11 @@ pub fn resume(
   var settled = Set.of(from.settled), next = copy from.next, steps_left: Int = effort.per_resume
   for size in from.ring_size..=max_size {
     var unsettled = waiting.filter(listing => not settled.has(listing.id))
-    groups.drop_small(edit unsettled, size)
+
+    // What's pruned stays settled, so that the next call can prune whatever depended on it.
+    kept = groups.prune(edit unsettled, size)
+    settled.extend(waiting.map(listing => listing.id).filter(id => not kept.has(id)))
+
     var sweep = Sweep(unsettled, size, effort, steps_left)
     for start, listing in unsettled {
       if next.first() != some(listing.id) { next = [listing.id] }

@@ -348,11 +348,12 @@ fn ids_of(listings: [Listing]) -> List<Int> { listings.map(listing => listing.id
 
 test "listings that want everything, at a minimum that no item meets, hold up no ring" {
   set_time_limit(5m)
-  var rng = random.new(1)
-  (market, three) = (woven_circle(edit rng, 10_000), newcomers([:phone, :bicycle, :generator]))
+  var rng = random.new(1), market = woven_circle(edit rng, 10_000)
+  market[0].value = each(0, 1_000_000_000)  // Efe has passed on this one.
+  three = newcomers([:phone, :bicycle, :generator])
   efe = Category.all.map(category => {
     plain = offer(1_000_000 + Int(category), "efe", category, Category.all, City.all)
-    Listing { ..plain, min_value: 1_000_000_000 }
+    Listing { ..plain, min_value: 1_000_000_000, passes: [0] }
   })
 
   expect round.choose_rings(market + efe + three, Set(), 8, none).rings
@@ -547,31 +548,42 @@ fn model_reach(listings: [Listing], first: Listing) -> Set<Int> {
   reached
 }
 
-test "a listing is kept exactly when wants lead to enough members and back" {
+// Groups are only exact where nobody has a pass or a second listing.
+test "two listings share a group exactly when wants lead from each to the other" {
   var rng = random.new(9), kept_in_all = 0
   for _ in 0..300 {
-    listings =
-      random_market(edit rng, has_terms: true).map(each => Listing { ..copy each, passes: [] })
-    reaches = listings.map(listing => model_reach(listings, listing))
+    listings = random_market(edit rng, has_terms: true).map(listing => {
+      Listing { ..copy listing, member_id: "m{listing.id}", passes: [] }
+    })
+
+    reaches = Map.of(listings, listing => (listing.id, model_reach(listings, listing)))
     var kept = copy listings
     size = 2 + rng.below(4)
-    group_of = groups.drop_small(edit kept, size)
+    group_of = groups.prune(edit kept, size)
     kept_in_all += kept.size
-    for at, listing in listings {
-      var members = Set<Text>()
-      for other_at, other in listings {
-        is_linked = reaches[at].has(other.id) and reaches[other_at].has(listing.id)
-        if is_linked { members.add(other.member_id) }
-        if kept.has(listing) {
-          expect is_linked == (group_of.get(other.id) == group_of.get(listing.id))
-        }
-      }
-
-      expect kept.has(listing) == (members.size >= size)
+    for id, reached in reaches {
+      linked = reached.keys().filter(other => reaches.get(other)?.has(id) == some(true))
+      expect ids_of(kept).has(id) == (linked.size >= size)
+      if linked.size < size { continue }
+      expect ids_of(kept).filter(other => group_of.get(other) == group_of.get(id)).sorted()
+        == linked.sorted()
     }
   }
 
   expect kept_in_all >= 300
+}
+
+test "a want that only my own item or a passed one could meet doesn't put me in a group" {
+  owner = each("efe", "bayo")
+  var listings = triangle() + [
+    Listing {
+      ..offer(4, owner, :phone, [:bicycle]),
+      passes: if owner == "efe" { [2] } else { [] },
+    },
+  ]
+
+  groups.prune(edit listings, 3)
+  expect listings == triangle()
 }
 
 // A round gives every listing a few steps, so any overrun is multiplied by the size of the market.
