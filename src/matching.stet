@@ -11,7 +11,7 @@ import server/jobs_sql
 import ./access
 import ./listing { Listing }
 import ./proposal_store
-import ./round { Backlog }
+import ./round { Backlog, Round }
 import ./search { Effort, RingKey }
 
 pub data Settings { max_ring_size: Size, pause: Duration }
@@ -59,9 +59,7 @@ fn begin_round(edit _tx: Tx, schedule: Schedule, _was_cut_short: Bool) -> Int? {
 pub fn run_round(max_ring_size: Size, effort: Effort) -> Int {
   backlog = db.one<Backlog>("select * from {access.backlog()}")
   (listings, offered) = (open_listings(), offered_rings())
-  chosen = cores.compute(
-    () => round.choose_rings(listings, offered, max_ring_size, backlog, effort)
-  ) else fail error.unavailable("the search for rings was canceled")
+  chosen = choose_in_time(listings, offered, max_ring_size, backlog, effort)
 
   var proposed = 0
   for key in chosen.rings {
@@ -71,6 +69,29 @@ pub fn run_round(max_ring_size: Size, effort: Effort) -> Int {
   // This comes last, or a crash could leave the backlog past rings that were never proposed.
   if chosen.backlog != backlog { db.transaction(tx => save_backlog(edit tx, chosen.backlog)) }
   proposed
+}
+
+// Steps only roughly measure time. A round that ran out of CPU would save nothing, and so would
+// every try after it. So a search that takes too long starts again with a tenth of the steps.
+fn choose_in_time(
+  listings: [Listing],
+  offered: Set<RingKey>,
+  max_ring_size: Size,
+  backlog: Backlog?,
+  effort: Effort,
+  cpu_time: Duration = 5m,
+) -> Round {
+  chosen = tasks.isolated(limits: tasks.Limits { cpu: :total(cpu_time) }, () => {
+    cores.compute(() => round.choose_rings(listings, offered, max_ring_size, backlog, effort))
+  }) catch tasks.StopReport(report) {
+    if report.reason != :cpu { fail error.other("the search for rings stopped: {report}") }
+    Log.line("the search took too long, and will start again with fewer steps")
+    cores.compute(
+      () => round.choose_rings(listings, offered, max_ring_size, backlog, effort.tenth())
+    )
+  }
+
+  chosen else fail error.unavailable("the search for rings was canceled")
 }
 
 fn save_backlog(edit tx: Tx, backlog: Backlog?) {

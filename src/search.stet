@@ -23,6 +23,15 @@ pub data Effort {
   tidy_after: Size = 2_000_000,
 } where per_resume >= 1 and tidy_after >= 1
 
+pub fn Effort.tenth(self) -> Effort {
+  Effort {
+    ..self,
+    reserve: @reserve / 10,
+    per_listing: @per_listing / 10,
+    per_resume: @per_resume.ceil_div(10),
+  }
+}
+
 // Where a search first ran out of steps. Every better ring has been taken or ruled out, and that
 // stays true as listings leave the market.
 pub data Bookmark {
