@@ -428,6 +428,11 @@ test "a round ends among 99,000 refused swaps, and picks a new one" {
   expect round.choose_rings(crowd + others, refused, 2, none, effort).rings == [[200_000, 200_001]]
 }
 
+test "two refused swaps may still make a ring of four" {
+  (crowd, refused) = phones_and_laptops(101, 101)
+  expect find_rings(crowd, refused, 8) == Found { rings: [[10, 211, 110, 111]] }
+}
+
 // ## A slow model, written from the spec
 
 fn model_can_receive(receiver: Listing, item: Listing) -> Bool {
