@@ -1,5 +1,8 @@
 # Notes
 
+## Open questions about the spec
+- Was case 3 of the ticket on long searches meant to have no other ring at all? Two of its phones and the two laptops that picked them make a ring of four that nobody has refused, and there are 500 of those. The next round proposes just Ada's swap with Bayo, as the case says, and round 11 proposes the 500 (rule 12).
+
 ## What must always hold
 1. In a ring I give exactly one item and receive exactly one, and it's one that my listing takes. It takes an item that isn't in its `passes`, and that's either in its `picks`, or of a category in its `wants` and worth at least its `min_value`.
 2. I'm only asked to meet in a city that both I and the other person accept.
@@ -12,7 +15,7 @@
 9. Nothing that other members list or refuse can stop the rounds of matching.
 10. A moderator's decision only takes effect on the dispute as they last read it.
 11. Each item in a proposal is shown with its own title, description, category, value and meeting city.
-12. Listings that are in no ring never cost me mine. My ring may wait for a later round, but never for ever.
+12. Listings that are in no ring never cost me mine. My ring may wait for a later round, but never for ever. README.md says how long that can be.
 13. I'm never offered an item that my listing's terms rule out. The terms that count are those at the moment when the proposal is made.
 14. Nobody else is shown my minimum, my picks or my passes, not even a moderator. No reply to a correction depends on them.
 15. Only I can change my item's value.
@@ -43,7 +46,7 @@
 - Withdrawing an item refuses its pending proposal. A reserved item can't be paused or have its terms changed, and can't be withdrawn once the swap is agreed. Each gets 409 `reserved`.
 - Contact details are hidden from members again when a proposal ends. Moderators see those of rings that are or were in dispute.
 - When a ring breaks partway, a moderator decides, and the service only records what moved.
-- A dispute stays open until a moderator decides, even if every item is confirmed meanwhile. A completed swap can't be disputed.
+- A dispute stays open until a moderator decides, even if every item is confirmed meanwhile.
 - A moderator's `handed_over` replaces what the members confirmed. `proceed` gives 14 more days, or completes the swap if every item has moved, and such a swap can't be canceled.
 - A dispute's `version` also changes when overdue handovers put the swap in dispute again. A decision's refusals come in this order: 400 for no `version`, then 404, 403 for their own ring, `not_disputed`, `dispute_changed`, and last those about its items.
 - A moderator who is in a ring has only a member's rights there, so the admin's own dispute waits for another moderator.

@@ -20,6 +20,8 @@ Members list an item, the kinds of item that they'd take for it, and the cities 
 
 Appoint a moderator at the start, with `PUT /moderators/:id`. Nobody decides about their own ring, so the admin's own dispute waits, with its items reserved, until there's another moderator.
 
+No password can be changed. Once the admin has been added, a new `ADMIN_PASSWORD` doesn't replace the old one.
+
 There are no bans or daily quotas for now. Nothing stops a member from holding other people's items by never answering, or from adding and withdrawing listings without end.
 
 In another shell, three people join and list an item each, and one accepts their ring:
@@ -79,6 +81,8 @@ A listing takes an item that isn't in its `passes`, and that's either in its `pi
 | `completed` | Every item was handed over | Swapped |
 | `canceled` | A moderator called it off | Swapped if they were handed over, and otherwise paused |
 
+A completed swap can't be reported, so confirm an item only after checking it. After a cancellation, only moderators see contact details, and the decision is final.
+
 NOTES.md has the finer rules.
 
 ## How long a round takes
@@ -87,20 +91,33 @@ These were measured on the built server, with 100,000 listings of three wants an
 
 | Minimums | Rings | The round |
 |-|-|-|
-| 70% to 130% of the item's value | About 30,500 | About 130 seconds: 9 to find the rings, and the rest to save them |
-| One naira more than the item's value, but for one ring | 1 | About 2 seconds |
+| 70% to 130% of the item's value | About 30,500 | 2 to 6 minutes, by how busy the machine is: about 10 seconds to find the rings, and the rest to save them |
+| One naira more than the item's value, but for one ring | 1 | About a second |
 
 ## When a market is too hard for one round
 
 Members can make listings very costly to search, so a round's work is limited. It's counted in steps, each about one look at a listing, or at one category in one city. A market of 100,000 listings with no minimums, picks or passes takes about 10 million.
 
-- Every round searches the whole market. For each size of ring it has 100 million steps, and gains 1,000 as it comes to each open listing. One try at a listing may take an eighth of what's left, or 1,000 if that's more.
-- If a listing needs more, it waits. So does each worse ring with an item whose category and city that listing's ring might use, and so on from those. All other rings are proposed in that round.
+- Every round splits the whole market into groups, in which wants and picks lead from each listing to every other, going by their minimums and cities. No ring can leave its group, so a group with fewer members than the ring needs isn't searched.
+- For each size of ring, a round has 100 million steps, and gains 1,000 as it comes to each listing that's left. One try at a listing may take an eighth of the steps that remain, or 1,000 if that's more. All groups share these.
+- If a listing needs more, it waits. So does each worse ring in its group with an item whose category and city that listing's ring might use, and so on from those. All other rings are proposed in that round.
 - The round then spends another 300 million steps on the rings that wait, best first. If those don't finish the search, it saves its place and logs `the search will go on next round`. Each later round goes on from there, on any server and across restarts, and always gets further.
-- A saved search keeps to the listings that it began with, and drops any that it finds closed, paused, reserved or with new terms. A corrected item keeps its place, but a ring that only a raise makes possible may have to wait for the next search. So it always ends, and its rings are the best among those listings. There's one at a time, and it's dropped if a round searches the whole market in full.
-- A check for listings that are in no ring is finished once it has begun, so it can overrun those counts. A round also has 10 minutes of CPU, after which it fails and is tried again. With 100,000 listings, the hardest rounds that were tried took about a minute.
+- A saved search keeps to the listings that it began with, and drops any that it finds closed, paused or reserved. New terms also cost a listing its place there, so a younger one may get its ring. A corrected item keeps its place, but a ring that only a raise makes possible may wait for the next search. There's one saved search at a time, and it's dropped if a round searches the whole market in full.
+- A check for listings that are in no ring is finished once it has begun, so it can overrun those counts. A search that takes 5 minutes of CPU starts again with a tenth of the steps, so that the round still ends. With 100,000 listings, the hardest rounds that were tried took 1 to 3 minutes, or 7 on an overloaded machine.
 
-So a ring waits at most until the saved search that's under way has ended, and then one more. There's no fixed limit on how many rounds that takes. The hardest market that was tried, 100,000 listings of about 40 cities each that were all made to mislead, took 4, or 8 if one of them also had a pass.
+So a ring waits at most until the saved search that's under way has ended, and then one more. **Some markets will always be slow to search, and there's no limit on how many rounds that takes.** A few members who set out to mislead it can make the rings in their group wait for so long that it's no use to anyone. Each of these markets has about 100,000 listings:
+
+| Market | Its rings come in round | A round takes |
+|-|-|-|
+| 1,000 dealers who ask for as much as they offer, and a separate ring | 1 | 1 second |
+| The same, where three more listings join the dealers in one group | 1, but the search goes on for 6 | 1 to 3 minutes |
+| 99,000 refused swaps, and a new one | 1 for the new swap, and 11 for 500 rings of four | 10 to 20 seconds |
+| The hardest market: listings of 40 cities each, all made to mislead, around one ring of eight | 4, and a new ring in another group comes in the next | 20 to 60 seconds |
+| The same, with 36 listings that want everything at a minimum that no item meets | 4 | The same |
+| The hardest market, where one listing has a pass | 9 | The same |
+| The hardest market with minimums, and two more members whose 200 listings mislead it further | Not known. After 9, it was still on the oldest listing | The same |
+
+Every round also reads all the open listings and the rings that they've been offered, and nothing limits how many those are. Markets much larger than these haven't been tried. A round that takes 10 minutes of CPU in all fails, and is tried again.
 
 ## What's proved, and what's tested
 
@@ -134,12 +151,13 @@ The database doesn't know who asked for a write, or whether a freed item should 
 
 **Only tested:**
 - The search finds a ring whenever there is one, shortest and oldest first. It's compared with a slow model on 7,500 small random markets, half of them with minimums, picks and passes, and on three large ones. In 1,500 of them it has very few steps: it still only picks the model's rings, and in the 300 that go on for more rounds, it gets them all. Each ring that it finds goes through the proved plan before it's saved.
-- Listings that are made to be hard to search don't stop a round, or cost other people their ring. Two each from 44 members, among 100,000 others, add about a second to a round and change none of its rings. That's about 10 seconds once anyone has a minimum, a pick or a pass. Ways back through a crowd that are spoiled by a pass or a minimum don't delay a ring either.
-- slow/hard_markets.py, which the gate doesn't run, gives the built server the market with those 44 members and the hardest one, and restarts it and changes every value during a saved search. It also runs the two markets in the table above.
+- No listing's search takes more steps than it's given, whatever has been refused. A search that runs out of time starts again, picks the easy rings and saves its place.
+- Listings that wants don't lead to and back from changed no round's rings, in 100 random markets. Two each from 44 members, which are made to be hard to search, change none of the rings among 100,000 others. Nor do ways back through a crowd that are spoiled by a pass or a minimum. Other hard listings can delay a ring, as the table above shows.
+- slow/hard_markets.py, which the gate doesn't run, gives the built server the two ordinary markets above, and those with the 44 members, the dealers and the refused swaps. It also runs the hardest one, with and without the 36 listings, and restarts the server and corrects values during its saved search. The other figures for hard markets are from the search alone.
 - A pass adds the right item to the right listing, and a ring is checked against the terms as they are when it's saved.
 - Only its owner can correct a value, browsing and matching then go by the new one, and the item keeps its age. No raise changes which rings a saved search finds.
 - Valid requests are accepted and saved. The server is compared with a model of one ring's life, on generated actions.
 - The version that a moderator is shown goes with the items and notes that they're shown. After drawn events, a decision on any reading that's out of date has to change nothing.
-- No route's reply depends on contact details that the caller may not see, on another member's minimum, picks or passes, apart from the rings that those lead to, or on another member's report, apart from the status `disputed` that the first report brings. Each of three scenes is played with and without its secret, and a moderator who is in the rings tries every route. How long a reply takes isn't compared.
+- No route's reply depends on contact details that the caller may not see, on another member's minimum, picks or passes, apart from the rings that those lead to, or on another member's report, apart from the status `disputed` that the first report brings. Each of three scenes is played with and without its secret, and a moderator who is in the rings tries every route. Drawn corrections also have to get the same replies, whatever their receiver's terms. How long a reply takes isn't compared.
 - Who may see and change what, deadlines as time passes, crashes during a round, and members acting at once.
 - Two built servers on one database with 100,000 open listings. A round there takes about 2 seconds, and 3 or 4 ms more for each ring that it saves, of which the database's checks are about half. A server takes about 100 MB, or 550 MB if each listing has 50 picks and 100 passes.

@@ -1,5 +1,7 @@
 # Reviews
 
+The ticket "Five faults in corrections and in long searches" mended the four bugs below, and settled their questions.
+
 ## 2027-01-08, of 90d9a2f
 
 Two bugs, both seen on the built server with its usual limits, and both in a search that takes several rounds. The crowds were loaded by SQL. Each round was begun by bringing its due time forward, so the times leave out the pauses.
