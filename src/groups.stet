@@ -92,8 +92,9 @@ fn Walk.new(listings: [Listing], direction: Direction) -> Walk {
     for city in listing.cities { in_city[Int(city)].add(at) }
     match direction {
       :to_items => stops[Int(listing.category)].push(Stop { at, rank: -listing.value })
-      :to_takers =>
-        for want in listing.wants { stops[Int(want)].push(Stop { at, rank: listing.min_value }) }
+      :to_takers => for want in listing.wants {
+        stops[Int(want)].push(Stop { at, rank: listing.min_value })
+      }
     }
   }
 

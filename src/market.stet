@@ -117,8 +117,8 @@ pub fn Market.can_receive(self, at: Position, item: Position) -> Bool {
   @listings[at].can_receive(@listings[item])
 }
 
-// Returns false if the listing had been removed already. Closing each gap at once would move much of
-// a shelf every time, so they're closed in batches.
+// Returns false if the listing had been removed already. Closing each gap at once would move much
+// of a shelf every time, so they're closed in batches.
 pub fn Market.remove(edit self, at: Position) -> ignorable Bool {
   if replace(edit @is_removed[at], true) { return false }
   @steps_to_read_all -= @steps_to_read(at)

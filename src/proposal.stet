@@ -332,11 +332,12 @@ pub fn Proposal.decide(
 // Fails unless `owner` may change their item's value from `before` to `after`. This isn't told the
 // receiver's terms, or an owner could work those out from its answers.
 pub fn Proposal.check_correction(self, owner: Str, before: Int, after: Int) {
-  claim succeeds == (@includes(owner) and match @status {
-    :pending => after >= before
-    :agreed | :disputed => after == before
-    :completed | :refused | :expired | :canceled => true
-  })
+  claim succeeds
+    == (@includes(owner) and match @status {
+      :pending => after >= before
+      :agreed | :disputed => after == before
+      :completed | :refused | :expired | :canceled => true
+    })
 
   // Nobody is held to an item that has fallen in value, or to a swap that has changed since they
   // all accepted it.
