@@ -152,10 +152,10 @@ The database doesn't know who asked for a write, or whether a freed item should 
 **Only tested:**
 - The search finds a ring whenever there is one, shortest and oldest first. It's compared with a slow model on 7,500 small random markets, half of them with minimums, picks and passes, and on three large ones. In 1,500 of them it has very few steps: it still only picks the model's rings, and in the 300 that go on for more rounds, it gets them all. Each ring that it finds goes through the proved plan before it's saved.
 - No listing's search takes more steps than it's given, whatever has been refused. A search that runs out of time starts again, picks the easy rings and saves its place.
-- Listings that wants don't lead to and back from changed no round's rings, in 100 random markets. Two each from 44 members, which are made to be hard to search, change none of the rings among 100,000 others. Nor do ways back through a crowd that are spoiled by a pass or a minimum. Other hard listings can delay a ring, as the table above shows.
+- Listings that take nothing from the rest of the market change no round's rings, in 100 random markets. Two each from 44 members, which are made to be hard to search, change none of the rings among 100,000 others. Nor do ways back through a crowd that are spoiled by a pass or a minimum. Other hard listings can delay a ring, as the table above shows.
 - slow/hard_markets.py, which the gate doesn't run, gives the built server the two ordinary markets above, and those with the 44 members, the dealers and the refused swaps. It also runs the hardest one, with and without the 36 listings, and restarts the server and corrects values during its saved search. The other figures for hard markets are from the search alone.
 - A pass adds the right item to the right listing, and a ring is checked against the terms as they are when it's saved.
-- Only its owner can correct a value, browsing and matching then go by the new one, and the item keeps its age. No raise changes which rings a saved search finds.
+- Only its owner can correct a value, browsing and matching then go by the new one, and the item keeps its age. In a saved search, a raised item keeps its place for every ring that it fitted before.
 - Valid requests are accepted and saved. The server is compared with a model of one ring's life, on generated actions.
 - The version that a moderator is shown goes with the items and notes that they're shown. After drawn events, a decision on any reading that's out of date has to change nothing.
 - No route's reply depends on contact details that the caller may not see, on another member's minimum, picks or passes, apart from the rings that those lead to, or on another member's report, apart from the status `disputed` that the first report brings. Each of three scenes is played with and without its secret, and a moderator who is in the rings tries every route. Drawn corrections also have to get the same replies, whatever their receiver's terms. How long a reply takes isn't compared.
