@@ -105,12 +105,53 @@ test "a listing needs a known category, a want and a city" {
   })
 }
 
+test "a listing's text is limited in characters, and its lists in names, counting repeats" {
+  without_rounds(() => {
+    (ada, plain) = (join("ada"), listing_json("phone", "fan"))
+    for (extra, status) in [(0, 201), (1, 400)] {
+      for body in [
+        plain.replace("A used phone", "ọ".repeat(120 + extra)),
+        plain.replace("Call about the phone", "ọ".repeat(200 + extra)),
+        with_fields(plain, `"description":` + json.quote("ọ".repeat(4_000 + extra))),
+        listing_json("phone", "fan ".repeat(50 + extra)),
+        listing_json("phone", "fan", "lagos ".repeat(50 + extra)),
+      ] {
+        reply = ada.post("/listings", body)
+        expect reply.status() == status
+        if status == 201 {
+          expect reply.json_at("wants") == `["fan"]` and reply.json_at("cities") == `["lagos"]`
+        }
+      }
+    }
+
+    expect ada.post("/listings", plain.replace("Call about the phone", " ")).status() == 400
+  })
+}
+
 test "a member's quota holds when they list several items at once" {
   with_server(() => {
     (ada, body) = (join("ada"), listing_json("phone", "bicycle"))
     for _ in 0..99 { expect ada.post("/listings", body).status() == 201 }
     statuses = tasks.map_index(3, _ => ada.post("/listings", body).status())
     expect statuses.sorted() == [201, 409, 409]
+  })
+}
+
+test "reserved and paused listings count toward the quota, and closed ones don't" {
+  without_rounds(() => {
+    (dayo, bayo, body) = (join("dayo"), join("bayo"), listing_json("car", "watch"))
+    swap = propose_with(list(dayo, "phone", "fan"), [bayo])
+    cars = List.filled_by(99, _ => list(dayo, "car", "watch"))
+    expect dayo.post("/listings/{cars[0]}/pause", "").status() == 200
+    expect conflict_in(dayo.post("/listings", body)) == "too_many_listings"
+
+    expect dayo.delete("/listings/{cars[0]}").status() == 200
+    expect dayo.post("/listings", body).status() == 201
+    expect conflict_in(dayo.post("/listings", body)) == "too_many_listings"
+
+    for action in ["accept", "received"] { all_act([dayo, bayo], action, swap) }
+    expect dayo.post("/listings", body).status() == 201
+    expect conflict_in(dayo.post("/listings", body)) == "too_many_listings"
   })
 }
 
@@ -243,6 +284,26 @@ test "an older listing keeps its place through a pause and new terms" {
   })
 }
 
+test "three members who refuse everything are offered each of their rings once, best first" {
+  without_rounds(() => {
+    members = [join("ada"), join("bayo"), join("chidi")]
+    _ = list(members[0], "phone", "bicycle generator")
+    _ = list(members[1], "bicycle", "phone generator")
+    _ = list(members[2], "generator", "phone bicycle")
+
+    var refused = List<Text>()
+    for (ring, refuser) in [("1 2", 0), ("1 3", 2), ("2 3", 1), ("1 2 3", 0), ("1 3 2", 2)] {
+      run_round()
+      expect proposals() == refused + ["{ring} pending"]
+      refused.push("{ring} refused")
+      expect act(members[refuser], "refuse", refused.size).status() == 200
+    }
+
+    run_round()
+    expect proposals() == refused
+  })
+}
+
 test "a ring has up to eight people, unless MAX_RING_SIZE says otherwise" {
   (setting, largest) = each(("", 8), ("MAX_RING_SIZE=9", 9))
   given: [Str] = ["MATCH_EVERY_SECONDS=5", setting]
@@ -262,6 +323,15 @@ test "a ring has up to eight people, unless MAX_RING_SIZE says otherwise" {
     wait_for_round()
     expect column("select cardinality(ring) from proposal order by id")
       == if largest == 8 { ["8"] } else { ["8", "9"] }
+  })
+}
+
+test "the server doesn't start with a setting that's out of range, and names it" {
+  (name, value) = each(("MAX_RING_SIZE", 1), ("MAX_RING_SIZE", 13), ("MATCH_EVERY_SECONDS", 0))
+  without_rounds(() => {
+    kill()
+    ended = scenarios.run_command("{name}={value}")
+    expect ended.exit_code == 2 and ended.stderr.contains(name)
   })
 }
 
@@ -555,6 +625,16 @@ test "only an admin appoints and dismisses moderators" {
   })
 }
 
+test "a new ADMIN_PASSWORD doesn't replace the admin's password" {
+  without_rounds(() => {
+    start(["ADMIN_PASSWORD=owner has a new password"])
+    old_login = login_of("owner")
+    new_login = old_login.replace("a password", "a new password")
+    expect anonymous().post("/login", old_login).status() == 200
+    expect anonymous().post("/login", new_login).status() == 401
+  })
+}
+
 // ## Disputes
 
 fn report(member: TestClient, message: Str, proposal_id: Int = 1) -> Reply {
@@ -621,6 +701,39 @@ test "a moderator cancels a failed swap, and only the items that stayed can be o
     expect chidi.get("/proposals/1/notes").int_at("items.size") == 1
     expect chidi.get("/proposals/1/notes").text_at("items.0.message") == "I spoke to everyone"
     expect join("dayo").get("/proposals/1/notes").status() == 404
+  })
+}
+
+// Ada and Bayo agree on proposals 1 and 2.
+fn agree_on_two_swaps() -> [TestClient; 2] {
+  members = [join("ada"), join("bayo")]
+  for _ in 0..2 {
+    all_act(members, "accept", propose_with(list(members[0], "phone", "fan"), members[1..]))
+  }
+
+  members
+}
+
+test "a report has 1 to 4,000 characters, and disputes are listed by the age of their swaps" {
+  without_rounds(() => {
+    [_, bayo] = agree_on_two_swaps()
+    expect report(bayo, " ").status() == 400 and report(bayo, "ọ".repeat(4_001)).status() == 400
+    expect proposals() == ["1 2 agreed", "3 4 agreed"]
+
+    for swap in [2, 1] { expect report(bayo, "ọ".repeat(4_000), swap).status() == 200 }
+    expect ids_in(add_moderator("chidi").get("/disputes")) == [1, 2]
+  })
+}
+
+test "a moderator who is dismissed can't decide a dispute that they've read" {
+  without_rounds(() => {
+    [_, bayo] = agree_on_two_swaps()
+    expect report(bayo, "No show").status() == 200
+    chidi = add_moderator("chidi")
+    version = chidi.get("/disputes/1").int_at("version")
+    expect log_in("owner").delete("/moderators/{member_id("chidi")}").status() == 204
+    expect decide_on(version, chidi, "cancel", []).status() == 403
+    expect proposals() == ["1 2 disputed", "3 4 agreed"]
   })
 }
 
@@ -780,11 +893,7 @@ test "a report is refused exactly when its author has sent 20 since that swap's 
   set_time_limit(120s)
   var rng = random.new(u64(each(0..3)))
   without_rounds(() => {
-    (members, owner) = ([join("ada"), join("bayo")], log_in("owner"))
-    for _ in 0..2 {
-      all_act(members, "accept", propose_with(list(members[0], "phone", "fan"), members[1..]))
-    }
-
+    (members, owner) = (agree_on_two_swaps(), log_in("owner"))
     var sent = [[0, 0], [0, 0]]
     for _ in 0..16 {
       (swap, author) = (rng.below(2), rng.below(2))
@@ -1039,6 +1148,26 @@ test "new terms keep what they leave out, and change nothing if they're refused"
   })
 }
 
+test "new terms are refused for their range, owner, status, wants and ids, in that order" {
+  without_rounds(() => {
+    (ada, bayo) = (join("ada"), join("bayo"))
+    _ = propose_with(list(ada, "phone", "fan"), [bayo])
+    terms = `"wants":[],"picks":[],"passes":[99]`
+    expect set_terms(bayo, 1, terms + `,"min_value":-1`).status() == 400
+    expect set_terms(bayo, 1, terms).status() == 404
+    expect conflict_in(set_terms(ada, 1, terms)) == "reserved"
+
+    expect act(ada, "refuse").status() == 200
+    no_want = set_terms(ada, 1, terms)
+    expect no_want.status() == 400 and not no_want.body.contains(`"code"`)
+    unknown = set_terms(ada, 1, `"wants":["fan"],"picks":[],"passes":[99]`)
+    expect unknown.status() == 400 and unknown.text_at("code") == "unknown_listing"
+
+    expect ada.delete("/listings/1").status() == 200
+    expect conflict_in(set_terms(ada, 1, terms)) == "closed"
+  })
+}
+
 test "each term has a limit, which repeats count toward" {
   without_rounds(() => {
     ada = join("ada")
@@ -1133,6 +1262,20 @@ test "a pass is on the item that I'd receive, and only for the listing that I'd 
     expect act(bayo, "accept").status() == 200 and act(bayo, "pass").status() == 200
     expect column("select array_to_string(passes, ' ') from listing order by id")
       == ["", "3", "", ""]
+  })
+}
+
+test "a passed item's old proposal shows its corrected value, and listed again it's a new item" {
+  without_rounds(() => {
+    (ada, bayo) = propose_phone(100_000, `"min_value":null`)
+    expect act(bayo, "pass").status() == 200 and correct(ada, 1, 60_000).status() == 200
+    seen = bayo.get("/proposals/1")
+    expect seen.text_at("status") == "refused" and seen.int_at("you_receive.value") == 60_000
+
+    expect ada.delete("/listings/1").status() == 200
+    _ = list_with(ada, "phone", "laptop", `"value":60000`)
+    run_round()
+    expect proposals() == ["1 2 refused", "2 3 pending"] and newest_terms_of(bayo) == "0 [] [1]"
   })
 }
 
