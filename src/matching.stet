@@ -11,8 +11,9 @@ import server/jobs_sql
 import ./access
 import ./listing { Listing }
 import ./proposal_store
+import ./ring { RingKey }
 import ./round { Backlog, Round }
-import ./search { Effort, RingKey }
+import ./search { Effort }
 
 pub data Settings { max_ring_size: Size, pause: Duration }
 

@@ -9,8 +9,7 @@ import ./access
 import ./item_view { DescribedLeg }
 import ./listing { Listing }
 import ./proposal { Leg, Outcome, Proposal, Rejection, Status }
-import ./ring
-import ./search { RingKey }
+import ./ring { RingKey }
 
 // Deadlines go by the database's clock, which all servers and their jobs share.
 fn now_in(edit tx: Tx) -> Moment { row.required(tx.one<Moment>("select now()")) }

@@ -6,6 +6,9 @@ import sql { Row }
 import ./catalog { City }
 import ./listing { Listing }
 
+// A ring's identity: its listings' ids in the order of their wants, beginning with the oldest.
+pub type RingKey = List<Int>
+
 // One item passing from its owner to the member who asked for it.
 pub data Handover { listing_id: Int, giver_id: Text, receiver_id: Text, city: City }
 pub Handover is Row

@@ -3,7 +3,8 @@
 import sha256
 import sql { Row }
 import ./listing { Listing }
-import ./search { Bookmark, Effort, RingKey }
+import ./ring { RingKey }
+import ./search { Bookmark, Effort }
 
 // A search that takes more than one round. It keeps to the listings that it began with, and drops
 // any that close or get new terms. So nothing that members do can set it back, and it always ends.
