@@ -12,8 +12,8 @@ import server/scenarios {
 }
 import server/test_db
 import server/two_worlds
+import ./budget { Effort }
 import ./catalog
-import ./search
 
 with scenarios
 
@@ -403,7 +403,7 @@ fn propose(key: List<Int>) -> Bool { db.transaction(tx => proposal_store.propose
 test "a search that needs many rounds gets to its ring, while other listings come and go" {
   without_rounds(() => {
     _ = list_triangle()
-    (dayo, effort) = (join("dayo"), search.Effort { reserve: 0, per_listing: 0, per_resume: 1 })
+    (dayo, effort) = (join("dayo"), Effort { reserve: 0, per_listing: 0, per_resume: 1 })
     _ = list(dayo, "car", "watch")
     with db.Pool = db.new_pool(), Db = test_db.of_scene() {
       var rounds = 0
@@ -418,7 +418,7 @@ test "a search that needs many rounds gets to its ring, while other listings com
       }
 
       expect proposals() == ["1 2 3 pending"] and rounds > 2
-      expect matching.run_round(8, search.Effort {}) == 0
+      expect matching.run_round(8, Effort {}) == 0
       expect column("select count(*) from backlog") == ["0"]
     }
   })
@@ -1020,9 +1020,7 @@ test "members and moderators see each item with its own value, if it has one" {
 // ## Minimums, picks and passes
 
 fn run_round() {
-  with db.Pool = db.new_pool(), Db = test_db.of_scene() {
-    _ = matching.run_round(8, search.Effort {})
-  }
+  with db.Pool = db.new_pool(), Db = test_db.of_scene() { _ = matching.run_round(8, Effort {}) }
 }
 
 fn set_terms(member: TestClient, id: Int, terms: Str) -> Reply {

@@ -9,11 +9,11 @@ import server/db { Tx }
 import server/jobs
 import server/jobs_sql
 import ./access
+import ./budget { Effort }
 import ./listing { Listing }
 import ./proposal_store
 import ./ring { RingKey }
 import ./round { Backlog, Round }
-import ./search { Effort }
 
 pub data Settings { max_ring_size: Size, pause: Duration }
 

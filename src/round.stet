@@ -2,9 +2,10 @@
 // can't hold up easy rings. If that isn't finished, it also goes on with the backlog.
 import sha256
 import sql { Row }
+import ./budget { Effort }
 import ./listing { Listing }
 import ./ring { RingKey }
-import ./search { Bookmark, Effort }
+import ./search { Bookmark }
 
 // A search that takes more than one round. It keeps to the listings that it began with, and drops
 // any that close or get new terms. So nothing that members do can set it back, and it always ends.

@@ -46,7 +46,7 @@ test "the older of two listings gets the place, unless that ring was offered bef
 
 test "an offered ring is known from any of its listings" {
   listings = triangle()
-  var finder = Finder(Market(listings, 3)), next: Prefix = [2]
+  var finder = finder.Finder(Market(listings, 3)), next: Prefix = [2]
   expect finder.ring_of(1, edit next, Set(), 100).0 == :ring([1, 2, 0])
   expect finder.ring_of(1, edit next, Set.of<RingKey>([[1, 2, 3]]), 100).0 == :no_ring
 }
@@ -530,7 +530,7 @@ test "a listing that's called a dead end is in no ring of that size" {
     for first in listings { model_add_rings(edit every_ring, listings, [first]) }
 
     market = Market(listings, 2 + rng.below(7))
-    var finder = Finder(copy market)
+    var finder = finder.Finder(copy market)
     for at, listing in listings {
       if not finder.check_dead_end(at, Set(), [10, 1_000_000][rng.below(2)]).0 { continue }
       expect not every_ring.any(ring => ring.size == market.ring_size and ring.has(listing.id))
@@ -602,7 +602,7 @@ test "whatever is listed and refused, a listing's search takes no more steps tha
     for first in listings { model_add_rings(edit every_ring, listings, [first]) }
 
     offered = Set.of(every_ring.filter(_ => rng.below(4) > 0))
-    var finder = Finder(Market(listings, 2 + rng.below(4)))
+    var finder = finder.Finder(Market(listings, 2 + rng.below(4)))
     for at, listing in listings {
       var next: Prefix = [listing.id]
       limit = rng.below(40)
