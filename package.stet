@@ -9,5 +9,5 @@ limits src/main.stet
   only src/access may use server/tables
   only src/matching, src/proposal_store may use src/access.all_listings, src/access.all_proposals, src/access.all_legs
   only src/dispute_routes may use src/access.all_notes
-  only src/matching may use src/access.backlog
+  only src/matching may use src/access.saved_searches
   nobody may use db.unchecked

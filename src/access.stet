@@ -102,15 +102,15 @@ pub fn notes_for(member: SignedIn<Text>) -> sql.Rows<Notes> {
 pub type MatchingSchedule {}
 MatchingSchedule is tables.Shared { name = "matching_schedule" }
 
-pub type Backlog {}
-Backlog is tables.Shared { name = "backlog" }
+pub type SavedSearches {}
+SavedSearches is tables.Shared { name = "backlog" }
 
 pub fn all_listings() -> sql.Writable<Listings, sql.Everyone> { Listings.whole().shared() }
 pub fn all_proposals() -> sql.Writable<Proposals, sql.Everyone> { Proposals.rows() }
 pub fn all_legs() -> sql.Writable<Legs, sql.Everyone> { Legs.rows() }
 pub fn all_notes() -> sql.Writable<Notes, sql.Everyone> { Notes.rows() }
 
-pub fn backlog() -> sql.Writable<Backlog, sql.Everyone> { Backlog.rows() }
+pub fn saved_searches() -> sql.Writable<SavedSearches, sql.Everyone> { SavedSearches.rows() }
 
 pub fn matching_schedule() -> sql.Writable<MatchingSchedule, sql.Everyone> {
   MatchingSchedule.rows()

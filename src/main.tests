@@ -12,6 +12,7 @@ import server/scenarios {
 }
 import server/test_db
 import server/two_worlds
+import ./access
 import ./budget { Effort }
 import ./catalog
 
@@ -421,6 +422,59 @@ test "a search that needs many rounds gets to its ring, while other listings com
       expect matching.run_round(8, Effort {}) == 0
       expect column("select count(*) from backlog") == ["0"]
     }
+  })
+}
+
+// The ring from the spec, where Ada has every kind of private term, and a second bicycle.
+fn list_for_stored_search() {
+  (ada, bayo, _) = list_triangle()
+  _ = list(join("dayo"), "bicycle", "generator", "jos lagos")
+  terms = `{"wants":["bicycle"],"cities":["lagos","kano"],"min_value":100,"picks":[4],"passes":[3]}`
+  expect ada.put("/listings/1/terms", terms).status() == 200
+  expect correct(bayo, 2, 500).status() == 200
+}
+
+// Adds the row that an earlier build wrote for those listings, once it had ruled out direct swaps.
+fn store_search(item_values: [Int]) {
+  with db.Pool = db.new_pool(), Db = test_db.of_scene() {
+    db.transaction(tx => {
+      _ = tx.execute("""
+        insert into {access.saved_searches()} (fingerprints, item_values, ring_size, settled, next)
+        values (array[4614714012620440567, 2721553816864895620, 2541720350204183502, 871817285950909559],
+          {item_values}::bigint[], 3, array[]::bigint[], array[1, 0])
+        """)
+    })
+  }
+}
+
+// Its size of ring, the next ring to try and its values, as in "3 | 1 0 | 0 500 0 0".
+fn stored_searches() -> List<Text> {
+  column("""
+    select concat_ws(' | ', ring_size, array_to_string(next, ' '), array_to_string(item_values, ' '))
+    from backlog
+    """)
+}
+
+const one_step = Effort { reserve: 0, per_listing: 0, per_resume: 1 }
+
+test "a search that an earlier build saved goes on from its place, with all of its listings" {
+  without_rounds(() => {
+    list_for_stored_search()
+    store_search(item_values: [0, 500, 0, 0])
+    run_round(one_step)
+    expect stored_searches() == ["3 | 1 2 0 | 0 500 0 0"]
+    run_round(one_step)
+    expect proposals() == ["1 2 3 pending"]
+  })
+}
+
+test "a search that was saved without values starts again, or is dropped by a full one" {
+  (effort, stored) = each((one_step, "2 | 2 0 | 0 500 0 0"), (Effort {}, ""))
+  without_rounds(() => {
+    list_for_stored_search()
+    store_search(item_values: [])
+    run_round(effort)
+    expect stored_searches().join("") == stored
   })
 }
 
@@ -1019,8 +1073,8 @@ test "members and moderators see each item with its own value, if it has one" {
 
 // ## Minimums, picks and passes
 
-fn run_round() {
-  with db.Pool = db.new_pool(), Db = test_db.of_scene() { _ = matching.run_round(8, Effort {}) }
+fn run_round(effort: Effort = Effort {}) {
+  with db.Pool = db.new_pool(), Db = test_db.of_scene() { _ = matching.run_round(8, effort) }
 }
 
 fn set_terms(member: TestClient, id: Int, terms: Str) -> Reply {

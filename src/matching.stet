@@ -13,7 +13,8 @@ import ./budget { Effort }
 import ./listing { Listing }
 import ./proposal_store
 import ./ring { RingKey }
-import ./round { Backlog, Round }
+import ./round { Round }
+import ./saved_search { SavedSearch, StoredSearch }
 
 pub data Settings { max_ring_size: Size, pause: Duration }
 
@@ -58,17 +59,18 @@ fn begin_round(edit _tx: Tx, schedule: Schedule, _was_cut_short: Bool) -> Int? {
 // Returns how many proposals it made. Each is saved by itself, so a round that's cut short keeps
 // its best rings, and the next one finds the rest.
 pub fn run_round(max_ring_size: Size, effort: Effort) -> Int {
-  backlog = db.one<Backlog>("select * from {access.backlog()}")
+  stored = db.one<StoredSearch>("select * from {access.saved_searches()}")
   (listings, offered) = (open_listings(), offered_rings())
-  chosen = choose_in_time(listings, offered, max_ring_size, backlog, effort)
+  chosen = choose_in_time(listings, offered, max_ring_size, stored?.restore(), effort)
 
   var proposed = 0
   for key in chosen.rings {
     if db.transaction(tx => proposal_store.propose(edit tx, key)) { proposed += 1 }
   }
 
-  // This comes last, or a crash could leave the backlog past rings that were never proposed.
-  if chosen.backlog != backlog { db.transaction(tx => save_backlog(edit tx, chosen.backlog)) }
+  // This comes last, or a crash could leave the search past rings that were never proposed.
+  to_store = chosen.saved?.to_stored()
+  if to_store != stored { db.transaction(tx => store_search(edit tx, to_store)) }
   proposed
 }
 
@@ -78,27 +80,25 @@ fn choose_in_time(
   listings: [Listing],
   offered: Set<RingKey>,
   max_ring_size: Size,
-  backlog: Backlog?,
+  saved: SavedSearch?,
   effort: Effort,
   cpu_time: Duration = 5m,
 ) -> Round {
   chosen = tasks.isolated(limits: tasks.Limits { cpu: :total(cpu_time) }, () => {
-    cores.compute(() => round.choose_rings(listings, offered, max_ring_size, backlog, effort))
+    cores.compute(() => round.choose_rings(listings, offered, max_ring_size, saved, effort))
   }) catch tasks.StopReport(report) {
     if report.reason != :cpu { fail error.other("the search for rings stopped: {report}") }
     Log.line("the search took too long, and will start again with fewer steps")
-    cores.compute(
-      () => round.choose_rings(listings, offered, max_ring_size, backlog, effort.tenth())
-    )
+    cores.compute(() => round.choose_rings(listings, offered, max_ring_size, saved, effort.tenth()))
   }
 
   chosen else fail error.unavailable("the search for rings was canceled")
 }
 
-fn save_backlog(edit tx: Tx, backlog: Backlog?) {
-  tx.execute("delete from {access.backlog()}")
-  unfinished = backlog else return
-  tx.insert(access.backlog(), unfinished)
+fn store_search(edit tx: Tx, to_store: StoredSearch?) {
+  tx.execute("delete from {access.saved_searches()}")
+  unfinished = to_store else return
+  tx.insert(access.saved_searches(), unfinished)
   tx.log_after_commit(
     "the search will go on next round, at rings of {unfinished.bookmark.ring_size}"
   )

@@ -21,5 +21,5 @@ test "a search that runs out of time still picks the easy rings, and saves its p
   effort = Effort { reserve: 0, per_resume: 100_000_000 }
   chosen = choose_in_time(listings, refused, 2, none, effort, cpu_time)
   expect chosen.rings == [[1, 2]]
-  expect (chosen.backlog is not none) == (cpu_time == 50ms)
+  expect (chosen.saved is not none) == (cpu_time == 50ms)
 }

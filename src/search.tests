@@ -1,6 +1,7 @@
 import random
 import ./catalog { Category, City }
-import ./round { Backlog }
+import ./round
+import ./saved_search { SavedSearch, StoredSearch }
 
 fn offer(
   id: Int,
@@ -680,11 +681,11 @@ test "however few steps the rounds have, they end up with just the model's rings
     in_a_ring = Set.of(every_ring.flat_map(ring => copy ring))
     passed = Set.of(listings.flat_map(listing => copy listing.passes))
     effort = Effort { ..little_effort(edit rng), per_resume: 1 + rng.below([5, 200][rng.below(2)]) }
-    var chosen = List<RingKey>(), backlog: Backlog? = none, rounds = 0
+    var chosen = List<RingKey>(), saved: SavedSearch? = none, rounds = 0
     while chosen.size < expected.size and rounds < 1_000 {
-      outcome = round.choose_rings(listings, offered, 8, backlog, effort)
+      outcome = round.choose_rings(listings, offered, 8, saved, effort)
       chosen.extend(outcome.rings)
-      backlog = outcome.backlog
+      saved = outcome.saved
       remove_used(edit listings, chosen)
       rounds += 1
       for edit listing in listings {
@@ -720,8 +721,8 @@ test "listings that no ring could reach don't change which rings come, or in whi
     effort = Effort { ..little_effort(edit rng), per_resume: 1 + rng.below(200) }
     var alone = round.Round { rings: [] }, beside = round.Round { rings: [] }
     for earlier_rounds in 0..10 {
-      alone = round.choose_rings(listings, Set(), 8, alone.backlog, effort)
-      beside = round.choose_rings(listings + bystanders, Set(), 8, beside.backlog, effort)
+      alone = round.choose_rings(listings, Set(), 8, alone.saved, effort)
+      beside = round.choose_rings(listings + bystanders, Set(), 8, beside.saved, effort)
       expect beside.rings == alone.rings
       remove_used(edit listings, alone.rings)
       if earlier_rounds > 0 { picked_late += alone.rings.size }
@@ -739,8 +740,8 @@ test "a ring doesn't wait for hard listings that its wants don't lead to" {
   expect find_rings(others + ring, Set(), 8, Effort { reserve: 0 }).rings == [ids_of(ring)]
 }
 
-// The backlog has ruled out direct swaps before Chidi's new terms make one.
-test "a backlog doesn't offer a longer ring to a listing whose new terms make a shorter one" {
+// The saved search has ruled out direct swaps before Chidi's new terms make one.
+test "a saved search doesn't offer a longer ring to a listing whose new terms make a shorter one" {
   effort = Effort { reserve: 0, per_listing: 0, per_resume: 1 }
   plain = triangle()[2]
   keen = Listing { ..copy plain, wants: [:phone, :bicycle] }
@@ -755,8 +756,8 @@ test "a backlog doesn't offer a longer ring to a listing whose new terms make a 
   listings[0].value = 6
   listings[1].value = 5
   while outcome.rings.is_empty() {
-    outcome = round.choose_rings(listings, Set(), 8, outcome.backlog, effort)
-    if outcome.backlog is some(backlog) and backlog.bookmark.ring_size == 3 { listings[2] = after }
+    outcome = round.choose_rings(listings, Set(), 8, outcome.saved, effort)
+    if outcome.saved is some(saved) and saved.bookmark.ring_size == 3 { listings[2] = after }
   }
 
   expect outcome.rings == [[2, 3]]
@@ -764,19 +765,19 @@ test "a backlog doesn't offer a longer ring to a listing whose new terms make a 
 
 // ## Values that are corrected during a saved search
 
-// Runs rounds of one step each, and returns the first rings that they find. Once the backlog has
-// ruled out direct swaps, `change` is called before every round.
+// Runs rounds of one step each, and returns the first rings that they find. Once the saved search
+// has ruled out direct swaps, `change` is called before every round.
 fn first_rings_despite(
   take listings: List<Listing>,
-  change: fn(edit List<Listing>, edit Backlog),
+  change: fn(edit List<Listing>, edit SavedSearch?),
 ) -> List<RingKey> {
   effort = Effort { reserve: 0, per_listing: 0, per_resume: 1 }
   var outcome = round.Round { rings: [] }, changes = 0
   for _ in 0..100 {
-    outcome = round.choose_rings(listings, Set(), 8, outcome.backlog, effort)
+    outcome = round.choose_rings(listings, Set(), 8, outcome.saved, effort)
     if not outcome.rings.is_empty() { break }
-    if edit outcome.backlog is some(backlog) and backlog.bookmark.ring_size == 3 {
-      change(edit listings, edit backlog)
+    if outcome.saved?.bookmark.ring_size == some(3) {
+      change(edit listings, edit outcome.saved)
       changes += 1
     }
   }
@@ -785,23 +786,25 @@ fn first_rings_despite(
   outcome.rings
 }
 
-// An older build's backlog doesn't say which values it went by, so that search starts again.
-test "a shorter ring that only a raise makes possible doesn't cost a backlog its ring" {
+// An older build's saved search doesn't say which values it went by, so that search starts again.
+test "a shorter ring that only a raise makes possible doesn't cost a saved search its ring" {
   (before, is_from_older_build) = (each(0, 5), each(false, true))
   var market = triangle()
   market[0].value = 6
   market[1].value = before
   market[2] = Listing { ..market[2], wants: [:phone, :bicycle], min_value: 6 }
-  rings = first_rings_despite(market, (listings, backlog) => {
+  rings = first_rings_despite(market, (listings, saved) => {
     listings[1].value = 6
-    if is_from_older_build { backlog.item_values = [] }
+    if is_from_older_build and saved?.to_stored() is some(stored) {
+      saved = StoredSearch { ..stored, item_values: [] }.restore()
+    }
   })
 
   expect rings == if is_from_older_build { [[2, 3]] } else { [[1, 2, 3]] }
 }
 
 // Ada takes a bicycle of at least 500, and Bayo's is older than Dayo's. Efe doesn't want one.
-test "an item that's corrected in every round keeps its place in a backlog, at its new value" {
+test "an item that's corrected in every round keeps its place in a saved search, at its new value" {
   (step, winner) = each((1, 2), (1_000, 2), (-1, 2), (-200, 4))
   var market =
     triangle() + [offer(4, "dayo", :bicycle, [:generator]), offer(5, "efe", :car, [:fan])]
@@ -828,8 +831,8 @@ test "an item that's raised past someone's minimum still gets the ring that it f
   expect first_rings_despite(market, (listings, _) => listings[1].value = value) == [[1, 2, 3]]
 }
 
-// A fresh search has no steps here, so every ring comes from the backlog.
-test "whatever values are raised, a backlog ends up with the rings that the model gave it before" {
+// A fresh search has no steps here, so every ring comes from the saved search.
+test "whatever values are raised, a saved search ends up with the rings that the model gave it before" {
   set_time_limit(5m)
   var rng = random.new(6), picked_after_raises = 0
   for _ in 0..100 {
@@ -838,10 +841,10 @@ test "whatever values are raised, a backlog ends up with the rings that the mode
 
     effort = Effort { reserve: 0, per_listing: 0, per_resume: 1 + rng.below(100) }
     var outcome = round.choose_rings(listings, Set(), 4, none, effort), chosen = copy outcome.rings
-    while outcome.backlog is not none {
+    while outcome.saved is not none {
       remove_used(edit listings, chosen)
       for edit listing in listings { listing.value += rng.below(2) }
-      outcome = round.choose_rings(listings, Set(), 4, outcome.backlog, effort)
+      outcome = round.choose_rings(listings, Set(), 4, outcome.saved, effort)
       chosen.extend(outcome.rings)
       picked_after_raises += outcome.rings.size
     }
@@ -856,7 +859,7 @@ test "whatever values are corrected, a ring is the best that its listings make a
   set_time_limit(5m)
   var rng = random.new(5), picked = 0
   for _ in 0..100 {
-    var listings = random_market(edit rng, has_terms: true), backlog: Backlog? = none
+    var listings = random_market(edit rng, has_terms: true), saved: SavedSearch? = none
     for edit listing in listings {
       listing.min_value = rng.below(5)
       listing.wants.push(Category.all[rng.below(4)])
@@ -865,22 +868,22 @@ test "whatever values are corrected, a ring is the best that its listings make a
     effort = Effort { reserve: 0, per_listing: 0, per_resume: 1 + rng.below(100) }
     var lowest = Map<Int, Listing>()
     for _ in 0..20 {
-      if backlog is none { lowest.clear() }
+      if saved is none { lowest.clear() }
       for listing in listings {
         edit known = lowest.get_or_insert(listing.id, listing)
         known.value = min(known.value, listing.value)
       }
 
-      outcome = round.choose_rings(listings, Set(), 4, backlog, effort)
+      outcome = round.choose_rings(listings, Set(), 4, saved, effort)
       for ring in outcome.rings {
         own = lowest.values().filter(listing => ring.has(listing.id))
         var every_ring = List<List<Int>>()
         for first in own { model_add_rings(edit every_ring, own, [first]) }
         expect model_choose(every_ring, Set(), 4) == [ring]
-        if ring.size > 2 and backlog is not none { picked += 1 }
+        if ring.size > 2 and saved is not none { picked += 1 }
       }
 
-      backlog = outcome.backlog
+      saved = outcome.saved
       remove_used(edit listings, outcome.rings)
       for edit listing in listings {
         if rng.below(4) == 0 { listing.value = 1 + rng.below(4) }
