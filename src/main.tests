@@ -13,7 +13,7 @@ import server/scenarios {
 import server/test_db
 import server/two_worlds
 import ./access
-import ./budget { Effort }
+import ./budget { Effort, one_step }
 import ./catalog
 
 with scenarios
@@ -404,7 +404,7 @@ fn propose(key: List<Int>) -> Bool { db.transaction(tx => proposal_store.propose
 test "a search that needs many rounds gets to its ring, while other listings come and go" {
   without_rounds(() => {
     _ = list_triangle()
-    (dayo, effort) = (join("dayo"), Effort { reserve: 0, per_listing: 0, per_resume: 1 })
+    dayo = join("dayo")
     _ = list(dayo, "car", "watch")
     with db.Pool = db.new_pool(), Db = test_db.of_scene() {
       var rounds = 0
@@ -412,7 +412,7 @@ test "a search that needs many rounds gets to its ring, while other listings com
         passing = list(dayo, "bicycle", "fan")
 
         // A server that has outlived its lease may run a round beside another's.
-        _ = tasks.map_index(2, _ => matching.run_round(8, effort))
+        _ = tasks.map_index(2, _ => matching.run_round(8, one_step))
         expect column("select count(*) from backlog") == ["1"]
         expect dayo.delete("/listings/{passing}").status() == 200
         rounds += 1
@@ -454,8 +454,6 @@ fn stored_searches() -> List<Text> {
     from backlog
     """)
 }
-
-const one_step = Effort { reserve: 0, per_listing: 0, per_resume: 1 }
 
 test "a search that an earlier build saved goes on from its place, with all of its listings" {
   without_rounds(() => {

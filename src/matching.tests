@@ -1,9 +1,6 @@
 import sim
 import ./catalog { City }
-
-fn offer(id: Int, category: catalog.Category, want: catalog.Category) -> Listing {
-  Listing { id, member_id: "m{id}", category, wants: [want], cities: City.all }
-}
+import ./sample_markets { offer }
 
 // Every swap of a phone for a laptop has been refused, and it takes over 20 million steps to see
 // that.
@@ -11,10 +8,14 @@ test "a search that runs out of time still picks the easy rings, and saves its p
   set_time_limit(120s)
   sim.allow_panics(2)  // The search is stopped, and so is the task that waits for it.
   cpu_time = each(50ms, 5m)
-  var listings: List<Listing> = [offer(1, :bicycle, :generator), offer(2, :generator, :bicycle)]
+  var listings: List<Listing> = [
+    offer(1, "m1", :bicycle, [:generator], City.all),
+    offer(2, "m2", :generator, [:bicycle], City.all),
+  ]
   var refused = Set<RingKey>()
   for n in 0..700 {
-    listings.extend([offer(1_000 + n, :phone, :laptop), offer(2_000 + n, :laptop, :phone)])
+    listings.push(offer(1_000 + n, "p{n}", :phone, [:laptop], City.all))
+    listings.push(offer(2_000 + n, "l{n}", :laptop, [:phone], City.all))
     for laptop in 2_000..2_700 { refused.add([1_000 + n, laptop]) }
   }
 

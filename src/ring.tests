@@ -1,12 +1,8 @@
-import ./catalog { Category }
+import ./sample_markets { offer }
 
-fn offer(id: Int, member: Str, category: Category, want: Category, cities: [City]) -> Listing {
-  Listing { id, member_id: member, category, wants: [want], cities }
-}
-
-fn phone() -> Listing { offer(1, "ada", :phone, :bicycle, [:lagos, :kano]) }
-fn bicycle() -> Listing { offer(2, "bayo", :bicycle, :generator, [:jos, :lagos]) }
-fn generator() -> Listing { offer(3, "chidi", :generator, :phone, [:kano, :jos]) }
+fn phone() -> Listing { offer(1, "ada", :phone, [:bicycle], [:lagos, :kano]) }
+fn bicycle() -> Listing { offer(2, "bayo", :bicycle, [:generator], [:jos, :lagos]) }
+fn generator() -> Listing { offer(3, "chidi", :generator, [:phone], [:kano, :jos]) }
 
 test "each pair in a ring meets in a city of their own" {
   expect plan_handovers([phone(), bicycle(), generator()]) == some([
@@ -17,7 +13,7 @@ test "each pair in a ring meets in a city of their own" {
 }
 
 test "a pair with several cities in common meets in the giver's first" {
-  other = offer(4, "dayo", :bicycle, :phone, [:jos, :kano, :lagos])
+  other = offer(4, "dayo", :bicycle, [:phone], [:jos, :kano, :lagos])
   handovers = plan_handovers([phone(), other]) else panic("they're a ring")
   expect handovers.map(handover => handover.city) == [:lagos, :kano]
 }
@@ -28,7 +24,7 @@ test "a ring needs its wants met, shared cities and two or more different member
   expect plan_handovers([phone(), bicycle(), Listing { ..generator(), cities: [:jos] }]) is none
   expect plan_handovers([phone(), bicycle(), Listing { ..generator(), member_id: "ada" }]) is none
   expect plan_handovers([phone(), bicycle(), Listing { ..generator(), id: 1 }]) is none
-  expect plan_handovers([offer(1, "ada", :phone, :phone, [:lagos])]) is none
+  expect plan_handovers([offer(1, "ada", :phone, [:phone], [:lagos])]) is none
   expect plan_handovers([]) is none
 }
 

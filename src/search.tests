@@ -1,25 +1,14 @@
 import random
 import ./catalog { Category, City }
+import ./budget { little_effort, one_step }
 import ./round
+import ./search_model
+import ./sample_markets {
+  Flaw, crowd_that_asks_for_more, crowd_that_trades_up, dealer_listings, dealers_at_par,
+  flawed_ways_back, ids_of, neighbors, newcomers, offer, phones_and_laptops, random_market,
+  rings_beside_crowd, tangle, triangle, ways_back, woven_circle,
+}
 import ./saved_search { SavedSearch, StoredSearch }
-
-fn offer(
-  id: Int,
-  member: Str,
-  category: Category,
-  wants: [Category],
-  cities: [City] = [:lagos],
-) -> Listing {
-  Listing { id, member_id: member, category, wants, cities }
-}
-
-fn triangle() -> List<Listing> {
-  [
-    offer(1, "ada", :phone, [:bicycle]),
-    offer(2, "bayo", :bicycle, [:generator]),
-    offer(3, "chidi", :generator, [:phone]),
-  ]
-}
 
 // Expects a full search, so that a test can't pass by giving up.
 fn rings_in(listings: [Listing]) -> List<RingKey> {
@@ -86,26 +75,8 @@ test "a crowd that shares one dead end doesn't hold up the search" {
   expect rings_in(listings).is_empty()
 }
 
-// A dealer has as many listings as a member may, and takes anything in most cities.
-fn dealer_listings(first_id: Int) -> List<Listing> {
-  List.filled_by(100, i => {
-    cities = City.all.filter(city => city != :lagos and (Int(city) + i / 36) % 9 != 0)
-    offer(first_id + i, "dealer", Category.all[i % 36], Category.all, cities)
-  })
-}
-
 test "a dealer who takes anything doesn't hold up other people's ring" {
   expect rings_in(triangle() + dealer_listings(10)) == [[1, 2, 3]]
-}
-
-// Everyone wants something from later in the catalog than their own item, so they make no ring.
-fn crowd_that_trades_up(edit rng: random.Rng, size: Int, first_id: Int) -> List<Listing> {
-  List.filled_by(size, i => {
-    kind = rng.below(34)
-    wants = List.filled_by(3, _ => Category.all[kind + 1 + rng.below(34 - kind)])
-    cities = List.filled_by(3, _ => City.all[rng.below(20)])
-    offer(first_id + i, "m{rng.below(size)}", Category.all[kind], wants, cities)
-  })
 }
 
 test "one member's two items that lead back to a varied crowd don't hold up the search" {
@@ -119,21 +90,6 @@ test "one member's two items that lead back to a varied crowd don't hold up the 
   expect rings_in(triangle() + crowd + way_back) == [[1, 2, 3]]
 }
 
-// A few members' listings, whose wants lead around a circle of groups of categories. If the circle
-// needs more people than there are, it's full of paths that never close.
-fn tangle(edit rng: random.Rng, first_id: Int) -> List<Listing> {
-  members = 1 + rng.below(7)
-  groups = members + 1 + rng.below(8 - members)
-  (width, city_count) = (36 / groups, 10 + rng.below(30))
-  List.filled_by(members * (20 + rng.below(81)), i => {
-    group = rng.below(groups)
-    category = Category.all[group * width + rng.below(width)]
-    wants = Category.all[(group + 1) % groups * width..][..width]
-    cities = List.filled_by(city_count, _ => City.all[rng.below(40)])
-    offer(first_id + i, "tangler{i % members}", category, wants, cities)
-  })
-}
-
 // The ring is in a city of its own, so it's right whatever the others have listed. It's also the
 // youngest, so the search has to get past all of them.
 test "whatever some members list, the search ends and finds other people's ring" {
@@ -141,13 +97,11 @@ test "whatever some members list, the search ends and finds other people's ring"
   crowd = crowd_that_trades_up(edit rng, [0, 0, 300][rng.below(3)], first_id: 0)
   others = tangle(edit rng, first_id: 1_000)
   size = 2 + rng.below(7)
-  ring = List.filled_by(size, i => {
-    offer(2_000 + i, "neighbor{i}", Category.all[i], [Category.all[(i + 1) % size]], [:zaria])
-  })
+  ring = neighbors(Category.all[..size], first_id: 2_000, city: :zaria)
 
   // This reserve is small to keep the test quick. test/two_servers.py tries the real one.
   found = find_rings(crowd + others + ring, Set(), 8, Effort { reserve: 2_000_000 })
-  expect found.rings.has(ring.map(listing => listing.id))
+  expect found.rings.has(ids_of(ring))
 }
 
 // Seven members go around a circle of eight groups, so each of its rings needs the newcomer.
@@ -180,44 +134,6 @@ test "a large market in which the oldest and the youngest pick each other is qui
 }
 
 // ## Listings that are in no ring
-
-const elsewhere = City.all.filter(city => city != :zaria)
-
-// The crowd trades up as far as the category `top`, and so makes no ring. Before every 5,000th of
-// its listings is a ring of eight in Zaria, whose first listing also has wants that lead into it.
-fn rings_beside_crowd(edit rng: random.Rng, size: Int, top: Int) -> List<Listing> {
-  var all = List<Listing>()
-  for i in 0..size {
-    for kind in 0..(if i % 5_000 == 0 { 8 } else { 0 }) {
-      more = if kind == 0 { 2 } else { 0 }
-      wants =
-        [Category.all[(kind + 1) % 8]] + List.filled_by(more, _ => Category.all[12 + rng.below(18)])
-      cities = [City.zaria] + List.filled_by(more, _ => elsewhere[rng.below(44)])
-      all.push(offer(all.size, "neighbor{all.size}", Category.all[kind], wants, cities))
-    }
-
-    kind = rng.below(top)
-    wants = List.filled_by(3, _ => Category.all[kind + 1 + rng.below(top - kind)])
-    cities = List.filled_by(3, _ => elsewhere[rng.below(44)])
-    all.push(offer(all.size, "m{rng.below(size)}", Category.all[kind], wants, cities))
-  }
-
-  all
-}
-
-// In each city elsewhere, listings lead from the category `top` around to the first. `owner_of`
-// says which of that city's members lists each category.
-fn ways_back(top: Int, owner_of: fn(Int) -> Int) -> List<Listing> {
-  var all = List<Listing>()
-  for city in elsewhere {
-    for kind in top..36 {
-      (id, member) = (1_000_000 + all.size, "{city}{owner_of(kind)}")
-      all.push(offer(id, member, Category.all[kind], [Category.all[(kind + 1) % 36]], [city]))
-    }
-  }
-
-  all
-}
 
 test "44 members' listings that are in no ring don't change a large market's rings" {
   set_time_limit(5m)
@@ -256,96 +172,24 @@ test "what's learned about one listing isn't used for another that fewer people 
   expect rings_in([ada, Listing { ..bayo, value: 5 }, Listing { ..fan, min_value: 5 }]) == [[2, 3]]
 }
 
-// Everyone asks for a naira more than their own item is worth, so they make no ring.
-fn crowd_that_asks_for_more(edit rng: random.Rng, size: Int) -> List<Listing> {
-  List.filled_by(size, id => {
-    wants = List.filled_by(3, _ => Category.all[rng.below(36)])
-    cities = List.filled_by(3, _ => City.all[rng.below(45)])
-    value = 5_000 + rng.below(495_001)
-    plain = offer(id, "m{id}", Category.all[rng.below(36)], wants, cities)
-    Listing { ..plain, value, min_value: value + 1 }
-  })
-}
-
 test "a crowd that asks for more than it offers takes few steps, and costs nobody their ring" {
   set_time_limit(5m)
   var rng = random.new(1)
-  value = each(1_000, 1_000_000)
-  ring = triangle().map(listing => {
-    Listing { ..copy listing, id: 100_000 + listing.id, value, min_value: value }
-  })
-
+  ring = newcomers([:phone, :bicycle, :generator], price: each(1_000, 1_000_000))
   effort = Effort { reserve: 10_000_000, per_listing: 0 }
   expect find_rings(crowd_that_asks_for_more(edit rng, 100_000) + ring, Set(), 8, effort)
-    == Found { rings: [[100_001, 100_002, 100_003]] }
-}
-
-type Flaw = owner_twice | pass | minimum
-
-// In each city, a costly car leads by a watch to a fan, whose owner takes the crowd's items. That
-// would close a great many rings, but for the flaw.
-fn flawed_ways_back(flaw: Flaw) -> List<Listing> {
-  City.all.flat_map(city => {
-    id = 1_000_000 + 3 * Int(city)
-    var car = Listing { ..offer(id, "a{id}", :car, [:watch], [city]), value: 900_000 }
-    watch = Listing { ..offer(id + 1, "b{id}", :watch, [], [city]), picks: [id + 2] }
-    wants = Category.all.filter(category => category != :car)
-    var fan = Listing { ..offer(id + 2, "c{id}", :fan, wants, [city]), min_value: 5_000 }
-    match flaw {
-      :owner_twice => fan.member_id = car.member_id
-      :pass => car.passes = [watch.id]
-      :minimum => car.min_value = 1
-    }
-
-    [car, watch, fan]
-  })
+    == Found { rings: [ids_of(ring)] }
 }
 
 test "ways back that never close don't hold up a ring that's younger than the crowd" {
   set_time_limit(5m)
   var rng = random.new(1)
   crowd = crowd_that_asks_for_more(edit rng, 20_000).filter(listing => listing.category != :watch)
-  ring = List.filled_by(8, i => {
-    plain =
-      offer(2_000_000 + i, "neighbor{i}", Category.all[i + 10], [Category.all[(i + 1) % 8 + 10]])
-    Listing { ..plain, value: 1_000, min_value: 1_000 }
-  })
-
-  expect rings_in(crowd + flawed_ways_back(each(Flaw.all)) + ring)
-    == [ring.map(listing => listing.id)]
+  ring = newcomers(Category.all[10..18])
+  expect rings_in(crowd + flawed_ways_back(each(Flaw.all)) + ring) == [ids_of(ring)]
 }
 
 // ## Listings that no ring could reach
-
-// Wants lead around eight groups of categories. A crowd fills four, and three members the four
-// between them. Its one ring is the last eight listings.
-fn woven_circle(edit rng: random.Rng, crowd: Int) -> List<Listing> {
-  var all = List.filled_by(crowd + 300, id => {
-    group = if id < crowd { 2 * rng.below(4) } else { id % 4 * 2 + 1 }
-    var cities = copy elsewhere
-    rng.shuffle(edit cities)
-    wants = Category.all[(group + 1) % 8 * 4..][..4]
-    offer(id, "m{id / 100}", Category.all[group * 4 + rng.below(4)], wants, cities[..40])
-  })
-
-  for kind in 0..8 {
-    wants = [Category.all[(kind + 1) % 8]]
-    all.push(offer(all.size, "neighbor{kind}", Category.all[kind], wants, [:zaria]))
-  }
-
-  all[crowd + 300].cities.push(:yola)
-  all
-}
-
-// Each wants the next, and only at the value of their own item.
-fn newcomers(kinds: [Category]) -> List<Listing> {
-  List.filled_by(kinds.size, i => {
-    plain = offer(2_000_000 + i, "newcomer{i}", kinds[i], [kinds[(i + 1) % kinds.size]])
-    Listing { ..plain, value: 1_000, min_value: 1_000 }
-  })
-}
-
-fn ids_of(listings: [Listing]) -> List<Int> { listings.map(listing => listing.id) }
 
 test "listings that want everything, at a minimum that no item meets, hold up no ring" {
   set_time_limit(5m)
@@ -359,17 +203,6 @@ test "listings that want everything, at a minimum that no item meets, hold up no
 
   expect round.choose_rings(market + efe + three, Set(), 8, none).rings
     == [ids_of(three), ids_of(market.last_items(8))]
-}
-
-// Each has 100 items and a price of their own, and takes nothing cheaper. So they make no ring.
-fn dealers_at_par(edit rng: random.Rng, count: Int) -> List<Listing> {
-  var prices = List.filled_by(count, i => 5_000 + i * (495_000 / count))
-  rng.shuffle(edit prices)
-  List.filled_by(100 * count, id => {
-    wants = List.filled_by(3, _ => Category.all[rng.below(36)])
-    plain = offer(id, "dealer{id / 100}", Category.all[rng.below(36)], wants)
-    Listing { ..plain, value: prices[id / 100], min_value: prices[id / 100] }
-  })
 }
 
 test "1,000 dealers who ask for as much as they offer don't hold up other people's ring" {
@@ -396,33 +229,11 @@ test "a ring isn't held back by doubt about another group's listings on the same
 
 // ## Refused rings
 
-// Each phone takes any laptop, and each laptop takes just the phone that it picked. Returns them
-// with all of those swaps. A member has 100 of one or the other.
-fn phones_and_laptops(phones: Int, laptops: Int) -> (List<Listing>, Set<RingKey>) {
-  var all = List.filled_by(phones, n => {
-    Listing { ..offer(10 + n, "p{n / 100}", :phone, [:laptop], City.all), value: 50_000 }
-  })
-
-  var swaps = Set<RingKey>()
-  for n in 0..laptops {
-    (id, phone) = (10 + phones + n, 10 + n % phones)
-    plain = offer(id, "l{n / 100}", :laptop, [:laptop], City.all)
-    all.push(Listing { ..plain, value: 100_000, min_value: 200_000, picks: [phone] })
-    swaps.add([phone, id])
-  }
-
-  (all, swaps)
-}
-
 test "a round ends among 99,000 refused swaps, and picks a new one" {
   set_time_limit(120s)
   (crowd, refused) = phones_and_laptops(1_000, 99_000)
-  others = [
-    offer(1, "efe", :fan, [:cooker]),
-    offer(2, "efe", :cooker, [:fan]),
-    offer(200_000, "ada", :bicycle, [:generator]),
-    offer(200_001, "bayo", :generator, [:bicycle]),
-  ]
+  others = [offer(1, "efe", :fan, [:cooker]), offer(2, "efe", :cooker, [:fan])]
+    + neighbors([:bicycle, :generator], first_id: 200_000)
 
   // This keeps the test quick. slow/hard_markets.py tries the real limits.
   effort = Effort { per_resume: 1 }
@@ -436,85 +247,18 @@ test "two refused swaps may still make a ring of four" {
 
 // ## A slow model, written from the spec
 
-fn model_can_receive(receiver: Listing, item: Listing) -> Bool {
-  if not receiver.cities.any(city => item.cities.has(city)) { return false }
-  if receiver.passes.has(item.id) { return false }
-  if receiver.picks.has(item.id) { return true }
-  receiver.wants.has(item.category) and item.value >= receiver.min_value
-}
-
-// Adds every ring that begins with `path`, and has no listing older than the path's first.
-fn model_add_rings(edit rings: List<List<Int>>, listings: [Listing], path: [Listing]) {
-  (first, last) = (path[0], path[path.size - 1])
-  if path.size >= 2 and model_can_receive(last, first) { rings.push(path.map(each => each.id)) }
-  for next in listings {
-    is_new_member = path.all(each => each.member_id != next.member_id)
-    if next.id > first.id and is_new_member and model_can_receive(last, next) {
-      model_add_rings(edit rings, listings, path + [next])
-    }
-  }
-}
-
-fn model_choose(rings: [List<Int>], offered: Set<List<Int>>, max_size: Int) -> List<List<Int>> {
-  var chosen = List<List<Int>>()
-  for ring in rings.sorted_by(ring => (ring.size, copy ring)) {
-    is_free = chosen.all(other => ring.all(id => not other.has(id)))
-    if is_free and ring.size <= max_size and not offered.has(ring) { chosen.push(ring) }
-  }
-
-  chosen
-}
-
-// Most listings want the next category around a circle, so that long rings are common.
-fn random_market(edit rng: random.Rng, has_terms: Bool) -> List<Listing> {
-  (kinds, members) = (1 + rng.below(8), 3 + rng.below(14))
-  var listings = List<Listing>()
-  for id in 0..rng.below(5 + 4 * kinds) {
-    kind = rng.below(kinds)
-    var wants = [Category.all[(kind + 1) % kinds]].map(want => want)
-    if rng.below(2 * kinds) == 0 { wants.push(Category.all[rng.below(kinds)]) }
-    var cities = List.filled_by(1 + rng.below(3), _ => City.all[rng.below(3)])
-    if rng.below(4) == 0 { cities.extend(City.all[3..7]) }
-    listings.push(offer(id * 3, "m{rng.below(members)}", Category.all[kind], wants, cities))
-  }
-
-  if has_terms { add_random_terms(edit rng, edit listings) }
-  rng.shuffle(edit listings)
-  listings
-}
-
-// The values are few, so that ties are common. Some ids are of listings that aren't in the market.
-fn add_random_terms(edit rng: random.Rng, edit listings: List<Listing>) {
-  (ids, odds) = (listings.size + 1, 2 + rng.below(8))
-  for edit listing in listings {
-    listing.value = rng.below(5)
-    if rng.below(8) == 0 { listing.cities.extend(City.all[7..19]) }
-    if rng.below(odds) == 0 { listing.min_value = rng.below(5) }
-    if rng.below(odds) == 0 {
-      listing.passes = List.filled_by(1 + rng.below(6), _ => 3 * rng.below(ids))
-    }
-
-    if rng.below(2 * odds) == 0 {
-      listing.picks = List.filled_by(1 + rng.below(3), _ => 3 * rng.below(ids))
-      if rng.below(2) == 0 { listing.wants = [] }
-    }
-  }
-}
-
 test "the search picks just the rings that the model does" {
   set_time_limit(120s)
   has_terms = each(false, true)
   var rng = random.new(1), sizes_seen = Set<Int>()
   for _ in 0..3_000 {
     listings = random_market(edit rng, has_terms)
-    var every_ring = List<List<Int>>()
-    for first in listings { model_add_rings(edit every_ring, listings, [first]) }
-
+    every_ring = search_model.every_ring(listings)
     (percent_offered, max_size) = ([0, 50, 90][rng.below(3)], 2 + rng.below(7))
     offered = Set.of(every_ring.filter(_ => rng.below(100) < percent_offered))
     effort = Effort { tidy_after: [20, 1_000_000][rng.below(2)] }
     found = find_rings(listings, offered, max_size, effort)
-    expect found == Found { rings: model_choose(every_ring, offered, max_size) }
+    expect found == Found { rings: search_model.choose(every_ring, offered, max_size) }
     for ring in found.rings { sizes_seen.add(ring.size) }
   }
 
@@ -527,9 +271,7 @@ test "a listing that's called a dead end is in no ring of that size" {
   var rng = random.new(3), dead_ends = 0
   for _ in 0..1_000 {
     listings = random_market(edit rng, has_terms).sorted_by(listing => listing.id)
-    var every_ring = List<List<Int>>()
-    for first in listings { model_add_rings(edit every_ring, listings, [first]) }
-
+    every_ring = search_model.every_ring(listings)
     market = Market(listings, 2 + rng.below(7))
     var finder = finder.Finder(copy market)
     for at, listing in listings {
@@ -542,18 +284,6 @@ test "a listing that's called a dead end is in no ring of that size" {
   expect dead_ends >= 1_000
 }
 
-// Returns the ids of the listings that wants and picks lead to from `first`.
-fn model_reach(listings: [Listing], first: Listing) -> Set<Int> {
-  var reached = Set.of([first.id]), to_follow: List<Listing> = [first]
-  while to_follow.pop() is some(last) {
-    for next in listings {
-      if model_can_receive(last, next) and reached.add(next.id) { to_follow.push(next) }
-    }
-  }
-
-  reached
-}
-
 // Groups are only exact where nobody has a pass or a second listing.
 test "two listings share a group exactly when wants lead from each to the other" {
   var rng = random.new(9), kept_in_all = 0
@@ -562,7 +292,7 @@ test "two listings share a group exactly when wants lead from each to the other"
       Listing { ..copy listing, member_id: "m{listing.id}", passes: [] }
     })
 
-    reaches = Map.of(listings, listing => (listing.id, model_reach(listings, listing)))
+    reaches = Map.of(listings, listing => (listing.id, search_model.reach(listings, listing)))
     var kept = copy listings
     size = 2 + rng.below(4)
     group_of = groups.prune(edit kept, size)
@@ -599,9 +329,7 @@ test "whatever is listed and refused, a listing's search takes no more steps tha
   var rng = random.new(7), cut_short = 0
   for _ in 0..500 {
     listings = random_market(edit rng, has_terms).sorted_by(listing => listing.id)
-    var every_ring = List<List<Int>>()
-    for first in listings { model_add_rings(edit every_ring, listings, [first]) }
-
+    every_ring = search_model.every_ring(listings)
     offered = Set.of(every_ring.filter(_ => rng.below(4) > 0))
     var finder = finder.Finder(Market(listings, 2 + rng.below(4)))
     for at, listing in listings {
@@ -623,7 +351,7 @@ test "a large market with minimums, picks and passes gets just the model's rings
   var rng = random.new(u64(each(0..3)))
   var all = List<Listing>(), offered = Set<RingKey>(), expected = List<RingKey>()
   for band in 0..400 {
-    var listings = random_market(edit rng, has_terms: true), every_ring = List<List<Int>>()
+    var listings = random_market(edit rng, has_terms: true)
     for edit listing in listings {
       listing.id = listing.id * 400 + band
       for edit id in listing.picks { id = id * 400 + band }
@@ -632,18 +360,14 @@ test "a large market with minimums, picks and passes gets just the model's rings
       listing.min_value += 10 * band
     }
 
-    for first in listings { model_add_rings(edit every_ring, listings, [first]) }
+    every_ring = search_model.every_ring(listings)
     offered.extend(every_ring.filter(_ => rng.below(4) == 0))
-    expected.extend(model_choose(every_ring, offered, 8))
+    expected.extend(search_model.choose(every_ring, offered, 8))
     all.append(listings)
   }
 
   expect find_rings(all, offered, 8)
     == Found { rings: expected.sorted_by(ring => (ring.size, copy ring)) }
-}
-
-fn little_effort(edit rng: random.Rng) -> Effort {
-  Effort { reserve: rng.below(400), per_listing: rng.below(30), tidy_after: 50 }
 }
 
 test "however few steps a search has, it only picks rings that the model does" {
@@ -652,11 +376,9 @@ test "however few steps a search has, it only picks rings that the model does" {
   var rng = random.new(2), cut_short = 0
   for _ in 0..600 {
     listings = random_market(edit rng, has_terms)
-    var every_ring = List<List<Int>>()
-    for first in listings { model_add_rings(edit every_ring, listings, [first]) }
-
+    every_ring = search_model.every_ring(listings)
     offered = Set.of(every_ring.filter(_ => rng.below(2) == 0))
-    expected = model_choose(every_ring, offered, 8)
+    expected = search_model.choose(every_ring, offered, 8)
     found = find_rings(listings, offered, 8, little_effort(edit rng))
     expect found.rings == expected.filter(ring => found.rings.has(ring))
     expect found.rings == expected or found.bookmark is not none
@@ -673,11 +395,10 @@ test "however few steps the rounds have, they end up with just the model's rings
   has_terms = each(false, true)
   var rng = random.new(4), most_rounds = 0
   for _ in 0..150 {
-    var listings = random_market(edit rng, has_terms), every_ring = List<List<Int>>()
-    for first in listings { model_add_rings(edit every_ring, listings, [first]) }
-
+    var listings = random_market(edit rng, has_terms)
+    every_ring = search_model.every_ring(listings)
     offered = Set.of(every_ring.filter(_ => rng.below(2) == 0))
-    expected = model_choose(every_ring, offered, 8)
+    expected = search_model.choose(every_ring, offered, 8)
     in_a_ring = Set.of(every_ring.flat_map(ring => copy ring))
     passed = Set.of(listings.flat_map(listing => copy listing.passes))
     effort = Effort { ..little_effort(edit rng), per_resume: 1 + rng.below([5, 200][rng.below(2)]) }
@@ -742,7 +463,6 @@ test "a ring doesn't wait for hard listings that its wants don't lead to" {
 
 // The saved search has ruled out direct swaps before Chidi's new terms make one.
 test "a saved search doesn't offer a longer ring to a listing whose new terms make a shorter one" {
-  effort = Effort { reserve: 0, per_listing: 0, per_resume: 1 }
   plain = triangle()[2]
   keen = Listing { ..copy plain, wants: [:phone, :bicycle] }
   (before, after) = each(
@@ -756,7 +476,7 @@ test "a saved search doesn't offer a longer ring to a listing whose new terms ma
   listings[0].value = 6
   listings[1].value = 5
   while outcome.rings.is_empty() {
-    outcome = round.choose_rings(listings, Set(), 8, outcome.saved, effort)
+    outcome = round.choose_rings(listings, Set(), 8, outcome.saved, one_step)
     if outcome.saved is some(saved) and saved.bookmark.ring_size == 3 { listings[2] = after }
   }
 
@@ -771,10 +491,9 @@ fn first_rings_despite(
   take listings: List<Listing>,
   change: fn(edit List<Listing>, edit SavedSearch?),
 ) -> List<RingKey> {
-  effort = Effort { reserve: 0, per_listing: 0, per_resume: 1 }
   var outcome = round.Round { rings: [] }, changes = 0
   for _ in 0..100 {
-    outcome = round.choose_rings(listings, Set(), 8, outcome.saved, effort)
+    outcome = round.choose_rings(listings, Set(), 8, outcome.saved, one_step)
     if not outcome.rings.is_empty() { break }
     if outcome.saved?.bookmark.ring_size == some(3) {
       change(edit listings, edit outcome.saved)
@@ -836,9 +555,8 @@ test "whatever values are raised, a saved search ends up with the rings that the
   set_time_limit(5m)
   var rng = random.new(6), picked_after_raises = 0
   for _ in 0..100 {
-    var listings = random_market(edit rng, has_terms: true), every_ring = List<List<Int>>()
-    for first in listings { model_add_rings(edit every_ring, listings, [first]) }
-
+    var listings = random_market(edit rng, has_terms: true)
+    every_ring = search_model.every_ring(listings)
     effort = Effort { reserve: 0, per_listing: 0, per_resume: 1 + rng.below(100) }
     var outcome = round.choose_rings(listings, Set(), 4, none, effort), chosen = copy outcome.rings
     while outcome.saved is not none {
@@ -849,7 +567,7 @@ test "whatever values are raised, a saved search ends up with the rings that the
       picked_after_raises += outcome.rings.size
     }
 
-    expect chosen == model_choose(every_ring, Set(), 4)
+    expect chosen == search_model.choose(every_ring, Set(), 4)
   }
 
   expect picked_after_raises >= 20
@@ -877,9 +595,8 @@ test "whatever values are corrected, a ring is the best that its listings make a
       outcome = round.choose_rings(listings, Set(), 4, saved, effort)
       for ring in outcome.rings {
         own = lowest.values().filter(listing => ring.has(listing.id))
-        var every_ring = List<List<Int>>()
-        for first in own { model_add_rings(edit every_ring, own, [first]) }
-        expect model_choose(every_ring, Set(), 4) == [ring]
+        every_ring = search_model.every_ring(own)
+        expect search_model.choose(every_ring, Set(), 4) == [ring]
         if ring.size > 2 and saved is not none { picked += 1 }
       }
 
