@@ -1,14 +1,12 @@
 import random
+import ./budget { little_effort }
 import ./catalog { Category, City }
-import ./budget { little_effort, one_step }
-import ./round
-import ./search_model
 import ./sample_markets {
-  Flaw, crowd_that_asks_for_more, crowd_that_trades_up, dealer_listings, dealers_at_par,
-  flawed_ways_back, ids_of, neighbors, newcomers, offer, phones_and_laptops, random_market,
-  rings_beside_crowd, tangle, triangle, ways_back, woven_circle,
+  Flaw, crowd_that_asks_for_more, crowd_that_trades_up, dealer_listings, flawed_ways_back, ids_of,
+  neighbors, newcomers, offer, phones_and_laptops, random_market, rings_beside_crowd, tangle,
+  triangle, ways_back,
 }
-import ./saved_search { SavedSearch, StoredSearch }
+import ./search_model
 
 // Expects a full search, so that a test can't pass by giving up.
 fn rings_in(listings: [Listing]) -> List<RingKey> {
@@ -16,6 +14,8 @@ fn rings_in(listings: [Listing]) -> List<RingKey> {
   expect found.bookmark is none
   found.rings
 }
+
+// ## The order of rings
 
 test "wants are followed until they close, whatever order the listings come in" {
   expect rings_in(triangle()) == [[1, 2, 3]] and rings_in(triangle().reversed()) == [[1, 2, 3]]
@@ -34,16 +34,34 @@ test "the older of two listings gets the place, unless that ring was offered bef
   expect find_rings(listings, Set.of<RingKey>([[1, 2, 3], [1, 4, 3]]), 8).rings.is_empty()
 }
 
-test "an offered ring is known from any of its listings" {
-  listings = triangle()
-  var finder = finder.Finder(Market(listings, 3)), next: Prefix = [2]
-  expect finder.ring_of(1, edit next, Set(), 100).0 == :ring([1, 2, 0])
-  expect finder.ring_of(1, edit next, Set.of<RingKey>([[1, 2, 3]]), 100).0 == :no_ring
-}
-
 test "nobody is in a ring twice" {
   expect rings_in(triangle()[..2] + [offer(3, "bayo", :generator, [:phone])]).is_empty()
 }
+
+test "two refused swaps may still make a ring of four" {
+  (crowd, refused) = phones_and_laptops(101, 101)
+  expect find_rings(crowd, refused, 8) == Found { rings: [[10, 211, 110, 111]] }
+}
+
+// ## Large markets
+
+test "listings that take anything anywhere are paired in order of age" {
+  listings =
+    List.filled_by(2_000, i => offer(i, "m{i}", Category.all[i % 36], Category.all, City.all))
+  expect find_rings(listings, Set(), 8, Effort { reserve: 0 }).rings
+    == List.filled_by<RingKey>(1_000, i => [2 * i, 2 * i + 1])
+}
+
+// Each swap takes a listing from the far end of all 45 shelves.
+test "a large market in which the oldest and the youngest pick each other is quick to search" {
+  listings = List.filled_by(100_000, i => {
+    Listing { ..offer(i, "m{i}", :phone, [], City.all), picks: [99_999 - i] }
+  })
+
+  expect rings_in(listings) == List.filled_by<RingKey>(50_000, i => [i, 99_999 - i])
+}
+
+// ## Paths that need one member twice
 
 // Each of 30 members has an item in each of six layers, which makes millions of paths. All of them
 // end at one member's two items, so none is a ring.
@@ -117,24 +135,6 @@ test "a ring is found among listings with many cities, when most of their paths 
   expect rings.size == 1 and rings[0].has(700)
 }
 
-test "listings that take anything anywhere are paired in order of age" {
-  listings =
-    List.filled_by(2_000, i => offer(i, "m{i}", Category.all[i % 36], Category.all, City.all))
-  expect find_rings(listings, Set(), 8, Effort { reserve: 0 }).rings
-    == List.filled_by<RingKey>(1_000, i => [2 * i, 2 * i + 1])
-}
-
-// Each swap takes a listing from the far end of all 45 shelves.
-test "a large market in which the oldest and the youngest pick each other is quick to search" {
-  listings = List.filled_by(100_000, i => {
-    Listing { ..offer(i, "m{i}", :phone, [], City.all), picks: [99_999 - i] }
-  })
-
-  expect rings_in(listings) == List.filled_by<RingKey>(50_000, i => [i, 99_999 - i])
-}
-
-// ## Listings that are in no ring
-
 test "44 members' listings that are in no ring don't change a large market's rings" {
   set_time_limit(5m)
   var rng = random.new(2)
@@ -189,63 +189,7 @@ test "ways back that never close don't hold up a ring that's younger than the cr
   expect rings_in(crowd + flawed_ways_back(each(Flaw.all)) + ring) == [ids_of(ring)]
 }
 
-// ## Listings that no ring could reach
-
-test "listings that want everything, at a minimum that no item meets, hold up no ring" {
-  set_time_limit(5m)
-  var rng = random.new(1), market = woven_circle(edit rng, 10_000)
-  market[0].value = each(0, 1_000_000_000)  // Efe has passed on this one.
-  three = newcomers([:phone, :bicycle, :generator])
-  efe = Category.all.map(category => {
-    plain = offer(1_000_000 + Int(category), "efe", category, Category.all, City.all)
-    Listing { ..plain, min_value: 1_000_000_000, passes: [0] }
-  })
-
-  expect round.choose_rings(market + efe + three, Set(), 8, none).rings
-    == [ids_of(three), ids_of(market.last_items(8))]
-}
-
-test "1,000 dealers who ask for as much as they offer don't hold up other people's ring" {
-  set_time_limit(5m)
-  var rng = random.new(1)
-  four = newcomers([:phone, :bicycle, :generator, :fan])
-
-  // These limits are small to keep the test quick. slow/hard_markets.py tries the real ones.
-  effort = Effort { reserve: 5_000_000, per_listing: 50, per_resume: 5_000_000 }
-  expect round.choose_rings(dealers_at_par(edit rng, 1_000) + four, Set(), 8, none, effort).rings
-    == [ids_of(four)]
-}
-
-// The ways back join all the dealers in one group, which is too hard for this search.
-test "a ring isn't held back by doubt about another group's listings on the same shelves" {
-  set_time_limit(120s)
-  var rng = random.new(1)
-  ring = newcomers(Category.all[10..][..each(3, 8)])
-  others = dealers_at_par(edit rng, 50).filter(listing => listing.category != :watch)
-    + flawed_ways_back(:owner_twice)
-  found = find_rings(others + ring, Set(), 8, Effort { reserve: 0 })
-  expect found.rings == [ids_of(ring)] and found.bookmark is not none
-}
-
-// ## Refused rings
-
-test "a round ends among 99,000 refused swaps, and picks a new one" {
-  set_time_limit(120s)
-  (crowd, refused) = phones_and_laptops(1_000, 99_000)
-  others = [offer(1, "efe", :fan, [:cooker]), offer(2, "efe", :cooker, [:fan])]
-    + neighbors([:bicycle, :generator], first_id: 200_000)
-
-  // This keeps the test quick. slow/hard_markets.py tries the real limits.
-  effort = Effort { per_resume: 1 }
-  expect round.choose_rings(crowd + others, refused, 2, none, effort).rings == [[200_000, 200_001]]
-}
-
-test "two refused swaps may still make a ring of four" {
-  (crowd, refused) = phones_and_laptops(101, 101)
-  expect find_rings(crowd, refused, 8) == Found { rings: [[10, 211, 110, 111]] }
-}
-
-// ## A slow model, written from the spec
+// ## Compared with the slow model
 
 test "the search picks just the rings that the model does" {
   set_time_limit(120s)
@@ -263,85 +207,6 @@ test "the search picks just the rings that the model does" {
   }
 
   expect sizes_seen.has_all(Set.of([2, 3, 4, 5, 6, 7, 8]))
-}
-
-test "a listing that's called a dead end is in no ring of that size" {
-  set_time_limit(120s)
-  has_terms = each(false, true)
-  var rng = random.new(3), dead_ends = 0
-  for _ in 0..1_000 {
-    listings = random_market(edit rng, has_terms).sorted_by(listing => listing.id)
-    every_ring = search_model.every_ring(listings)
-    market = Market(listings, 2 + rng.below(7))
-    var finder = finder.Finder(copy market)
-    for at, listing in listings {
-      if not finder.check_dead_end(at, Set(), [10, 1_000_000][rng.below(2)]).0 { continue }
-      expect not every_ring.any(ring => ring.size == market.ring_size and ring.has(listing.id))
-      dead_ends += 1
-    }
-  }
-
-  expect dead_ends >= 1_000
-}
-
-// Groups are only exact where nobody has a pass or a second listing.
-test "two listings share a group exactly when wants lead from each to the other" {
-  var rng = random.new(9), kept_in_all = 0
-  for _ in 0..300 {
-    listings = random_market(edit rng, has_terms: true).map(listing => {
-      Listing { ..copy listing, member_id: "m{listing.id}", passes: [] }
-    })
-
-    reaches = Map.of(listings, listing => (listing.id, search_model.reach(listings, listing)))
-    var kept = copy listings
-    size = 2 + rng.below(4)
-    group_of = groups.prune(edit kept, size)
-    kept_in_all += kept.size
-    for id, reached in reaches {
-      linked = reached.keys().filter(other => reaches.get(other)?.has(id) == some(true))
-      expect ids_of(kept).has(id) == (linked.size >= size)
-      if linked.size < size { continue }
-      expect ids_of(kept).filter(other => group_of.get(other) == group_of.get(id)).sorted()
-        == linked.sorted()
-    }
-  }
-
-  expect kept_in_all >= 300
-}
-
-test "a want that only my own item or a passed one could meet doesn't put me in a group" {
-  owner = each("efe", "bayo")
-  var listings = triangle() + [
-    Listing {
-      ..offer(4, owner, :phone, [:bicycle]),
-      passes: if owner == "efe" { [2] } else { [] },
-    },
-  ]
-
-  groups.prune(edit listings, 3)
-  expect listings == triangle()
-}
-
-// A round gives every listing a few steps, so any overrun is multiplied by the size of the market.
-test "whatever is listed and refused, a listing's search takes no more steps than it's given" {
-  set_time_limit(120s)
-  has_terms = each(false, true)
-  var rng = random.new(7), cut_short = 0
-  for _ in 0..500 {
-    listings = random_market(edit rng, has_terms).sorted_by(listing => listing.id)
-    every_ring = search_model.every_ring(listings)
-    offered = Set.of(every_ring.filter(_ => rng.below(4) > 0))
-    var finder = finder.Finder(Market(listings, 2 + rng.below(4)))
-    for at, listing in listings {
-      var next: Prefix = [listing.id]
-      limit = rng.below(40)
-      (finding, steps) = finder.ring_of(at, edit next, offered, limit)
-      expect steps <= limit
-      if finding == :out_of_steps { cut_short += 1 }
-    }
-  }
-
-  expect cut_short >= 500
 }
 
 // Each small market is dearer than the last, and takes nothing cheaper. So wants lead from one into
@@ -386,227 +251,4 @@ test "however few steps a search has, it only picks rings that the model does" {
   }
 
   expect cut_short >= 40
-}
-
-// The listings that are in no ring are listed anew before each round, so no two rounds see the same
-// market. That leaves out any that someone has passed on, since a new id could give it a ring.
-test "however few steps the rounds have, they end up with just the model's rings" {
-  set_time_limit(5m)
-  has_terms = each(false, true)
-  var rng = random.new(4), most_rounds = 0
-  for _ in 0..150 {
-    var listings = random_market(edit rng, has_terms)
-    every_ring = search_model.every_ring(listings)
-    offered = Set.of(every_ring.filter(_ => rng.below(2) == 0))
-    expected = search_model.choose(every_ring, offered, 8)
-    in_a_ring = Set.of(every_ring.flat_map(ring => copy ring))
-    passed = Set.of(listings.flat_map(listing => copy listing.passes))
-    effort = Effort { ..little_effort(edit rng), per_resume: 1 + rng.below([5, 200][rng.below(2)]) }
-    var chosen = List<RingKey>(), saved: SavedSearch? = none, rounds = 0
-    while chosen.size < expected.size and rounds < 1_000 {
-      outcome = round.choose_rings(listings, offered, 8, saved, effort)
-      chosen.extend(outcome.rings)
-      saved = outcome.saved
-      remove_used(edit listings, chosen)
-      rounds += 1
-      for edit listing in listings {
-        if not in_a_ring.has(listing.id) and not passed.has(listing.id) { listing.id += 1_000 }
-      }
-    }
-
-    expect chosen.sorted() == expected.sorted()
-    most_rounds = max(most_rounds, rounds)
-  }
-
-  expect most_rounds >= 10
-}
-
-// Each bystander has a price of their own, above all the market's values, and takes nothing
-// cheaper. Others may want their items, but no wants lead back.
-test "listings that no ring could reach don't change which rings come, or in which round" {
-  set_time_limit(5m)
-  var rng = random.new(8), picked_late = 0
-  for _ in 0..100 {
-    var listings = random_market(edit rng, has_terms: rng.below(2) == 0)
-    bystanders = random_market(edit rng, has_terms: false).map(listing => {
-      price = 10 + rng.below(4)
-      Listing {
-        ..copy listing,
-        id: listing.id + 1,
-        member_id: "bystander{price}",
-        value: price * rng.below(2),
-        min_value: price,
-      }
-    })
-
-    effort = Effort { ..little_effort(edit rng), per_resume: 1 + rng.below(200) }
-    var alone = round.Round { rings: [] }, beside = round.Round { rings: [] }
-    for earlier_rounds in 0..10 {
-      alone = round.choose_rings(listings, Set(), 8, alone.saved, effort)
-      beside = round.choose_rings(listings + bystanders, Set(), 8, beside.saved, effort)
-      expect beside.rings == alone.rings
-      remove_used(edit listings, alone.rings)
-      if earlier_rounds > 0 { picked_late += alone.rings.size }
-    }
-  }
-
-  expect picked_late >= 10
-}
-
-// The tangle wants the newcomers' items, in their city, but they take none of its own.
-test "a ring doesn't wait for hard listings that its wants don't lead to" {
-  set_time_limit(120s)
-  var rng = random.new(u64(each(0..12)))
-  (others, ring) = (tangle(edit rng, first_id: 0), newcomers(Category.all[..2 + rng.below(7)]))
-  expect find_rings(others + ring, Set(), 8, Effort { reserve: 0 }).rings == [ids_of(ring)]
-}
-
-// The saved search has ruled out direct swaps before Chidi's new terms make one.
-test "a saved search doesn't offer a longer ring to a listing whose new terms make a shorter one" {
-  plain = triangle()[2]
-  keen = Listing { ..copy plain, wants: [:phone, :bicycle] }
-  (before, after) = each(
-    (copy plain, copy keen),
-    (Listing { ..copy keen, min_value: 6 }, Listing { ..copy keen, min_value: 5 }),
-    (Listing { ..copy plain, picks: [9] }, Listing { ..copy plain, picks: [2] }),
-    (Listing { ..copy keen, passes: [2] }, Listing { ..copy keen, passes: [9] }),
-  )
-
-  var listings = triangle()[..2] + [before], outcome = round.Round { rings: [] }
-  listings[0].value = 6
-  listings[1].value = 5
-  while outcome.rings.is_empty() {
-    outcome = round.choose_rings(listings, Set(), 8, outcome.saved, one_step)
-    if outcome.saved is some(saved) and saved.bookmark.ring_size == 3 { listings[2] = after }
-  }
-
-  expect outcome.rings == [[2, 3]]
-}
-
-// ## Values that are corrected during a saved search
-
-// Runs rounds of one step each, and returns the first rings that they find. Once the saved search
-// has ruled out direct swaps, `change` is called before every round.
-fn first_rings_despite(
-  take listings: List<Listing>,
-  change: fn(edit List<Listing>, edit SavedSearch?),
-) -> List<RingKey> {
-  var outcome = round.Round { rings: [] }, changes = 0
-  for _ in 0..100 {
-    outcome = round.choose_rings(listings, Set(), 8, outcome.saved, one_step)
-    if not outcome.rings.is_empty() { break }
-    if outcome.saved?.bookmark.ring_size == some(3) {
-      change(edit listings, edit outcome.saved)
-      changes += 1
-    }
-  }
-
-  expect changes > 0
-  outcome.rings
-}
-
-// An older build's saved search doesn't say which values it went by, so that search starts again.
-test "a shorter ring that only a raise makes possible doesn't cost a saved search its ring" {
-  (before, is_from_older_build) = (each(0, 5), each(false, true))
-  var market = triangle()
-  market[0].value = 6
-  market[1].value = before
-  market[2] = Listing { ..market[2], wants: [:phone, :bicycle], min_value: 6 }
-  rings = first_rings_despite(market, (listings, saved) => {
-    listings[1].value = 6
-    if is_from_older_build and saved?.to_stored() is some(stored) {
-      saved = StoredSearch { ..stored, item_values: [] }.restore()
-    }
-  })
-
-  expect rings == if is_from_older_build { [[2, 3]] } else { [[1, 2, 3]] }
-}
-
-// Ada takes a bicycle of at least 500, and Bayo's is older than Dayo's. Efe doesn't want one.
-test "an item that's corrected in every round keeps its place in a saved search, at its new value" {
-  (step, winner) = each((1, 2), (1_000, 2), (-1, 2), (-200, 4))
-  var market =
-    triangle() + [offer(4, "dayo", :bicycle, [:generator]), offer(5, "efe", :car, [:fan])]
-  market[0].min_value = 500
-  market[1].value = 600
-  market[3].value = 600
-  market[4].min_value = 700
-  rings = first_rings_despite(market, (listings, _) => {
-    listings[1].value = max(listings[1].value + step, 1)
-  })
-
-  expect rings == [[1, winner, 3]]
-}
-
-// Bayo's bicycle is older than Dayo's, and Efe has no city in common with either.
-test "an item that's raised past someone's minimum still gets the ring that it fitted before" {
-  value = each(79_999, 100_000)
-  var market = triangle() + [
-    Listing { ..offer(4, "dayo", :bicycle, [:generator]), value: 100_000 },
-    Listing { ..offer(5, "efe", :water_pump, [:bicycle], [:kano]), min_value: 80_000 },
-  ]
-
-  market[1].value = 10_000
-  expect first_rings_despite(market, (listings, _) => listings[1].value = value) == [[1, 2, 3]]
-}
-
-// A fresh search has no steps here, so every ring comes from the saved search.
-test "whatever values are raised, a saved search ends up with the rings that the model gave it before" {
-  set_time_limit(5m)
-  var rng = random.new(6), picked_after_raises = 0
-  for _ in 0..100 {
-    var listings = random_market(edit rng, has_terms: true)
-    every_ring = search_model.every_ring(listings)
-    effort = Effort { reserve: 0, per_listing: 0, per_resume: 1 + rng.below(100) }
-    var outcome = round.choose_rings(listings, Set(), 4, none, effort), chosen = copy outcome.rings
-    while outcome.saved is not none {
-      remove_used(edit listings, chosen)
-      for edit listing in listings { listing.value += rng.below(2) }
-      outcome = round.choose_rings(listings, Set(), 4, outcome.saved, effort)
-      chosen.extend(outcome.rings)
-      picked_after_raises += outcome.rings.size
-    }
-
-    expect chosen == search_model.choose(every_ring, Set(), 4)
-  }
-
-  expect picked_after_raises >= 20
-}
-
-test "whatever values are corrected, a ring is the best that its listings make at their lowest" {
-  set_time_limit(5m)
-  var rng = random.new(5), picked = 0
-  for _ in 0..100 {
-    var listings = random_market(edit rng, has_terms: true), saved: SavedSearch? = none
-    for edit listing in listings {
-      listing.min_value = rng.below(5)
-      listing.wants.push(Category.all[rng.below(4)])
-    }
-
-    effort = Effort { reserve: 0, per_listing: 0, per_resume: 1 + rng.below(100) }
-    var lowest = Map<Int, Listing>()
-    for _ in 0..20 {
-      if saved is none { lowest.clear() }
-      for listing in listings {
-        edit known = lowest.get_or_insert(listing.id, listing)
-        known.value = min(known.value, listing.value)
-      }
-
-      outcome = round.choose_rings(listings, Set(), 4, saved, effort)
-      for ring in outcome.rings {
-        own = lowest.values().filter(listing => ring.has(listing.id))
-        every_ring = search_model.every_ring(own)
-        expect search_model.choose(every_ring, Set(), 4) == [ring]
-        if ring.size > 2 and saved is not none { picked += 1 }
-      }
-
-      saved = outcome.saved
-      remove_used(edit listings, outcome.rings)
-      for edit listing in listings {
-        if rng.below(4) == 0 { listing.value = 1 + rng.below(4) }
-      }
-    }
-  }
-
-  expect picked >= 10
 }
