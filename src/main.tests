@@ -12,7 +12,6 @@ import server/scenarios {
 }
 import server/test_db
 import server/two_worlds
-import ./access
 import ./budget { Effort, one_step }
 import ./catalog
 
@@ -48,19 +47,44 @@ fn log_in(name: Str) -> TestClient {
   as_user(name).with_login(anonymous().post("/login", login_of(name)))
 }
 
-// `wants` and `cities` are names with spaces between them.
-fn listing_json(category: Str, wants: Str, cities: Str = "lagos") -> Text {
-  json.object()
-    .put("title", "A used {category}")
-    .put("category", category)
+// Finishes `body` with a listing's terms. `wants` and `cities` are names with spaces between them,
+// and `more` has any further fields, as in `"min_value":5000`.
+fn with_terms(take body: json.Writer, wants: Str, cities: Str, more: Str) -> Text {
+  plain = body
     .put("wants", wants.words().map(word => "{word}"))
     .put("cities", cities.words().map(word => "{word}"))
-    .put("contact", "Call about the {category}")
     .finish()
+
+  if more.is_empty() { plain } else { plain.trim_suffix("}") + "," + more + "}" }
 }
 
-fn list(member: TestClient, category: Str, wants: Str, cities: Str = "lagos") -> Int {
-  member.post("/listings", listing_json(category, wants, cities)).int_at("id")
+fn listing_json(
+  category: Str,
+  wants: Str,
+  cities: Str = "lagos",
+  more: Str = "",
+  contact: Str? = none,
+) -> Text {
+  item = json.object()
+    .put("title", "A used {category}")
+    .put("category", category)
+    .put("contact", contact else "Call about the {category}")
+
+  with_terms(item, wants, cities, more)
+}
+
+// Returns the new listing's id.
+fn list(
+  member: TestClient,
+  category: Str,
+  wants: Str,
+  cities: Str = "lagos",
+  more: Str = "",
+  contact: Str? = none,
+) -> ignorable Int {
+  added = member.post("/listings", listing_json(category, wants, cities, more, contact))
+  expect added.status() == 201
+  added.int_at("id")
 }
 
 fn ids_in(page: Reply) -> List<Int> {
@@ -112,8 +136,12 @@ test "a listing's text is limited in characters, and its lists in names, countin
     for (extra, status) in [(0, 201), (1, 400)] {
       for body in [
         plain.replace("A used phone", "ọ".repeat(120 + extra)),
-        plain.replace("Call about the phone", "ọ".repeat(200 + extra)),
-        with_fields(plain, `"description":` + json.quote("ọ".repeat(4_000 + extra))),
+        listing_json("phone", "fan", contact: "ọ".repeat(200 + extra)),
+        listing_json(
+          "phone",
+          "fan",
+          more: `"description":` + json.quote("ọ".repeat(4_000 + extra)),
+        ),
         listing_json("phone", "fan ".repeat(50 + extra)),
         listing_json("phone", "fan", "lagos ".repeat(50 + extra)),
       ] {
@@ -125,7 +153,7 @@ test "a listing's text is limited in characters, and its lists in names, countin
       }
     }
 
-    expect ada.post("/listings", plain.replace("Call about the phone", " ")).status() == 400
+    expect ada.post("/listings", listing_json("phone", "fan", contact: " ")).status() == 400
   })
 }
 
@@ -188,12 +216,12 @@ test "only its owner changes, pauses, resumes or withdraws a listing" {
   with_server(() => {
     (ada, bayo) = (join("ada"), join("bayo"))
     id = list(ada, "phone", "bicycle")
-    (path, terms) = ("/listings/{id}", `{"wants":["fan"],"cities":["jos"]}`)
-    expect bayo.put("{path}/terms", terms).status() == 404
+    path = "/listings/{id}"
+    expect set_terms(bayo, id, "fan", "jos").status() == 404
     expect bayo.post("{path}/pause", "").status() == 404 and bayo.delete(path).status() == 404
     expect ids_in(bayo.get("/my/listings")).is_empty()
 
-    expect ada.put("{path}/terms", terms).json_at("cities") == `["jos"]`
+    expect set_terms(ada, id, "fan", "jos").json_at("cities") == `["jos"]`
     expect ada.post("{path}/pause", "").text_at("status") == "paused"
     expect bayo.get(path).status() == 404 and ids_in(ada.get("/my/listings")) == [id]
     expect ada.post("{path}/resume", "").text_at("status") == "open"
@@ -223,9 +251,9 @@ fn listing_statuses() -> Text { column("select status from listing order by id")
 // The ring from the spec. On a new database its listings are 1, 2 and 3, and its proposal is 1.
 fn list_triangle() -> (TestClient, TestClient, TestClient) {
   (ada, bayo, chidi) = (join("ada"), join("bayo"), join("chidi"))
-  _ = list(ada, "phone", "bicycle", "lagos kano")
-  _ = list(bayo, "bicycle", "generator", "jos lagos")
-  _ = list(chidi, "generator", "phone", "kano jos")
+  list(ada, "phone", "bicycle", "lagos kano")
+  list(bayo, "bicycle", "generator", "jos lagos")
+  list(chidi, "generator", "phone", "kano jos")
   (ada, bayo, chidi)
 }
 
@@ -241,11 +269,11 @@ test "a ring is proposed, and its items join no other" {
     (ada, _, _) = propose_triangle()
     expect column("select city from leg order by position") == ["kano", "lagos", "jos"]
 
-    _ = list(join("dayo"), "bicycle", "phone")
+    list(join("dayo"), "bicycle", "phone")
     wait_for_round()
     expect proposals() == ["1 2 3 pending"]
     expect listing_statuses() == "reserved reserved reserved open"
-    expect ada.put("/listings/1/terms", `{"wants":["fan"],"cities":["jos"]}`).status() == 409
+    expect set_terms(ada, 1, "fan", "jos").status() == 409
     expect ada.post("/listings/1/resume", "").status() == 409
   })
 }
@@ -254,9 +282,9 @@ test "a paused listing waits, and then a direct swap comes before the ring" {
   with_server(() => {
     (ada, bayo) = (join("ada"), join("bayo"))
     expect ada.post("/listings/{list(ada, "phone", "bicycle")}/pause", "").status() == 200
-    _ = list(bayo, "bicycle", "generator")
-    _ = list(join("chidi"), "generator", "phone")
-    _ = list(join("dayo"), "bicycle", "phone")
+    list(bayo, "bicycle", "generator")
+    list(join("chidi"), "generator", "phone")
+    list(join("dayo"), "bicycle", "phone")
     wait_for_round()
     expect proposals().is_empty()
 
@@ -271,10 +299,9 @@ test "an older listing keeps its place through a pause and new terms" {
     (bayo, dayo) = (join("bayo"), join("dayo"))
     (older, _) = (list(bayo, "bicycle", "fan"), list(dayo, "bicycle", "phone"))
     expect bayo.post("/listings/{older}/pause", "").status() == 200
-    expect bayo.put("/listings/{older}/terms", `{"wants":["phone"],"cities":["lagos"]}`).status()
-      == 200
+    expect set_terms(bayo, older, "phone").status() == 200
     expect bayo.post("/listings/{older}/resume", "").status() == 200
-    _ = list(join("ada"), "phone", "bicycle")
+    list(join("ada"), "phone", "bicycle")
     wait_for_round()
     expect proposals() == ["1 3 pending"]
 
@@ -288,9 +315,9 @@ test "an older listing keeps its place through a pause and new terms" {
 test "three members who refuse everything are offered each of their rings once, best first" {
   without_rounds(() => {
     members = [join("ada"), join("bayo"), join("chidi")]
-    _ = list(members[0], "phone", "bicycle generator")
-    _ = list(members[1], "bicycle", "phone generator")
-    _ = list(members[2], "generator", "phone bicycle")
+    list(members[0], "phone", "bicycle generator")
+    list(members[1], "bicycle", "phone generator")
+    list(members[2], "generator", "phone bicycle")
 
     var refused = List<Text>()
     for (ring, refuser) in [("1 2", 0), ("1 3", 2), ("2 3", 1), ("1 2 3", 0), ("1 3 2", 2)] {
@@ -312,7 +339,7 @@ test "a ring has up to eight people, unless MAX_RING_SIZE says otherwise" {
     members = List.filled_by(9, i => join("member{i}"))
     for (size, city) in [(8, "lagos"), (9, "kano")] {
       for i in 0..size {
-        _ = list(
+        list(
           members[i],
           catalog.Category.all[i].name,
           catalog.Category.all[(i + 1) % size].name,
@@ -364,87 +391,94 @@ test "a ring waits no longer than the pause that's set now, whatever was set bef
 test "a ring that has gone stale since the search isn't proposed" {
   without_rounds(() => {
     (ada, _, _) = list_triangle()
-    with db.Pool = db.new_pool(), Db = test_db.of_scene() {
-      expect ada.post("/listings/1/pause", "").status() == 200
-      expect not propose([1, 2, 3])
-      expect ada.post("/listings/1/resume", "").status() == 200
-      expect ada.put("/listings/1/terms", `{"wants":["bicycle"],"cities":["lagos"]}`).status()
-        == 200
-      expect not propose([1, 2, 3])
-      expect ada.put("/listings/1/terms", `{"wants":["bicycle"],"cities":["jos"]}`).status() == 200
+    expect ada.post("/listings/1/pause", "").status() == 200
+    expect not propose([1, 2, 3])
+    expect ada.post("/listings/1/resume", "").status() == 200
+    expect set_terms(ada, 1, "bicycle").status() == 200
+    expect not propose([1, 2, 3])
+    expect set_terms(ada, 1, "bicycle", "jos").status() == 200
 
-      // Two rings that share items are tried at once, as by a server that has outlived its lease.
-      _ = list(join("dayo"), "bicycle", "generator", "jos")
-      expect tasks.map_index(2, i => propose([1, 2 + 2 * i, 3])).count(is_made => is_made) == 1
-    }
+    // Two rings that share items are tried at once, as by a server that has outlived its lease.
+    list(join("dayo"), "bicycle", "generator", "jos")
+    expect tasks.map_index(2, i => propose([1, 2 + 2 * i, 3])).count(is_made => is_made) == 1
   })
 }
 
 test "when new terms race a round, just one of them wins" {
   without_rounds(() => {
     (ada, _, _) = list_triangle()
-    with db.Pool = db.new_pool(), Db = test_db.of_scene() {
-      (is_proposed, status) = simulate(
-        only: [],
-        () => tasks.all(
-          () => propose([1, 2, 3]),
-          () => ada.put("/listings/1/terms", `{"wants":["fan"],"cities":["jos"]}`).status(),
-        ),
-      )
+    (is_proposed, status) = simulate(
+      only: [],
+      () => tasks.all(() => propose([1, 2, 3]), () => set_terms(ada, 1, "fan", "jos").status()),
+    )
 
-      expect status == if is_proposed { 409 } else { 200 }
-      expect_no_rule_broken()
-    }
+    expect status == if is_proposed { 409 } else { 200 }
+    expect_no_rule_broken()
   })
 }
 
-fn propose(key: List<Int>) -> Bool { db.transaction(tx => proposal_store.propose(edit tx, key)) }
+// These three reach the database as another server would, on connections of their own. They can't
+// share their `with`, since a helper's wouldn't apply to a closure that's passed to it.
+fn run_round(effort: Effort = Effort {}) -> ignorable Int {
+  with db.Pool = db.new_pool(), Db = test_db.of_scene() { matching.run_round(8, effort) }
+}
+
+fn propose(key: List<Int>) -> Bool {
+  with db.Pool = db.new_pool(), Db = test_db.of_scene() {
+    db.transaction(tx => proposal_store.propose(edit tx, key))
+  }
+}
+
+fn execute(statement: Sql) {
+  with db.Pool = db.new_pool(), Db = test_db.of_scene() {
+    _ = db.transaction(tx => tx.execute_and_count(db.unchecked(copy statement)))
+  }
+}
 
 // These rounds have one step each, and share nothing but the database.
 test "a search that needs many rounds gets to its ring, while other listings come and go" {
   without_rounds(() => {
     _ = list_triangle()
     dayo = join("dayo")
-    _ = list(dayo, "car", "watch")
-    with db.Pool = db.new_pool(), Db = test_db.of_scene() {
-      var rounds = 0
-      while proposals().is_empty() and rounds < 20 {
-        passing = list(dayo, "bicycle", "fan")
+    list(dayo, "car", "watch")
+    var rounds = 0
+    while proposals().is_empty() and rounds < 20 {
+      passing = list(dayo, "bicycle", "fan")
 
-        // A server that has outlived its lease may run a round beside another's.
-        _ = tasks.map_index(2, _ => matching.run_round(8, one_step))
-        expect column("select count(*) from backlog") == ["1"]
-        expect dayo.delete("/listings/{passing}").status() == 200
-        rounds += 1
-      }
-
-      expect proposals() == ["1 2 3 pending"] and rounds > 2
-      expect matching.run_round(8, Effort {}) == 0
-      expect column("select count(*) from backlog") == ["0"]
+      // A server that has outlived its lease may run a round beside another's.
+      _ = tasks.map_index(2, _ => run_round(one_step))
+      expect column("select count(*) from backlog") == ["1"]
+      expect dayo.delete("/listings/{passing}").status() == 200
+      rounds += 1
     }
+
+    expect proposals() == ["1 2 3 pending"] and rounds > 2
+    expect run_round() == 0
+    expect column("select count(*) from backlog") == ["0"]
   })
 }
 
 // The ring from the spec, where Ada has every kind of private term, and a second bicycle.
 fn list_for_stored_search() {
   (ada, bayo, _) = list_triangle()
-  _ = list(join("dayo"), "bicycle", "generator", "jos lagos")
-  terms = `{"wants":["bicycle"],"cities":["lagos","kano"],"min_value":100,"picks":[4],"passes":[3]}`
-  expect ada.put("/listings/1/terms", terms).status() == 200
+  list(join("dayo"), "bicycle", "generator", "jos lagos")
+  expect set_terms(
+    ada,
+    1,
+    "bicycle",
+    "lagos kano",
+    more: `"min_value":100,"picks":[4],"passes":[3]`,
+  ).status() == 200
   expect correct(bayo, 2, 500).status() == 200
 }
 
 // Adds the row that an earlier build wrote for those listings, once it had ruled out direct swaps.
 fn store_search(item_values: [Int]) {
-  with db.Pool = db.new_pool(), Db = test_db.of_scene() {
-    db.transaction(tx => {
-      _ = tx.execute("""
-        insert into {access.saved_searches()} (fingerprints, item_values, ring_size, settled, next)
-        values (array[4614714012620440567, 2721553816864895620, 2541720350204183502, 871817285950909559],
-          {item_values}::bigint[], 3, array[]::bigint[], array[1, 0])
-        """)
-    })
-  }
+  execute("""
+    insert into backlog (fingerprints, item_values, ring_size, settled, next)
+    values (array[4614714012620440567, 2721553816864895620, 2541720350204183502, 871817285950909559],
+      {item_values}::bigint[], 3, array[]::bigint[], array[1, 0])
+    """)
 }
 
 // Its size of ring, the next ring to try and its values, as in "3 | 1 0 | 0 500 0 0".
@@ -530,14 +564,13 @@ test "one refusal frees every item for other rings, but not for that one" {
     expect listing_statuses() == "open open open" and act(ada, "accept").status() == 409
 
     // Other cities and a restart don't make it a new ring.
-    terms = `{"wants":["bicycle"],"cities":["jos"]}`
-    expect ada.put("/listings/1/terms", terms).status() == 200
+    expect set_terms(ada, 1, "bicycle", "jos").status() == 200
     kill()
     start([])
     wait(1m)
     expect proposals() == ["1 2 3 refused"]
 
-    _ = list(join("dayo"), "bicycle", "generator", "jos")
+    list(join("dayo"), "bicycle", "generator", "jos")
     wait_for_round()
     expect proposals() == ["1 2 3 refused", "1 4 3 pending"]
 
@@ -636,7 +669,7 @@ test "contact details are shown once everyone has accepted, and only to those wh
   with_server(() => {
     members = [join("ada"), join("bayo"), join("chidi"), join("dayo")]
     items = ["phone", "bicycle", "generator", "fan"]
-    for i, member in members { _ = list(member, items[i], items[(i + 1) % 4]) }
+    for i, member in members { list(member, items[i], items[(i + 1) % 4]) }
     wait_for_round()
     for member in members {
       expect not members[0].get("/proposals/1").contains("Call about")
@@ -1019,22 +1052,19 @@ test "members and moderators see each item with its own title, description, cate
 
 // ## Values
 
-// `more` has further fields, as in `"value":5000`.
-fn with_fields(body: Str, more: Str) -> Text { body.trim_suffix("}") + "," + more + "}" }
-
-fn list_with(member: TestClient, category: Str, wants: Str, more: Str) -> Reply {
-  member.post("/listings", with_fields(listing_json(category, wants), more))
-}
-
 test "a value is a whole number of naira, and an item without one counts as 0" {
   without_rounds(() => {
     (ada, visitor) = (join("ada"), anonymous())
     for value in ["0", "-1", "1.5", "1000000001", `"5"`] {
-      expect list_with(ada, "phone", "fan", `"value":` + value).status() == 400
+      expect ada.post("/listings", listing_json("phone", "fan", more: `"value":` + value)).status()
+        == 400
     }
 
-    expect list_with(ada, "phone", "fan", `"value":1`).int_at("value") == 1
-    expect list_with(ada, "phone", "fan", `"value":1000000000`).int_at("value") == 1_000_000_000
+    expect ada.post("/listings", listing_json("phone", "fan", more: `"value":1`)).int_at("value")
+      == 1
+    expect ada.post("/listings", listing_json("phone", "fan", more: `"value":1000000000`))
+        .int_at("value")
+      == 1_000_000_000
     expect not ada.post("/listings", listing_json("phone", "fan")).contains(`"value"`)
     expect visitor.get("/listings/1").int_at("value") == 1
     expect not visitor.get("/listings/3").contains(`"value"`)
@@ -1046,16 +1076,15 @@ test "a value is a whole number of naira, and an item without one counts as 0" {
     expect ids_in(visitor.get("/listings?min_value=2")) == [2]
     expect visitor.get("/listings?min_value=-1").status() == 400
 
-    revalued = `{"wants":["fan"],"cities":["jos"],"value":2}`
-    expect ada.put("/listings/1/terms", revalued).status() == 400
+    expect set_terms(ada, 1, "fan", "jos", more: `"value":2`).status() == 400
   })
 }
 
 test "members and moderators see each item with its own value, if it has one" {
   with_server(() => {
     (ada, bayo) = (join("ada"), join("bayo"))
-    _ = list_with(ada, "phone", "fan", `"value":100000`)
-    _ = list(bayo, "fan", "phone")
+    list(ada, "phone", "fan", more: `"value":100000`)
+    list(bayo, "fan", "phone")
     wait_for_round()
     seen = bayo.get("/proposals/1")
     expect seen.int_at("you_receive.value") == 100_000 and seen.int_at("ring.0.value") == 100_000
@@ -1071,12 +1100,14 @@ test "members and moderators see each item with its own value, if it has one" {
 
 // ## Minimums, picks and passes
 
-fn run_round(effort: Effort = Effort {}) {
-  with db.Pool = db.new_pool(), Db = test_db.of_scene() { _ = matching.run_round(8, effort) }
-}
-
-fn set_terms(member: TestClient, id: Int, terms: Str) -> Reply {
-  member.put("/listings/{id}/terms", with_fields(`{"cities":["lagos"]}`, terms))
+fn set_terms(
+  member: TestClient,
+  id: Int,
+  wants: Str,
+  cities: Str = "lagos",
+  more: Str = "",
+) -> Reply {
+  member.put("/listings/{id}/terms", with_terms(json.object(), wants, cities, more))
 }
 
 // Returns a listing's minimum, picks and passes, as in "500 [2] []".
@@ -1095,11 +1126,11 @@ fn has_private_terms(reply: Reply) -> Bool {
 test "a member is offered the oldest item that meets their minimum" {
   without_rounds(() => {
     (ada, dayo) = (join("ada"), join("dayo"))
-    _ = list_with(ada, "phone", "laptop", `"value":100000,"min_value":80000`)
-    _ = list_with(join("bayo"), "laptop", "phone", `"value":79999`)
-    _ = list(join("chidi"), "laptop", "phone")
-    _ = list_with(dayo, "laptop", "phone", `"value":80000`)
-    _ = list_with(join("efe"), "laptop", "phone", `"value":500000`)
+    list(ada, "phone", "laptop", more: `"value":100000,"min_value":80000`)
+    list(join("bayo"), "laptop", "phone", more: `"value":79999`)
+    list(join("chidi"), "laptop", "phone")
+    list(dayo, "laptop", "phone", more: `"value":80000`)
+    list(join("efe"), "laptop", "phone", more: `"value":500000`)
     expect ids_in(anonymous().get("/listings?category=laptop&min_value=79999")) == [5, 4, 2]
 
     run_round()
@@ -1112,9 +1143,9 @@ test "a member is offered the oldest item that meets their minimum" {
 test "a minimum turns a direct swap into a ring, and its moderator sees only the values" {
   without_rounds(() => {
     members = [join("ada"), join("bayo"), join("chidi")]
-    _ = list_with(members[0], "phone", "laptop", `"value":100000,"min_value":80000`)
-    _ = list_with(members[1], "laptop", "phone generator", `"value":150000,"min_value":120000`)
-    _ = list_with(members[2], "generator", "phone", `"value":130000,"min_value":90000`)
+    list(members[0], "phone", "laptop", more: `"value":100000,"min_value":80000`)
+    list(members[1], "laptop", "phone generator", more: `"value":150000,"min_value":120000`)
+    list(members[2], "generator", "phone", more: `"value":130000,"min_value":90000`)
     run_round()
     expect proposals() == ["1 2 3 pending"]
     expect members.map(member => member.get("/proposals/1").text_at("you_receive.category"))
@@ -1131,10 +1162,12 @@ test "a minimum turns a direct swap into a ring, and its moderator sees only the
 test "a pick needs no want or value, but does need a city in common and no pass" {
   passes = each("[]", "[2]")
   without_rounds(() => {
-    _ = list(join("chidi"), "fan", "phone", "kano")
-    _ = list(join("bayo"), "bicycle", "phone")
-    added =
-      list_with(join("ada"), "phone", "", `"min_value":50000,"picks":[1,2,1],"passes":` + passes)
+    list(join("chidi"), "fan", "phone", "kano")
+    list(join("bayo"), "bicycle", "phone")
+    added = join("ada").post(
+      "/listings",
+      listing_json("phone", "", more: `"min_value":50000,"picks":[1,2,1],"passes":` + passes),
+    )
     expect private_terms(added) == "50000 [1,2] {passes}"
     shown = anonymous().get("/listings/3")
     expect shown.json_at("wants") == "[]" and not has_private_terms(shown)
@@ -1146,17 +1179,17 @@ test "a pick needs no want or value, but does need a city in common and no pass"
 
 test "a pick gets no priority, and doesn't bring back a refused ring" {
   without_rounds(() => {
-    for name in ["bayo", "chidi"] { _ = list(join(name), "laptop", "phone") }
+    for name in ["bayo", "chidi"] { list(join(name), "laptop", "phone") }
     ada = join("ada")
-    _ = list_with(ada, "phone", "laptop", `"picks":[2]`)
+    list(ada, "phone", "laptop", more: `"picks":[2]`)
     run_round()
     expect proposals() == ["1 3 pending"] and act(ada, "refuse").status() == 200
 
-    expect set_terms(ada, 3, `"wants":[],"picks":[1]`).status() == 200
+    expect set_terms(ada, 3, "", more: `"picks":[1]`).status() == 200
     run_round()
     expect proposals() == ["1 3 refused"]
 
-    expect set_terms(ada, 3, `"wants":[],"picks":[2]`).status() == 200
+    expect set_terms(ada, 3, "", more: `"picks":[2]`).status() == 200
     run_round()
     expect proposals() == ["1 3 refused", "2 3 pending"]
   })
@@ -1165,35 +1198,32 @@ test "a pick gets no priority, and doesn't bring back a refused ring" {
 test "new terms keep what they leave out, and change nothing if they're refused" {
   without_rounds(() => {
     (ada, bayo) = (join("ada"), join("bayo"))
-    for _ in 0..3 { _ = list(bayo, "fan", "car") }
+    for _ in 0..3 { list(bayo, "fan", "car") }
     expect bayo.delete("/listings/3").status() == 200
     expect private_terms(ada.post("/listings", listing_json("watch", "car"))) == "0 [] []"
-    _ = list_with(ada, "phone", "laptop", `"min_value":80000,"picks":[1],"passes":[2]`)
-    for terms in [
-      `"wants":["fan"]`,
-      `"wants":["fan"],"min_value":null,"picks":null,"passes":null`,
-      `"wants":[]`,
-    ] {
-      expect private_terms(set_terms(ada, 5, terms)) == "80000 [1] [2]"
+    list(ada, "phone", "laptop", more: `"min_value":80000,"picks":[1],"passes":[2]`)
+    nulls = `"min_value":null,"picks":null,"passes":null`
+    for (wants, more) in [("fan", ""), ("fan", nulls), ("", "")] {
+      expect private_terms(set_terms(ada, 5, wants, more: more)) == "80000 [1] [2]"
     }
 
     before = ada.get("/my/listings").body
-    expect set_terms(ada, 5, `"wants":[],"picks":[]`).status() == 400
-    expect set_terms(ada, 4, `"wants":[]`).status() == 400
+    expect set_terms(ada, 5, "", more: `"picks":[]`).status() == 400
+    expect set_terms(ada, 4, "").status() == 400
     for ids in [`"picks":[4]`, `"passes":[5]`, `"passes":[1,99]`, `"picks":[-1]`] {
       for reply in [
-        set_terms(ada, 5, `"wants":["car"],` + ids),
-        list_with(ada, "fan", "car", ids),
+        set_terms(ada, 5, "car", more: ids),
+        ada.post("/listings", listing_json("fan", "car", more: ids)),
       ] {
         expect reply.status() == 400 and reply.text_at("code") == "unknown_listing"
       }
     }
 
     expect ada.get("/my/listings").body == before
-    expect private_terms(set_terms(ada, 5, `"wants":[],"picks":[3,1,3],"passes":[2,2,1]`))
+    expect private_terms(set_terms(ada, 5, "", more: `"picks":[3,1,3],"passes":[2,2,1]`))
       == "80000 [3,1] [2,1]"
     expect private_terms(ada.get("/my/listings"), "items.1.") == "0 [] []"
-    cleared = set_terms(ada, 5, `"wants":["fan"],"min_value":0,"picks":[],"passes":[]`)
+    cleared = set_terms(ada, 5, "fan", more: `"min_value":0,"picks":[],"passes":[]`)
     expect private_terms(cleared) == "0 [] []"
   })
 }
@@ -1202,26 +1232,26 @@ test "new terms are refused for their range, owner, status, wants and ids, in th
   without_rounds(() => {
     (ada, bayo) = (join("ada"), join("bayo"))
     _ = propose_with(list(ada, "phone", "fan"), [bayo])
-    terms = `"wants":[],"picks":[],"passes":[99]`
-    expect set_terms(bayo, 1, terms + `,"min_value":-1`).status() == 400
-    expect set_terms(bayo, 1, terms).status() == 404
-    expect conflict_in(set_terms(ada, 1, terms)) == "reserved"
+    terms = `"picks":[],"passes":[99]`
+    expect set_terms(bayo, 1, "", more: terms + `,"min_value":-1`).status() == 400
+    expect set_terms(bayo, 1, "", more: terms).status() == 404
+    expect conflict_in(set_terms(ada, 1, "", more: terms)) == "reserved"
 
     expect act(ada, "refuse").status() == 200
-    no_want = set_terms(ada, 1, terms)
+    no_want = set_terms(ada, 1, "", more: terms)
     expect no_want.status() == 400 and not no_want.body.contains(`"code"`)
-    unknown = set_terms(ada, 1, `"wants":["fan"],"picks":[],"passes":[99]`)
+    unknown = set_terms(ada, 1, "fan", more: `"picks":[],"passes":[99]`)
     expect unknown.status() == 400 and unknown.text_at("code") == "unknown_listing"
 
     expect ada.delete("/listings/1").status() == 200
-    expect conflict_in(set_terms(ada, 1, terms)) == "closed"
+    expect conflict_in(set_terms(ada, 1, "", more: terms)) == "closed"
   })
 }
 
 test "each term has a limit, which repeats count toward" {
   without_rounds(() => {
     ada = join("ada")
-    _ = list(join("bayo"), "fan", "car")
+    list(join("bayo"), "fan", "car")
     id = list(ada, "phone", "fan")
     for (field, value, is_valid) in [
       ("min_value", "{1_000_000_000}", true),
@@ -1233,32 +1263,28 @@ test "each term has a limit, which repeats count toward" {
       ("passes", "{List.filled(101, 1)}", false),
     ] {
       term = "{json.quote(field)}:{value}"
-      added = list_with(ada, "phone", "fan", term)
-      changed = set_terms(ada, id, `"wants":["fan"],` + term)
+      added = ada.post("/listings", listing_json("phone", "fan", more: term))
+      changed = set_terms(ada, id, "fan", more: term)
       expect (added.status(), changed.status()) == if is_valid { (201, 200) } else { (400, 400) }
     }
   })
 }
 
 test "when terms that rule out an item race its proposal, just one of them wins" {
-  terms =
-    each(`"wants":["fan"],"min_value":1`, `"wants":["fan"],"passes":[2]`, `"wants":[],"picks":[3]`)
-
+  (wants, more) = each(("fan", `"min_value":1`), ("fan", `"passes":[2]`), ("", `"picks":[3]`))
   without_rounds(() => {
     (ada, bayo) = (join("ada"), join("bayo"))
-    _ = list(ada, "phone", "fan")
-    for _ in 0..2 { _ = list(bayo, "fan", "phone") }
-    with db.Pool = db.new_pool(), Db = test_db.of_scene() {
-      expect set_terms(ada, 1, terms).status() == 200 and not propose([1, 2])
-      expect set_terms(ada, 1, `"wants":["fan"],"min_value":0,"passes":[]`).status() == 200
+    list(ada, "phone", "fan")
+    for _ in 0..2 { list(bayo, "fan", "phone") }
+    expect set_terms(ada, 1, wants, more: more).status() == 200 and not propose([1, 2])
+    expect set_terms(ada, 1, "fan", more: `"min_value":0,"passes":[]`).status() == 200
 
-      (is_proposed, status) = simulate(
-        only: [],
-        () => tasks.all(() => propose([1, 2]), () => set_terms(ada, 1, terms).status()),
-      )
+    (is_proposed, status) = simulate(
+      only: [],
+      () => tasks.all(() => propose([1, 2]), () => set_terms(ada, 1, wants, more: more).status()),
+    )
 
-      expect status == if is_proposed { 409 } else { 200 }
-    }
+    expect status == if is_proposed { 409 } else { 200 }
   })
 }
 
@@ -1289,10 +1315,10 @@ test "a pass keeps an item from coming back in another ring, and a plain refusal
   (action, passes, next) = each(("pass", "[2]", "1 4 3"), ("refuse", "[]", "1 2 3"))
   without_rounds(() => {
     (ada, bayo) = (join("ada"), join("bayo"))
-    _ = list(ada, "phone", "laptop")
-    _ = list(bayo, "laptop", "phone fan")
-    _ = list(join("chidi"), "fan", "phone")
-    _ = list(join("dayo"), "laptop", "fan")
+    list(ada, "phone", "laptop")
+    list(bayo, "laptop", "phone fan")
+    list(join("chidi"), "fan", "phone")
+    list(join("dayo"), "laptop", "fan")
     run_round()
     expect proposals() == ["1 2 pending"]
 
@@ -1308,7 +1334,7 @@ test "a pass keeps an item from coming back in another ring, and a plain refusal
 test "a pass is on the item that I'd receive, and only for the listing that I'd give" {
   with_server(() => {
     (_, bayo, _) = propose_triangle()
-    _ = list(bayo, "car", "generator")
+    list(bayo, "car", "generator")
     expect act(bayo, "accept").status() == 200 and act(bayo, "pass").status() == 200
     expect column("select array_to_string(passes, ' ') from listing order by id")
       == ["", "3", "", ""]
@@ -1323,7 +1349,7 @@ test "a passed item's old proposal shows its corrected value, and listed again i
     expect seen.text_at("status") == "refused" and seen.int_at("you_receive.value") == 60_000
 
     expect ada.delete("/listings/1").status() == 200
-    _ = list_with(ada, "phone", "laptop", `"value":60000`)
+    list(ada, "phone", "laptop", more: `"value":60000`)
     run_round()
     expect proposals() == ["1 2 refused", "2 3 pending"] and newest_terms_of(bayo) == "0 [] [1]"
   })
@@ -1341,14 +1367,14 @@ test "a pass that would be a listing's 101st changes nothing" {
   without_rounds(() => {
     (ada, bayo, chidi) = (join("ada"), join("bayo"), join("chidi"))
     passes = `"passes":[` + add_closed_listings(99) + "]"
-    phone = list_with(ada, "phone", "laptop", passes).int_at("id")
-    for member in [chidi, bayo] { _ = list(member, "laptop", "phone") }
+    phone = list(ada, "phone", "laptop", more: passes)
+    for member in [chidi, bayo] { list(member, "laptop", "phone") }
     run_round()
     expect act(ada, "pass").status() == 200
     expect ada.get("/my/listings").int_at("items.0.passes.99") == 101
     run_round()
 
-    expect conflict_in(set_terms(ada, phone, `"wants":["laptop"],"passes":[]`)) == "reserved"
+    expect conflict_in(set_terms(ada, phone, "laptop", more: `"passes":[]`)) == "reserved"
     expect conflict_in(act(ada, "pass", 2)) == "too_many_passes"
     expect proposals() == ["100 101 refused", "100 102 pending"]
     expect act(chidi, "pass", 2).status() == 404 and act(ada, "refuse", 2).status() == 200
@@ -1382,7 +1408,7 @@ test "an item that's given a value is browsed and matched by it" {
   without_rounds(() => {
     ada = join("ada")
     added = ada.post("/listings", listing_json("phone", "laptop"))
-    _ = list_with(join("bayo"), "laptop", "phone", `"min_value":80000`)
+    list(join("bayo"), "laptop", "phone", more: `"min_value":80000`)
     run_round()
     expect proposals().is_empty()
 
@@ -1405,9 +1431,9 @@ test "a corrected item keeps its age and its picks, and is matched at its new va
 
   without_rounds(() => {
     ada = join("ada")
-    _ = list_with(ada, "phone", "laptop", `"value":` + "{before}")
-    _ = list_with(join("chidi"), "phone", "laptop", `"value":100000`)
-    _ = list_with(join("bayo"), "laptop", "phone", `"min_value":80000,"picks":` + picks)
+    list(ada, "phone", "laptop", more: `"value":` + "{before}")
+    list(join("chidi"), "phone", "laptop", more: `"value":100000`)
+    list(join("bayo"), "laptop", "phone", more: `"min_value":80000,"picks":` + picks)
     expect correct(ada, 1, after).status() == 200
     run_round()
     expect proposals() == ["{ring} pending"]
@@ -1418,8 +1444,8 @@ test "a correction doesn't undo a pass, or bring back a refused ring" {
   (action, passes) = each(("pass", "[1]"), ("refuse", "[]"))
   without_rounds(() => {
     (ada, bayo) = (join("ada"), join("bayo"))
-    _ = list_with(ada, "phone", "laptop", `"value":50000`)
-    _ = list(bayo, "laptop", "phone")
+    list(ada, "phone", "laptop", more: `"value":50000`)
+    list(bayo, "laptop", "phone")
     run_round()
     expect act(bayo, action).status() == 200 and correct(ada, 1, 150_000).status() == 200
     expect newest_terms_of(bayo) == "0 [] {passes}"
@@ -1431,8 +1457,8 @@ test "a correction doesn't undo a pass, or bring back a refused ring" {
 test "a paused item is corrected, and stays paused with the same terms" {
   without_rounds(() => {
     (ada, bayo) = (join("ada"), join("bayo"))
-    for _ in 0..2 { _ = list(bayo, "fan", "car") }
-    _ = list_with(ada, "phone", "fan", `"value":60000,"min_value":40000,"picks":[1],"passes":[2]`)
+    for _ in 0..2 { list(bayo, "fan", "car") }
+    list(ada, "phone", "fan", more: `"value":60000,"min_value":40000,"picks":[1],"passes":[2]`)
     paused = ada.post("/listings/3/pause", "")
     expect paused.text_at("status") == "paused" and private_terms(paused) == "40000 [1] [2]"
     for value in [1, 1_000_000_000, 1_000_000_000] {
@@ -1447,7 +1473,7 @@ test "a paused item is corrected, and stays paused with the same terms" {
 test "a correction needs a valid value, then the owner, and then a listing that isn't closed" {
   without_rounds(() => {
     (ada, others) = (join("ada"), [join("bayo"), log_in("owner")])
-    _ = list_with(ada, "phone", "laptop", `"value":60000`)
+    list(ada, "phone", "laptop", more: `"value":60000`)
     for is_closed in [false, true] {
       if is_closed { expect ada.delete("/listings/1").status() == 200 }
       for body in [
@@ -1488,8 +1514,8 @@ test "a retried correction doesn't undo a later one" {
 // Ada's phone is listing 1, and Bayo's laptop has these terms.
 fn propose_phone(value: Int, terms: Str) -> (TestClient, TestClient) {
   (ada, bayo) = (join("ada"), join("bayo"))
-  _ = list_with(ada, "phone", "laptop", `"value":` + "{value}")
-  _ = list_with(bayo, "laptop", "phone", terms)
+  list(ada, "phone", "laptop", more: `"value":` + "{value}")
+  list(bayo, "laptop", "phone", more: terms)
   run_round()
   expect proposals() == ["1 2 pending"]
   (ada, bayo)
@@ -1580,19 +1606,17 @@ test "a raise that races the last acceptance is made or refused whole, and a cut
 test "when a value that's too low races its proposal, just one of them wins" {
   without_rounds(() => {
     ada = join("ada")
-    _ = list_with(ada, "phone", "laptop", `"value":100000`)
-    _ = list_with(join("bayo"), "laptop", "phone", `"min_value":80000`)
-    with db.Pool = db.new_pool(), Db = test_db.of_scene() {
-      (is_proposed, reply) =
-        simulate(only: [], () => tasks.all(() => propose([1, 2]), () => correct(ada, 1, 79_999)))
+    list(ada, "phone", "laptop", more: `"value":100000`)
+    list(join("bayo"), "laptop", "phone", more: `"min_value":80000`)
+    (is_proposed, reply) =
+      simulate(only: [], () => tasks.all(() => propose([1, 2]), () => correct(ada, 1, 79_999)))
 
-      value = ada.get("/my/listings").int_at("items.0.value")
-      if is_proposed {
-        expect conflict_in(reply) == "reserved"
-        expect proposals() == ["1 2 pending"] and value == 100_000
-      } else {
-        expect reply.status() == 200 and listing_statuses() == "open open" and value == 79_999
-      }
+    value = ada.get("/my/listings").int_at("items.0.value")
+    if is_proposed {
+      expect conflict_in(reply) == "reserved"
+      expect proposals() == ["1 2 pending"] and value == 100_000
+    } else {
+      expect reply.status() == 200 and listing_statuses() == "open open" and value == 79_999
     }
   })
 }
@@ -1727,8 +1751,7 @@ fn perform(action: Action) -> Text {
 fn expect_like_model(actions: [Action]) {
   with_server(() => {
     (ada, bayo, _) = list_triangle()
-    terms = `{"wants":["bicycle"],"cities":["lagos","kano"],"min_value":2}`
-    expect ada.put("/listings/1/terms", terms).status() == 200
+    expect set_terms(ada, 1, "bicycle", "lagos kano", more: `"min_value":2`).status() == 200
       and correct(bayo, 2, 3).status() == 200
     wait_for_round()
     expect proposals() == ["1 2 3 pending"]
@@ -1873,7 +1896,7 @@ fn propose_with(phone_id: Int, others: [TestClient]) -> Int {
     key.push(list(member, items[i], if i == others.size - 1 { "phone" } else { items[i + 1] }))
   }
 
-  with db.Pool = db.new_pool(), Db = test_db.of_scene() { expect propose(key) }
+  expect propose(key)
   ids_in(others[0].get("/proposals"))[0]
 }
 
@@ -1884,7 +1907,7 @@ fn all_act(members: [TestClient], action: Str, proposal_id: Int) {
 // two_worlds makes up its writes from those that it has seen succeed.
 fn manage_a_listing(member: TestClient, partner: TestClient) {
   id = list(member, "phone", "fan")
-  expect member.put("/listings/{id}/terms", `{"wants":["fan"],"cities":["lagos"]}`).status() == 200
+  expect set_terms(member, id, "fan").status() == 200
   expect correct(member, id, 500).status() == 200
   for action in ["pause", "resume"] {
     expect member.post("/listings/{id}/{action}", "").status() == 200
@@ -1908,9 +1931,9 @@ test "a moderator in a disputed ring can't tell that another member has sent a r
   })
 }
 
-fn list_phones(member: TestClient, count: Int, contact: Str) -> Reply {
-  body = listing_json("phone", "fan").replace("Call about the phone", contact)
-  for _ in 0..count { expect member.post("/listings", body).status() == 201 }
+// Gives the member eight phones with these contact details, and returns what they then see.
+fn confide_contact(member: TestClient, contact: Str) -> Reply {
+  for _ in 0..8 { list(member, "phone", "fan", contact: contact) }
   member.get("/my/listings")
 }
 
@@ -1923,8 +1946,8 @@ test "no reply depends on contact details that the caller may not see" {
     _ = worlds.secretly_either(
       owner: ada,
       outsiders: [bayo],
-      () => list_phones(ada, 8, "0803 111 1111"),
-      () => list_phones(ada, 8, "Ask for Ada at the market"),
+      () => confide_contact(ada, "0803 111 1111"),
+      () => confide_contact(ada, "Ask for Ada at the market"),
     )
 
     // With Bayo: one swap that's called off, one that's completed, one refused and one pending.
@@ -1952,10 +1975,8 @@ test "no reply depends on contact details that the caller may not see" {
 // Ada's phones end up in a dispute that Bayo moderates, in a ring of his that she turns down, and
 // in one that they agree on.
 fn trade_on_terms(ada: TestClient, bayo: TestClient, terms: Str, answer: Str) -> Reply {
-  for _ in 0..3 { expect list_with(ada, "phone", "fan", terms).status() == 201 }
-  with db.Pool = db.new_pool(), Db = test_db.of_scene() {
-    expect propose([1, 5]) and propose([2, 6]) and propose([3, 7])
-  }
+  for _ in 0..3 { list(ada, "phone", "fan", more: terms) }
+  expect propose([1, 5]) and propose([2, 6]) and propose([3, 7])
 
   expect act(bayo, "accept", 2).status() == 200
   act(ada, answer, 2)
@@ -1965,7 +1986,7 @@ test "no reply to anyone else depends on a minimum, a pick, or whether a refusal
   set_time_limit(10m)
   two_worlds.run(without_rounds, worlds => {
     (ada, bayo, chidi) = (join("ada"), add_moderator("bayo"), join("chidi"))
-    for member in [chidi, bayo, bayo, bayo] { _ = list_with(member, "fan", "phone", `"value":900`) }
+    for member in [chidi, bayo, bayo, bayo] { list(member, "fan", "phone", more: `"value":900`) }
     _ = worlds.secretly_either(
       owner: ada,
       outsiders: [bayo],
@@ -1992,8 +2013,8 @@ fn replies_to_corrections(seed: u64, his_terms: Str) -> List<Text> {
   var rng = random.new(seed), replies = List<Text>()
   without_rounds(() => {
     (ada, bayo) = (join("ada"), join("bayo"))
-    for _ in 0..2 { _ = list_with(ada, "phone", "laptop", `"value":5`) }
-    _ = list_with(bayo, "laptop", "phone", his_terms)
+    for _ in 0..2 { list(ada, "phone", "laptop", more: `"value":5`) }
+    list(bayo, "laptop", "phone", more: his_terms)
     run_round()
     cancel = Action.decide(is_canceled: true, moved: [false, false, false])
     for action in [Action.accept(:bayo), :accept(:ada), :report(:bayo), cancel, :resume(:ada)] {
@@ -2078,7 +2099,7 @@ fn act_at_random(member: TestClient, moderator: TestClient, seed: Int) {
   if rng.below(3) == 0 {
     (kinds, kind) = (["phone", "bicycle", "generator", "fan"], rng.below(4))
     cities = ["lagos", "jos lagos", "kano jos"][rng.below(3)]
-    _ = list(member, kinds[kind], kinds[(kind + 1 + rng.below(3) / 2) % 4], cities)
+    list(member, kinds[kind], kinds[(kind + 1 + rng.below(3) / 2) % 4], cities)
   }
 
   own = ids_in(member.get("/my/listings"))
@@ -2122,65 +2143,45 @@ test "the rules hold while members, a moderator and the rounds all act at once" 
   })
 }
 
-fn list_as(name: Str, client: TestClient, category: Str, want: Str) -> Int {
-  body = listing_json(category, want).replace("Call about", "Call {name} about")
-  client.post("/listings", body).int_at("id")
-}
-
-// A customer is two members who swap with each other.
+// A customer is two members who swap with each other. The tests below start from the requests that
+// they see succeed here, and look for `name` in what others are shown.
 fn set_up_customer(name: Str) -> Customer {
   (member, partner, owner) = (join(name), join("{name}-partner"), log_in("owner"))
-  with db.Pool = db.new_pool(), Db = test_db.of_scene() {
-    for _ in 0..4 {
-      expect propose([
-        list_as(name, member, "phone", "fan"),
-        list_as(name, partner, "fan", "phone"),
-      ])
-    }
-  }
+  swaps = List.filled_by<List<Int>>(6, _ => [
+    list(member, "phone", "fan", contact: "Call {name} about the phone"),
+    list(partner, "fan", "phone", contact: "Call {name} about the fan"),
+  ])
 
-  spare = list_as(name, member, "car", "watch")
+  for swap in swaps { expect propose(swap) }
+
+  fans = swaps.map(swap => swap[1])
+  named = `"picks":` + "{fans[..2]}" + `,"passes":` + "{fans[2..4]}"
+  spare = list(member, "car", "watch", contact: "Call {name} about the car")
   expect correct(member, spare, 500).status() == 200
-  expect member.put("/listings/{spare}/terms", `{"wants":["books"],"cities":["jos"]}`).status()
-    == 200
-  [_, refused, agreed, disputed] =
-    ids_in(member.get("/proposals")) else panic("there are four swaps")
-  expect act(member, "refuse", refused).status() == 200
-  for id in [agreed, disputed] {
-    for client in [member, partner] { expect act(client, "accept", id).status() == 200 }
-  }
+  expect set_terms(member, spare, "books", "jos").status() == 200
+  choosy = list(member, "car", "watch", "kano", more: named)
+  expect set_terms(member, choosy, "books", "jos", more: named).status() == 200
+
+  [completed, passed, _pending, refused, agreed, disputed] =
+    ids_in(member.get("/proposals")) else panic("there are six swaps")
+  all_act([member], "refuse", refused)
+  all_act([member], "pass", passed)
+  for id in [agreed, disputed, completed] { all_act([member, partner], "accept", id) }
 
   expect report(member, "{name} waited all day", disputed).status() == 200
   expect decide(owner, "proceed", [], disputed).status() == 200
   expect report(member, "{name} waited again", disputed).status() == 200
   expect member.get("/proposals/{disputed}/notes").status() == 200
+
+  expect report(member, "{name} was late", completed).status() == 200
+  expect decide(owner, "proceed", swaps[5], completed).status() == 200
   Customer { people: [member], staff: [owner], staff_only: ["/disputes/*", "/moderators/*"] }
-}
-
-// The access test also needs to see a request that works for a pass, and for each list of ids.
-fn set_up_with_lists(name: Str) -> Customer {
-  customer = set_up_customer(name)
-  (member, partner) = (customer.people[0], log_in("{name}-partner"))
-  theirs = ids_in(partner.get("/my/listings"))
-  named = `"picks":` + "{theirs[..2]}" + `,"passes":` + "{theirs[2..]}"
-  phone = list_with(member, "phone", "fan", named).int_at("id")
-  expect set_terms(member, phone, `"wants":["fan"],` + named).status() == 200
-  all_act([member], "pass", propose_with(phone, [partner]))
-
-  settled = propose_with(phone, [partner])
-  fan = ids_in(partner.get("/my/listings"))[0]
-  all_act([member, partner], "accept", settled)
-  expect report(member, "{name} was late", settled).status() == 200
-  expect decide(log_in("owner"), "proceed", [phone, fan], settled).status() == 200
-  customer
 }
 
 // Otherwise the access test takes a proposal's id for that of the listing with the same number.
 fn with_distinct_ids(scene: fn()) {
   without_rounds(() => {
-    with db.Pool = db.new_pool(), Db = test_db.of_scene() {
-      _ = db.transaction(tx => tx.execute_one<Int>("select setval('proposal_id_seq', 1000)"))
-    }
+    execute("select setval('proposal_id_seq', 1000)")
 
     scene()
   })
@@ -2190,7 +2191,7 @@ fn with_distinct_ids(scene: fn()) {
 // would rightly put the two customers in rings together.
 test "each route keeps members apart" {
   set_time_limit(10m)
-  access_test.run(with_distinct_ids, set_up_with_lists, [
+  access_test.run(with_distinct_ids, set_up_customer, [
     :shared("/catalog"),
     :shared_reply("GET /listings"),
     :shared_input("GET /listings/:id", "id"),
