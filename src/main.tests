@@ -2162,19 +2162,21 @@ fn set_up_customer(name: Str) -> Customer {
   choosy = list(member, "car", "watch", "kano", more: named)
   expect set_terms(member, choosy, "books", "jos", more: named).status() == 200
 
-  [completed, passed, _pending, refused, agreed, disputed] =
+  // The newest is left pending, so that the request search has one that it can answer.
+  [_, refused, agreed, disputed, passed, completed] =
     ids_in(member.get("/proposals")) else panic("there are six swaps")
   all_act([member], "refuse", refused)
   all_act([member], "pass", passed)
   for id in [agreed, disputed, completed] { all_act([member, partner], "accept", id) }
 
-  expect report(member, "{name} waited all day", disputed).status() == 200
-  expect decide(owner, "proceed", [], disputed).status() == 200
-  expect report(member, "{name} waited again", disputed).status() == 200
-  expect member.get("/proposals/{disputed}/notes").status() == 200
+  expect report(member, "{name} waited all day", completed).status() == 200
+  expect decide(owner, "proceed", [], completed).status() == 200
+  expect report(member, "{name} waited again", completed).status() == 200
+  expect member.get("/proposals/{completed}/notes").status() == 200
+  expect decide(owner, "proceed", swaps[0], completed).status() == 200
 
-  expect report(member, "{name} was late", completed).status() == 200
-  expect decide(owner, "proceed", swaps[5], completed).status() == 200
+  // This stays at the version that the first decision had, so that a copy of that can settle it.
+  expect report(member, "{name} was late", disputed).status() == 200
   Customer { people: [member], staff: [owner], staff_only: ["/disputes/*", "/moderators/*"] }
 }
 
