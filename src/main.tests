@@ -7,18 +7,27 @@ import tasks
 import server/access_test { Customer }
 import server/db { Schema }
 import server/request_search
-import server/scenarios {
-  Reply, TestClient, anonymous, as_user, becomes_true, day, kill, start, wait,
-}
+import server/scenarios { Reply, TestClient, anonymous, becomes_true, day, kill, start, wait }
 import server/test_db
 import server/two_worlds
 import ./budget { Effort, one_step }
 import ./catalog
+import ./scenes/backstage {
+  column, execute, expect_no_rule_broken, listing_statuses, proposals, propose, run_round,
+}
+import ./scenes/requests {
+  act, add_moderator, all_act, conflict_in, correct, decide, decide_on, ids_in, join, list,
+  listing_json, log_in, login_of, member_id, newest_terms_of, private_terms, read_version, report,
+  set_terms,
+}
+import ./scenes/swaps {
+  agree_on_triangle, list_triangle, propose_phone, propose_triangle, propose_with, wait_for_round,
+}
 
-with scenarios
+with scenarios, Keys, KeyChecks = database_keys()
 
 // The test database accepts any client, so its password is empty.
-with Keys, KeyChecks = FakeKeys.with_keys([("DATABASE_URL", "".bytes)])
+pub fn database_keys() -> FakeKeys { FakeKeys.with_keys([("DATABASE_URL", "".bytes)]) }
 
 fn with_rounds_every(seconds: Int, scene: fn()) {
   every_round = "MATCH_EVERY_SECONDS={seconds}"
@@ -33,68 +42,6 @@ fn without_rounds(scene: fn()) {
     wait(2s)  // The first round is over, and the next is a day away.
     scene()
   })
-}
-
-fn login_of(name: Str) -> Text {
-  json.object().put("name", name).put("password", "{name} has a password").finish()
-}
-
-fn join(name: Str) -> TestClient {
-  as_user(name).with_login(anonymous().post("/join", login_of(name)))
-}
-
-fn log_in(name: Str) -> TestClient {
-  as_user(name).with_login(anonymous().post("/login", login_of(name)))
-}
-
-// Finishes `body` with a listing's terms. `wants` and `cities` are names with spaces between them,
-// and `more` has any further fields, as in `"min_value":5000`.
-fn with_terms(take body: json.Writer, wants: Str, cities: Str, more: Str) -> Text {
-  plain = body
-    .put("wants", wants.words().map(word => "{word}"))
-    .put("cities", cities.words().map(word => "{word}"))
-    .finish()
-
-  if more.is_empty() { plain } else { plain.trim_suffix("}") + "," + more + "}" }
-}
-
-fn listing_json(
-  category: Str,
-  wants: Str,
-  cities: Str = "lagos",
-  more: Str = "",
-  contact: Str? = none,
-) -> Text {
-  item = json.object()
-    .put("title", "A used {category}")
-    .put("category", category)
-    .put("contact", contact else "Call about the {category}")
-
-  with_terms(item, wants, cities, more)
-}
-
-// Returns the new listing's id.
-fn list(
-  member: TestClient,
-  category: Str,
-  wants: Str,
-  cities: Str = "lagos",
-  more: Str = "",
-  contact: Str? = none,
-) -> ignorable Int {
-  added = member.post("/listings", listing_json(category, wants, cities, more, contact))
-  expect added.status() == 201
-  added.int_at("id")
-}
-
-fn ids_in(page: Reply) -> List<Int> {
-  List.filled_by(page.int_at("items.size"), i => page.int_at("items.{i}.id"))
-}
-
-// Expects a 409, and returns its code.
-fn conflict_in(reply: Reply) -> Text {
-  expect reply.status() == 409
-  reply.text_at("code")
 }
 
 // ## Accounts and listings
@@ -233,36 +180,6 @@ test "only its owner changes, pauses, resumes or withdraws a listing" {
 }
 
 // ## Matching
-
-fn wait_for_round() { wait(6s) }
-
-// Returns the first column of each row.
-fn column(query: Sql) -> List<Text> {
-  test_db.rows(query).map(row => row[0] else panic("the query returned a null"))
-}
-
-// Each proposal's listings and status, as in "1 2 3 pending".
-fn proposals() -> List<Text> {
-  column("select array_to_string(ring, ' ') || ' ' || status from proposal order by id")
-}
-
-fn listing_statuses() -> Text { column("select status from listing order by id").join(" ") }
-
-// The ring from the spec. On a new database its listings are 1, 2 and 3, and its proposal is 1.
-fn list_triangle() -> (TestClient, TestClient, TestClient) {
-  (ada, bayo, chidi) = (join("ada"), join("bayo"), join("chidi"))
-  list(ada, "phone", "bicycle", "lagos kano")
-  list(bayo, "bicycle", "generator", "jos lagos")
-  list(chidi, "generator", "phone", "kano jos")
-  (ada, bayo, chidi)
-}
-
-fn propose_triangle() -> (TestClient, TestClient, TestClient) {
-  members = list_triangle()
-  wait_for_round()
-  expect proposals() == ["1 2 3 pending"]
-  members
-}
 
 test "a ring is proposed, and its items join no other" {
   with_server(() => {
@@ -417,24 +334,6 @@ test "when new terms race a round, just one of them wins" {
   })
 }
 
-// These three reach the database as another server would, on connections of their own. They can't
-// share their `with`, since a helper's wouldn't apply to a closure that's passed to it.
-fn run_round(effort: Effort = Effort {}) -> ignorable Int {
-  with db.Pool = db.new_pool(), Db = test_db.of_scene() { matching.run_round(8, effort) }
-}
-
-fn propose(key: List<Int>) -> Bool {
-  with db.Pool = db.new_pool(), Db = test_db.of_scene() {
-    db.transaction(tx => proposal_store.propose(edit tx, key))
-  }
-}
-
-fn execute(statement: Sql) {
-  with db.Pool = db.new_pool(), Db = test_db.of_scene() {
-    _ = db.transaction(tx => tx.execute_and_count(db.unchecked(copy statement)))
-  }
-}
-
 // These rounds have one step each, and share nothing but the database.
 test "a search that needs many rounds gets to its ring, while other listings come and go" {
   without_rounds(() => {
@@ -521,10 +420,6 @@ test "a crash during a round leaves one whole proposal" {
 }
 
 // ## Answers
-
-fn act(member: TestClient, action: Str, proposal_id: Int = 1) -> Reply {
-  member.post("/proposals/{proposal_id}/{action}", "")
-}
 
 test "each member sees what they'd give and receive, and nobody else sees or answers it" {
   with_server(() => {
@@ -626,12 +521,6 @@ fn stop_for(duration: Duration) {
   wait(2s)
 }
 
-fn agree_on_triangle() -> (TestClient, TestClient, TestClient) {
-  (ada, bayo, chidi) = propose_triangle()
-  for member in [ada, bayo, chidi] { expect act(member, "accept").status() == 200 }
-  (ada, bayo, chidi)
-}
-
 test "a proposal expires at its deadline, and isn't offered again" {
   with_server(() => {
     (ada, bayo, chidi) = propose_triangle()
@@ -685,14 +574,6 @@ test "contact details are shown once everyone has accepted, and only to those wh
 
 // ## Moderators
 
-fn member_id(name: Str) -> Text { anonymous().post("/login", login_of(name)).text_at("id") }
-
-fn add_moderator(name: Str) -> TestClient {
-  moderator = join(name)
-  expect log_in("owner").put("/moderators/{member_id(name)}", "").status() == 204
-  moderator
-}
-
 fn role_of(name: Str) -> Int { anonymous().post("/login", login_of(name)).int_at("role") }
 
 test "only an admin appoints and dismisses moderators" {
@@ -721,43 +602,6 @@ test "a new ADMIN_PASSWORD doesn't replace the admin's password" {
 }
 
 // ## Disputes
-
-fn report(member: TestClient, message: Str, proposal_id: Int = 1) -> Reply {
-  member.post("/proposals/{proposal_id}/report", json.object().put("message", message).finish())
-}
-
-// Someone who can't read the dispute has to guess.
-fn read_version(moderator: TestClient, proposal_id: Int = 1) -> Int {
-  seen = moderator.get("/disputes/{proposal_id}")
-  if seen.status() == 200 { seen.int_at("version") } else { 0 }
-}
-
-fn decide_on(
-  version: Int,
-  moderator: TestClient,
-  outcome: Str,
-  handed_over: List<Int>,
-  proposal_id: Int = 1,
-) -> Reply {
-  body = json.object()
-    .put("version", version)
-    .put("outcome", outcome)
-    .put("handed_over", handed_over)
-    .put("message", "I spoke to everyone")
-    .finish()
-
-  moderator.post("/disputes/{proposal_id}/decision", body)
-}
-
-// Reads the dispute, and decides on it at once.
-fn decide(
-  moderator: TestClient,
-  outcome: Str,
-  handed_over: List<Int>,
-  proposal_id: Int = 1,
-) -> Reply {
-  decide_on(read_version(moderator, proposal_id), moderator, outcome, handed_over, proposal_id)
-}
 
 test "a moderator cancels a failed swap, and only the items that stayed can be offered again" {
   with_server(() => {
@@ -1100,25 +944,6 @@ test "members and moderators see each item with its own value, if it has one" {
 
 // ## Minimums, picks and passes
 
-fn set_terms(
-  member: TestClient,
-  id: Int,
-  wants: Str,
-  cities: Str = "lagos",
-  more: Str = "",
-) -> Reply {
-  member.put("/listings/{id}/terms", with_terms(json.object(), wants, cities, more))
-}
-
-// Returns a listing's minimum, picks and passes, as in "500 [2] []".
-fn private_terms(reply: Reply, prefix: Str = "") -> Text {
-  ["min_value", "picks", "passes"].map(field => reply.json_at("{prefix}{field}")).join(" ")
-}
-
-fn newest_terms_of(member: TestClient) -> Text {
-  private_terms(member.get("/my/listings"), "items.0.")
-}
-
 fn has_private_terms(reply: Reply) -> Bool {
   ["min_value", "picks", "passes"].any(field => reply.contains(field))
 }
@@ -1400,10 +1225,6 @@ test "when two passes race the last acceptance, only the winner leaves a mark" {
 
 // ## Correcting a value
 
-fn correct(member: TestClient, id: Int, value: Int) -> Reply {
-  member.put("/listings/{id}/value", json.object().put("value", value).finish())
-}
-
 test "an item that's given a value is browsed and matched by it" {
   without_rounds(() => {
     ada = join("ada")
@@ -1509,16 +1330,6 @@ test "a retried correction doesn't undo a later one" {
     expect correct(retrying, id, 500).body == first.body
     expect column("select value from listing") == ["600"]
   })
-}
-
-// Ada's phone is listing 1, and Bayo's laptop has these terms.
-fn propose_phone(value: Int, terms: Str) -> (TestClient, TestClient) {
-  (ada, bayo) = (join("ada"), join("bayo"))
-  list(ada, "phone", "laptop", more: `"value":` + "{value}")
-  list(bayo, "laptop", "phone", more: terms)
-  run_round()
-  expect proposals() == ["1 2 pending"]
-  (ada, bayo)
 }
 
 test "while a proposal is pending, a value can be raised but not lowered, whatever its receiver's terms" {
@@ -1887,23 +1698,6 @@ test "a decision takes effect exactly when the dispute still looks as the modera
 // Each scene is played in two worlds that differ only in a secret. Outsiders then try every route,
 // and have to get the same replies in both.
 
-// Proposes a ring of the given phone, whose owner wants a fan, and a new item from each of
-// `others`. Returns the proposal's id.
-fn propose_with(phone_id: Int, others: [TestClient]) -> Int {
-  items = ["fan", "car", "watch"]
-  var key: List<Int> = [phone_id]
-  for i, member in others {
-    key.push(list(member, items[i], if i == others.size - 1 { "phone" } else { items[i + 1] }))
-  }
-
-  expect propose(key)
-  ids_in(others[0].get("/proposals"))[0]
-}
-
-fn all_act(members: [TestClient], action: Str, proposal_id: Int) {
-  for member in members { expect act(member, action, proposal_id).status() == 200 }
-}
-
 // two_worlds makes up its writes from those that it has seen succeed.
 fn manage_a_listing(member: TestClient, partner: TestClient) {
   id = list(member, "phone", "fan")
@@ -2039,60 +1833,6 @@ test "no reply to a correction depends on its receiver's minimum, picks or passe
 }
 
 // ## The rules, whatever happens
-
-// Each of these finds the rows that break a rule. They don't rely on a constraint or on `is_live`.
-fn expect_no_rule_broken() {
-  expect column("""
-    select listing.id from listing
-    where (status = 'reserved')::int <> (
-      select count(*) from leg join proposal on proposal.id = leg.proposal_id
-      where leg.listing_id = listing.id and proposal.status in ('pending', 'agreed', 'disputed'))
-    """)
-    .is_empty()
-
-  // A member receives one item that they asked for, in a city that both sides accept.
-  expect column("""
-    select own.listing_id from leg own join listing mine on mine.id = own.listing_id
-    where 1 <> (
-      select count(*) from leg given join listing theirs on theirs.id = given.listing_id
-      where given.proposal_id = own.proposal_id and given.receiver_id = own.giver_id
-        and own.giver_id = mine.member_id and theirs.category = any(mine.wants)
-        and given.city = any(mine.cities) and given.city = any(theirs.cities))
-    """)
-    .is_empty()
-
-  // Nobody is being offered an item that they've passed on.
-  expect column("""
-    select mine.id from leg given
-    join proposal on proposal.id = given.proposal_id and proposal.status = 'pending'
-    join listing mine on mine.id = any(proposal.ring) and mine.member_id = given.receiver_id
-    where given.listing_id = any(mine.passes)
-    """)
-    .is_empty()
-
-  expect column("""
-    select leg.listing_id from leg join proposal on proposal.id = leg.proposal_id
-    where proposal.status not in ('pending', 'refused', 'expired') and leg.answer <> 'accepted'
-    """)
-    .is_empty()
-
-  // An item is swapped just when one proposal that has ended saw it handed over.
-  expect column("""
-    select listing.id from listing
-    where (status = 'swapped')::int <> (
-      select count(*) from leg join proposal on proposal.id = leg.proposal_id
-      where leg.listing_id = listing.id and is_handed_over and proposal.status in ('completed', 'canceled'))
-    """)
-    .is_empty()
-
-  expect column("""
-    select count(*) from (
-      select array_agg((listing_id, receiver_id) order by listing_id) as handovers, ring
-      from leg join proposal on proposal.id = leg.proposal_id group by proposal.id) rings
-    group by handovers having count(*) > 1
-    """)
-    .is_empty()
-}
 
 fn act_at_random(member: TestClient, moderator: TestClient, seed: Int) {
   var rng = random.new(u64(seed))
