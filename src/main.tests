@@ -16,12 +16,11 @@ import ./scenes/backstage {
   column, execute, expect_no_rule_broken, listing_statuses, proposals, propose, run_round,
 }
 import ./scenes/requests {
-  act, add_moderator, all_act, conflict_in, correct, decide, decide_on, ids_in, join, list,
-  listing_json, log_in, login_of, member_id, newest_terms_of, private_terms, read_version, report,
-  set_terms,
+  act, add_moderator, all_act, conflict_in, correct, decide, decide_on, ids_in, join, list, log_in,
+  login_of, member_id, read_version, report, set_terms,
 }
 import ./scenes/swaps {
-  agree_on_triangle, list_triangle, propose_phone, propose_triangle, propose_with, wait_for_round,
+  agree_on_triangle, list_triangle, propose_triangle, propose_with, wait_for_round,
 }
 
 with scenarios, Keys, KeyChecks = database_keys()
@@ -35,147 +34,12 @@ fn with_rounds_every(seconds: Int, scene: fn()) {
   test_db.run(main, database.Migrations.steps, settings: given, scene)
 }
 
-fn with_server(scene: fn()) { with_rounds_every(5, scene) }
+pub fn with_server(scene: fn()) { with_rounds_every(5, scene) }
 
-fn without_rounds(scene: fn()) {
+pub fn without_rounds(scene: fn()) {
   with_rounds_every(86_400, () => {
     wait(2s)  // The first round is over, and the next is a day away.
     scene()
-  })
-}
-
-// ## Accounts and listings
-
-test "a member lists an item, until they log out" {
-  with_server(() => {
-    (ada, body) = (join("ada"), listing_json("phone", "bicycle fan bicycle", "lagos ibadan"))
-    added = ada.post("/listings", body)
-    expect added.status() == 201 and added.text_at("status") == "open"
-    expect added.json_at("wants") == `["bicycle","fan"]`
-    expect added.json_at("cities") == `["lagos","ibadan"]`
-
-    expect anonymous().post("/listings", body).status() == 401
-    expect ada.post("/logout", "").status() == 204
-    expect ada.post("/listings", body).status() == 401
-    expect log_in("ada").post("/listings", body).status() == 201
-  })
-}
-
-test "a listing needs a known category, a want and a city" {
-  with_server(() => {
-    ada = join("ada")
-    for body in [
-      listing_json("spaceship", "bicycle"),
-      listing_json("phone", ""),
-      listing_json("phone", "bicycle", ""),
-      listing_json("phone", "bicycle", "atlantis"),
-      listing_json("phone", "bicycle").replace("A used phone", " "),
-      listing_json("phone", "bicycle").replace("A used phone", `a\u0000b`),
-    ] {
-      expect ada.post("/listings", body).status() == 400
-    }
-  })
-}
-
-test "a listing's text is limited in characters, and its lists in names, counting repeats" {
-  without_rounds(() => {
-    (ada, plain) = (join("ada"), listing_json("phone", "fan"))
-    for (extra, status) in [(0, 201), (1, 400)] {
-      for body in [
-        plain.replace("A used phone", "ọ".repeat(120 + extra)),
-        listing_json("phone", "fan", contact: "ọ".repeat(200 + extra)),
-        listing_json(
-          "phone",
-          "fan",
-          more: `"description":` + json.quote("ọ".repeat(4_000 + extra)),
-        ),
-        listing_json("phone", "fan ".repeat(50 + extra)),
-        listing_json("phone", "fan", "lagos ".repeat(50 + extra)),
-      ] {
-        reply = ada.post("/listings", body)
-        expect reply.status() == status
-        if status == 201 {
-          expect reply.json_at("wants") == `["fan"]` and reply.json_at("cities") == `["lagos"]`
-        }
-      }
-    }
-
-    expect ada.post("/listings", listing_json("phone", "fan", contact: " ")).status() == 400
-  })
-}
-
-test "a member's quota holds when they list several items at once" {
-  with_server(() => {
-    (ada, body) = (join("ada"), listing_json("phone", "bicycle"))
-    for _ in 0..99 { expect ada.post("/listings", body).status() == 201 }
-    statuses = tasks.map_index(3, _ => ada.post("/listings", body).status())
-    expect statuses.sorted() == [201, 409, 409]
-  })
-}
-
-test "reserved and paused listings count toward the quota, and closed ones don't" {
-  without_rounds(() => {
-    (dayo, bayo, body) = (join("dayo"), join("bayo"), listing_json("car", "watch"))
-    swap = propose_with(list(dayo, "phone", "fan"), [bayo])
-    cars = List.filled_by(99, _ => list(dayo, "car", "watch"))
-    expect dayo.post("/listings/{cars[0]}/pause", "").status() == 200
-    expect conflict_in(dayo.post("/listings", body)) == "too_many_listings"
-
-    expect dayo.delete("/listings/{cars[0]}").status() == 200
-    expect dayo.post("/listings", body).status() == 201
-    expect conflict_in(dayo.post("/listings", body)) == "too_many_listings"
-
-    for action in ["accept", "received"] { all_act([dayo, bayo], action, swap) }
-    expect dayo.post("/listings", body).status() == 201
-    expect conflict_in(dayo.post("/listings", body)) == "too_many_listings"
-  })
-}
-
-test "a retry doesn't list an item twice, even if a reply is lost" {
-  with_server(() => {
-    (ada, body) = (join("ada").with_header("idempotency-key", "k"), listing_json("phone", "fan"))
-    _ = simulate(only: [:lost_reply], () => ada.post("/listings", body))
-    expect ada.post("/listings", body).status() == 201
-    expect test_db.rows("select id from listing").size == 1
-  })
-}
-
-test "anyone browses the open listings, newest first and without contact details" {
-  with_server(() => {
-    (ada, visitor) = (join("ada"), anonymous())
-    phone = list(ada, "phone", "bicycle fan", "lagos kano")
-    fan = list(ada, "fan", "phone", "kano")
-    expect ids_in(visitor.get("/listings")) == [fan, phone]
-    expect ids_in(visitor.get("/listings?category=fan")) == [fan]
-    expect ids_in(visitor.get("/listings?wants=fan")) == [phone]
-    expect ids_in(visitor.get("/listings?city=lagos")) == [phone]
-    expect visitor.get("/listings/{fan}").text_at("title") == "A used fan"
-    expect not visitor.get("/listings").contains("Call about")
-    expect not visitor.get("/listings/{fan}").contains("Call about")
-
-    after = visitor.get("/listings?limit=1").text_at("next")
-    expect ids_in(visitor.get("/listings?after={after}")) == [phone]
-    expect visitor.get("/catalog").contains("port_harcourt")
-  })
-}
-
-test "only its owner changes, pauses, resumes or withdraws a listing" {
-  with_server(() => {
-    (ada, bayo) = (join("ada"), join("bayo"))
-    id = list(ada, "phone", "bicycle")
-    path = "/listings/{id}"
-    expect set_terms(bayo, id, "fan", "jos").status() == 404
-    expect bayo.post("{path}/pause", "").status() == 404 and bayo.delete(path).status() == 404
-    expect ids_in(bayo.get("/my/listings")).is_empty()
-
-    expect set_terms(ada, id, "fan", "jos").json_at("cities") == `["jos"]`
-    expect ada.post("{path}/pause", "").text_at("status") == "paused"
-    expect bayo.get(path).status() == 404 and ids_in(ada.get("/my/listings")) == [id]
-    expect ada.post("{path}/resume", "").text_at("status") == "open"
-    expect bayo.get(path).json_at("wants") == `["fan"]`
-
-    expect ada.delete(path).text_at("status") == "withdrawn"
-    expect ada.post("{path}/resume", "").status() == 409 and bayo.get(path).status() == 404
   })
 }
 
@@ -318,19 +182,6 @@ test "a ring that has gone stale since the search isn't proposed" {
     // Two rings that share items are tried at once, as by a server that has outlived its lease.
     list(join("dayo"), "bicycle", "generator", "jos")
     expect tasks.map_index(2, i => propose([1, 2 + 2 * i, 3])).count(is_made => is_made) == 1
-  })
-}
-
-test "when new terms race a round, just one of them wins" {
-  without_rounds(() => {
-    (ada, _, _) = list_triangle()
-    (is_proposed, status) = simulate(
-      only: [],
-      () => tasks.all(() => propose([1, 2, 3]), () => set_terms(ada, 1, "fan", "jos").status()),
-    )
-
-    expect status == if is_proposed { 409 } else { 200 }
-    expect_no_rule_broken()
   })
 }
 
@@ -514,7 +365,7 @@ test "when the last acceptance races a refusal, just one of them wins" {
 // ## Deadlines and handovers
 
 // Time passes quickest while the server is off.
-fn stop_for(duration: Duration) {
+pub fn stop_for(duration: Duration) {
   kill()
   wait(duration)
   start([])
@@ -896,34 +747,6 @@ test "members and moderators see each item with its own title, description, cate
 
 // ## Values
 
-test "a value is a whole number of naira, and an item without one counts as 0" {
-  without_rounds(() => {
-    (ada, visitor) = (join("ada"), anonymous())
-    for value in ["0", "-1", "1.5", "1000000001", `"5"`] {
-      expect ada.post("/listings", listing_json("phone", "fan", more: `"value":` + value)).status()
-        == 400
-    }
-
-    expect ada.post("/listings", listing_json("phone", "fan", more: `"value":1`)).int_at("value")
-      == 1
-    expect ada.post("/listings", listing_json("phone", "fan", more: `"value":1000000000`))
-        .int_at("value")
-      == 1_000_000_000
-    expect not ada.post("/listings", listing_json("phone", "fan")).contains(`"value"`)
-    expect visitor.get("/listings/1").int_at("value") == 1
-    expect not visitor.get("/listings/3").contains(`"value"`)
-    expect visitor.get("/listings").int_at("items.2.value") == 1
-    expect ada.get("/my/listings").int_at("items.2.value") == 1
-
-    expect ids_in(visitor.get("/listings?min_value=0")) == [3, 2, 1]
-    expect ids_in(visitor.get("/listings?min_value=1")) == [2, 1]
-    expect ids_in(visitor.get("/listings?min_value=2")) == [2]
-    expect visitor.get("/listings?min_value=-1").status() == 400
-
-    expect set_terms(ada, 1, "fan", "jos", more: `"value":2`).status() == 400
-  })
-}
-
 test "members and moderators see each item with its own value, if it has one" {
   with_server(() => {
     (ada, bayo) = (join("ada"), join("bayo"))
@@ -944,175 +767,6 @@ test "members and moderators see each item with its own value, if it has one" {
 
 // ## Minimums, picks and passes
 
-fn has_private_terms(reply: Reply) -> Bool {
-  ["min_value", "picks", "passes"].any(field => reply.contains(field))
-}
-
-test "a member is offered the oldest item that meets their minimum" {
-  without_rounds(() => {
-    (ada, dayo) = (join("ada"), join("dayo"))
-    list(ada, "phone", "laptop", more: `"value":100000,"min_value":80000`)
-    list(join("bayo"), "laptop", "phone", more: `"value":79999`)
-    list(join("chidi"), "laptop", "phone")
-    list(dayo, "laptop", "phone", more: `"value":80000`)
-    list(join("efe"), "laptop", "phone", more: `"value":500000`)
-    expect ids_in(anonymous().get("/listings?category=laptop&min_value=79999")) == [5, 4, 2]
-
-    run_round()
-    expect proposals() == ["1 4 pending"]
-    expect ada.get("/proposals/1").int_at("you_receive.value") == 80_000
-    expect dayo.get("/proposals/1").int_at("you_receive.value") == 100_000
-  })
-}
-
-test "a minimum turns a direct swap into a ring, and its moderator sees only the values" {
-  without_rounds(() => {
-    members = [join("ada"), join("bayo"), join("chidi")]
-    list(members[0], "phone", "laptop", more: `"value":100000,"min_value":80000`)
-    list(members[1], "laptop", "phone generator", more: `"value":150000,"min_value":120000`)
-    list(members[2], "generator", "phone", more: `"value":130000,"min_value":90000`)
-    run_round()
-    expect proposals() == ["1 2 3 pending"]
-    expect members.map(member => member.get("/proposals/1").text_at("you_receive.category"))
-      == ["laptop", "generator", "phone"]
-
-    all_act(members, "accept", 1)
-    expect report(members[0], "No show").status() == 200
-    seen = add_moderator("musa").get("/disputes/1")
-    expect List.filled_by(3, i => seen.int_at("ring.{i}.item.value")) == [100_000, 150_000, 130_000]
-    expect not has_private_terms(seen)
-  })
-}
-
-test "a pick needs no want or value, but does need a city in common and no pass" {
-  passes = each("[]", "[2]")
-  without_rounds(() => {
-    list(join("chidi"), "fan", "phone", "kano")
-    list(join("bayo"), "bicycle", "phone")
-    added = join("ada").post(
-      "/listings",
-      listing_json("phone", "", more: `"min_value":50000,"picks":[1,2,1],"passes":` + passes),
-    )
-    expect private_terms(added) == "50000 [1,2] {passes}"
-    shown = anonymous().get("/listings/3")
-    expect shown.json_at("wants") == "[]" and not has_private_terms(shown)
-
-    run_round()
-    expect proposals().join("") == if passes == "[]" { "2 3 pending" } else { "" }
-  })
-}
-
-test "a pick gets no priority, and doesn't bring back a refused ring" {
-  without_rounds(() => {
-    for name in ["bayo", "chidi"] { list(join(name), "laptop", "phone") }
-    ada = join("ada")
-    list(ada, "phone", "laptop", more: `"picks":[2]`)
-    run_round()
-    expect proposals() == ["1 3 pending"] and act(ada, "refuse").status() == 200
-
-    expect set_terms(ada, 3, "", more: `"picks":[1]`).status() == 200
-    run_round()
-    expect proposals() == ["1 3 refused"]
-
-    expect set_terms(ada, 3, "", more: `"picks":[2]`).status() == 200
-    run_round()
-    expect proposals() == ["1 3 refused", "2 3 pending"]
-  })
-}
-
-test "new terms keep what they leave out, and change nothing if they're refused" {
-  without_rounds(() => {
-    (ada, bayo) = (join("ada"), join("bayo"))
-    for _ in 0..3 { list(bayo, "fan", "car") }
-    expect bayo.delete("/listings/3").status() == 200
-    expect private_terms(ada.post("/listings", listing_json("watch", "car"))) == "0 [] []"
-    list(ada, "phone", "laptop", more: `"min_value":80000,"picks":[1],"passes":[2]`)
-    nulls = `"min_value":null,"picks":null,"passes":null`
-    for (wants, more) in [("fan", ""), ("fan", nulls), ("", "")] {
-      expect private_terms(set_terms(ada, 5, wants, more: more)) == "80000 [1] [2]"
-    }
-
-    before = ada.get("/my/listings").body
-    expect set_terms(ada, 5, "", more: `"picks":[]`).status() == 400
-    expect set_terms(ada, 4, "").status() == 400
-    for ids in [`"picks":[4]`, `"passes":[5]`, `"passes":[1,99]`, `"picks":[-1]`] {
-      for reply in [
-        set_terms(ada, 5, "car", more: ids),
-        ada.post("/listings", listing_json("fan", "car", more: ids)),
-      ] {
-        expect reply.status() == 400 and reply.text_at("code") == "unknown_listing"
-      }
-    }
-
-    expect ada.get("/my/listings").body == before
-    expect private_terms(set_terms(ada, 5, "", more: `"picks":[3,1,3],"passes":[2,2,1]`))
-      == "80000 [3,1] [2,1]"
-    expect private_terms(ada.get("/my/listings"), "items.1.") == "0 [] []"
-    cleared = set_terms(ada, 5, "fan", more: `"min_value":0,"picks":[],"passes":[]`)
-    expect private_terms(cleared) == "0 [] []"
-  })
-}
-
-test "new terms are refused for their range, owner, status, wants and ids, in that order" {
-  without_rounds(() => {
-    (ada, bayo) = (join("ada"), join("bayo"))
-    _ = propose_with(list(ada, "phone", "fan"), [bayo])
-    terms = `"picks":[],"passes":[99]`
-    expect set_terms(bayo, 1, "", more: terms + `,"min_value":-1`).status() == 400
-    expect set_terms(bayo, 1, "", more: terms).status() == 404
-    expect conflict_in(set_terms(ada, 1, "", more: terms)) == "reserved"
-
-    expect act(ada, "refuse").status() == 200
-    no_want = set_terms(ada, 1, "", more: terms)
-    expect no_want.status() == 400 and not no_want.body.contains(`"code"`)
-    unknown = set_terms(ada, 1, "fan", more: `"picks":[],"passes":[99]`)
-    expect unknown.status() == 400 and unknown.text_at("code") == "unknown_listing"
-
-    expect ada.delete("/listings/1").status() == 200
-    expect conflict_in(set_terms(ada, 1, "", more: terms)) == "closed"
-  })
-}
-
-test "each term has a limit, which repeats count toward" {
-  without_rounds(() => {
-    ada = join("ada")
-    list(join("bayo"), "fan", "car")
-    id = list(ada, "phone", "fan")
-    for (field, value, is_valid) in [
-      ("min_value", "{1_000_000_000}", true),
-      ("min_value", "{1_000_000_001}", false),
-      ("min_value", "{-1}", false),
-      ("picks", "{List.filled(50, 1)}", true),
-      ("picks", "{List.filled(51, 1)}", false),
-      ("passes", "{List.filled(100, 1)}", true),
-      ("passes", "{List.filled(101, 1)}", false),
-    ] {
-      term = "{json.quote(field)}:{value}"
-      added = ada.post("/listings", listing_json("phone", "fan", more: term))
-      changed = set_terms(ada, id, "fan", more: term)
-      expect (added.status(), changed.status()) == if is_valid { (201, 200) } else { (400, 400) }
-    }
-  })
-}
-
-test "when terms that rule out an item race its proposal, just one of them wins" {
-  (wants, more) = each(("fan", `"min_value":1`), ("fan", `"passes":[2]`), ("", `"picks":[3]`))
-  without_rounds(() => {
-    (ada, bayo) = (join("ada"), join("bayo"))
-    list(ada, "phone", "fan")
-    for _ in 0..2 { list(bayo, "fan", "phone") }
-    expect set_terms(ada, 1, wants, more: more).status() == 200 and not propose([1, 2])
-    expect set_terms(ada, 1, "fan", more: `"min_value":0,"passes":[]`).status() == 200
-
-    (is_proposed, status) = simulate(
-      only: [],
-      () => tasks.all(() => propose([1, 2]), () => set_terms(ada, 1, wants, more: more).status()),
-    )
-
-    expect status == if is_proposed { 409 } else { 200 }
-  })
-}
-
 test "listings from before these terms have none, and are still matched" {
   steps_before_values = database.Migrations.steps[..28]
   inserts: [Sql] = [
@@ -1131,304 +785,6 @@ test "listings from before these terms have none, and are still matched" {
       select count(*) from listing where value is null and min_value = 0 and cardinality(picks || passes) = 0
       """)
       == ["2"]
-  })
-}
-
-// ## Passing on an item
-
-test "a pass keeps an item from coming back in another ring, and a plain refusal doesn't" {
-  (action, passes, next) = each(("pass", "[2]", "1 4 3"), ("refuse", "[]", "1 2 3"))
-  without_rounds(() => {
-    (ada, bayo) = (join("ada"), join("bayo"))
-    list(ada, "phone", "laptop")
-    list(bayo, "laptop", "phone fan")
-    list(join("chidi"), "fan", "phone")
-    list(join("dayo"), "laptop", "fan")
-    run_round()
-    expect proposals() == ["1 2 pending"]
-
-    reply = act(ada, action)
-    expect reply.status() == 200 and reply.body == `{"id":1,"status":"refused"}`
-    expect listing_statuses() == "open open open open"
-    expect newest_terms_of(ada) == "0 [] {passes}" and newest_terms_of(bayo) == "0 [] []"
-    run_round()
-    expect proposals() == ["1 2 refused", "{next} pending"]
-  })
-}
-
-test "a pass is on the item that I'd receive, and only for the listing that I'd give" {
-  with_server(() => {
-    (_, bayo, _) = propose_triangle()
-    list(bayo, "car", "generator")
-    expect act(bayo, "accept").status() == 200 and act(bayo, "pass").status() == 200
-    expect column("select array_to_string(passes, ' ') from listing order by id")
-      == ["", "3", "", ""]
-  })
-}
-
-test "a passed item's old proposal shows its corrected value, and listed again it's a new item" {
-  without_rounds(() => {
-    (ada, bayo) = propose_phone(100_000, `"min_value":null`)
-    expect act(bayo, "pass").status() == 200 and correct(ada, 1, 60_000).status() == 200
-    seen = bayo.get("/proposals/1")
-    expect seen.text_at("status") == "refused" and seen.int_at("you_receive.value") == 60_000
-
-    expect ada.delete("/listings/1").status() == 200
-    list(ada, "phone", "laptop", more: `"value":60000`)
-    run_round()
-    expect proposals() == ["1 2 refused", "2 3 pending"] and newest_terms_of(bayo) == "0 [] [1]"
-  })
-}
-
-// Gives the admin this many withdrawn listings, and returns their ids with commas between them.
-fn add_closed_listings(count: Int) -> Text {
-  owner = log_in("owner")
-  List
-    .filled_by(count, _ => owner.delete("/listings/{list(owner, "car", "fan")}").json_at("id"))
-    .join(",")
-}
-
-test "a pass that would be a listing's 101st changes nothing" {
-  without_rounds(() => {
-    (ada, bayo, chidi) = (join("ada"), join("bayo"), join("chidi"))
-    passes = `"passes":[` + add_closed_listings(99) + "]"
-    phone = list(ada, "phone", "laptop", more: passes)
-    for member in [chidi, bayo] { list(member, "laptop", "phone") }
-    run_round()
-    expect act(ada, "pass").status() == 200
-    expect ada.get("/my/listings").int_at("items.0.passes.99") == 101
-    run_round()
-
-    expect conflict_in(set_terms(ada, phone, "laptop", more: `"passes":[]`)) == "reserved"
-    expect conflict_in(act(ada, "pass", 2)) == "too_many_passes"
-    expect proposals() == ["100 101 refused", "100 102 pending"]
-    expect act(chidi, "pass", 2).status() == 404 and act(ada, "refuse", 2).status() == 200
-    for member in [ada, bayo] { expect conflict_in(act(member, "pass", 2)) == "not_pending" }
-    expect newest_terms_of(bayo) == "0 [] []"
-    expect ada.get("/my/listings").int_at("items.0.passes.size") == 100
-  })
-}
-
-test "when two passes race the last acceptance, only the winner leaves a mark" {
-  with_server(() => {
-    (ada, bayo, chidi) = propose_triangle()
-    all_act([ada, bayo], "accept", 1)
-    (members, actions) = ([ada, bayo, chidi], ["pass", "pass", "accept"])
-    statuses =
-      simulate(only: [], () => tasks.map_index(3, i => act(members[i], actions[i]).status()))
-    expect statuses.sorted() == [200, 409, 409]
-    expect newest_terms_of(ada) == if statuses[0] == 200 { "0 [] [2]" } else { "0 [] []" }
-    expect newest_terms_of(bayo) == if statuses[1] == 200 { "0 [] [3]" } else { "0 [] []" }
-    expect proposals() == [if statuses[2] == 200 { "1 2 3 agreed" } else { "1 2 3 refused" }]
-  })
-}
-
-// ## Correcting a value
-
-test "an item that's given a value is browsed and matched by it" {
-  without_rounds(() => {
-    ada = join("ada")
-    added = ada.post("/listings", listing_json("phone", "laptop"))
-    list(join("bayo"), "laptop", "phone", more: `"min_value":80000`)
-    run_round()
-    expect proposals().is_empty()
-
-    wait(1m)
-    reply = correct(ada, 1, 80_000)
-    expect reply.status() == 200 and reply.int_at("value") == 80_000
-    expect reply.body.replace(`"value":80000,`, "") == added.body
-    expect ids_in(anonymous().get("/listings?category=phone&min_value=80000")) == [1]
-    run_round()
-    expect proposals() == ["1 2 pending"]
-  })
-}
-
-test "a corrected item keeps its age and its picks, and is matched at its new value" {
-  (before, after, picks, ring) = each(
-    (10_000, 100_000, "[]", "1 3"),
-    (799_990, 79_999, "[]", "2 3"),
-    (799_990, 79_999, "[1]", "1 3"),
-  )
-
-  without_rounds(() => {
-    ada = join("ada")
-    list(ada, "phone", "laptop", more: `"value":` + "{before}")
-    list(join("chidi"), "phone", "laptop", more: `"value":100000`)
-    list(join("bayo"), "laptop", "phone", more: `"min_value":80000,"picks":` + picks)
-    expect correct(ada, 1, after).status() == 200
-    run_round()
-    expect proposals() == ["{ring} pending"]
-  })
-}
-
-test "a correction doesn't undo a pass, or bring back a refused ring" {
-  (action, passes) = each(("pass", "[1]"), ("refuse", "[]"))
-  without_rounds(() => {
-    (ada, bayo) = (join("ada"), join("bayo"))
-    list(ada, "phone", "laptop", more: `"value":50000`)
-    list(bayo, "laptop", "phone")
-    run_round()
-    expect act(bayo, action).status() == 200 and correct(ada, 1, 150_000).status() == 200
-    expect newest_terms_of(bayo) == "0 [] {passes}"
-    run_round()
-    expect proposals() == ["1 2 refused"]
-  })
-}
-
-test "a paused item is corrected, and stays paused with the same terms" {
-  without_rounds(() => {
-    (ada, bayo) = (join("ada"), join("bayo"))
-    for _ in 0..2 { list(bayo, "fan", "car") }
-    list(ada, "phone", "fan", more: `"value":60000,"min_value":40000,"picks":[1],"passes":[2]`)
-    paused = ada.post("/listings/3/pause", "")
-    expect paused.text_at("status") == "paused" and private_terms(paused) == "40000 [1] [2]"
-    for value in [1, 1_000_000_000, 1_000_000_000] {
-      reply = correct(ada, 3, value)
-      expect reply.status() == 200
-      expect reply.body == paused.body.replace(`"value":60000`, `"value":` + "{value}")
-      expect ada.get("/my/listings").json_at("items.0") == reply.body
-    }
-  })
-}
-
-test "a correction needs a valid value, then the owner, and then a listing that isn't closed" {
-  without_rounds(() => {
-    (ada, others) = (join("ada"), [join("bayo"), log_in("owner")])
-    list(ada, "phone", "laptop", more: `"value":60000`)
-    for is_closed in [false, true] {
-      if is_closed { expect ada.delete("/listings/1").status() == 200 }
-      for body in [
-        `{}`,
-        `{"value":null}`,
-        `{"value":0}`,
-        `{"value":1.5}`,
-        `{"value":1000000001}`,
-        `{"value":70000,"title":"New"}`,
-      ] {
-        for member in [ada, others[0]] {
-          expect member.put("/listings/1/value", body).status() == 400
-        }
-      }
-
-      for value in [60_000, 70_000] {
-        for other in others { expect correct(other, 1, value).status() == 404 }
-        expect correct(anonymous(), 1, value).status() == 401
-        if is_closed { expect conflict_in(correct(ada, 1, value)) == "closed" }
-      }
-
-      expect column("select value from listing") == ["60000"]
-    }
-  })
-}
-
-test "a retried correction doesn't undo a later one" {
-  without_rounds(() => {
-    ada = join("ada")
-    (id, retrying) = (list(ada, "phone", "fan"), ada.with_header("idempotency-key", "k"))
-    first = correct(retrying, id, 500)
-    expect first.status() == 200 and correct(ada, id, 600).status() == 200
-    expect correct(retrying, id, 500).body == first.body
-    expect column("select value from listing") == ["600"]
-  })
-}
-
-test "while a proposal is pending, a value can be raised but not lowered, whatever its receiver's terms" {
-  terms = each(`"min_value":80000`, `"min_value":0`, `"min_value":80000,"picks":[1]`)
-  has_accepted = each(true, false)
-  without_rounds(() => {
-    (ada, bayo) = propose_phone(100_000, terms)
-    if has_accepted { all_act([bayo], "accept", 1) }
-    before = bayo.get("/proposals/1").body
-    wait(1m)
-    refusal = correct(ada, 1, 99_999)
-    expect conflict_in(refusal) == "reserved"
-    for value in [80_000, 79_999, 1] { expect correct(ada, 1, value).body == refusal.body }
-    expect bayo.get("/proposals/1").body == before
-
-    for value in [100_000, 120_000] {
-      reply = correct(ada, 1, value)
-      expect reply.int_at("value") == value and reply.text_at("status") == "reserved"
-    }
-
-    expect conflict_in(correct(ada, 1, 100_000)) == "reserved"
-    expect bayo.get("/proposals/1").body == before.replace(`"value":100000`, `"value":120000`)
-    expect act(ada, "refuse").status() == 200 and correct(ada, 1, 1_000).text_at("status") == "open"
-  })
-}
-
-test "a correction can't change an agreed swap, or keep its dispute from being decided" {
-  without_rounds(() => {
-    (ada, bayo) = propose_phone(100_000, `"min_value":80000`)
-    all_act([ada, bayo], "accept", 1)
-    for reply in [correct(ada, 1, 100_001), correct(ada, 1, 99_999), correct(bayo, 2, 50_000)] {
-      expect conflict_in(reply) == "reserved"
-    }
-
-    expect correct(ada, 1, 100_000).status() == 200 and correct(ada, 1, 0).status() == 400
-    expect correct(bayo, 1, 1).status() == 404
-
-    expect report(bayo, "No show").status() == 200
-    owner = log_in("owner")
-    version = read_version(owner)
-    expect conflict_in(correct(ada, 1, 100_001)) == "reserved"
-    expect decide_on(version, owner, "cancel", []).status() == 200
-    expect correct(ada, 1, 1_000).text_at("status") == "paused"
-  })
-}
-
-test "a proposal is agreed at a raised value, on the acceptances that it had" {
-  without_rounds(() => {
-    (ada, bayo) = propose_phone(10_000, `"min_value":null`)
-    all_act([bayo], "accept", 1)
-    expect correct(ada, 1, 100_000).status() == 200 and correct(bayo, 2, 1).status() == 200
-    expect act(ada, "accept").text_at("status") == "agreed"
-    expect report(bayo, "No show").status() == 200
-    expect log_in("owner").get("/disputes/1").int_at("ring.0.item.value") == 100_000
-  })
-}
-
-// A correction has more to read, so it only wins with a head start.
-test "a raise that races the last acceptance is made or refused whole, and a cut is always refused" {
-  (head_start, value) = (each(0ms, 2ms, 50ms), each(79_999, 100_001))
-  without_rounds(() => {
-    (ada, bayo) = propose_phone(100_000, `"min_value":80000`)
-    all_act([ada], "accept", 1)
-    (correction, agreed_at) = simulate(
-      only: [],
-      () => tasks.all(
-        () => correct(ada, 1, value),
-        () => {
-          wait(head_start)
-          expect act(bayo, "accept").text_at("status") == "agreed"
-          bayo.get("/proposals/1").int_at("you_receive.value")
-        },
-      ),
-    )
-
-    expect bayo.get("/proposals/1").int_at("you_receive.value") == agreed_at
-    if correction.status() == 200 {
-      expect agreed_at == 100_001
-    } else {
-      expect conflict_in(correction) == "reserved" and agreed_at == 100_000
-    }
-  })
-}
-
-test "when a value that's too low races its proposal, just one of them wins" {
-  without_rounds(() => {
-    ada = join("ada")
-    list(ada, "phone", "laptop", more: `"value":100000`)
-    list(join("bayo"), "laptop", "phone", more: `"min_value":80000`)
-    (is_proposed, reply) =
-      simulate(only: [], () => tasks.all(() => propose([1, 2]), () => correct(ada, 1, 79_999)))
-
-    value = ada.get("/my/listings").int_at("items.0.value")
-    if is_proposed {
-      expect conflict_in(reply) == "reserved"
-      expect proposals() == ["1 2 pending"] and value == 100_000
-    } else {
-      expect reply.status() == 200 and listing_statuses() == "open open" and value == 79_999
-    }
   })
 }
 
