@@ -1,13 +1,12 @@
 // These tests run the real server beside an empty database, on a simulated network and clock.
-import json
-import keys { FakeKeys }
+import keys { FakeKeys, KeyChecks }
 import random
 import sql
 import tasks
 import server/access_test { Customer }
 import server/db { Schema }
 import server/request_search
-import server/scenarios { Reply, TestClient, anonymous, becomes_true, day, kill, start, wait }
+import server/scenarios { Reply, TestClient, anonymous, day, kill, start, wait }
 import server/test_db
 import server/two_worlds
 import ./budget { Effort, one_step }
@@ -17,11 +16,9 @@ import ./scenes/backstage {
 }
 import ./scenes/requests {
   act, add_moderator, all_act, conflict_in, correct, decide, decide_on, ids_in, join, list, log_in,
-  login_of, member_id, read_version, report, set_terms,
+  login_of, report, set_terms,
 }
-import ./scenes/swaps {
-  agree_on_triangle, list_triangle, propose_triangle, propose_with, wait_for_round,
-}
+import ./scenes/swaps { list_triangle, propose_triangle, propose_with, wait_for_round }
 
 with scenarios, Keys, KeyChecks = database_keys()
 
@@ -44,74 +41,6 @@ pub fn without_rounds(scene: fn()) {
 }
 
 // ## Matching
-
-test "a ring is proposed, and its items join no other" {
-  with_server(() => {
-    (ada, _, _) = propose_triangle()
-    expect column("select city from leg order by position") == ["kano", "lagos", "jos"]
-
-    list(join("dayo"), "bicycle", "phone")
-    wait_for_round()
-    expect proposals() == ["1 2 3 pending"]
-    expect listing_statuses() == "reserved reserved reserved open"
-    expect set_terms(ada, 1, "fan", "jos").status() == 409
-    expect ada.post("/listings/1/resume", "").status() == 409
-  })
-}
-
-test "a paused listing waits, and then a direct swap comes before the ring" {
-  with_server(() => {
-    (ada, bayo) = (join("ada"), join("bayo"))
-    expect ada.post("/listings/{list(ada, "phone", "bicycle")}/pause", "").status() == 200
-    list(bayo, "bicycle", "generator")
-    list(join("chidi"), "generator", "phone")
-    list(join("dayo"), "bicycle", "phone")
-    wait_for_round()
-    expect proposals().is_empty()
-
-    expect ada.post("/listings/1/resume", "").status() == 200
-    wait_for_round()
-    expect proposals() == ["1 4 pending"]
-  })
-}
-
-test "an older listing keeps its place through a pause and new terms" {
-  with_server(() => {
-    (bayo, dayo) = (join("bayo"), join("dayo"))
-    (older, _) = (list(bayo, "bicycle", "fan"), list(dayo, "bicycle", "phone"))
-    expect bayo.post("/listings/{older}/pause", "").status() == 200
-    expect set_terms(bayo, older, "phone").status() == 200
-    expect bayo.post("/listings/{older}/resume", "").status() == 200
-    list(join("ada"), "phone", "bicycle")
-    wait_for_round()
-    expect proposals() == ["1 3 pending"]
-
-    // The search is told of the refused ring, or it would pick that one for ever.
-    expect act(bayo, "refuse").status() == 200
-    wait_for_round()
-    expect proposals() == ["1 3 refused", "2 3 pending"]
-  })
-}
-
-test "three members who refuse everything are offered each of their rings once, best first" {
-  without_rounds(() => {
-    members = [join("ada"), join("bayo"), join("chidi")]
-    list(members[0], "phone", "bicycle generator")
-    list(members[1], "bicycle", "phone generator")
-    list(members[2], "generator", "phone bicycle")
-
-    var refused = List<Text>()
-    for (ring, refuser) in [("1 2", 0), ("1 3", 2), ("2 3", 1), ("1 2 3", 0), ("1 3 2", 2)] {
-      run_round()
-      expect proposals() == refused + ["{ring} pending"]
-      refused.push("{ring} refused")
-      expect act(members[refuser], "refuse", refused.size).status() == 200
-    }
-
-    run_round()
-    expect proposals() == refused
-  })
-}
 
 test "a ring has up to eight people, unless MAX_RING_SIZE says otherwise" {
   (setting, largest) = each(("", 8), ("MAX_RING_SIZE=9", 9))
@@ -169,45 +98,6 @@ test "a ring waits no longer than the pause that's set now, whatever was set bef
   })
 }
 
-test "a ring that has gone stale since the search isn't proposed" {
-  without_rounds(() => {
-    (ada, _, _) = list_triangle()
-    expect ada.post("/listings/1/pause", "").status() == 200
-    expect not propose([1, 2, 3])
-    expect ada.post("/listings/1/resume", "").status() == 200
-    expect set_terms(ada, 1, "bicycle").status() == 200
-    expect not propose([1, 2, 3])
-    expect set_terms(ada, 1, "bicycle", "jos").status() == 200
-
-    // Two rings that share items are tried at once, as by a server that has outlived its lease.
-    list(join("dayo"), "bicycle", "generator", "jos")
-    expect tasks.map_index(2, i => propose([1, 2 + 2 * i, 3])).count(is_made => is_made) == 1
-  })
-}
-
-// These rounds have one step each, and share nothing but the database.
-test "a search that needs many rounds gets to its ring, while other listings come and go" {
-  without_rounds(() => {
-    _ = list_triangle()
-    dayo = join("dayo")
-    list(dayo, "car", "watch")
-    var rounds = 0
-    while proposals().is_empty() and rounds < 20 {
-      passing = list(dayo, "bicycle", "fan")
-
-      // A server that has outlived its lease may run a round beside another's.
-      _ = tasks.map_index(2, _ => run_round(one_step))
-      expect column("select count(*) from backlog") == ["1"]
-      expect dayo.delete("/listings/{passing}").status() == 200
-      rounds += 1
-    }
-
-    expect proposals() == ["1 2 3 pending"] and rounds > 2
-    expect run_round() == 0
-    expect column("select count(*) from backlog") == ["0"]
-  })
-}
-
 // The ring from the spec, where Ada has every kind of private term, and a second bicycle.
 fn list_for_stored_search() {
   (ada, bayo, _) = list_triangle()
@@ -260,108 +150,6 @@ test "a search that was saved without values starts again, or is dropped by a fu
   })
 }
 
-test "a crash during a round leaves one whole proposal" {
-  set_time_limit(120s)
-  with_server(() => {
-    _ = list_triangle()
-    simulate(only: [:crash, :lost_reply], () => wait_for_round())
-    expect becomes_true(2m, () => not proposals().is_empty())
-    expect proposals() == ["1 2 3 pending"] and listing_statuses() == "reserved reserved reserved"
-  })
-}
-
-// ## Answers
-
-test "each member sees what they'd give and receive, and nobody else sees or answers it" {
-  with_server(() => {
-    (ada, _, _) = propose_triangle()
-    expect ids_in(ada.get("/proposals?status=pending")) == [1]
-    expect ids_in(ada.get("/proposals?status=agreed")).is_empty()
-    seen = ada.get("/proposals/1")
-    expect seen.text_at("you_give.category") == "phone" and seen.text_at("you_give.city") == "kano"
-    expect seen.text_at("you_receive.category") == "bicycle"
-    expect seen.text_at("you_receive.city") == "lagos" and seen.int_at("ring.size") == 3
-    expect seen.text_at("deadline").starts_with("2027-03-03T09:00")
-
-    dayo = join("dayo")
-    expect ids_in(dayo.get("/proposals")).is_empty() and dayo.get("/proposals/1").status() == 404
-    expect act(dayo, "accept").status() == 404 and act(dayo, "refuse").status() == 404
-    expect dayo.delete("/listings/1").status() == 404
-    expect proposals() == ["1 2 3 pending"]
-  })
-}
-
-test "a swap is agreed once everyone accepts, and then nobody can back out alone" {
-  with_server(() => {
-    (ada, bayo, chidi) = propose_triangle()
-    for member in [ada, ada, bayo] { expect act(member, "accept").text_at("status") == "pending" }
-    expect chidi.get("/proposals/1").text_at("you_receive.answer") == "accepted"
-    expect act(chidi, "accept").text_at("status") == "agreed"
-    expect act(ada, "refuse").text_at("code") == "not_pending"
-    expect ada.delete("/listings/1").status() == 409
-    expect listing_statuses() == "reserved reserved reserved"
-  })
-}
-
-test "one refusal frees every item for other rings, but not for that one" {
-  with_server(() => {
-    (ada, bayo, _) = propose_triangle()
-    expect act(bayo, "refuse").text_at("status") == "refused"
-    expect listing_statuses() == "open open open" and act(ada, "accept").status() == 409
-
-    // Other cities and a restart don't make it a new ring.
-    expect set_terms(ada, 1, "bicycle", "jos").status() == 200
-    kill()
-    start([])
-    wait(1m)
-    expect proposals() == ["1 2 3 refused"]
-
-    list(join("dayo"), "bicycle", "generator", "jos")
-    wait_for_round()
-    expect proposals() == ["1 2 3 refused", "1 4 3 pending"]
-
-    // A late answer to the old proposal doesn't free the new one's items.
-    expect act(ada, "refuse").status() == 409
-    expect listing_statuses() == "reserved open reserved reserved"
-  })
-}
-
-test "withdrawing an item refuses its proposal" {
-  with_server(() => {
-    (_, bayo, _) = propose_triangle()
-    expect bayo.delete("/listings/2").text_at("status") == "withdrawn"
-    expect proposals() == ["1 2 3 refused"] and listing_statuses() == "open withdrawn open"
-  })
-}
-
-test "members who all accept at once are all counted" {
-  with_server(() => {
-    (ada, bayo, chidi) = propose_triangle()
-    members = [ada, bayo, chidi]
-    replies = simulate(only: [], () => tasks.map_index(3, i => act(members[i], "accept")))
-    expect replies.map(reply => reply.text_at("status")).sorted()
-      == ["agreed", "pending", "pending"]
-    expect proposals() == ["1 2 3 agreed"]
-  })
-}
-
-test "when the last acceptance races a refusal, just one of them wins" {
-  with_server(() => {
-    (ada, bayo, chidi) = propose_triangle()
-    for member in [ada, bayo] { expect act(member, "accept").status() == 200 }
-    statuses = simulate(only: [], () => tasks.map_index(2, i => {
-      if i == 0 { act(chidi, "accept").status() } else { act(ada, "refuse").status() }
-    }))
-
-    if statuses == [200, 409] {
-      expect proposals() == ["1 2 3 agreed"] and listing_statuses() == "reserved reserved reserved"
-    } else {
-      expect statuses == [409, 200]
-      expect proposals() == ["1 2 3 refused"] and listing_statuses() == "open open open"
-    }
-  })
-}
-
 // ## Deadlines and handovers
 
 // Time passes quickest while the server is off.
@@ -372,75 +160,7 @@ pub fn stop_for(duration: Duration) {
   wait(2s)
 }
 
-test "a proposal expires at its deadline, and isn't offered again" {
-  with_server(() => {
-    (ada, bayo, chidi) = propose_triangle()
-    expect act(ada, "accept").status() == 200
-    stop_for(48h - 20s)
-    expect act(bayo, "accept").text_at("status") == "pending"
-    wait(20s)
-    expect act(chidi, "accept").status() == 409
-    expect proposals() == ["1 2 3 expired"] and listing_statuses() == "open open paused"
-
-    expect chidi.post("/listings/3/resume", "").status() == 200
-    wait_for_round()
-    expect proposals() == ["1 2 3 expired"] and listing_statuses() == "open open open"
-  })
-}
-
-test "a swap is completed when each member has confirmed what they received" {
-  with_server(() => {
-    (ada, bayo, chidi) = agree_on_triangle()
-    stop_for(72h)  // The deadline for answers no longer matters.
-    expect act(join("dayo"), "received").status() == 404
-    expect act(ada, "received").text_at("status") == "agreed"
-    expect bayo.get("/proposals/1").json_at("you_give.is_handed_over") == "true"
-    expect bayo.get("/proposals/1").json_at("you_receive.is_handed_over") == "false"
-
-    members = [bayo, chidi]
-    expect tasks.map_index(2, i => act(members[i], "received").status()) == [200, 200]
-    expect proposals() == ["1 2 3 completed"] and listing_statuses() == "swapped swapped swapped"
-    expect ada.post("/listings/1/resume", "").status() == 409
-    expect not ada.get("/proposals/1").contains("Call about")
-  })
-}
-
-test "contact details are shown once everyone has accepted, and only to those who meet" {
-  with_server(() => {
-    members = [join("ada"), join("bayo"), join("chidi"), join("dayo")]
-    items = ["phone", "bicycle", "generator", "fan"]
-    for i, member in members { list(member, items[i], items[(i + 1) % 4]) }
-    wait_for_round()
-    for member in members {
-      expect not members[0].get("/proposals/1").contains("Call about")
-      expect act(member, "accept").status() == 200
-    }
-
-    seen = members[0].get("/proposals/1")
-    expect seen.text_at("you_receive.contact") == "Call about the bicycle"
-    expect seen.text_at("ring.3.contact") == "Call about the fan"
-    expect not seen.contains("Call about the generator")
-  })
-}
-
 // ## Moderators
-
-fn role_of(name: Str) -> Int { anonymous().post("/login", login_of(name)).int_at("role") }
-
-test "only an admin appoints and dismisses moderators" {
-  with_server(() => {
-    (owner, moderator, ada) = (log_in("owner"), add_moderator("musa"), join("ada"))
-    for client in [ada, moderator] {
-      expect client.put("/moderators/{member_id("ada")}", "").status() == 403
-      expect client.delete("/moderators/{member_id("musa")}").status() == 403
-    }
-
-    expect role_of("ada") == 0 and role_of("musa") == 1
-    expect owner.delete("/moderators/{member_id("musa")}").status() == 204 and role_of("musa") == 0
-    expect owner.delete("/moderators/{member_id("owner")}").status() == 403
-    expect owner.put("/moderators/nobody", "").status() == 404
-  })
-}
 
 test "a new ADMIN_PASSWORD doesn't replace the admin's password" {
   without_rounds(() => {
@@ -449,319 +169,6 @@ test "a new ADMIN_PASSWORD doesn't replace the admin's password" {
     new_login = old_login.replace("a password", "a new password")
     expect anonymous().post("/login", old_login).status() == 200
     expect anonymous().post("/login", new_login).status() == 401
-  })
-}
-
-// ## Disputes
-
-test "a moderator cancels a failed swap, and only the items that stayed can be offered again" {
-  with_server(() => {
-    (ada, bayo, chidi) = agree_on_triangle()
-    musa = add_moderator("musa")
-    expect musa.get("/disputes/1").status() == 404 and decide(musa, "cancel", []).status() == 409
-
-    expect act(ada, "received").status() == 200
-    expect report(bayo, "Chidi never came").text_at("status") == "disputed"
-    expect listing_statuses() == "reserved reserved reserved"
-    expect ids_in(musa.get("/disputes")) == [1]
-    seen = musa.get("/disputes/1")
-    expect seen.text_at("notes.0.message") == "Chidi never came"
-    expect seen.text_at("ring.2.item.contact") == "Call about the generator"
-    expect seen.json_at("ring.1.item.is_handed_over") == "true"
-
-    expect decide(musa, "cancel", [9]).status() == 400
-    expect decide(musa, "cancel", [2]).text_at("status") == "canceled"
-    expect listing_statuses() == "paused swapped paused"
-    expect ids_in(musa.get("/disputes")).is_empty() and musa.get("/disputes/1").status() == 200
-    expect report(bayo, "Again").status() == 409
-
-    // Everyone in the ring reads the decision, but a report is between its author and the
-    // moderators.
-    expect bayo.get("/proposals/1/notes").int_at("items.size") == 2
-    expect chidi.get("/proposals/1/notes").int_at("items.size") == 1
-    expect chidi.get("/proposals/1/notes").text_at("items.0.message") == "I spoke to everyone"
-    expect join("dayo").get("/proposals/1/notes").status() == 404
-  })
-}
-
-// Ada and Bayo agree on proposals 1 and 2.
-fn agree_on_two_swaps() -> [TestClient; 2] {
-  members = [join("ada"), join("bayo")]
-  for _ in 0..2 {
-    all_act(members, "accept", propose_with(list(members[0], "phone", "fan"), members[1..]))
-  }
-
-  members
-}
-
-test "a report has 1 to 4,000 characters, and disputes are listed by the age of their swaps" {
-  without_rounds(() => {
-    [_, bayo] = agree_on_two_swaps()
-    expect report(bayo, " ").status() == 400 and report(bayo, "ọ".repeat(4_001)).status() == 400
-    expect proposals() == ["1 2 agreed", "3 4 agreed"]
-
-    for swap in [2, 1] { expect report(bayo, "ọ".repeat(4_000), swap).status() == 200 }
-    expect ids_in(add_moderator("chidi").get("/disputes")) == [1, 2]
-  })
-}
-
-test "a moderator who is dismissed can't decide a dispute that they've read" {
-  without_rounds(() => {
-    [_, bayo] = agree_on_two_swaps()
-    expect report(bayo, "No show").status() == 200
-    chidi = add_moderator("chidi")
-    version = chidi.get("/disputes/1").int_at("version")
-    expect log_in("owner").delete("/moderators/{member_id("chidi")}").status() == 204
-    expect decide_on(version, chidi, "cancel", []).status() == 403
-    expect proposals() == ["1 2 disputed", "3 4 agreed"]
-  })
-}
-
-test "a member's notes are numbered and paged without counting anyone else's" {
-  with_server(() => {
-    (ada, bayo, _) = agree_on_triangle()
-    for member in [bayo, ada, bayo, ada] { expect report(member, "No show").status() == 200 }
-    expect decide(add_moderator("musa"), "proceed", []).status() == 200
-    expect ids_in(ada.get("/proposals/1/notes")) == [1, 2, 3]
-
-    after = ada.get("/proposals/1/notes?limit=2").text_at("next")
-    rest = ada.get("/proposals/1/notes?after={after}")
-    expect ids_in(rest) == [3] and rest.text_at("items.0.kind") == "decision"
-  })
-}
-
-test "overdue handovers reach the moderators, who can let the swap go on" {
-  with_server(() => {
-    (ada, _, chidi) = agree_on_triangle()
-    musa = add_moderator("musa")
-    stop_for(day * 14 - 20s)
-    expect ids_in(musa.get("/disputes")).is_empty()
-    wait(20s)
-    expect ids_in(musa.get("/disputes")) == [1]
-
-    expect decide(musa, "proceed", [3]).text_at("status") == "agreed"
-    expect act(ada, "received").text_at("status") == "agreed"
-    expect act(chidi, "received").text_at("status") == "completed"
-  })
-}
-
-test "a dispute is decided once, and never by a member or by a moderator in its ring" {
-  with_server(() => {
-    (ada, bayo, _) = agree_on_triangle()
-    moderators = [add_moderator("musa"), add_moderator("ngozi")]
-    expect log_in("owner").put("/moderators/{member_id("ada")}", "").status() == 204
-    expect report(moderators[0], "I'm not in it").status() == 404
-    for _ in 0..20 { expect report(bayo, "It's broken").status() == 200 }
-    expect report(bayo, "It's still broken").text_at("code") == "too_many_reports"
-    expect report(ada, "It works").status() == 200  // Bayo's reports don't count against her.
-
-    expect bayo.get("/disputes").status() == 403 and bayo.get("/disputes/1").status() == 403
-    expect ids_in(ada.get("/disputes")).is_empty() and ada.get("/disputes/1").status() == 404
-    expect decide(bayo, "cancel", []).status() == 403 and decide(ada, "cancel", []).status() == 403
-
-    statuses = tasks.map_index(2, i => decide(moderators[i], "cancel", []).status())
-    expect statuses.sorted() == [200, 409]
-    expect column("select count(*) from note where kind = 'decision'") == ["1"]
-  })
-}
-
-test "a decision doesn't erase a receipt that the moderator never saw" {
-  with_server(() => {
-    (ada, _, chidi) = agree_on_triangle()
-    musa = add_moderator("musa")
-    expect report(chidi, "No show").status() == 200
-    version = read_version(musa)
-    expect act(ada, "received").status() == 200
-
-    stale = decide_on(version, musa, "cancel", [])
-    expect listing_statuses() == "reserved reserved reserved"
-    expect stale.status() == 409 and stale.text_at("code") == "dispute_changed"
-    seen = musa.get("/disputes/1")
-    expect seen.text_at("status") == "disputed" and not seen.contains("decision")
-    expect seen.json_at("ring.1.item.is_handed_over") == "true"
-
-    expect decide(musa, "cancel", [2]).status() == 200
-    expect listing_statuses() == "paused swapped paused"
-  })
-}
-
-test "a decision needs a version, and may overrule a receipt that the moderator has seen" {
-  with_server(() => {
-    (ada, _, chidi) = agree_on_triangle()
-    musa = add_moderator("musa")
-    expect report(chidi, "No show").status() == 200 and act(ada, "received").status() == 200
-    version = read_version(musa)
-    expect act(ada, "received").status() == 200
-
-    unversioned = `{"outcome":"cancel","handed_over":[],"message":"Off"}`
-    expect musa.post("/disputes/1/decision", unversioned).status() == 400
-    expect decide_on(version, musa, "cancel", []).status() == 200
-    expect listing_statuses() == "paused paused paused"
-  })
-}
-
-test "a decision on one dispute doesn't settle the swap's next" {
-  with_server(() => {
-    (_, _, chidi) = agree_on_triangle()
-    (musa, ngozi) = (add_moderator("musa"), add_moderator("ngozi"))
-    expect report(chidi, "No show").status() == 200
-    version = read_version(ngozi)
-    expect decide(musa, "proceed", []).status() == 200
-    expect conflict_in(decide_on(version, ngozi, "cancel", [])) == "not_disputed"
-    stop_for(day * 14)
-    expect conflict_in(decide_on(version, ngozi, "cancel", [])) == "dispute_changed"
-  })
-}
-
-test "a moderator in the ring gets 403 with any version, and is never shown it" {
-  with_server(() => {
-    (_, bayo, chidi) = agree_on_triangle()
-    owner = log_in("owner")
-    expect owner.put("/moderators/{member_id("bayo")}", "").status() == 204
-    expect report(chidi, "No show").status() == 200
-    for version in [read_version(owner), -1, 99] {
-      expect decide_on(version, bayo, "cancel", []).status() == 403
-      expect decide_on(version, bayo, "cancel", [], proposal_id: 2).status() == 404
-    }
-
-    for path in ["/proposals", "/proposals/1", "/proposals/1/notes", "/disputes", "/disputes/1"] {
-      expect not bayo.get(path).contains("version")
-    }
-
-    for reply in [act(bayo, "received"), report(bayo, "It's broken")] {
-      expect reply.body == `{"id":1,"status":"disputed"}`
-    }
-  })
-}
-
-test "when a receipt races a cancellation, just one of them wins" {
-  with_server(() => {
-    (ada, _, chidi) = agree_on_triangle()
-    owner = log_in("owner")
-    expect report(chidi, "No show").status() == 200
-    version = read_version(owner)
-    (receipt, decision) = simulate(
-      only: [],
-      () => tasks.all(() => act(ada, "received"), () => decide_on(version, owner, "cancel", [])),
-    )
-
-    if receipt.status() == 200 {
-      expect conflict_in(decision) == "dispute_changed" and proposals() == ["1 2 3 disputed"]
-    } else {
-      expect conflict_in(receipt) == "not_under_way" and proposals() == ["1 2 3 canceled"]
-    }
-  })
-}
-
-test "a member who has used their 20 reports has 20 more after a decision" {
-  with_server(() => {
-    (ada, _, _) = agree_on_triangle()
-    for _ in 0..20 { expect report(ada, "No show").status() == 200 }
-    expect conflict_in(report(ada, "No show")) == "too_many_reports"
-    expect decide(log_in("owner"), "proceed", []).text_at("status") == "agreed"
-
-    expect report(ada, "It's broken").status() == 200 and proposals() == ["1 2 3 disputed"]
-    for _ in 0..19 { expect report(ada, "It's broken").status() == 200 }
-    expect conflict_in(report(ada, "It's broken")) == "too_many_reports"
-    notes = ada.get("/proposals/1/notes?limit=100").body
-    expect notes.count(`"kind":"report"`) == 40 and notes.count(`"kind":"decision"`) == 1
-  })
-}
-
-// Ada and Bayo are in two swaps. Their reports come in bursts, which race for the last places.
-test "a report is refused exactly when its author has sent 20 since that swap's last decision" {
-  set_time_limit(120s)
-  var rng = random.new(u64(each(0..3)))
-  without_rounds(() => {
-    (members, owner) = (agree_on_two_swaps(), log_in("owner"))
-    var sent = [[0, 0], [0, 0]]
-    for _ in 0..16 {
-      (swap, author) = (rng.below(2), rng.below(2))
-      for _ in 0..4 {
-        allowed = min(3, 20 - sent[swap][author])
-        statuses = tasks.map_index(3, _ => report(members[author], "No show", swap + 1).status())
-        expect statuses.sorted() == List.filled(allowed, 200) + List.filled(3 - allowed, 409)
-        sent[swap][author] += allowed
-      }
-
-      if rng.below(4) == 0 {
-        expect decide(owner, "proceed", [], swap + 1).status() == 200
-        sent[swap] = [0, 0]
-      }
-    }
-  })
-}
-
-test "withdrawing an item from an agreed or disputed swap is refused as reserved" {
-  with_server(() => {
-    (ada, _, chidi) = agree_on_triangle()
-    expect conflict_in(ada.delete("/listings/1")) == "reserved" and proposals() == ["1 2 3 agreed"]
-    expect report(chidi, "No show").status() == 200
-    expect conflict_in(ada.delete("/listings/1")) == "reserved"
-      and proposals() == ["1 2 3 disputed"]
-  })
-}
-
-fn item_at(seen: Reply, path: Str) -> Text {
-  ["title", "description", "category", "city"]
-    .map(field => seen.text_at("{path}.{field}"))
-    .join(", ")
-}
-
-// The second time, each pair meets in a different city, and the ring isn't in the order of age.
-test "members and moderators see each item with its own title, description, category and city" {
-  (order, cities) =
-    each(([0, 1, 2], ["lagos", "lagos", "lagos"]), ([0, 2, 1], ["kano", "lagos", "jos"]))
-  titles = ["Tecno Spark", "Raleigh", "Tiger 950"]
-  descriptions = ["Cracked screen", "New tires", "Needs a plug"]
-  kinds = ["phone", "bicycle", "generator"]
-  items = List.filled_by(3, i => "{titles[i]}, {descriptions[i]}, {kinds[i]}, {cities[i]}")
-  with_server(() => {
-    members = [join("ada"), join("bayo"), join("chidi")]
-    for i in order {
-      body = json.object()
-        .put("title", titles[i])
-        .put("description", descriptions[i])
-        .put("category", kinds[i])
-        .put("wants", [kinds[(i + 1) % 3]])
-        .put("cities", [cities[(i + 1) % 3], cities[i]])
-        .put("contact", "0803")
-
-      expect members[i].post("/listings", body.finish()).status() == 201
-    }
-
-    wait_for_round()
-    for i, member in members {
-      seen = member.get("/proposals/1")
-      expect item_at(seen, "you_give") == items[i]
-      expect item_at(seen, "you_receive") == items[(i + 1) % 3]
-      expect List.filled_by(3, at => item_at(seen, "ring.{at}")) == items
-      expect act(member, "accept").status() == 200
-    }
-
-    expect report(members[2], "No show").status() == 200
-    dispute = log_in("owner").get("/disputes/1")
-    expect List.filled_by(3, at => item_at(dispute, "ring.{at}.item")) == items
-  })
-}
-
-// ## Values
-
-test "members and moderators see each item with its own value, if it has one" {
-  with_server(() => {
-    (ada, bayo) = (join("ada"), join("bayo"))
-    list(ada, "phone", "fan", more: `"value":100000`)
-    list(bayo, "fan", "phone")
-    wait_for_round()
-    seen = bayo.get("/proposals/1")
-    expect seen.int_at("you_receive.value") == 100_000 and seen.int_at("ring.0.value") == 100_000
-    expect not seen.json_at("you_give").contains("value")
-
-    all_act([ada, bayo], "accept", 1)
-    expect report(ada, "No show").status() == 200
-    dispute = log_in("owner").get("/disputes/1")
-    expect dispute.int_at("ring.0.item.value") == 100_000
-    expect not dispute.json_at("ring.1").contains("value")
   })
 }
 

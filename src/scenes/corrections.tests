@@ -1,5 +1,5 @@
 // Correcting an item's value.
-import keys
+import keys { KeyChecks }
 import tasks
 import server/scenarios { anonymous, wait }
 import ../main { database_keys, without_rounds }
@@ -10,7 +10,7 @@ import ./requests {
 }
 import ./swaps { propose_phone }
 
-with scenarios, Keys, keys.KeyChecks = database_keys()
+with scenarios, Keys, KeyChecks = database_keys()
 
 // ## Outside a proposal
 

@@ -1,6 +1,6 @@
 // Adding, browsing and managing listings.
 import json
-import keys
+import keys { KeyChecks }
 import tasks
 import server/scenarios { anonymous }
 import server/test_db
@@ -8,7 +8,7 @@ import ../main { database_keys, with_server, without_rounds }
 import ./requests { all_act, conflict_in, ids_in, join, list, listing_json, log_in, set_terms }
 import ./swaps { propose_with }
 
-with scenarios, Keys, keys.KeyChecks = database_keys()
+with scenarios, Keys, KeyChecks = database_keys()
 
 test "a member lists an item, until they log out" {
   with_server(() => {

@@ -1,6 +1,6 @@
 // A listing's minimum, picks and passes.
 import json
-import keys
+import keys { KeyChecks }
 import tasks
 import server/scenarios { Reply, anonymous }
 import ../main { database_keys, with_server, without_rounds }
@@ -13,7 +13,7 @@ import ./requests {
 }
 import ./swaps { list_triangle, propose_phone, propose_triangle, propose_with }
 
-with scenarios, Keys, keys.KeyChecks = database_keys()
+with scenarios, Keys, KeyChecks = database_keys()
 
 fn has_private_terms(reply: Reply) -> Bool {
   ["min_value", "picks", "passes"].any(field => reply.contains(field))
