@@ -1,10 +1,12 @@
-// The tables, and the rules that the database itself keeps.
+// The tables, and the rules that the database itself keeps. Each rule from db_rules that's written
+// out here holds today. Those that have been dropped are in retired_rules.stet.
 import server/db
 import server/db_rules
 import server/idempotency_sql
 import server/jobs_sql
 import server/members_sql
 import server/session_sql
+import ./retired_rules
 
 pub const accounts: members_sql.Accounts = members_sql.Accounts {}
 
@@ -19,6 +21,7 @@ pub Migrations is db.Schema {
     session_sql.create_table,
     idempotency_sql.create_table,
     jobs_sql.create_calls_table,
+    // `add_listing_terms` replaces the check on `wants` with `wants_or_picks`.
     db.step(
       "create_listing",
       """
@@ -129,20 +132,7 @@ pub Migrations is db.Schema {
           where proposal_id = proposal.id and listing_id is distinct from proposal.ring[position + 1])
         """,
     ),
-    // This is only checked as a ring is saved, since the terms may change once it has ended.
-    db_rules.on_insert(
-      "handover_suits_both",
-      "leg",
-      """
-        exists (
-          select 1 from listing item, leg back, listing terms
-          where item.id = new.listing_id and item.member_id = new.giver_id
-            and back.proposal_id = new.proposal_id and back.giver_id = new.receiver_id
-            and terms.id = back.listing_id
-            and item.category = any(terms.wants)
-            and new.city = any(item.cities) and new.city = any(terms.cities))
-        """,
-    ),
+    retired_rules.handover_suits_both,
     db.step(
       "check_proposal_deadline",
       """
@@ -241,7 +231,7 @@ pub Migrations is db.Schema {
         """,
     ),
     db.step("add_proposal_version", "alter table proposal add version bigint not null default 0"),
-    // This has one row while a search is unfinished, and otherwise none.
+    // This holds the saved search. It has one row while a search is unfinished, and otherwise none.
     db.step(
       "create_backlog",
       """
@@ -257,7 +247,7 @@ pub Migrations is db.Schema {
       "add_listing_value",
       "alter table listing add value bigint constraint value_in_range check (value between 1 and 1000000000)",
     ),
-    db_rules.on_update("value_is_fixed", "listing", "new.value is not distinct from old.value"),
+    retired_rules.value_is_fixed,
     // An older build would ignore these terms, so it must not start.
     db.step(
       "add_listing_terms",
@@ -272,6 +262,7 @@ pub Migrations is db.Schema {
           drop constraint listing_wants_check
         """,
     ).block_rollback(),
+    // This is only checked as a ring is saved, since the terms may change once it has ended.
     db_rules.on_insert(
       "handover_suits_both_terms",
       "leg",
@@ -308,18 +299,7 @@ pub Migrations is db.Schema {
           or (new.value is not null and old.status not in ('swapped', 'withdrawn'))
         """,
     ),
-    db_rules.on_update(
-      "value_suits_its_receiver",
-      "listing",
-      """
-        new.value is not distinct from old.value or not exists (
-          select 1 from leg given, leg back, listing terms
-          where given.listing_id = new.id and given.is_live
-            and back.proposal_id = given.proposal_id and back.giver_id = given.receiver_id
-            and terms.id = back.listing_id
-            and new.value < terms.min_value and new.id <> all(terms.picks))
-        """,
-    ),
+    retired_rules.value_suits_its_receiver,
     db_rules.drop("value_is_fixed"),
     db_rules.on_update(
       "value_holds_while_proposed",
