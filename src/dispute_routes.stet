@@ -9,8 +9,8 @@ import server/row
 import server/verbs { Verbs }
 import ./access
 import ./item_view { ItemView }
-import ./proposal { Outcome, Status }
-import ./proposal_store { Standing, Stored }
+import ./proposal { Outcome, Standing, Status }
+import ./proposal_store { Stored }
 
 pub fn add_routes(edit router: http.Router<Text>) {
   router.change("POST /proposals/:id/report", report)

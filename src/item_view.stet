@@ -3,8 +3,7 @@ import json { Json }
 import sql { Row }
 import server/http { Staff }
 import ./catalog { Category, City }
-import ./proposal { Answer, Leg, Status }
-import ./proposal_store { Standing }
+import ./proposal { Answer, Leg, Standing, Status }
 import ./ring { Handover }
 
 // A leg with its listing's details. `contact` is private, so it only leaves by the views below.

@@ -23,6 +23,9 @@ claim every status: Status { status.is_live == (status is :pending | :agreed | :
 pub Status is Json
 pub Status is Row
 
+// Where a proposal stands.
+pub data Standing is Json, Row { id: Int, status: Status, deadline: Moment? }
+
 pub type Answer = waiting | accepted | refused
 pub Answer is Json
 pub Answer is Row

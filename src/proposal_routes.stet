@@ -7,8 +7,8 @@ import server/verbs { Verbs }
 import ./access
 import ./item_view { ProposalView }
 import ./listing
-import ./proposal { Status }
-import ./proposal_store { Standing }
+import ./proposal { Standing, Status }
+import ./proposal_store
 
 pub fn add_routes(edit router: http.Router<Text>) {
   router.read("GET /proposals", list)
@@ -44,10 +44,10 @@ fn refuse(member: SignedIn<Text>, edit tx: Tx, id: Int) -> Standing {
 // Refuses the proposal, and keeps its item from being offered to that listing again.
 fn pass(member: SignedIn<Text>, edit tx: Tx, id: Int) -> Standing {
   standing = refuse(member, edit tx, id)
-  seen = show(member, edit tx, id)
+  items = proposal_store.exchange_of(member, edit tx, id)
   added = tx.execute_and_count("""
-    update {access.own_listings(member)} set passes = passes || {seen.you_receive.listing_id}::bigint
-    where id = {seen.you_give.listing_id} and cardinality(passes) < {listing.max_passes}
+    update {access.own_listings(member)} set passes = passes || {items.received_id}::bigint
+    where id = {items.given_id} and cardinality(passes) < {listing.max_passes}
     """)
 
   // This undoes the refusal too.

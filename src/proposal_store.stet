@@ -1,6 +1,5 @@
 // Loads and saves proposals, and keeps their listings' statuses in step with them.
 import error
-import json { Json }
 import sql { Row }
 import server/db { Tx }
 import server/http { SignedIn, Staff }
@@ -8,7 +7,7 @@ import server/row
 import ./access
 import ./item_view { DescribedLeg }
 import ./listing { Listing }
-import ./proposal { Leg, Outcome, Proposal, Rejection, Status }
+import ./proposal { Leg, Outcome, Proposal, Rejection, Standing, Status }
 import ./ring { RingKey }
 
 // Deadlines go by the database's clock, which all servers and their jobs share.
@@ -47,9 +46,6 @@ pub fn propose(edit tx: Tx, key: RingKey) -> Bool {
   true
 }
 
-// Where a proposal stands.
-pub data Standing is Json, Row { id: Int, status: Status, deadline: Moment? }
-
 // This isn't Json, so that it can't be sent to a member.
 pub data Stored is Row { id: Int, status: Status, deadline: Moment?, version: Int }
 
@@ -79,14 +75,17 @@ pub fn decide(
   )
 }
 
-// Every change to a proposal goes through here. It locks the proposal first, so that members who
-// answer at once take turns.
-fn change(edit tx: Tx, id: Int, rule: pure fn(edit Proposal, Moment) fails Rejection) -> Standing {
+// This locks the proposal, so that members who act on it at once take turns.
+fn load(edit tx: Tx, id: Int) -> Proposal {
   stored = error.found(tx.find_for_update<Stored>(access.all_proposals(), id))
   legs = tx.all<Leg>("select * from {access.all_legs()} where proposal_id = {id} order by position")
-  before = Proposal.restore(stored.status, stored.deadline, legs, stored.version)
+  Proposal.restore(stored.status, stored.deadline, legs, stored.version)
     else panic("a stored proposal was made by its rules")
+}
 
+// Every change to a proposal goes through here.
+fn change(edit tx: Tx, id: Int, rule: pure fn(edit Proposal, Moment) fails Rejection) -> Standing {
+  before = load(edit tx, id)
   var after = copy before
   now = now_in(edit tx)
   rule(edit after, now) catch rejection { fail to_error(rejection) }
@@ -148,16 +147,21 @@ pub fn watch_deadlines() {
   })
 }
 
+// Returns none if the item is in no live proposal, or isn't the member's.
+fn live_proposal_of(member: SignedIn<Text>, edit tx: Tx, listing_id: Int) -> Standing? {
+  tx.one<Standing>("""
+    select proposal.id, proposal.status, proposal.deadline
+    from {access.all_legs()} join {access.all_proposals()} on proposal.id = leg.proposal_id
+    where leg.listing_id = {listing_id} and leg.is_live and leg.giver_id = {member.id}
+    """)
+}
+
 // Withdrawing an item refuses its pending proposal, if it has one.
 pub fn refuse_for_listing(member: SignedIn<Text>, edit tx: Tx, listing_id: Int) {
-  id = tx.one<Int>("""
-    select proposal.id from {access.all_legs()} join {access.all_proposals()} on proposal.id = leg.proposal_id
-    where leg.listing_id = {listing_id} and leg.is_live and leg.giver_id = {member.id}
-      and proposal.status = 'pending'
-    """)
-    else return
-
-  _ = change(edit tx, id, (proposal, _) => proposal.refuse(member.id))
+  standing = live_proposal_of(member, edit tx, listing_id) else return
+  if standing.status == :pending {
+    _ = change(edit tx, standing.id, (proposal, _) => proposal.refuse(member.id))
+  }
 }
 
 // Fails if the item's live proposal, if it has one, doesn't allow its value to go from `before` to
@@ -169,13 +173,22 @@ pub fn check_correction(
   before: Int,
   after: Int,
 ) {
-  id = tx.one<Int>("""
-    select proposal_id from {access.all_legs()}
-    where listing_id = {listing_id} and is_live and giver_id = {member.id}
-    """)
-    else return
+  standing = live_proposal_of(member, edit tx, listing_id) else return
+  locked = load(edit tx, standing.id)
+  locked.check_correction(member.id, before, after) catch rejection { fail to_error(rejection) }
+}
 
-  _ = change(edit tx, id, (proposal, _) => proposal.check_correction(member.id, before, after))
+// The listings whose items one member gives and receives.
+pub data Exchange is Row { given_id: Int, received_id: Int }
+
+// Anyone outside the proposal's ring gets 404.
+pub fn exchange_of(member: SignedIn<Text>, edit tx: Tx, id: Int) -> Exchange {
+  error.found(tx.one<Exchange>("""
+    select given.listing_id as given_id, received.listing_id as received_id
+    from {access.all_legs()} given, {access.all_legs()} received
+    where given.proposal_id = {id} and given.giver_id = {member.id}
+      and received.proposal_id = {id} and received.receiver_id = {member.id}
+    """))
 }
 
 // Returns a proposal's legs in the ring's order. The caller has to check who may see them.

@@ -50,7 +50,7 @@ spec fn receiver_of(ring: [Listing], at: Int) -> Listing {
   if at == 0 { ring[ring.size - 1] } else { ring[at - 1] }
 }
 
-pub spec fn asked_for(receiver: Listing, item: Listing) -> Bool {
+spec fn asked_for(receiver: Listing, item: Listing) -> Bool {
   not receiver.passes.has(item.id)
     and (receiver.picks.has(item.id)
       or (receiver.wants.has(item.category) and item.value >= receiver.min_value))
