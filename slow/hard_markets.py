@@ -13,7 +13,7 @@ import sys
 from contextlib import contextmanager
 
 sys.path.append(os.path.join(os.path.dirname(__file__), "..", "test"))
-from two_servers import is_up, ok, sql, wait_for_round, wait_until
+from harness import is_up, ok, sql, wait_for_round, wait_until
 
 
 @contextmanager

@@ -7,64 +7,14 @@ import os
 import random
 import subprocess
 import time
-import urllib.error
-import urllib.request
 from concurrent.futures import ThreadPoolExecutor
 
-PORTS = [int(os.environ["PORT"]), int(os.environ["PORT"]) + 1]
-
-
-def call(server, method, path, token=None, body=None):
-    headers = {"content-type": "application/json"}
-    if token:
-        headers["authorization"] = f"Bearer {token}"
-    data = None if body is None else json.dumps(body).encode()
-    url = f"http://127.0.0.1:{PORTS[server % 2]}{path}"
-    try:
-        reply = urllib.request.urlopen(urllib.request.Request(url, data, headers, method=method), timeout=60)
-    except urllib.error.HTTPError as refusal:
-        reply = refusal
-    return reply.status, reply.read()
-
-
-def ok(*request):
-    status, body = call(*request)
-    assert status in (200, 201), (request[:3], status, body)
-    return json.loads(body)
-
-
-def sql(statement):
-    command = ["psql", os.environ["DATABASE_URL"], "-XAt", "-v", "ON_ERROR_STOP=1", "-c", statement]
-    return subprocess.check_output(command, text=True).strip()
-
-
-def wait_until(what, condition, seconds=180):
-    began = time.monotonic()
-    while not condition():
-        assert time.monotonic() - began < seconds, f"timed out waiting until {what}"
-        time.sleep(0.2)
-    print(f"{what} after {time.monotonic() - began:.1f} s", flush=True)
-
-
-def wait_for_round(seconds=180):
-    due = sql("select due_at from matching_schedule")
-    wait_until("a round ended", lambda: sql("select due_at from matching_schedule") != due, seconds)
-
-
-def is_up(server):
-    try:
-        return call(server, "GET", "/healthz")[0] == 200
-    except OSError:
-        return False
-
-
-def join(name):
-    return ok(0, "POST", "/join", None, {"name": name, "password": f"{name} has a password"})["token"]
+from harness import PORTS, call, is_up, join, ok, sql, wait_for_round, wait_until
 
 
 def swap_three_ways():
     items = ["phone", "bicycle", "generator"]
-    tokens = [join(name) for name in ["ada", "bayo", "chidi"]]
+    tokens = [join(name)["token"] for name in ["ada", "bayo", "chidi"]]
     for i, token in enumerate(tokens):
         listing = {"title": items[i], "category": items[i], "wants": [items[(i + 1) % 3]],
                    "cities": ["lagos"], "contact": f"080{i}"}
@@ -83,7 +33,7 @@ def swap_past_a_tangle(catalog):
     draw = random.Random(1)
     groups = [catalog["categories"][4 * i:4 * i + 4] for i in range(8)]
     for name in range(7):
-        token = join(f"tangler{name}")
+        token = join(f"tangler{name}")["token"]
         for i in range(100):
             listing = {"title": "Tangle", "category": draw.choice(groups[i % 8]), "wants": groups[(i + 1) % 8],
                        "cities": draw.sample(catalog["cities"][:-1], 40), "contact": "080"}
@@ -91,7 +41,7 @@ def swap_past_a_tangle(catalog):
 
     # The round that's under way may have seen only some of them.
     wait_for_round()
-    tokens = [join("dayo"), join("efe")]
+    tokens = [join("dayo")["token"], join("efe")["token"]]
     for token, item, want in zip(tokens, ["fan", "car"], ["car", "fan"]):
         listing = {"title": item, "category": item, "wants": [want], "cities": ["zaria"], "contact": "080"}
         ok(0, "POST", "/listings", token, listing)
@@ -104,7 +54,7 @@ def list_the_largest_item(catalog):
     listing = {"title": "ọ" * 120, "description": "😀" * 4000, "contact": "ẹ" * 200, "category": "watch",
                "wants": (catalog["categories"] * 2)[:50], "cities": (catalog["cities"] * 2)[:50],
                "value": 10**9, "min_value": 10**9, "picks": list(range(1, 51)), "passes": list(range(51, 151))}
-    token = join("largest")
+    token = join("largest")["token"]
     for _ in range(100):
         added = ok(0, "POST", "/listings", token, listing)
     terms = {name: listing[name] for name in ["wants", "cities", "min_value", "picks", "passes"]}
@@ -116,7 +66,7 @@ def list_the_largest_item(catalog):
 
 
 def trade_in_a_large_market(catalog):
-    tokens = [join(f"trader{i}") for i in range(20)]
+    tokens = [join(f"trader{i}")["token"] for i in range(20)]
 
     # Nineteen in twenty want a kind of item that nobody lists, and so stay in every round's search.
     sql(f"""
@@ -182,5 +132,4 @@ def main():
         print("".join([line for line in open("servers.log") if "audit" not in line][-30:]))
 
 
-if __name__ == "__main__":
-    main()
+main()
