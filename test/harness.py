@@ -42,11 +42,6 @@ def wait_until(what, condition, seconds=180):
     print(f"{what} after {time.monotonic() - began:.1f} s", flush=True)
 
 
-def wait_for_round(seconds=180):
-    due = sql("select due_at from matching_schedule")
-    wait_until("a round ended", lambda: sql("select due_at from matching_schedule") != due, seconds)
-
-
 def is_up(server):
     try:
         return call(server, "GET", "/healthz")[0] == 200

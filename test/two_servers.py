@@ -9,7 +9,12 @@ import subprocess
 import time
 from concurrent.futures import ThreadPoolExecutor
 
-from harness import PORTS, call, is_up, join, ok, sql, wait_for_round, wait_until
+from harness import PORTS, call, is_up, join, ok, sql, wait_until
+
+
+def wait_for_round(seconds=180):
+    due = sql("select due_at from matching_schedule")
+    wait_until("a round ended", lambda: sql("select due_at from matching_schedule") != due, seconds)
 
 
 def swap_three_ways():
